@@ -1,0 +1,110 @@
+// A picture of the staged tree in memory, and how a path is resolved in it.
+import system
+import ./paths
+
+// Linux gives up on a path after following this many links.
+pub const max_hops = 40
+
+pub data Access { mode: Int, user: Int, group: Int }
+
+// Anything but a folder or a link. Two are equal if they are one inode, unchanged, by any name.
+pub data File { inode: Int, is_regular: Bool, size: Int, modified: system.FileTime, access: Access }
+
+pub type Entry = folder(Access) | file(File) | link(target: Text)
+
+// Each real folder's path, and the entries in it by name.
+pub type Tree { pub readonly folders: Map<Text, Map<Text, Entry>> }
+
+pub fn Tree.new() -> Tree { Tree { folders: Map.of_pairs([("", Map<Text, Entry>())]) } }
+
+pub fn Tree.entry(self, folder: Str, name: Str) -> read Entry? {
+  (try @folders.get(folder)).get(name)
+}
+
+// Returns the entry at a path, without following any link.
+pub fn Tree.at(self, path: Str) -> read Entry? { @entry(paths.parent(path), paths.name(path)) }
+
+pub fn Tree.is_folder(self, path: Str) -> Bool { @folders.has(path) }
+
+// Puts an entry in an existing folder, in place of whatever had its name.
+pub fn Tree.put(edit self, path: Str, take entry: Entry) {
+  @remove(path)
+  if entry is :folder(_) { @folders[path] = Map() }
+  edit siblings = @folders.get(paths.parent(path)) else panic("a folder comes before its entries")
+  siblings[paths.name(path)] = entry
+}
+
+// Removes an entry and all that is below it.
+pub fn Tree.remove(edit self, path: Str) {
+  if edit @folders.get(paths.parent(path)) is some(siblings) {
+    _ = siblings.swap_remove(paths.name(path))
+  }
+
+  inside = @folders.swap_remove(path) else return
+  for name, _ in inside { @remove(paths.join(path, name)) }
+}
+
+// Calls `visit` with the path of each entry. A folder comes before what is in it.
+pub fn Tree.each_below(self, folder: Str, visit: fn(Str, Entry)) {
+  inside = @folders.get(folder) else return
+  for name, entry in inside {
+    path = paths.join(folder, name)
+    visit(path, entry)
+    if entry is :folder(_) { @each_below(path, visit) }
+  }
+}
+
+// Where a path ends up. The paths in here have no links in them.
+pub type End =
+  | folder(path: Text)
+  | file(path: Text, File)
+  | nothing
+  | loop_at(link: Text)  // The first link that was needed to resolve itself.
+
+pub fn End.exists(self) -> Bool { self is :folder(_) | :file(_, _) }
+
+// `hops` counts the links that were followed, even if they led nowhere.
+pub data Resolution { end: End, hops: Int }
+
+// Resolves `path` from `folder` as Linux would if the staged tree were the root.
+pub fn Tree.resolve(self, path: Str, folder: Str = paths.root) -> Resolution {
+  var trail = Trail {}
+  end = @walk(folder, path, edit trail)
+  Resolution { end, hops: trail.hops }
+}
+
+// `open_links` are those whose targets are still being resolved.
+type Trail { hops: Int = 0, open_links: List<Text> = [] }
+
+fn Tree.walk(self, folder: Str, path: Str, edit trail: Trail) -> End {
+  var end = End.folder(if path.starts_with("/") { paths.root } else { folder })
+  for name in path.split('/') {
+    end = match end {
+      :folder(here) => @step(here, name, edit trail)
+      :file(_, _) => return :nothing  // Even a final slash asks for a folder.
+      :nothing | :loop_at(_) => return end
+    }
+  }
+
+  end
+}
+
+fn Tree.step(self, folder: Str, name: Str, edit trail: Trail) -> End {
+  if name is "" | "." { return :folder(folder) }
+  if name == ".." { return :folder(paths.parent(folder)) }
+
+  path = paths.join(folder, name)
+  match @entry(folder, name) else return :nothing {
+    :folder(_) => :folder(path)
+    :file(file) => :file(path, file)
+    :link(target) => {
+      if trail.open_links.has(path) { return :loop_at(path) }
+      if trail.hops == max_hops { return :nothing }
+      trail.hops += 1
+      trail.open_links.push(path)
+      end = @walk(folder, target, edit trail)
+      _ = trail.open_links.pop()
+      end
+    }
+  }
+}

@@ -1,0 +1,39 @@
+import ./sketch { file_numbered, tree_of }
+
+test "absolute links and .. stay inside the tree" {
+  staged = tree_of("etc/passwd = 1, bin/a -> /etc/passwd, bin/b -> ../../../etc/passwd")
+  for path in ["/bin/a", "/bin/b"] {
+    expect staged.resolve(path)
+      == Resolution { end: :file("/etc/passwd", file_numbered(1)), hops: 1 }
+  }
+}
+
+test "a .. after a link leaves the folder that the link led to" {
+  staged = tree_of("usr/bin/, bin -> usr/bin, up -> bin/..")
+  expect staged.resolve("/up") == Resolution { end: :folder("/usr"), hops: 2 }
+}
+
+test "a file isn't a folder" {
+  staged = tree_of("a = 1, b -> a/")
+  expect staged.resolve(each("/a/", "/a/.", "/a/..", "/a/x", "/b", "/c/..")).end == :nothing
+}
+
+test "a loop names the link that it comes back to" {
+  staged = tree_of("a -> b, b -> c/x, c -> b, here -> .")
+  expect staged.resolve("/a").end == :loop_at("/b")
+  expect staged.resolve("/c").end == :loop_at("/c")
+  expect staged.resolve("/here/here/here").end == :folder("")
+}
+
+test "forty links are followed, and no more" {
+  staged = tree_of("file = 1, {sketch.chain("link", 41, "file")}")
+  expect staged.resolve("/link40").end.exists()
+  expect staged.resolve("/link41").end == :nothing
+}
+
+test "replacing a folder removes what was in it" {
+  var staged = tree_of("lib/a/b = 1, lib64/c = 2")
+  staged.put("/lib", :link("lib64"))
+  expect sketch.of(staged) == "lib -> lib64, lib64/c = 2"
+  expect not staged.is_folder("/lib/a")
+}
