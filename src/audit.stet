@@ -1,0 +1,204 @@
+// Checks that every path of one tree reaches the same thing in another.
+//
+// A link to a folder can give a tree endlessly many paths, as X11 -> . does, so they can't be
+// listed. But what the rest of a path reaches depends only on which folder it has got to in each
+// tree, and there are few such pairs of folders. So we check each name in each pair.
+import ./fingerprints { Fingerprints }
+import ./paths
+import ./tree { End, Tree }
+
+pub table Harm     | message: Str {
+  lost             | "no longer reaches anything"
+  changed          | "reaches something different"
+  replaced_by_link | "is a link instead of a real file"
+}
+
+pub data Fault { path: Text, harm: Harm }
+
+// Returns the paths of `before` that have come to harm in `after`.
+pub fn faults(before: Tree, after: Tree, prints: Fingerprints) -> List<Fault> {
+  var found = compare(routes_of(before), routes_of(after), prints)
+  if not found.is_empty() { return found }
+
+  // `compare` resolves one name at a time, but Linux limits the links in a whole path, and a folded
+  // folder adds one to them.
+  before.each_below(paths.root, (path, entry) => {
+    if entry is :link(_) and before.resolve(path).end.exists() {
+      if not after.resolve(path).end.exists() { found.push(Fault { path, harm: :lost }) }
+    }
+  })
+
+  found
+}
+
+// Where one name in a folder leads.
+data Route { end: End, is_link: Bool }
+
+data Routes { folders: Map<Text, Map<Text, Route>> }
+
+fn routes_of(staged: Tree) -> Routes {
+  var routes = Routes { folders: Map() }
+  for folder, entries in staged.folders {
+    var by_name = Map<Text, Route>()
+    for name, entry in entries {
+      by_name[name] = Route { end: staged.resolve(name, folder).end, is_link: entry is :link(_) }
+    }
+
+    routes.folders[folder] = by_name
+  }
+
+  routes
+}
+
+fn Routes.get(self, folder: Str, name: Str) -> read Route? { (try @folders.get(folder)).get(name) }
+
+// The folders that one path gets to in the two trees.
+data Pair { before: Text, after: Text }
+
+// The route that is taken by the last of `names`, starting in `folder`.
+spec fn last_route(routes: Routes, folder: Str, names: [Text]) -> Route? {
+  first = try names.first()
+  route = try routes.get(folder, first)
+  if names.size == 1 { return route }
+  if route.end is :folder(next) { last_route(routes, next, names[1..]) } else { none }
+}
+
+// If a path reached a file, it reaches the same one or a copy, and if it was a real file, it's not
+// a link now.
+spec fn is_kept(was: Route?, now: Route?, prints: Fingerprints) -> Bool {
+  if was is some(old_route) and old_route.end is :file(_, old_file) {
+    now is some(route)
+      and route.end is :file(_, file)
+      and prints.are_same(old_file, file)
+      and (old_route.is_link or not route.is_link)
+  } else {
+    true
+  }
+}
+
+fn compare(before: Routes, after: Routes, prints: Fingerprints) -> List<Fault> {
+  claim if result.is_empty() {
+    every names: [Text] {
+      is_kept(last_route(before, "", names), last_route(after, "", names), prints)
+    }
+  }
+
+  pairs = reachable_pairs(before, after)
+  var found = List<Fault>()
+  for pair, via in pairs {
+    invariant if found.is_empty() {
+      every done, _ in pairs {
+        _rest.has(done) or is_sound(before, after, pairs, done, prints)
+      }
+    }
+
+    found.append(faults_in(before, after, pairs, pair, via, prints))
+  }
+
+  if not found.is_empty() { return found }
+
+  prove every names: [Text] {
+    is_kept(last_route(before, "", names), last_route(after, "", names), prints)
+  } by {
+    sound_pairs_keep(before, after, pairs, Pair { before: "", after: "" }, names, prints)
+  }
+
+  found
+}
+
+// Returns each pair of folders that some path gets to, with the shortest such path.
+fn reachable_pairs(before: Routes, after: Routes) -> Map<Pair, Text> {
+  claim result.has(Pair { before: "", after: "" })
+
+  top = Pair { before: paths.root, after: paths.root }
+  var pairs = Map<Pair, Text>(), waiting = Deque<(Pair, Text)>()
+  pairs[top] = paths.root
+  waiting.push_back((top, paths.root))
+  while waiting.pop_front() is some((pair, via)) {
+    for name, route in before.folders.get(pair.before) else continue {
+      :folder(was) = route.end else continue
+      some(Route { end: :folder(now), .. }) = after.get(pair.after, name) else continue
+      next = Pair { before: was, after: now }
+      if not pairs.has(next) {
+        pairs[next] = paths.join(via, name)
+        waiting.push_back((next, paths.join(via, name)))
+      }
+    }
+  }
+
+  pairs
+}
+
+fn faults_in(
+  before: Routes,
+  after: Routes,
+  pairs: Map<Pair, Text>,
+  pair: Pair,
+  via: Str,
+  prints: Fingerprints,
+) -> List<Fault> {
+  claim if result.is_empty() { is_sound(before, after, pairs, pair, prints) }
+
+  var found = List<Fault>()
+  for name, route in before.folders.get(pair.before) else return found {
+    if harm_to(route, after.get(pair.after, name), pairs, prints) is some(harm) {
+      found.push(Fault { path: paths.join(via, name), harm })
+    }
+  }
+
+  found
+}
+
+fn harm_to(was: Route, now: read Route?, pairs: Map<Pair, Text>, prints: Fingerprints) -> Harm? {
+  if not was.end.exists() { return none }
+  route = now else return :lost
+  if not route.end.exists() { return :lost }
+
+  if was.end is :file(_, old_file) and route.end is :file(_, file) {
+    if not prints.are_same(old_file, file) { return :changed }
+    return if route.is_link and not was.is_link { :replaced_by_link } else { none }
+  }
+
+  if was.end is :folder(before) and route.end is :folder(after) {
+    if pairs.has(Pair { before, after }) { return none }
+  }
+
+  :changed
+}
+
+// No name in this pair of folders comes to harm.
+spec fn is_sound(
+  before: Routes,
+  after: Routes,
+  pairs: Map<Pair, Text>,
+  pair: Pair,
+  prints: Fingerprints,
+) -> Bool {
+  by_name = before.folders.get(pair.before) else return true
+  every name, route in by_name {
+    harm_to(route, after.get(pair.after, name), pairs, prints) is none
+  }
+}
+
+// From a sound pair, a name leads to another sound pair, so a path of any length is kept.
+proof fn sound_pairs_keep(
+  before: Routes,
+  after: Routes,
+  pairs: Map<Pair, Text>,
+  pair: Pair,
+  names: [Text],
+  prints: Fingerprints,
+) {
+  require pairs.has(pair), every each, _ in pairs { is_sound(before, after, pairs, each, prints) }
+  claim is_kept(
+    last_route(before, pair.before, names),
+    last_route(after, pair.after, names),
+    prints,
+  )
+
+  if names.size > 1
+      and before.get(pair.before, names[0]) is some(Route { end: :folder(was), .. })
+      and after.get(pair.after, names[0]) is some(Route { end: :folder(now), .. }) {
+    sound_pairs_keep(before, after, pairs, Pair { before: was, after: now }, names[1..], prints)
+  }
+}
