@@ -4,6 +4,7 @@
 //
 // That's a file and its contents, a link and its target, and a folder. Parents are implied.
 import system
+import ./layout { Fold }
 import ./paths
 import ./tree { Access, File, Tree }
 
@@ -76,4 +77,12 @@ pub fn chain(prefix: Str, count: Int, target: Str) -> Text {
   var items: List<Text> = ["{prefix}1 -> {target}"]
   for n in 2..=count { items.push("{prefix}{n} -> /{prefix}{n - 1}") }
   items.join(", ")
+}
+
+// Reads pairs such as "bin usr/bin, lib usr/lib".
+pub fn pairs_of(text: Str) -> List<Fold> {
+  text.split(',').map(pair => {
+    (legacy, home) = pair.trim().cut(' ')
+    Fold { legacy: "/{legacy}", home: "/{home else panic("a bad pair: {pair}")}" }
+  })
 }

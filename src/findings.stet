@@ -1,0 +1,17 @@
+// What the program has to say about a tree. Paths are as they were before the conversion.
+
+// A reason not to begin.
+pub type Blocker =
+  | not_a_folder(path: Text)
+  | link_elsewhere(legacy: Text, home: Text)
+  | into_itself(legacy: Text)
+  | overlap(legacy: Text, with_folder: Text)
+
+// Something that a conversion does or leaves out, beyond moving an entry as it is.
+pub type Note = absent(legacy: Text) | already_folded(legacy: Text)
+
+pub data Findings { blockers: List<Blocker> = [], notes: List<Note> = [] }
+
+pub fn Findings.block(edit self, take blocker: Blocker) { @blockers.push(blocker) }
+
+pub fn Findings.note(edit self, take note: Note) { @notes.push(note) }

@@ -1,0 +1,117 @@
+// Works out which real folders the user's pairs name, and where each one's entries finally go.
+import ./findings { Findings }
+import ./paths
+import ./tree { Tree }
+
+// The folder `legacy` is to become a link to `home`.
+pub data Fold { legacy: Text, home: Text }
+
+// The folds that are left to do. Their paths have no links on the way, and no legacy folder is
+// within another one, or within a home, or holds one.
+pub type Layout { pub readonly folds: List<Fold> }
+
+// Returns where `path` is after the conversion.
+pub fn Layout.home_of(self, path: Str) -> Text {
+  fold = fold_holding(@folds, path) else return path
+  paths.rebase(path, fold.legacy, fold.home)
+}
+
+pub fn Layout.moves(self, path: Str) -> Bool { fold_holding(@folds, path) is not none }
+
+fn fold_holding(folds: [Fold], path: Str) -> read Fold? {
+  folds.first_where(fold => paths.is_within(path, fold.legacy))
+}
+
+// A pair that can't be folded is left out, with a blocker.
+pub fn of(staged: Tree, pairs: [Fold], edit found: Findings) -> Layout {
+  var direct = List<Fold>(), linked = List<Fold>()
+  for pair in pairs {
+    path = locate(staged, pair.legacy) else {
+      found.note(:absent(pair.legacy))
+      continue
+    }
+
+    match staged.at(path) {
+      none => found.note(:absent(pair.legacy))
+      some(:file(_)) => found.block(:not_a_folder(pair.legacy))
+      some(:link(_)) => linked.push(pair)
+      some(:folder(_)) => match destination(staged, path, pair.home) {
+        some(home) => direct.push(Fold { legacy: path, home })
+        none => found.block(:not_a_folder(paths.parent(pair.home)))
+      }
+    }
+  }
+
+  var settled = List<Fold>()
+  for fold in direct {
+    match final_home(direct, fold.home) {
+      some(home) => settled.push_unique(Fold { legacy: fold.legacy, home })
+      none => found.block(:into_itself(fold.legacy))
+    }
+  }
+
+  var layout = Layout { folds: [] }
+  for fold in settled {
+    match overlapped(settled, fold) {
+      some(folder) => found.block(:overlap(fold.legacy, folder))
+      none => layout.folds.push(fold)
+    }
+  }
+
+  for pair in linked {
+    if layout.is_folded(staged, pair) {
+      found.note(:already_folded(pair.legacy))
+    } else {
+      found.block(:link_elsewhere(pair.legacy, pair.home))
+    }
+  }
+
+  layout
+}
+
+// Returns `path` with the links before its last name resolved. It needn't exist yet, but the result
+// is none if something other than a folder is in the way.
+fn locate(staged: Tree, path: Str) -> Text? {
+  if path == paths.root { return path }
+  parent = paths.parent(path)
+  if staged.resolve(parent).end is :folder(real) { return paths.join(real, paths.name(path)) }
+
+  missing = try locate(staged, parent)
+  if staged.at(missing) is none { paths.join(missing, paths.name(path)) } else { none }
+}
+
+// A home that's a link to a folder means that folder, unless it points back at the legacy one. Then
+// the two change places.
+fn destination(staged: Tree, legacy: Str, home: Str) -> Text? {
+  if staged.resolve(home).end is :folder(real) and real != legacy { return real }
+  locate(staged, home)
+}
+
+// A home may be folded in its turn, as with sbin to usr/sbin, and usr/sbin to usr/bin. Returns none
+// if that goes in a circle.
+fn final_home(folds: [Fold], home: Str) -> Text? {
+  var path: Text = home
+  for _ in 0..=folds.size {
+    fold = fold_holding(folds, path) else return path
+    path = paths.rebase(path, fold.legacy, fold.home)
+  }
+
+  none
+}
+
+// Returns another of the named folders that holds this legacy folder.
+fn overlapped(folds: [Fold], fold: Fold) -> Text? {
+  for other in folds {
+    if paths.is_within(fold.legacy, other.home) { return other.home }
+    if other != fold and paths.is_within(fold.legacy, other.legacy) { return other.legacy }
+  }
+
+  none
+}
+
+fn Layout.is_folded(self, staged: Tree, pair: Fold) -> Bool {
+  :folder(legacy) = staged.resolve(pair.legacy).end else return false
+  if staged.resolve(pair.home).end == :folder(legacy) { return true }
+  home = destination(staged, legacy, pair.home) else return false
+  @home_of(legacy) == @home_of(home)
+}

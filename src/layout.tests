@@ -1,0 +1,50 @@
+import ./sketch { pairs_of, tree_of }
+
+fn lay_out(drawn: Str, pairs: Str) -> (List<Fold>, Findings) {
+  var found = Findings {}
+  layout = of(tree_of(drawn), pairs_of(pairs), edit found)
+  (layout.folds, found)
+}
+
+fn expect_folds(drawn: Str, pairs: Str, folds: Str) {
+  expect lay_out(drawn, pairs) == (pairs_of(folds), Findings {})
+}
+
+fn blockers(drawn: Str, pairs: Str) -> List<findings.Blocker> { lay_out(drawn, pairs).1.blockers }
+
+test "a home needn't exist, and links on the way to it are followed" {
+  expect_folds("bin/", "bin usr/bin", "bin usr/bin")
+  expect_folds("bin/, usr -> /opt, opt/", "bin usr/x/bin", "bin opt/x/bin")
+  expect_folds("lib64/, usr/lib/, usr/lib64 -> lib", "lib64 usr/lib64", "lib64 usr/lib")
+}
+
+test "a home that points back at the legacy folder is replaced" {
+  expect_folds("bin/, usr/bin -> ../bin", "bin usr/bin", "bin usr/bin")
+}
+
+test "a home that is itself folded is followed, in any order" {
+  drawn = "sbin/, usr/sbin/, lib/, lib64/"
+  expect_folds(drawn, "sbin usr/sbin, usr/sbin usr/bin", "sbin usr/bin, usr/sbin usr/bin")
+  expect_folds(drawn, "lib usr/lib, lib64 lib/64", "lib usr/lib, lib64 usr/lib/64")
+  expect_folds(drawn, "lib usr/lib, lib usr/lib", "lib usr/lib")
+}
+
+test "there's nothing to do for a folder that's absent or already folded" {
+  expect lay_out("bin -> usr/bin, usr/bin/", "bin usr/bin, lib usr/lib")
+    == ([], Findings { notes: [:absent("/lib"), :already_folded("/bin")] })
+  expect lay_out("lib/, lib64 -> lib", "lib usr/lib, lib64 usr/lib")
+    == (pairs_of("lib usr/lib"), Findings { notes: [:already_folded("/lib64")] })
+}
+
+test "pairs that make no sense are blockers" {
+  expect blockers("bin = 1", "bin usr/bin") == [:not_a_folder("/bin")]
+  expect blockers("bin/, usr = 1", "bin usr/bin") == [:not_a_folder("/usr")]
+  expect blockers("bin -> opt, opt/, usr/bin/", "bin usr/bin")
+    == [:link_elsewhere("/bin", "/usr/bin")]
+  expect blockers("bin/", each("bin bin", "bin bin/x")) == [:into_itself("/bin")]
+  expect blockers("bin/, usr -> .", "bin usr/bin") == [:into_itself("/bin")]
+  expect blockers("a/, b/", "a b, b a") == [:into_itself("/a"), :into_itself("/b")]
+  expect blockers("a/b/", "a x, a/b y") == [:overlap("/a/b", "/a")]
+  expect blockers("a/b/", "a/b a") == [:overlap("/a/b", "/a")]
+  expect blockers("a/", "a x, a y") == [:overlap("/a", "/a"), :overlap("/a", "/a")]
+}
