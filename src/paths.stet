@@ -3,6 +3,11 @@
 
 pub const root: Str = ""
 
+// Returns the path as a user or a link would write it.
+pub fn absolute(path: Str) -> Text {
+  if path == root { "/" } else { path }
+}
+
 pub fn join(folder: Str, name: Str) -> Text { "{folder}/{name}" }
 
 // The root is its own parent, so `..` never leads out of the staged tree.
