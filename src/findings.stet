@@ -6,6 +6,15 @@ pub type Blocker =
   | link_elsewhere(legacy: Text, home: Text)
   | into_itself(legacy: Text)
   | overlap(legacy: Text, with_folder: Text)
+  | conflict(first: Text, second: Text, Difference)
+
+// Why two entries can't share a name.
+pub table Difference | message: Str {
+  files              | "they are different files"
+  folders            | "they are different folders"
+  kinds              | "one is a file and the other is a folder"
+  access             | "their modes, owners or groups differ"
+}
 
 // Something that a conversion does or leaves out, beyond moving an entry as it is.
 pub type Note = absent(legacy: Text) | already_folded(legacy: Text)
