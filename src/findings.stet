@@ -1,4 +1,5 @@
 // What the program has to say about a tree. Paths are as they were before the conversion.
+import ./audit { Fault }
 
 // A reason not to begin.
 pub type Blocker =
@@ -7,6 +8,7 @@ pub type Blocker =
   | into_itself(legacy: Text)
   | overlap(legacy: Text, with_folder: Text)
   | conflict(first: Text, second: Text, Difference)
+  | would_break(Fault)
 
 // Why two entries can't share a name.
 pub table Difference | message: Str {
@@ -17,7 +19,14 @@ pub table Difference | message: Str {
 }
 
 // Something that a conversion does or leaves out, beyond moving an entry as it is.
-pub type Note = absent(legacy: Text) | already_folded(legacy: Text)
+pub type Note =
+  | absent(legacy: Text)
+  | already_folded(legacy: Text)
+  | untangled(link: Text, kept: Text)
+  | duplicate(file: Text, kept: Text)
+  | dangling(link: Text, target: Text, kept: Text)
+  | self_pointing(link: Text, target: Text)
+  | retargeted(link: Text, from: Text, to: Text)
 
 pub data Findings { blockers: List<Blocker> = [], notes: List<Note> = [] }
 

@@ -1,0 +1,131 @@
+// Turns the contests' verdicts into steps. Nothing here is trusted: a plan checks the outcome.
+import ./contests { Contest, Rival }
+import ./findings { Note }
+import ./layout { Layout }
+import ./links
+import ./paths
+import ./steps { Action, Item, Phase, Step, Steps }
+import ./tree { Access, Entry, Tree }
+
+pub type Draft {
+  pub readonly steps: Steps = Steps {},
+  pub readonly notes: List<Note> = [],
+  pub readonly moved: Int = 0,
+  // For each folder that doesn't exist yet, the step that brings it, which brings its entries too.
+  new_folders: Map<Text, (Phase, Int)> = Map(),
+}
+
+// Returns the start of a draft, which only straightens links.
+pub fn straightening(staged: Tree, layout: Layout) -> Draft {
+  var draft = Draft {}
+  staged.each_below(paths.root, (path, entry) => {
+    :link(target) = entry else return
+    straight = links.straightened(staged, layout, paths.parent(path), target) else return
+    draft.notes.push(:retargeted(path, target, straight))
+    draft.put(:straighten, :replace, Item { path, entry: :link(straight), origin: path })
+  })
+
+  draft
+}
+
+// Adds the other phases. `staged` is the tree with its links straightened, and no contest is
+// blocked.
+pub fn Draft.finish(edit self, staged: Tree, layout: Layout, contests: [Contest]) {
+  for contest in contests {
+    if contest.winner().entry is :folder(access) {
+      @make_parents(staged, paths.parent(contest.path), access)
+    }
+
+    @settle(staged, layout, contest)
+  }
+
+  for fold in layout.folds {
+    target = paths.relative(paths.parent(fold.legacy), fold.home)
+    @put(:fold, :replace, Item { path: fold.legacy, entry: :link(target), origin: fold.legacy })
+  }
+}
+
+// A missing folder such as /usr gets the usual mode, and the owner of what it's made for.
+fn Draft.make_parents(edit self, staged: Tree, folder: Str, access: Access) {
+  if staged.is_folder(folder) or @new_folders.has(folder) { return }
+  @make_parents(staged, paths.parent(folder), access)
+  @put(:add, :add, Item {
+    path: folder,
+    entry: :folder(Access { ..access, mode: 0o755 }),
+    origin: none,
+  })
+}
+
+fn Draft.settle(edit self, staged: Tree, layout: Layout, contest: Contest) {
+  winner = contest.winner()
+  for rival in contest.rivals {
+    if rival.path != winner.path { @dismiss(rival, winner) }
+  }
+
+  entry = settled_entry(staged, layout, contest)
+  if winner.entry is :link(from) and entry is :link(to) and from != to {
+    @notes.push(:retargeted(winner.path, from, to))
+  }
+
+  if winner.path == contest.path { return }
+  @moved += 1
+  item = Item { path: contest.path, entry, origin: winner.path }
+  standing = contest.rivals[0]
+  if standing.path != contest.path or not standing.end.exists() { return @put(:add, :add, item) }
+
+  // The link in the way may go through names that are replaced before it is, and so come to loop.
+  // Pointed right at the winner, it needs none of them.
+  if standing.hops > 1 and not are_different_folders(standing, winner) {
+    @put(:clear, :replace, Item { path: item.path, entry: :link(winner.path), origin: item.path })
+  }
+
+  @put(:replace, :replace, item)
+}
+
+// A loser in a legacy folder goes with that folder. But a dead link is removed at once, or a new
+// entry could bring it to life, and a second run would take it for a conflict.
+fn Draft.dismiss(edit self, loser: Rival, winner: Rival) {
+  match loser.entry {
+    :folder(_) => {}
+    :file(_) => @notes.push(:duplicate(loser.path, winner.path))
+    :link(_) if loser.end.exists() => @notes.push(:untangled(loser.path, winner.path))
+    :link(target) => {
+      @notes.push(:dangling(loser.path, target, winner.path))
+      @remove(loser.path)
+    }
+  }
+}
+
+// Returns the winner's entry as it has to be at its new name.
+fn settled_entry(staged: Tree, layout: Layout, contest: Contest) -> Entry {
+  winner = contest.winner()
+  :link(target) = winner.entry else return winner.entry
+  if winner.path == contest.path { return winner.entry }
+
+  // The rivals lead to folders that are being merged, and until the end only the home has it all.
+  if winner.end is :folder(folder)
+      and layout.moves(folder)
+      and contest.rivals.any(rival => are_different_folders(rival, winner)) {
+    return :link(paths.relative(paths.parent(contest.path), layout.home_of(folder)))
+  }
+
+  :link(links.moved(staged, layout, paths.parent(winner.path), target))
+}
+
+fn are_different_folders(a: Rival, b: Rival) -> Bool {
+  a.end is :folder(first) and b.end is :folder(second) and first != second
+}
+
+fn Draft.remove(edit self, path: Str) {
+  @steps.by_phase[Int(Phase.clear)].push(Step { path, action: :remove })
+}
+
+fn Draft.put(edit self, phase: Phase, action: Action, take item: Item) {
+  place = @new_folders.get(paths.parent(item.path)) else {
+    @steps.by_phase[Int(phase)].push(Step { path: item.path, action })
+    (phase, @steps.by_phase[Int(phase)].size - 1)
+  }
+
+  if item.entry is :folder(_) { @new_folders[item.path] = place }
+  @steps.by_phase[Int(place.0)][place.1].items.push(item)
+}

@@ -1,0 +1,96 @@
+// Plans a conversion in memory, and rehearses it there before anything may touch the disk.
+import ./audit
+import ./contests { Contest }
+import ./draft { Draft }
+import ./findings { Blocker, Findings, Note }
+import ./fingerprints { Fingerprints }
+import ./layout { Fold, Layout }
+import ./paths
+import ./steps { Steps }
+import ./tree { Entry, File, Tree }
+
+// All that can be worked out without reading a file.
+pub type Survey {
+  layout: Layout,
+  start: Draft,
+  straightened: Tree,
+  pub readonly contests: List<Contest>,
+  found: Findings,
+}
+
+pub fn survey(before: Tree, pairs: [Fold]) -> Survey {
+  var found = Findings {}
+  folds = layout.of(before, pairs, edit found)
+  start = draft.straightening(before, folds)
+  straightened = start.steps.rehearse(before)
+  Survey { contests: contests.all(straightened, folds), layout: folds, start, straightened, found }
+}
+
+pub fn Survey.files_to_read(self) -> List<(Text, File)> {
+  @contests.flat_map(contest => contest.files_to_read())
+}
+
+// Only `make` builds one, so whoever holds a Plan holds steps that passed their rehearsal.
+pub type Plan {
+  pub readonly folds: List<Fold>,
+  pub readonly steps: Steps,
+  pub readonly notes: List<Note>,
+  pub readonly moved: Int,
+}
+
+pub data Blocked { blockers: List<Blocker> }
+
+pub fn make(before: Tree, survey: Survey, prints: Fingerprints) -> Plan {
+  claim if succeeds {
+    every contest in survey.contests { contest.has_one_file(prints) }
+  }
+
+  claim if succeeds {
+    audit.faults(before, result.steps.rehearse(before), prints).is_empty()
+  }
+
+  blockers = survey.found.blockers + survey.blocked_homes() + survey.conflicts(prints)
+  if not blockers.is_empty() { fail Blocked { blockers } }
+
+  var finished = survey.start
+  finished.finish(survey.straightened, survey.layout, survey.contests)
+
+  faults = audit.faults(before, finished.steps.rehearse(before), prints)
+  if not faults.is_empty() {
+    fail Blocked { blockers: faults.map(fault => :would_break(fault)) }
+  }
+
+  Plan {
+    folds: survey.layout.folds,
+    steps: finished.steps,
+    notes: survey.found.notes + finished.notes,
+    moved: finished.moved,
+  }
+}
+
+fn Survey.conflicts(self, prints: Fingerprints) -> List<Blocker> {
+  claim if result.is_empty() {
+    every contest in @contests { contest.has_one_file(prints) }
+  }
+
+  @contests.filter_map(contest => contest.blocker(@layout, prints))
+}
+
+// One home can be inside another, where a file or a link may end up in its way.
+fn Survey.blocked_homes(self) -> List<Blocker> {
+  var blockers = List<Blocker>()
+  for fold in @layout.folds {
+    var folder = paths.parent(fold.home)
+    while folder != paths.root {
+      entry: Entry? = match @contests.first_where(contest => contest.path == folder) {
+        some(contest) => contest.winner().entry
+        none => @straightened.at(folder)
+      }
+
+      if entry is some(:file(_) | :link(_)) { blockers.push_unique(:not_a_folder(folder)) }
+      folder = paths.parent(folder)
+    }
+  }
+
+  blockers
+}

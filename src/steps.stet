@@ -1,0 +1,38 @@
+// The changes that make up a conversion. Each step is one rename, so it happens whole or not at
+// all.
+import ./tree { Entry, Tree }
+
+// An entry to put at `path`. A file is a new name for the one at `origin`. A folder or a link takes
+// its owner and times from there. Origins are paths in the tree as it was before any step.
+pub data Item { path: Text, entry: Entry, origin: Text? }
+
+pub type Action = add | replace | remove
+
+// The first item is for `path` itself, and any others are inside it. A removal has none.
+pub data Step { path: Text, action: Action, items: List<Item> = [] }
+
+// The phases, in order. A step keeps every path working once the earlier phases are done, whichever
+// others of its own phase are, so the disk only has to be synced between phases.
+pub type Phase =
+  | straighten  // Cut the detours through legacy folders out of links.
+  | clear       // Remove the dead links that lose, and point the live ones right at their winners.
+  | add         // Fill the free names in each home. The legacy folders stay as they are.
+  | replace     // Put the winners in place of the links that lost to them.
+  | fold        // Exchange each legacy folder for a link.
+
+pub data Steps { by_phase: List<List<Step>> = List.filled(Phase.all.size, List<Step>()) }
+
+// Returns the tree that the steps would leave.
+pub fn Steps.rehearse(self, before: Tree) -> Tree {
+  var after = before
+  for phase in @by_phase {
+    for step in phase { step.rehearse(edit after) }
+  }
+
+  after
+}
+
+pub fn Step.rehearse(self, edit staged: Tree) {
+  if @action is :remove { staged.remove(@path) }
+  for item in @items { staged.put(item.path, item.entry) }
+}
