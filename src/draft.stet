@@ -29,15 +29,28 @@ pub fn straightening(staged: Tree, layout: Layout) -> Draft {
 }
 
 // Adds the other phases. `staged` is the tree with its links straightened, and no contest is
-// blocked.
-pub fn Draft.finish(edit self, staged: Tree, layout: Layout, contests: [Contest]) {
+// blocked. `self_pointing` are the names to leave empty, as they would be called afterward.
+pub fn Draft.finish(
+  edit self,
+  staged: Tree,
+  layout: Layout,
+  contests: [Contest],
+  take self_pointing: Set<Text>,
+) {
   for contest in contests {
+    if self_pointing.swap_remove(contest.path) {
+      for rival in contest.rivals { @remove_self_pointing(staged, rival.path) }
+      continue
+    }
+
     if contest.winner().entry is :folder(access) {
       @make_parents(staged, paths.parent(contest.path), access)
     }
 
     @settle(staged, layout, contest)
   }
+
+  for path in self_pointing { @remove_self_pointing(staged, path) }
 
   for fold in layout.folds {
     target = paths.relative(paths.parent(fold.legacy), fold.home)
@@ -114,6 +127,12 @@ fn settled_entry(staged: Tree, layout: Layout, contest: Contest) -> Entry {
 
 fn are_different_folders(a: Rival, b: Rival) -> Bool {
   a.end is :folder(first) and b.end is :folder(second) and first != second
+}
+
+fn Draft.remove_self_pointing(edit self, staged: Tree, path: Str) {
+  some(:link(target)) = staged.at(path) else panic("a link only wins against links")
+  @notes.push(:self_pointing(path, target))
+  @remove(path)
 }
 
 fn Draft.remove(edit self, path: Str) {

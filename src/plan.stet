@@ -52,8 +52,9 @@ pub fn make(before: Tree, survey: Survey, prints: Fingerprints) -> Plan {
   blockers = survey.found.blockers + survey.blocked_homes() + survey.conflicts(prints)
   if not blockers.is_empty() { fail Blocked { blockers } }
 
-  var finished = survey.start
-  finished.finish(survey.straightened, survey.layout, survey.contests)
+  var finished = survey.draft(Set())
+  self_pointing = survey.self_pointing(finished.steps.rehearse(before))
+  if not self_pointing.is_empty() { finished = survey.draft(self_pointing) }
 
   faults = audit.faults(before, finished.steps.rehearse(before), prints)
   if not faults.is_empty() {
@@ -66,6 +67,28 @@ pub fn make(before: Tree, survey: Survey, prints: Fingerprints) -> Plan {
     notes: survey.found.notes + finished.notes,
     moved: finished.moved,
   }
+}
+
+fn Survey.draft(self, take self_pointing: Set<Text>) -> Draft {
+  var finished = @start
+  finished.finish(@straightened, @layout, @contests, self_pointing)
+  finished
+}
+
+// A link that leads nowhere, such as /usr/bin/x -> /bin/x with no /bin/x, can come to point at
+// itself. A loop that was there already, and that the conversion doesn't touch, is left alone.
+fn Survey.self_pointing(self, after: Tree) -> Set<Text> {
+  var looping = Set<Text>()
+  after.each_below(paths.root, (path, entry) => {
+    if entry is :link(_) and after.points_at_itself(path) { looping.add(path) }
+  })
+
+  arriving = Set.of(@contests.filter_map(contest => {
+    if looping.has(contest.path) { contest.path } else { none }
+  }))
+
+  looping.retain(path => arriving.has(path) or not @straightened.points_at_itself(path))
+  looping
 }
 
 fn Survey.conflicts(self, prints: Fingerprints) -> List<Blocker> {

@@ -61,6 +61,23 @@ test "links are rewritten wherever they are, and keep their chains" {
     == "bin -> usr/bin, etc/a -> /f, f = 1, usr/bin/a -> ../../etc/a"
 }
 
+test "a link that would point at itself is removed" {
+  expect converted(
+    each(
+      "bin/, usr/bin/a -> /bin/a",
+      "bin/a -> /usr/bin/a, usr/bin/a -> /bin/a",
+      "bin/a -> ../usr/bin/a",
+      "bin/, usr/bin/a -> /bin/b, usr/bin/b -> /bin/a",
+      "bin/, a -> /bin/a, usr/bin/a -> /a",
+    )
+  ) == "bin -> usr/bin, usr/bin/"
+}
+
+test "other dead links are kept" {
+  expect converted("bin/a -> /run/a, usr/bin/a -> /bin/a, usr/bin/loop -> loop")
+    == "bin -> usr/bin, usr/bin/a -> /run/a, usr/bin/loop -> loop"
+}
+
 test "several folders can go to one home" {
   expect converted(
     "bin/a = 1, sbin/a -> /bin/a, usr/sbin/a -> /sbin/a, usr/sbin/b = 2",

@@ -73,6 +73,10 @@ pub fn Tree.resolve(self, path: Str, folder: Str = paths.root) -> Resolution {
   Resolution { end, hops: trail.hops }
 }
 
+pub fn Tree.points_at_itself(self, link: Str) -> Bool {
+  @resolve(link).end is :loop_at(again) and again == link
+}
+
 // `open_links` are those whose targets are still being resolved.
 type Trail { hops: Int = 0, open_links: List<Text> = [] }
 
