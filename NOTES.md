@@ -14,5 +14,10 @@
 3. Two different files competing for one name block the conversion before anything moves.
 4. A dry run, or a blocked one, changes nothing.
 5. Links are resolved inside the staged tree, and nothing outside it is read or changed.
-6. A run that fails or is interrupted breaks no path, and running it again finishes the job.
+6. A run that fails or is interrupted loses nothing, and running it again finishes the job.
 7. Success is reported only after the old paths have been checked on the disk.
+
+## Other rules
+- Every path keeps working while a conversion is under way or interrupted, with one exception. If a
+  link in a new folder leads into an old folder, and its rival leads to another of the folders that
+  merge with that one, a path through it may fail until the conversion is finished.

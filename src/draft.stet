@@ -80,9 +80,13 @@ fn Draft.settle(edit self, staged: Tree, layout: Layout, contest: Contest) {
     @notes.push(:retargeted(winner.path, from, to))
   }
 
-  if winner.path == contest.path { return }
-  @moved += 1
   item = Item { path: contest.path, entry, origin: winner.path }
+  if winner.path == contest.path {
+    if entry != winner.entry { @put(:replace, :replace, item) }
+    return
+  }
+
+  @moved += 1
   standing = contest.rivals[0]
   if standing.path != contest.path or not standing.end.exists() { return @put(:add, :add, item) }
 
@@ -113,7 +117,6 @@ fn Draft.dismiss(edit self, loser: Rival, winner: Rival) {
 fn settled_entry(staged: Tree, layout: Layout, contest: Contest) -> Entry {
   winner = contest.winner()
   :link(target) = winner.entry else return winner.entry
-  if winner.path == contest.path { return winner.entry }
 
   // The rivals lead to folders that are being merged, and until the end only the home has it all.
   if winner.end is :folder(folder)
@@ -122,6 +125,7 @@ fn settled_entry(staged: Tree, layout: Layout, contest: Contest) -> Entry {
     return :link(paths.relative(paths.parent(contest.path), layout.home_of(folder)))
   }
 
+  if winner.path == contest.path { return winner.entry }
   :link(links.moved(staged, layout, paths.parent(winner.path), target))
 }
 

@@ -32,7 +32,14 @@ pub fn of(staged: Tree, pairs: [Fold], edit found: Findings) -> Layout {
     }
 
     match staged.at(path) {
-      none => found.note(:absent(pair.legacy))
+      none => {
+        found.note(:absent(pair.legacy))
+
+        // There's nothing to fold, but what another pair sends here still has to go on.
+        if destination(staged, path, pair.home) is some(home) {
+          direct.push(Fold { legacy: path, home })
+        }
+      }
       some(:file(_)) => found.block(:not_a_folder(pair.legacy))
       some(:link(_)) => linked.push(pair)
       some(:folder(_)) => match destination(staged, path, pair.home) {
@@ -54,12 +61,12 @@ pub fn of(staged: Tree, pairs: [Fold], edit found: Findings) -> Layout {
   for fold in settled {
     match overlapped(settled, fold) {
       some(folder) => found.block(:overlap(fold.legacy, folder))
-      none => layout.folds.push(fold)
+      none => if staged.is_folder(fold.legacy) { layout.folds.push(fold) }
     }
   }
 
   for pair in linked {
-    if layout.is_folded(staged, pair) {
+    if is_folded(staged, direct, pair) {
       found.note(:already_folded(pair.legacy))
     } else {
       found.block(:link_elsewhere(pair.legacy, pair.home))
@@ -109,9 +116,9 @@ fn overlapped(folds: [Fold], fold: Fold) -> Text? {
   none
 }
 
-fn Layout.is_folded(self, staged: Tree, pair: Fold) -> Bool {
+fn is_folded(staged: Tree, folds: [Fold], pair: Fold) -> Bool {
   :folder(legacy) = staged.resolve(pair.legacy).end else return false
   if staged.resolve(pair.home).end == :folder(legacy) { return true }
   home = destination(staged, legacy, pair.home) else return false
-  @home_of(legacy) == @home_of(home)
+  final_home(folds, legacy) == final_home(folds, home)
 }

@@ -36,6 +36,12 @@ test "there's nothing to do for a folder that's absent or already folded" {
     == (pairs_of("lib usr/lib"), Findings { notes: [:already_folded("/lib64")] })
 }
 
+test "an absent legacy folder isn't made just to be another pair's home" {
+  pairs = "sbin usr/sbin, usr/sbin usr/bin"
+  expect lay_out("sbin/", pairs).0 == pairs_of("sbin usr/bin")
+  expect blockers("sbin -> usr/bin, usr/bin/", pairs) == []
+}
+
 test "pairs that make no sense are blockers" {
   expect blockers("bin = 1", "bin usr/bin") == [:not_a_folder("/bin")]
   expect blockers("bin/, usr = 1", "bin usr/bin") == [:not_a_folder("/usr")]

@@ -6,24 +6,24 @@ import ./layout { Layout }
 import ./paths
 import ./tree { Tree }
 
-// A target such as /bin/../etc/x enters a folder that will move, and backs out of it. Returns one
-// that goes straight there, which means the same both now and afterward, or none if there's no
+// A target such as /bin/../etc/x goes through a folder that will move, and then backs up. Returns
+// one that goes straight there, which means the same both now and afterward, or none if there's no
 // need.
 pub fn straightened(staged: Tree, layout: Layout, folder: Str, target: Str) -> Text? {
   is_absolute = target.starts_with("/")
   parts = target.split('/').list()
   var here: Text = if is_absolute { paths.root } else { folder }
-  var has_entered = false, straight: Text? = none
+  var is_detour = false, straight: Text? = none
   for at, part in parts {
-    if part == ".." and has_entered and (straight is not none or layout.moves(here)) {
+    if part == ".." and is_detour {
       base = paths.parent(here)
       start = if is_absolute { paths.absolute(base) } else { paths.relative(folder, base) }
       straight = joined(start, parts[at + 1..])
     }
 
     :folder(next) = staged.resolve(part, here).end else break
+    if is_name(part) and (layout.moves(here) or layout.moves(next)) { is_detour = true }
     here = next
-    if is_name(part) { has_entered = true }
   }
 
   straight

@@ -1,7 +1,7 @@
 import ./findings { Findings }
 import ./sketch { pairs_of, tree_of }
 
-const drawn = "bin/sub/, lib/, etc/a/, usr/bin/, shortcut -> bin"
+const drawn = "bin/sub/, lib/, etc/a/, usr/bin/, shortcut -> bin, bin/out -> /etc/a"
 
 fn usual_layout() -> Layout {
   var found = Findings {}
@@ -20,6 +20,7 @@ test "a detour through a folder that moves is cut out" {
   expect straight("/etc", "/bin/../etc/x") == "/etc/x"
   expect straight("/etc", "../shortcut/..//etc/x/") == "../etc/x/"
   expect straight("/etc", "/bin/sub/../..") == "/"
+  expect straight("/lib", "../bin/out/..") == "../etc"
   expect straight("/bin", "sub/../x") == "x"
   expect straight("/etc", "/bin/../etc/a/../missing/../x") == "/etc/missing/../x"
 }

@@ -1,5 +1,7 @@
+import random
 import ./audit { Fault }
 import ./sketch { pairs_of, tree_of }
+import ./tangles
 
 fn plan_for(before: Tree, pairs: Str) -> Plan {
   make(before, survey(before, pairs_of(pairs)), Fingerprints {})
@@ -56,6 +58,11 @@ test "links to folders that merge can share a name" {
     == "bin -> usr/bin, usr/bin/X -> ., usr/bin/Y -> ., usr/bin/a = 1"
 }
 
+test "a link in place is turned from a legacy folder to its home, if its rival led there" {
+  expect converted("bin/b -> /usr/bin, lib/, usr/bin/b -> /lib", "bin usr/bin, lib usr/bin")
+    == "bin -> usr/bin, lib -> usr/bin, usr/bin/b -> ."
+}
+
 test "links are rewritten wherever they are, and keep their chains" {
   expect converted("bin/a -> ../etc/a, etc/a -> /bin/../f, f = 1")
     == "bin -> usr/bin, etc/a -> /f, f = 1, usr/bin/a -> ../../etc/a"
@@ -107,4 +114,67 @@ test "the rehearsal blocks a conversion that would break a path" {
   expect plan_for(before, "bin usr/bin") fails Blocked {
     blockers: [:would_break(Fault { path: "/bin/a", harm: :lost })],
   }
+}
+
+// Stops after each step, with each phase in a random order, as a power cut may leave it.
+fn check_tangle(before: Tree, pairs: Str, edit rng: random.Rng) {
+  first = plan_for(before, pairs) catch Blocked { blockers } {
+    // The rehearsal is a safety net, which a tree this small should never need.
+    if blockers.any(blocker => blocker is :would_break(_)) {
+      panic("a bad draft for {pairs} in {sketch.of(before)}")
+    }
+
+    return
+  }
+
+  file_paths = tangles.file_paths(before)
+  is_seamless = not has_crossed_folder_links(before, pairs)
+  var staged = copy before
+  for phase in first.steps.by_phase {
+    var shuffled = copy phase
+    rng.shuffle(edit shuffled)
+    for step in shuffled {
+      step.rehearse(edit staged)
+      scene = "{pairs} in {sketch.of(before)}, stopped at {sketch.of(staged)}"
+      if is_seamless { expect_kept(before, file_paths, staged, scene) }
+      second = plan_for(staged, pairs) catch _ { panic("a second run is blocked: {scene}") }
+      finished = second.steps.rehearse(staged)
+      expect_kept(before, file_paths, finished, "a second run of {scene}")
+      expect audit.faults(before, finished, Fingerprints {}) == []
+      expect first.folds.all(fold => finished.at(fold.legacy) is some(:link(_)))
+    }
+  }
+
+  staged.each_below(paths.root, (path, _) => {
+    expect not staged.points_at_itself(path) or before.points_at_itself(path)
+  })
+}
+
+fn expect_kept(before: Tree, file_paths: [(Text, Int)], after: Tree, scene: Str) {
+  for (path, inode) in file_paths {
+    if tangles.reached_file(after, path) != inode { panic("{path} is broken by {scene}") }
+  }
+
+  // Midway, a path through a link to a folder may reach a real file by way of a link to it.
+  for fault in audit.faults(before, after, Fingerprints {}) {
+    if fault.harm is not :replaced_by_link { panic("{fault.path} is broken by {scene}") }
+  }
+}
+
+// A link in a home leads into a legacy folder, and its rival to another of the folders that merge
+// with that one. Two such links can each need the other to be replaced first (see NOTES.md).
+fn has_crossed_folder_links(before: Tree, pairs: Str) -> Bool {
+  surveyed = survey(before, pairs_of(pairs))
+  surveyed.contests.any(contest => {
+    standing = contest.rivals[0]
+    standing.path == contest.path
+      and standing.end is :folder(folder)
+      and surveyed.layout.moves(folder)
+      and contest.rivals.any(rival => rival.end is :folder(other) and other != folder)
+  })
+}
+
+test "in a random tangle, each step keeps every path, and a second run can finish" (seed: u64) {
+  var rng = random.new(seed)
+  for pairs in tangles.pair_choices { check_tangle(tangles.random_tree(edit rng), pairs, edit rng) }
 }
