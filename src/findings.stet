@@ -3,6 +3,8 @@ import ./audit { Fault }
 
 // A reason not to begin.
 pub type Blocker =
+  | mount(path: Text)
+  | work_folder_taken
   | not_a_folder(path: Text)
   | link_elsewhere(legacy: Text, home: Text)
   | into_itself(legacy: Text)

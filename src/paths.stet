@@ -3,10 +3,19 @@
 
 pub const root: Str = ""
 
+// Where a conversion keeps what it's about to put in place, and what it has taken out.
+pub const work_folder: Str = "/.foldroot-work"
+
+// Each name in the work folder is this and the number of a step.
+pub const slot_prefix: Str = "step-"
+
 // Returns the path as a user or a link would write it.
 pub fn absolute(path: Str) -> Text {
   if path == root { "/" } else { path }
 }
+
+// Returns the path as an open folder's methods take it.
+pub fn below_root(path: Str) -> Str { path.trim_prefix("/") }
 
 pub fn join(folder: Str, name: Str) -> Text { "{folder}/{name}" }
 

@@ -29,6 +29,7 @@ pub const usual = Access { mode: 0o755, user: 0, group: 0 }
 
 pub fn file_numbered(inode: Int) -> File {
   File {
+    device: 0,
     inode,
     is_regular: true,
     size: 1,

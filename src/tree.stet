@@ -8,7 +8,14 @@ pub const max_hops = 40
 pub data Access { mode: Int, user: Int, group: Int }
 
 // Anything but a folder or a link. Two are equal if they are one inode, unchanged, by any name.
-pub data File { inode: Int, is_regular: Bool, size: Int, modified: system.FileTime, access: Access }
+pub data File {
+  device: Int,
+  inode: Int,
+  is_regular: Bool,
+  size: Int,
+  modified: system.FileTime,
+  access: Access,
+}
 
 pub type Entry = folder(Access) | file(File) | link(target: Text)
 

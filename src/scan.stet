@@ -1,0 +1,129 @@
+// Reads the staged tree from the disk. Every call goes through the open root and follows no link,
+// so nothing outside the tree is ever looked at.
+import file_details
+import io
+import sha256 { Sha256 }
+import system
+import unix { FileInfo, Metadata }
+import ./findings { Blocker }
+import ./fingerprints { Digest, Fingerprints }
+import ./paths
+import ./tree { Access, File, Tree }
+
+// The tree is whole only if there are no blockers.
+pub data Scan { tree: Tree, blockers: List<Blocker> = [] }
+
+// The whole tree is read, since a link anywhere in it may lead through a legacy folder.
+pub fn whole_tree(root: io.Folder) -> Scan {
+  var scan = Scan { tree: Tree.new() }, waiting = List<Text>()
+  root_mount = mount_of(root)
+  scan.add_entries(root, paths.root, edit waiting)
+  while waiting.pop() is some(path) {
+    folder = root.subfolder(paths.below_root(path))
+
+    // Entries can't be moved between mounts, and a bind mount can make one folder look like two.
+    if mount_of(folder) == root_mount {
+      scan.add_entries(folder, path, edit waiting)
+    } else {
+      scan.blockers.push(:mount(path))
+    }
+  }
+
+  scan
+}
+
+fn Scan.add_entries(edit self, folder: io.Folder, folder_path: Str, edit subfolders: List<Text>) {
+  for name in folder.list_names() {
+    path = paths.join(folder_path, name)
+    details = file_details.metadata_in(folder, name) else fail folder.error(name, :changed)
+    if path == paths.work_folder {
+      if not is_left_by_a_run(folder, name, details) { @blockers.push(:work_folder_taken) }
+      continue
+    }
+
+    if details.kind is :folder { subfolders.push(path) }
+    @tree.put(path, match details.kind {
+      :folder => :folder(access_of(details))
+      :link => :link(system.decode_file_name(file_details.link_target_in(folder, name)))
+      else => :file(file_of(details))
+    })
+  }
+}
+
+// The next conversion removes the work folder, so it mustn't be something of the user's.
+fn is_left_by_a_run(root: io.Folder, name: Str, details: Metadata) -> Bool {
+  if details.kind is not :folder { return false }
+  folder = root.subfolder(name)
+  mount_of(folder) == mount_of(root) and folder.list_names().all(slot => is_slot_name(slot))
+}
+
+fn is_slot_name(name: Str) -> Bool {
+  name.strip_prefix(paths.slot_prefix) is some(number) and number.to_u64() is not none
+}
+
+// An old kernel doesn't number its mounts, which leaves only the device to go by.
+fn mount_of(folder: io.Folder) -> (Int, Int?) {
+  mount: Int? = match FileInfo.id_of(folder.handle) {
+    :ok(identity) => identity.mount
+    :unsupported => none
+    :failed(reason) => fail folder.error("", reason)
+  }
+
+  (file_details.metadata_of(folder).device, mount)
+}
+
+fn access_of(details: Metadata) -> Access {
+  Access { mode: details.mode, user: details.user, group: details.group }
+}
+
+fn file_of(details: Metadata) -> File {
+  File {
+    device: details.device,
+    inode: details.inode,
+    is_regular: details.kind is :file,
+    size: details.size,
+    modified: details.modified,
+    access: access_of(details),
+  }
+}
+
+pub fn fingerprints(root: io.Folder, files: [(Text, File)]) -> Fingerprints {
+  var prints = Fingerprints {}
+  for (path, file) in files {
+    if not prints.digests.has(file) { prints.digests[file] = digest_of(root, path, file) }
+  }
+
+  prints
+}
+
+fn digest_of(root: io.Folder, path: Str, expected: File) -> Digest {
+  file = root.open(paths.below_root(path))
+  var contents = Sha256.new()
+  file.read_with(chunk => contents.add(chunk))
+  if file_of(file_details.metadata_of(file)) != expected { fail file.error(:changed) }
+
+  // Each part is hashed by itself, so that none can run into the next.
+  var whole = Sha256.new()
+  whole.add(contents.digest())
+  for (name, value) in attributes_of(file) {
+    whole.add(sha256.sha256(system.raw_name_bytes(name)))
+    whole.add(sha256.sha256(value))
+  }
+
+  whole.digest()
+}
+
+// Returns the extended attributes, sorted by name. They hold ACLs, capabilities and labels.
+pub fn attributes_of(file: io.File) -> List<(Text, List<u8>)> {
+  names = file_details.attributes(file) catch io.Error { reason: :unsupported, .. } { [] }
+  var attributes = List<(Text, List<u8>)>()
+  for raw in names.sorted() {
+    name = raw.utf8() else fail file.error(:not_utf8)
+    match FileInfo.get_attribute(file.handle, name) {
+      :ok(value) => attributes.push((name, value))
+      :failed(reason) => fail file.error(reason)
+    }
+  }
+
+  attributes
+}

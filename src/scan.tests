@@ -1,0 +1,49 @@
+import system { FakeDisk }
+import unix { FileControl }
+import ./on_disk
+
+with Fs, Disk, FileInfo, FileControl = FakeDisk.new()
+
+fn file_at(staged: Tree, path: Str) -> File {
+  some(:file(file)) = staged.at(path) else panic("no file at {path}")
+  file
+}
+
+fn are_copies(root: io.Folder, a: Str, b: Str) -> Bool {
+  staged = whole_tree(root).tree
+  (first, second) = (file_at(staged, a), file_at(staged, b))
+  fingerprints(root, [(a, first), (b, second)]).are_same(first, second)
+}
+
+test "links are recorded, and not followed" {
+  scan = whole_tree(on_disk.write("bin/ls = text, etc -> /etc, up -> .."))
+  expect scan.blockers == [] and scan.tree.folders.keys() == ["", "/bin"]
+  expect scan.tree.at("/etc") == :link("/etc") and file_at(scan.tree, "/bin/ls").size == 4
+}
+
+test "a mount is a blocker" {
+  root = on_disk.write("proc/, bin/")
+  Fs.mount("root/proc")
+  expect whole_tree(root).blockers == [:mount("/proc")]
+}
+
+test "what a run left in the work folder is passed over, but anything else there is a blocker" {
+  scan = whole_tree(on_disk.write(".foldroot-work/step-0/ls = text"))
+  expect scan.blockers == [] and scan.tree.at("/.foldroot-work") is none
+  expect whole_tree(on_disk.write(".foldroot-work/mine = text")).blockers == [:work_folder_taken]
+}
+
+test "copies have the same bytes and the same extended attributes" {
+  root = on_disk.write("a = one, b = one, c = two")
+  expect are_copies(root, "/a", "/b") and not are_copies(root, "/a", "/c")
+
+  expect FileControl.set_attribute(root.open_to_write("b").handle, "user.x", "y") == :done
+  expect not are_copies(root, "/a", "/b")
+}
+
+test "a file that has changed since the scan gets no digest" {
+  root = on_disk.write("a = one")
+  scanned = file_at(whole_tree(root).tree, "/a")
+  root.save("a", "other")
+  expect fingerprints(root, [("/a", scanned)]) fails io.Error { reason: :changed, .. }
+}
