@@ -33,6 +33,8 @@ pub fn Tree.at(self, path: Str) -> read Entry? { @entry(paths.parent(path), path
 
 pub fn Tree.is_folder(self, path: Str) -> Bool { @folders.has(path) }
 
+pub fn Tree.size(self) -> Int { @folders.map((_, entries) => entries.size).sum() }
+
 // Puts an entry in an existing folder, in place of whatever had its name.
 pub fn Tree.put(edit self, path: Str, take entry: Entry) {
   @remove(path)

@@ -1,0 +1,83 @@
+// The words of the report. Each line begins with one word that says what kind it is.
+import system
+import ./findings { Blocker, Note }
+import ./paths
+import ./plan { Plan }
+import ./tree { Tree }
+
+// Whoever made the tree chose its names, so a name mustn't be able to forge a line of the report.
+fn escaped(text: Str) -> Text {
+  var safe = ""
+  for char in text.chars {
+    raw = system.raw_name_bytes("{char}")
+    if char.is_unsafe_to_print() or char is '\\' | '\n' | '\t' or raw.size != char.utf8_size() {
+      for byte in raw { safe.add("\\x{byte.hex(2)}") }
+    } else {
+      safe.push_char(char)
+    }
+  }
+
+  safe
+}
+
+fn shown(path: Str) -> Text { escaped(paths.absolute(path)) }
+
+fn blocker_text(blocker: Blocker) -> Text {
+  match blocker {
+    :mount(path) => "{shown(path)} is a mount point"
+    :work_folder_taken => "{paths.work_folder} is in the way of the work folder"
+    :not_a_folder(path) => "{shown(path)} isn't a folder"
+    :link_elsewhere(legacy, home) => "{shown(legacy)} is a link, but not to {shown(home)}"
+    :into_itself(legacy) => "{shown(legacy)} would be folded into itself"
+    :overlap(legacy, folder) if legacy == folder => "{shown(legacy)} is named in clashing pairs"
+    :overlap(legacy, folder) => "{shown(legacy)} is inside {shown(folder)}, which a pair also names"
+    :conflict(first, second, difference) => {
+      "{shown(first)} and {shown(second)} want one name, but {difference.message}"
+    }
+    :would_break(fault) => "afterward, {shown(fault.path)} {fault.harm.message}"
+  }
+}
+
+pub fn blocked(blockers: [Blocker]) -> List<Text> {
+  var lines = blockers.map(blocker => "blocker: {blocker_text(blocker)}")
+  lines.dedup()
+  lines + ["blocked: {lines.size.with_noun("blocker", "blockers")}, and nothing was changed"]
+}
+
+fn note_line(note: Note) -> Text {
+  match note {
+    :absent(legacy) => "skip: {shown(legacy)} doesn't exist"
+    :already_folded(legacy) => "skip: {shown(legacy)} is folded already"
+    :untangled(link, kept) => "untangle: the link {shown(link)} gives way to {shown(kept)}"
+    :duplicate(file, kept) => "duplicate: {shown(file)} is the same as {shown(kept)}"
+    :dangling(link, target, kept) => {
+      "drop: {shown(link)} -> {escaped(target)} leads nowhere, and gives way to {shown(kept)}"
+    }
+    :self_pointing(link, target) => {
+      "drop: {shown(link)} -> {escaped(target)} leads nowhere, and would point at itself"
+    }
+    :retargeted(link, from, to) => "rewrite: {shown(link)} -> {escaped(from)} becomes {escaped(to)}"
+  }
+}
+
+fn plan_lines(plan: Plan) -> List<Text> {
+  plan.folds.map(fold => "fold: {shown(fold.legacy)} into {shown(fold.home)}")
+    + plan.notes.map(note => note_line(note))
+}
+
+fn totals(plan: Plan, before: Tree) -> Text {
+  folds = plan.folds.size.with_noun("folder", "folders")
+  moved = plan.moved.with_noun("entry", "entries")
+  "{folds} folded, {moved} moved, {before.size().with_noun("old path", "old paths")} checked"
+}
+
+pub fn rehearsed(plan: Plan, before: Tree) -> List<Text> {
+  plan_lines(plan) + ["rehearsed: {totals(plan, before)}, and nothing was changed"]
+}
+
+test escaped {
+  "naïve name"  => "naïve name"
+  "a\ndone: \\" => "a\\x0adone: \\x5c"
+}
+
+expect escaped(system.decode_file_name([0xff, 0x1b])) == "\\xff\\x1b"
