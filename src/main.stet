@@ -1,21 +1,30 @@
-// foldroot ROOT OLD NEW [OLD NEW...]
+// foldroot [--dry-run] ROOT OLD NEW [OLD NEW...]
 import cli
 import io
+import ./convert { FailedCheck }
 import ./layout { Fold }
 import ./paths
 import ./plan { Blocked }
 import ./report
 import ./scan
 
-// Rehearses folding each OLD folder of the staged tree ROOT into the NEW one after it.
-data Options { root: cli.File, folders: List<Text> }
+// Moves the entries of each OLD folder of the staged tree ROOT into the NEW one after it, and
+// replaces OLD with a link.
+data Options {
+  dry_run: Bool,  // report what would happen, and change nothing
+  root: cli.File,
+  folders: List<Text>,
+}
 
-Options is cli.Cli { root as "ROOT", folders as "OLD NEW" }
+Options is cli.Cli {
+  dry_run as "-n --dry-run", root as "ROOT", folders as "OLD NEW"
+}
 
 table Exit | code: u8 {
   success  | 0
   blocked  | 1
   unable   | 2
+  failed   | 3
 }
 
 fn pairs_of(folders: [Text]) -> List<Fold> {
@@ -44,7 +53,20 @@ fn print(lines: [Text]) {
 }
 
 fn run(options: Options, pairs: [Fold]) {
-  root = io.Folder.open_to_read(options.root.path())
+  // Opening and locking the root changes nothing, so only `carry_out` can.
+  claim never uses files except [
+    files.read,
+    io.Folder.open_to_edit,
+    io.Folder.lock,
+    convert.carry_out,
+  ]
+  claim if options.dry_run { convert.carry_out never called }
+  claim before convert.carry_out(_, carried, _, _) { plan.make returned carried }
+  claim if succeeds and not options.dry_run { convert.carry_out returned _ }
+
+  path = options.root.path()
+  root = if options.dry_run { io.Folder.open_to_read(path) } else { io.Folder.open_to_edit(path) }
+  _lock = root.lock(shared: options.dry_run)
   scanned = scan.whole_tree(root)
   if not scanned.blockers.is_empty() { fail Blocked { blockers: scanned.blockers } }
 
@@ -52,7 +74,10 @@ fn run(options: Options, pairs: [Fold]) {
   survey = plan.survey(before, pairs)
   prints = scan.fingerprints(root, survey.files_to_read())
   approved = plan.make(before, survey, prints)
-  print(report.rehearsed(approved, before))
+  if options.dry_run { return print(report.rehearsed(approved, before)) }
+
+  convert.carry_out(root, approved, before, prints)
+  print(report.done(approved, before))
 }
 
 fn main() -> u8 {
@@ -63,6 +88,10 @@ fn main() -> u8 {
       Blocked(blocked) => {
         print(report.blocked(blocked.blockers))
         Exit.blocked.code
+      }
+      FailedCheck(check) => {
+        print(report.broken(check.faults))
+        Exit.failed.code
       }
       io.Error(e) => io.report(Exit.unable.code, "foldroot: {e}")
     }

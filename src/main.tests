@@ -1,5 +1,5 @@
 // These tests run the real main on a simulated machine, where the staged tree is in ./root.
-import server/scenarios { CommandResult, main_host, run_command }
+import server/scenarios { CommandResult, check_concurrent, main_host, run_command }
 import ./on_disk
 
 fn with_tree(drawn: Str, scene: fn()) {
@@ -33,10 +33,40 @@ const tangled_report = """
 
 const tangled_totals = "1 folder folded, 3 entries moved, 16 old paths checked"
 
+const converted = """
+  bin -> usr/bin, etc/ed = ed, sbin -> usr/sbin, usr/bin/cat = cat, usr/bin/dead = alive,
+  usr/bin/ed -> ../../etc/ed, usr/bin/ls = ls, usr/bin/sh = sh, usr/sbin/
+  """.replace("\n", " ")
+
+test "a conversion does what it reports, and a second one has nothing to do" with scenarios {
+  with_tree(tangled, () => {
+    expect run_command("root {pairs}")
+      == CommandResult { stdout: "{tangled_report}\ndone: {tangled_totals}\n" }
+    expect tree_now() == converted
+
+    expect run_command("root bin usr/bin") == CommandResult {
+      stdout: """
+        skip: /bin is folded already
+        done: 0 folders folded, 0 entries moved, 12 old paths checked
+
+        """,
+    }
+
+    expect tree_now() == converted
+  })
+}
+
+test "two runs at once act as if one ran after the other" with scenarios {
+  second = each("root bin usr/bin", "root sbin usr/bin", "-n root bin usr/bin")
+  with_tree("bin/a = 1, sbin/a = 2, usr/bin/", () => {
+    check_concurrent("root bin usr/bin", second, reads: ["-n root bin usr/bin sbin usr/bin"])
+  })
+}
+
 test "a dry run reports what it would do, and changes nothing" with scenarios {
   with_tree(tangled, () => {
     before = tree_now()
-    expect run_command("root {pairs}") == CommandResult {
+    expect run_command("--dry-run root {pairs}") == CommandResult {
       stdout: "{tangled_report}\nrehearsed: {tangled_totals}, and nothing was changed\n",
     }
 

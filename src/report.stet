@@ -1,5 +1,6 @@
 // The words of the report. Each line begins with one word that says what kind it is.
 import system
+import ./audit { Fault }
 import ./findings { Blocker, Note }
 import ./paths
 import ./plan { Plan }
@@ -73,6 +74,14 @@ fn totals(plan: Plan, before: Tree) -> Text {
 
 pub fn rehearsed(plan: Plan, before: Tree) -> List<Text> {
   plan_lines(plan) + ["rehearsed: {totals(plan, before)}, and nothing was changed"]
+}
+
+pub fn done(plan: Plan, before: Tree) -> List<Text> {
+  plan_lines(plan) + ["done: {totals(plan, before)}"]
+}
+
+pub fn broken(faults: [Fault]) -> List<Text> {
+  faults.map(fault => "broken: {shown(fault.path)} {fault.harm.message}")
 }
 
 test escaped {

@@ -1,0 +1,99 @@
+// The work folder. Each step has a slot there, which holds what the step will put in place, and
+// afterward what it took out. So nothing is destroyed until the folder is removed.
+import file_details
+import io
+import system
+import unix { FileControl }
+import ./paths { below_root }
+import ./scan
+import ./steps { Item, Step }
+import ./tree { Access }
+
+pub const folder: Str = below_root(paths.work_folder)
+
+pub fn slot(number: Int) -> Text { "{folder}/{paths.slot_prefix}{number}" }
+
+pub fn create(root: io.Folder) { root.make_folders(folder, mode: 0o700) }
+
+pub fn remove(root: io.Folder) {
+  if not root.exists(folder) { return }
+
+  // Only root can empty a read-only folder as it is.
+  _ = root.walk(folder, enter: below => {
+    file_details.set_metadata(root, "{folder}/{below}", mode: 0o700)
+    true
+  })
+
+  root.remove_tree(folder)
+}
+
+// Builds a step's items in its slot, and returns the folders that it made, which need a sync.
+pub fn prepare(root: io.Folder, step: Step, slot: Str) -> List<Text> {
+  for item in step.items {
+    at = paths.rebase(item.path, step.path, slot)
+    match item.entry {
+      :folder(_) => root.make_folders(at, mode: 0o700, durable: false)
+      :file(_) => file_details.make_hard_link_in(root, origin_of(item), at)
+      :link(target) => make_link(root, at, target, origin_of(item))
+    }
+  }
+
+  // A folder is finished after what's in it, since it may be read-only, and filling it sets its
+  // time.
+  var folders = List<Text>()
+  for item in reverse step.items {
+    :folder(access) = item.entry else continue
+    at = paths.rebase(item.path, step.path, slot)
+    if item.origin is some(origin) { copy_attributes_and_times(root, below_root(origin), at) }
+    set_access(root, at, access)
+    folders.push(at)
+  }
+
+  folders
+}
+
+fn origin_of(item: Item) -> Str {
+  below_root(item.origin else panic("only a folder is made anew"))
+}
+
+fn make_link(root: io.Folder, at: Str, target: Str, origin: Str) {
+  bytes = system.raw_name_bytes(target)
+  details = file_details.metadata_in(root, origin) else fail root.error(origin, :changed)
+
+  // A link that says the same as before is moved as a file is, and keeps all that it has.
+  if details.kind is :link and file_details.link_target_in(root, origin) == bytes {
+    return file_details.make_hard_link_in(root, origin, at)
+  }
+
+  // The target is meant for the staged system, so it may be absolute. We never follow it.
+  root.with_parent(at, (parent, name) => {
+    made = FileControl.any_link_in(bytes, parent.handle, system.raw_name_bytes(name))
+    if made is :failed(reason) { fail reason }
+  })
+
+  file_details.set_metadata(
+    root,
+    at,
+    modified: details.modified,
+    accessed: details.accessed,
+    user: details.user,
+    group: details.group,
+  )
+}
+
+fn copy_attributes_and_times(root: io.Folder, from: Str, to: Str) {
+  original = io.File.of(root.subfolder(from).into_handle(), root.name_of(from))
+  made = root.subfolder(to)
+  for (name, value) in scan.attributes_of(original) {
+    if FileControl.set_attribute(made.handle, name, value) is :failed(reason) {
+      fail root.error(to, reason)
+    }
+  }
+
+  details = file_details.metadata_of(original)
+  file_details.set_metadata(made, modified: details.modified, accessed: details.accessed)
+}
+
+fn set_access(root: io.Folder, at: Str, access: Access) {
+  file_details.set_metadata(root, at, mode: access.mode, user: access.user, group: access.group)
+}
