@@ -1,4 +1,5 @@
 // Carries out a plan on the disk, and checks the outcome there.
+import file_details
 import io
 import ./audit { Fault }
 import ./fingerprints { Fingerprints }
@@ -9,23 +10,51 @@ import ./steps { Action }
 import ./tree { Tree }
 import ./work
 
-// The disk isn't as the rehearsal said it would be.
-pub data FailedCheck { faults: List<Fault> }
+pub type Cause = disk(io.Error) | failed_check(List<Fault>)
 
-// A step whose items are waiting in its slot.
-data Ready { path: Text, action: Action, slot: Text }
+// What a conversion that stopped has left behind.
+pub table State | message: Str {
+  unchanged     | "the tree is as it was"
+  partly_done   | "the tree is partly converted, so run this again to finish"
+  untidy        | "the tree is converted and checked, but its work folder is still there"
+}
+
+pub data Stopped { cause: Cause, state: State }
+
+// A step whose items are waiting in its slot. `inode` is the one that's there, if any.
+data Ready { path: Text, action: Action, slot: Text, inode: Int? }
 
 pub fn carry_out(root: io.Folder, plan: Plan, before: Tree, prints: Fingerprints) {
   claim if succeeds { check returned _ }
 
-  if not plan.folds.is_empty() {
-    for phase in prepare(root, plan) {
+  clear_leftovers(root, before) catch e { fail Stopped { cause: :disk(e), state: :unchanged } }
+
+  var phases = List<List<Ready>>()
+  {
+    if not plan.folds.is_empty() { phases = prepare(root, plan) }
+    for phase in phases {
       for step in phase { step.apply(root) }
       sync(root, phase)
     }
+
+    check(root, before, prints)
+  } catch failure {
+    cause: Cause = match failure {
+      io.Error(e) => :disk(e)
+      Cause(cause) => cause
+    }
+
+    fail Stopped { cause, state: undo(root, phases) }
   }
 
-  check(root, before, prints)
+  work.remove(root) catch e { fail Stopped { cause: :disk(e), state: :untidy } }
+}
+
+// A run that was killed may have left steps that aren't synced. They have to be, before we build on
+// them or destroy what they took out.
+fn clear_leftovers(root: io.Folder, before: Tree) {
+  if not root.exists(work.folder) { return }
+  root.sync_all(before.folders.keys().map(path => "{below_root(path)}") + [work.folder])
   work.remove(root)
 }
 
@@ -39,7 +68,7 @@ fn prepare(root: io.Folder, plan: Plan) -> List<List<Ready>> {
       slot = work.slot(count)
       count += 1
       unsynced.append(work.prepare(root, step, slot))
-      phase.push(Ready { path: step.path, action: step.action, slot })
+      phase.push(Ready { path: step.path, action: step.action, slot, inode: inode_at(root, slot) })
     }
 
     if not phase.is_empty() { phases.push(phase) }
@@ -53,6 +82,34 @@ fn Ready.apply(self, root: io.Folder) {
   match @action {
     :add => root.rename_new(@slot, below_root(@path), durable: false)
     :remove => root.rename_new(below_root(@path), @slot, durable: false)
+    :replace => exchange(root, @slot, below_root(@path))
+  }
+}
+
+fn inode_at(root: io.Folder, path: Str) -> Int? { file_details.metadata_in(root, path)?.inode }
+
+// Wherever this stops, the tree is in a state that the conversion passed through on its way.
+fn undo(root: io.Folder, phases: [List<Ready>]) -> State {
+  {
+    for phase in reverse phases {
+      // The disk is asked, since a step that reported a failure may still have been taken.
+      taken = phase.filter(step => inode_at(root, step.slot) != step.inode)
+      for step in taken { step.revert(root) }
+      if not taken.is_empty() { sync(root, taken) }
+    }
+  } catch e {
+    Log.line("foldroot: couldn't undo the conversion: {e}")
+    return :partly_done
+  }
+
+  work.remove(root) catch e { Log.line("foldroot: couldn't remove the work folder: {e}") }
+  :unchanged
+}
+
+fn Ready.revert(self, root: io.Folder) {
+  match @action {
+    :add => root.rename_new(below_root(@path), @slot, durable: false)
+    :remove => root.rename_new(@slot, below_root(@path), durable: false)
     :replace => exchange(root, @slot, below_root(@path))
   }
 }
@@ -73,5 +130,5 @@ fn check(root: io.Folder, before: Tree, prints: Fingerprints) {
   claim if succeeds { audit.faults returned [] }
 
   faults = audit.faults(before, scan.whole_tree(root).tree, prints)
-  if not faults.is_empty() { fail FailedCheck { faults } }
+  if not faults.is_empty() { fail Cause.failed_check(faults) }
 }

@@ -1,7 +1,7 @@
 // foldroot [--dry-run] ROOT OLD NEW [OLD NEW...]
 import cli
 import io
-import ./convert { FailedCheck }
+import ./convert { Stopped }
 import ./layout { Fold }
 import ./paths
 import ./plan { Blocked }
@@ -89,8 +89,8 @@ fn main() -> u8 {
         print(report.blocked(blocked.blockers))
         Exit.blocked.code
       }
-      FailedCheck(check) => {
-        print(report.broken(check.faults))
+      Stopped(stopped) => {
+        print(report.stopped(stopped))
         Exit.failed.code
       }
       io.Error(e) => io.report(Exit.unable.code, "foldroot: {e}")

@@ -1,6 +1,9 @@
 // These tests run the real main on a simulated machine, where the staged tree is in ./root.
-import server/scenarios { CommandResult, check_concurrent, main_host, run_command }
+import file_details
+import io
+import server/scenarios { CommandResult, check_concurrent, main_host, power_loss, run_command }
 import ./on_disk
+import ./scan
 
 fn with_tree(drawn: Str, scene: fn()) {
   scenarios.run(main, autostart: false, () => {
@@ -100,5 +103,65 @@ test "a wrong command line or a missing root exits with 2" with scenarios {
 
     expect run_command("gone bin usr/bin")
       == CommandResult { exit_code: 2, stderr: "foldroot: \"gone\": no such file or folder\n" }
+  })
+}
+
+// Returns the contents that a path reaches in the staged tree.
+fn contents_at(path: Str) -> Text? {
+  main_host().run_function(() => {
+    root = io.Folder.open_to_read("root")
+    :file(real, _) = scan.whole_tree(root).tree.resolve(path).end else return none
+    root.read_text(paths.below_root(real))
+  })
+}
+
+test "whatever fails, every path still works, and a second run finishes" with scenarios {
+  set_time_limit(120s)
+  drawn = "bin/d/x = x, bin/ed -> ../etc/ed, bin/ls = ls, etc/ed -> /bin/../f, f = f, "
+    + "usr/bin/d -> /bin/d, usr/bin/gone -> /bin/gone, usr/bin/ls -> d/../ls, bin/sh = sh"
+  finished = "bin -> usr/bin, etc/ed -> /f, f = f, usr/bin/d/x = x, usr/bin/ed -> ../../etc/ed, "
+    + "usr/bin/ls = ls, usr/bin/sh = sh"
+  with_tree(drawn, () => {
+    before = tree_now()
+    first = simulate(() => run_command("root bin usr/bin"))
+    for (path, contents) in [
+      ("/bin/d/x", "x"),
+      ("/bin/ed", "f"),
+      ("/bin/ls", "ls"),
+      ("/bin/sh", "sh"),
+      ("/usr/bin/d/x", "x"),
+      ("/usr/bin/ls", "ls"),
+    ] {
+      expect contents_at(path) == contents
+    }
+
+    if first.exit_code == 0 { expect tree_now() == finished }
+    if first.stdout.contains("as it was") { expect without_work_folder(tree_now()) == before }
+
+    expect run_command("root bin usr/bin").exit_code == 0
+    power_loss()
+    expect tree_now() == finished
+  })
+}
+
+fn without_work_folder(drawn: Str) -> Text {
+  drawn.split_text(", ").filter(item => not item.starts_with(".foldroot-work")).join(", ")
+}
+
+test "a disk that can't exchange two names is left as it was" with scenarios {
+  with_tree("bin/a = 1, bin/b -> gone, usr/bin/b = 2", () => {
+    main_host().edit_disk(disk => { disk.supports_swaps = false })
+    result = run_command("root bin usr/bin")
+    expect result.exit_code == 3 and result.stdout.starts_with("error: root/bin: ")
+    expect result.stdout.ends_with("failed: the tree is as it was\n")
+    expect tree_now() == "bin/a = 1, bin/b -> gone, usr/bin/b = 2"
+  })
+}
+
+test "a read-only folder is moved, and nothing is left of the old one" with scenarios {
+  with_tree("bin/d/e/a = 1, usr/bin/", () => {
+    main_host().run_function(() => file_details.chmod("root/bin/d/e", 0o555))
+    expect run_command("root bin usr/bin").exit_code == 0
+    expect tree_now() == "bin -> usr/bin, usr/bin/d/e/a = 1"
   })
 }

@@ -1,6 +1,6 @@
 // The words of the report. Each line begins with one word that says what kind it is.
 import system
-import ./audit { Fault }
+import ./convert { Stopped }
 import ./findings { Blocker, Note }
 import ./paths
 import ./plan { Plan }
@@ -80,8 +80,13 @@ pub fn done(plan: Plan, before: Tree) -> List<Text> {
   plan_lines(plan) + ["done: {totals(plan, before)}"]
 }
 
-pub fn broken(faults: [Fault]) -> List<Text> {
-  faults.map(fault => "broken: {shown(fault.path)} {fault.harm.message}")
+pub fn stopped(stop: Stopped) -> List<Text> {
+  causes: List<Text> = match stop.cause {
+    :disk(e) => ["error: {escaped(e.unquoted())}"]
+    :failed_check(faults) => faults.map(fault => "error: {shown(fault.path)} {fault.harm.message}")
+  }
+
+  causes + ["failed: {stop.state.message}"]
 }
 
 test escaped {

@@ -16,7 +16,8 @@ pub fn slot(number: Int) -> Text { "{folder}/{paths.slot_prefix}{number}" }
 pub fn create(root: io.Folder) { root.make_folders(folder, mode: 0o700) }
 
 pub fn remove(root: io.Folder) {
-  if not root.exists(folder) { return }
+  // An earlier run may have removed it, and been stopped before that was synced.
+  if not root.exists(folder) { return root.sync() }
 
   // Only root can empty a read-only folder as it is.
   _ = root.walk(folder, enter: below => {
