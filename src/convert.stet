@@ -7,14 +7,15 @@ import ./paths { below_root }
 import ./plan { Plan }
 import ./scan
 import ./steps { Action }
-import ./tree { Tree }
+import ./tree { Entry, Tree }
 import ./work
 
-pub type Cause = disk(io.Error) | failed_check(List<Fault>)
+pub type Cause = disk(io.Error) | failed_check(List<Fault>) | changed_meanwhile(path: Text)
 
 // What a conversion that stopped has left behind.
 pub table State | message: Str {
   unchanged     | "the tree is as it was"
+  set_aside     | "the conversion was undone, and what that took out is kept in /.foldroot-work"
   partly_done   | "the tree is partly converted, so run this again to finish"
   untidy        | "the tree is converted and checked, but its work folder is still there"
 }
@@ -38,13 +39,14 @@ pub fn carry_out(root: io.Folder, plan: Plan, before: Tree, prints: Fingerprints
     }
 
     check(root, before, prints)
+    if not phases.is_empty() { check_taken_out(root, before, phases) }
   } catch failure {
     cause: Cause = match failure {
       io.Error(e) => :disk(e)
       Cause(cause) => cause
     }
 
-    fail Stopped { cause, state: undo(root, phases) }
+    fail Stopped { cause, state: back_out(root, phases, cause) }
   }
 
   work.remove(root) catch e { fail Stopped { cause: :disk(e), state: :untidy } }
@@ -88,22 +90,30 @@ fn Ready.apply(self, root: io.Folder) {
 
 fn inode_at(root: io.Folder, path: Str) -> Int? { file_details.metadata_in(root, path)?.inode }
 
-// Wherever this stops, the tree is in a state that the conversion passed through on its way.
-fn undo(root: io.Folder, phases: [List<Ready>]) -> State {
+fn back_out(root: io.Folder, phases: [List<Ready>], cause: Cause) -> State {
+  // If a check failed, another program is probably at work, and undoing may take its files out.
+  is_kept = cause is not :disk(_) and not phases.is_empty()
   {
-    for phase in reverse phases {
-      // The disk is asked, since a step that reported a failure may still have been taken.
-      taken = phase.filter(step => inode_at(root, step.slot) != step.inode)
-      for step in taken { step.revert(root) }
-      if not taken.is_empty() { sync(root, taken) }
-    }
+    if is_kept { work.keep(root) }
+    undo(root, phases)
   } catch e {
     Log.line("foldroot: couldn't undo the conversion: {e}")
     return :partly_done
   }
 
+  if is_kept { return :set_aside }
   work.remove(root) catch e { Log.line("foldroot: couldn't remove the work folder: {e}") }
   :unchanged
+}
+
+// Wherever this stops, the tree is in a state that the conversion passed through on its way.
+fn undo(root: io.Folder, phases: [List<Ready>]) {
+  for phase in reverse phases {
+    // The disk is asked, since a step that reported a failure may still have been taken.
+    taken = phase.filter(step => inode_at(root, step.slot) != step.inode)
+    for step in taken { step.revert(root) }
+    if not taken.is_empty() { sync(root, taken) }
+  }
 }
 
 fn Ready.revert(self, root: io.Folder) {
@@ -131,4 +141,28 @@ fn check(root: io.Folder, before: Tree, prints: Fingerprints) {
 
   faults = audit.faults(before, scan.whole_tree(root).tree, prints)
   if not faults.is_empty() { fail Cause.failed_check(faults) }
+}
+
+// The lock only keeps out other conversions. What another program has put in a legacy folder since
+// the scan wasn't moved, and would be destroyed with the work folder.
+fn check_taken_out(root: io.Folder, before: Tree, phases: [List<Ready>]) {
+  taken_out = scan.whole_tree(root.subfolder(work.folder)).tree
+  var sources = Map<Text, Text>(), stranger: Text? = none
+  for phase in phases {
+    for step in phase { sources[paths.name(step.slot)] = step.path }
+  }
+
+  taken_out.each_below(paths.root, (in_slot, entry) => {
+    slot = paths.names(in_slot)[0]
+    path =
+      paths.rebase(in_slot, "/{slot}", sources.get(slot) else paths.join(paths.work_folder, slot))
+    if not is_expected(entry, before.at(path)) { stranger = path }
+  })
+
+  if stranger is some(path) { fail Cause.changed_meanwhile(path) }
+}
+
+// A link may have been rewritten by an earlier step.
+fn is_expected(entry: Entry, scanned: read Entry?) -> Bool {
+  if entry is :link(_) { scanned is some(:link(_)) } else { scanned == entry }
 }

@@ -1,7 +1,10 @@
 // These tests run the real main on a simulated machine, where the staged tree is in ./root.
 import file_details
 import io
-import server/scenarios { CommandResult, check_concurrent, main_host, power_loss, run_command }
+import sim
+import server/scenarios {
+  CommandResult, check_concurrent, main_host, power_loss, run_command, write_file,
+}
 import ./on_disk
 import ./scan
 
@@ -165,3 +168,29 @@ test "a read-only folder is moved, and nothing is left of the old one" with scen
     expect tree_now() == "bin -> usr/bin, usr/bin/d/e/a = 1"
   })
 }
+
+test "a file that another program writes during a conversion isn't lost" with scenarios {
+  set_time_limit(120s)
+  name = each("new", "a")
+  operation = each(1..=operation_count)
+  with_tree("bin/a = 1, usr/bin/", () => {
+    (result, written) = sim.pause_at_file_operation(
+      operation,
+      1m,
+      () => run_command("root bin usr/bin"),
+      _ => main_host().run_function(() => io.save("root/bin/{name}", "late")),
+    )
+
+    if operation == operation_count { expect written is none }  // So none was left out.
+    if written is none { return }
+    if result.exit_code == 0 {
+      expect contents_at("/bin/{name}") == "late"
+    } else {
+      expect result.stdout.ends_with("what that took out is kept in /.foldroot-work\n")
+      expect run_command("root bin usr/bin").exit_code == 1
+      expect tree_now().contains(" = late") and contents_at("/bin/a") is not none
+    }
+  })
+}
+
+const operation_count = 150

@@ -26,7 +26,7 @@ fn shown(path: Str) -> Text { escaped(paths.absolute(path)) }
 fn blocker_text(blocker: Blocker) -> Text {
   match blocker {
     :mount(path) => "{shown(path)} is a mount point"
-    :work_folder_taken => "{paths.work_folder} is in the way of the work folder"
+    :work_folder_taken => "{paths.work_folder} has to be looked through and removed first"
     :not_a_folder(path) => "{shown(path)} isn't a folder"
     :link_elsewhere(legacy, home) => "{shown(legacy)} is a link, but not to {shown(home)}"
     :into_itself(legacy) => "{shown(legacy)} would be folded into itself"
@@ -83,6 +83,7 @@ pub fn done(plan: Plan, before: Tree) -> List<Text> {
 pub fn stopped(stop: Stopped) -> List<Text> {
   causes: List<Text> = match stop.cause {
     :disk(e) => ["error: {escaped(e.unquoted())}"]
+    :changed_meanwhile(path) => ["error: another program has changed {shown(path)}"]
     :failed_check(faults) => faults.map(fault => "error: {shown(fault.path)} {fault.harm.message}")
   }
 

@@ -15,6 +15,11 @@ pub fn slot(number: Int) -> Text { "{folder}/{paths.slot_prefix}{number}" }
 
 pub fn create(root: io.Folder) { root.make_folders(folder, mode: 0o700) }
 
+// A work folder with anything but slots in it blocks later runs, so they can't remove it.
+pub fn keep(root: io.Folder) {
+  root.save("{folder}/README", "Save what you need from this folder, and then remove it.\n")
+}
+
 pub fn remove(root: io.Folder) {
   // An earlier run may have removed it, and been stopped before that was synced.
   if not root.exists(folder) { return root.sync() }
