@@ -25,3 +25,38 @@ echo su > setuid/usr/bin/su
 chmod u+s setuid/bin/su
 expect_exit 1 setuid bin usr/bin
 expect_text out 'their modes, owners or groups differ'
+
+# Whatever moves keeps its inode or, for a folder, its mode and time. Names needn't be UTF-8.
+odd=$(printf 'a\377\nb')
+mkdir -p kept/bin/private kept/usr/bin
+echo odd > "kept/bin/$odd"
+echo su > kept/bin/su
+chmod 4755 kept/bin/su
+ln kept/bin/su kept/bin/private/also-su
+mkfifo kept/bin/pipe
+ln -s "../bin/$odd" kept/bin/to-odd
+ln -s su kept/bin/to-su
+chmod 2750 kept/bin/private
+touch -d 2001-02-03 kept/bin/private
+describe() {
+  (cd kept/bin && stat -c '%n %i %h %a %u %g %Y' su pipe to-su private/also-su)
+  stat -c '%a %u %g %Y' kept/bin/private
+  cat kept/bin/to-odd
+}
+describe > before
+expect_exit 0 kept bin usr/bin
+describe | diff before -
+[ "$(readlink kept/bin)" = usr/bin ] || fail "bin isn't a link to usr/bin"
+[ "$(ls -A kept | tr '\n' ' ')" = 'bin usr ' ] || fail "something was left: $(ls -A kept)"
+
+# A link to a path that exists outside the staged tree doesn't lead there.
+mkdir -p outside/bin escape/bin
+echo mine > outside/bin/ls
+echo theirs > escape/bin/ls
+ln -s "$PWD/outside" escape/usr
+expect_exit 1 escape bin usr/bin
+expect_text out "/usr isn't a folder"
+mkdir -p "escape$PWD/outside"
+expect_exit 0 escape bin usr/bin
+[ "$(cat outside/bin/ls "escape$PWD/outside/bin/ls" | tr '\n' ' ')" = 'mine theirs ' ] ||
+  fail "the conversion left the staged tree"

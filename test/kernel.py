@@ -1,0 +1,123 @@
+#!/usr/bin/env python3
+"""Converts random trees on a real disk, and asks the kernel what each path reaches.
+
+openat2 with RESOLVE_IN_ROOT resolves links as a chroot would, so this shares nothing with the
+program's own resolver.
+"""
+import ctypes, errno, os, random, shutil, stat, struct, subprocess, sys
+
+SYS_OPENAT2, RESOLVE_IN_ROOT = 437, 0x10
+NAMES = ["a", "b", "c"]
+TOPS = ["bin", "lib", "usr/bin", "usr/lib", "etc"]
+PAIRS = ["bin usr/bin", "bin usr/bin lib usr/lib", "bin usr/bin lib usr/lib usr/lib usr/bin"]
+libc = ctypes.CDLL(None, use_errno=True)
+
+
+def skip(reason):
+    with open(os.environ["SKIP_FILE"], "w") as file:
+        file.write(reason)
+    sys.exit(0)
+
+
+def reach(root, path):
+    """Returns a file's bytes, "folder", or None if the path leads nowhere."""
+    how = struct.pack("QQQ", os.O_RDONLY, 0, RESOLVE_IN_ROOT)
+    while True:
+        fd = libc.syscall(SYS_OPENAT2, root, path.encode(), how, ctypes.c_size_t(len(how)))
+        if fd >= 0:
+            break
+        error = ctypes.get_errno()
+        if error in (errno.ENOENT, errno.ENOTDIR, errno.ELOOP):
+            return None
+        if error in (errno.ENOSYS, errno.EPERM):
+            skip("this kernel has no openat2")
+        # The kernel asks for another try if anything on the machine is renamed during a `..`.
+        if error != errno.EAGAIN:
+            raise OSError(error, os.strerror(error), path)
+    try:
+        return "folder" if stat.S_ISDIR(os.fstat(fd).st_mode) else os.read(fd, 100)
+    finally:
+        os.close(fd)
+
+
+def file_paths(root, start="", depth=4):
+    for name in NAMES + ["bin", "lib", "usr", "etc"]:
+        path = f"{start}/{name}"
+        reached = reach(root, path)
+        if isinstance(reached, bytes):
+            yield path, reached
+        elif reached and depth > 1:
+            yield from file_paths(root, path, depth - 1)
+
+
+def make_tree(rng):
+    folders, known = list(TOPS), list(TOPS)
+    for top in TOPS:
+        os.makedirs(f"root/{top}")
+    for _ in range(rng.randint(3, 14)):
+        folder = rng.choice(folders)
+        path = f"{folder}/{rng.choice(NAMES)}"
+        if path in known:
+            continue
+        kind = rng.random()
+        if kind < 0.1:
+            os.mkdir(f"root/{path}")
+            folders.append(path)
+        elif kind < 0.45:
+            with open(f"root/{path}", "w") as file:
+                file.write(rng.choice("xxxy"))
+        else:
+            to = rng.choice(known[-3:] if rng.random() < 0.7 else known)
+            target = rng.choice([f"/{to}", os.path.relpath(to, folder), f"/bin/../{to}"])
+            os.symlink(target, f"root/{path}")
+        known.append(path)
+
+
+def listing():
+    return subprocess.check_output(["ls", "-AliR", "--full-time", "root"], text=True)
+
+
+def check_random_tree(seed):
+    """Returns whether the tree was converted."""
+    rng = random.Random(seed)
+    make_tree(rng)
+    pairs = rng.choice(PAIRS).split()
+    root = os.open("root", os.O_RDONLY)
+    reached, before = dict(file_paths(root)), listing()
+    real_files = [f"{top}/{name}" for top in TOPS for name in NAMES if is_real_file(f"{top}/{name}")]
+
+    run = subprocess.run([os.environ["PROGRAM"], "root", *pairs], capture_output=True, text=True)
+    scene = f"seed {seed}, {pairs}:\n{before}\n{run.stdout}{run.stderr}"
+    if run.returncode == 1:
+        assert "want one name" in run.stdout and listing() == before, scene
+    else:
+        assert run.returncode == 0, scene
+        assert all(os.path.islink(f"root/{legacy}") for legacy in pairs[::2]), scene
+        assert all(is_real_file(path) for path in real_files), scene
+    for path, contents in reached.items():
+        assert reach(root, path) == contents, f"{path} in {scene}"
+
+    os.close(root)
+    shutil.rmtree("root")
+    return run.returncode == 0
+
+
+def is_real_file(path):
+    return os.path.isfile(f"root/{path}") and not os.path.islink(f"root/{path}")
+
+
+def check_attributes():
+    os.makedirs("root/lib/new")
+    try:
+        os.setxattr("root/lib/new", "user.label", b"kept")
+    except OSError as error:
+        if error.errno == errno.ENOTSUP:
+            return
+        raise
+    subprocess.run([os.environ["PROGRAM"], "root", "lib", "usr/lib"], check=True, capture_output=True)
+    assert os.getxattr("root/usr/lib/new", "user.label") == b"kept"
+
+
+converted = sum(check_random_tree(seed) for seed in range(300))
+assert 100 <= converted <= 200, f"{converted} of 300 trees were converted, so one outcome is barely tried"
+check_attributes()
