@@ -38,7 +38,7 @@ pub fn prepare(root: io.Folder, step: Step, slot: Str) -> List<Text> {
   for item in step.items {
     at = paths.rebase(item.path, step.path, slot)
     match item.entry {
-      :folder(_) => root.make_folders(at, mode: 0o700, durable: false)
+      :folder(_) => make_folder(root, at)
       :file(_) => file_details.make_hard_link_in(root, origin_of(item), at)
       :link(target) => make_link(root, at, target, origin_of(item))
     }
@@ -60,6 +60,11 @@ pub fn prepare(root: io.Folder, step: Step, slot: Str) -> List<Text> {
 
 fn origin_of(item: Item) -> Str {
   below_root(item.origin else panic("only a folder is made anew"))
+}
+
+// Given the whole path, `make_folders` would try to make every level, which is slow in a deep tree.
+fn make_folder(root: io.Folder, at: Str) {
+  root.with_parent(at, (parent, name) => parent.make_folders(name, mode: 0o700, durable: false))
 }
 
 fn make_link(root: io.Folder, at: Str, target: Str, origin: Str) {
