@@ -17,6 +17,10 @@ pub data Fault { path: Text, harm: Harm }
 
 // Returns the paths of `before` that have come to harm in `after`.
 pub fn faults(before: Tree, after: Tree, prints: Fingerprints) -> List<Fault> {
+  claim if result.is_empty() {
+    compare(routes_of(before), routes_of(after), prints).is_empty()
+  }
+
   var found = compare(routes_of(before), routes_of(after), prints)
   if not found.is_empty() { return found }
 
