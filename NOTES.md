@@ -7,6 +7,8 @@
 - **When are two files "different"?** We take them to be the same only if their bytes, mode, owner,
   group and extended attributes all match, so that a setuid bit or a capability is never gained or
   lost. Times don't count.
+- **Does a link that leads nowhere compete for a name?** We say no, so it gives way to its rival and
+  the report says so. It may have been meant for something that only exists at run time, in /run.
 
 ## Rules that must always hold
 1. Every path that reached a file before reaches the same contents afterward.
@@ -21,3 +23,23 @@
 - Every path keeps working while a conversion is under way or interrupted, with one exception. If a
   link in a new folder leads into an old folder, and its rival leads to another of the folders that
   merge with that one, a path through it may fail until the conversion is finished.
+- Of two links to the same thing, the one that goes through fewer links is kept. In a tie, and
+  between two copies of a file, the entry that's already in the new folder is kept.
+- Two folders merge only if their modes, owners and groups match. The new one keeps its own extended
+  attributes, which aren't compared. A folder doesn't merge with a link to some other folder.
+- Devices, pipes and sockets are moved, but two of them are never taken for copies.
+- Other links that lead nowhere are moved and rewritten like the rest. A loop that the conversion
+  neither makes nor moves is left alone.
+- A conversion is blocked if it would put a link over Linux's limit of 40 links in a path. A path
+  that goes round a link such as `X11 -> .` until it's just at that limit isn't protected.
+- An old folder that doesn't exist is skipped, and no link is made for it. One that's already a link
+  has to lead to its new folder.
+- A missing new folder is a copy of the old one. Its missing parents get mode 755 and the same owner.
+- A new folder that's a link means the folder that it leads to, unless that's the old folder. Then
+  the two change places.
+- Pairs may share a new folder, or form a chain, in any order. An old folder can't be inside another
+  old folder or inside a new one, so such pairs take separate runs.
+- The link that replaces an old folder is relative, and belongs to that folder's owner.
+- Runs on one tree take turns, by a lock on its root.
+- If a check on the disk fails, the conversion is undone and /.foldroot-work is kept, since another
+  program's files may be in it. It blocks later runs until someone removes it.
