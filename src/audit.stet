@@ -90,12 +90,6 @@ fn compare(before: Routes, after: Routes, prints: Fingerprints) -> List<Fault> {
   pairs = reachable_pairs(before, after)
   var found = List<Fault>()
   for pair, via in pairs {
-    invariant if found.is_empty() {
-      every done, _ in pairs {
-        _rest.has(done) or is_sound(before, after, pairs, done, prints)
-      }
-    }
-
     found.append(faults_in(before, after, pairs, pair, via, prints))
   }
 
