@@ -40,6 +40,8 @@
 - Pairs may share a new folder, or form a chain, in any order. An old folder can't be inside another
   old folder or inside a new one, so such pairs take separate runs.
 - The link that replaces an old folder is relative, and belongs to that folder's owner.
+- A read-only folder that a conversion changes or moves is writable by its owner until the run is
+  over. If the run is killed, the next one makes it read-only again, from a list in /.foldroot-work.
 - Runs on one tree take turns, by a lock on its root.
 - If a check on the disk fails, the conversion is undone and /.foldroot-work is kept, since another
   program's files may be in it. It blocks later runs until someone removes it.

@@ -5,8 +5,9 @@ import ./audit { Fault }
 import ./fingerprints { Fingerprints }
 import ./paths { below_root }
 import ./plan { Plan }
+import ./read_only { Closed }
 import ./scan
-import ./steps { Action }
+import ./steps { Action, Step }
 import ./tree { Entry, Tree }
 import ./work
 
@@ -32,7 +33,7 @@ pub fn carry_out(root: io.Folder, plan: Plan, before: Tree, prints: Fingerprints
 
   var phases = List<List<Ready>>()
   {
-    if not plan.folds.is_empty() { phases = prepare(root, plan) }
+    if not plan.folds.is_empty() { phases = prepare(root, plan, before) }
     for phase in phases {
       for step in phase { step.apply(root) }
       sync(root, phase)
@@ -49,7 +50,12 @@ pub fn carry_out(root: io.Folder, plan: Plan, before: Tree, prints: Fingerprints
     fail Stopped { cause, state: back_out(root, phases, cause) }
   }
 
-  work.remove(root) catch e { fail Stopped { cause: :disk(e), state: :untidy } }
+  tidy_up(root) catch e { fail Stopped { cause: :disk(e), state: :untidy } }
+}
+
+fn tidy_up(root: io.Folder) {
+  read_only.close(root)
+  work.remove(root)
 }
 
 // A run that was killed may have left steps that aren't synced. They have to be, before we build on
@@ -57,27 +63,46 @@ pub fn carry_out(root: io.Folder, plan: Plan, before: Tree, prints: Fingerprints
 fn clear_leftovers(root: io.Folder, before: Tree) {
   if not root.exists(work.folder) { return }
   root.sync_all(before.folders.keys().map(path => "{below_root(path)}") + [work.folder])
-  work.remove(root)
+  tidy_up(root)
 }
 
 // Whatever needs room or special rights happens here, before the tree is touched.
-fn prepare(root: io.Folder, plan: Plan) -> List<List<Ready>> {
+fn prepare(root: io.Folder, plan: Plan, before: Tree) -> List<List<Ready>> {
   work.create(root)
   var phases = List<List<Ready>>(), unsynced: List<Text> = [work.folder], count = 0
+  var to_open = Set<Closed>()
   for steps in plan.steps.by_phase {
     var phase = List<Ready>()
     for step in steps {
       slot = work.slot(count)
       count += 1
       unsynced.append(work.prepare(root, step, slot))
+      to_open.extend(closed_folders(step, slot, before))
       phase.push(Ready { path: step.path, action: step.action, slot, inode: inode_at(root, slot) })
     }
 
     if not phase.is_empty() { phases.push(phase) }
   }
 
+  read_only.open(root, to_open.keys(), work.slot(count))
   root.sync_all(unsynced)
   phases
+}
+
+// A rename changes the folder that has the name, and any folder that it moves in or out.
+fn closed_folders(step: Step, slot: Str, before: Tree) -> List<Closed> {
+  var folders = List<Closed>()
+  for path in [paths.parent(step.path), step.path] {
+    if before.at(path) is some(:folder(access)) and read_only.is_closed(access) {
+      folders.push(Closed { path, at: below_root(path), access })
+    }
+  }
+
+  if step.items.first()?.entry is some(:folder(access)) and read_only.is_closed(access) {
+    folders.push(Closed { path: step.path, at: slot, access })
+  }
+
+  folders
 }
 
 fn Ready.apply(self, root: io.Folder) {
@@ -96,6 +121,7 @@ fn back_out(root: io.Folder, phases: [List<Ready>], cause: Cause) -> State {
   {
     if is_kept { work.keep(root) }
     undo(root, phases)
+    read_only.close(root)
   } catch e {
     Log.line("foldroot: couldn't undo the conversion: {e}")
     return :partly_done
@@ -146,7 +172,9 @@ fn check(root: io.Folder, before: Tree, prints: Fingerprints) {
 // The lock only keeps out other conversions. What another program has put in a legacy folder since
 // the scan wasn't moved, and would be destroyed with the work folder.
 fn check_taken_out(root: io.Folder, before: Tree, phases: [List<Ready>]) {
-  taken_out = scan.whole_tree(root.subfolder(work.folder)).tree
+  var taken_out = scan.whole_tree(root.subfolder(work.folder)).tree
+  taken_out.remove(paths.join(paths.root, read_only.list_name))
+  opened = read_only.listed(root)
   var sources = Map<Text, Text>(), stranger: Text? = none
   for phase in phases {
     for step in phase { sources[paths.name(step.slot)] = step.path }
@@ -156,13 +184,16 @@ fn check_taken_out(root: io.Folder, before: Tree, phases: [List<Ready>]) {
     slot = paths.names(in_slot)[0]
     path =
       paths.rebase(in_slot, "/{slot}", sources.get(slot) else paths.join(paths.work_folder, slot))
-    if not is_expected(entry, before.at(path)) { stranger = path }
+    if not is_expected(entry, before.at(path), opened.has(path)) { stranger = path }
   })
 
   if stranger is some(path) { fail Cause.changed_meanwhile(path) }
 }
 
-// A link may have been rewritten by an earlier step.
-fn is_expected(entry: Entry, scanned: read Entry?) -> Bool {
-  if entry is :link(_) { scanned is some(:link(_)) } else { scanned == entry }
+fn is_expected(entry: Entry, scanned: read Entry?, is_opened: Bool) -> Bool {
+  match entry {
+    :link(_) => scanned is some(:link(_))  // An earlier step may have rewritten it.
+    :folder(access) if is_opened => scanned == Entry.folder(read_only.closed(access))
+    :folder(_) | :file(_) => scanned == entry
+  }
 }

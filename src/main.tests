@@ -169,6 +169,47 @@ test "a read-only folder is moved, and nothing is left of the old one" with scen
   })
 }
 
+fn make_read_only(folders: [Text]) {
+  main_host().run_function(() => {
+    root = io.Folder.open_to_edit("root")
+    for folder in folders { file_details.set_metadata(root, folder, mode: 0o555) }
+    root.sync_all(folders)
+  })
+}
+
+fn read_only_now() -> List<Text> { main_host().run_function(() => on_disk.read_only_folders()) }
+
+// Between them, the steps add to, remove from, bring in and take out a read-only folder.
+const guarded = "bin/d/a -> gone, bin/ro/x = x, etc/e -> /bin/../f, f = f, usr/bin/d/a = a"
+const guarded_folders: List<Text> = ["bin", "bin/d", "bin/ro", "etc", "usr/bin", "usr/bin/d"]
+
+test "whatever fails, a second run leaves the read-only folders read-only" with scenarios {
+  set_time_limit(120s)
+  with_tree(guarded, () => {
+    make_read_only(guarded_folders)
+    afterward: List<Text> = ["etc", "usr/bin", "usr/bin/d", "usr/bin/ro"]
+    first = simulate(() => run_command("root bin usr/bin"))
+    if first.exit_code == 0 { expect read_only_now() == afterward }
+    if first.stdout.contains("as it was") { expect read_only_now() == guarded_folders }
+
+    expect run_command("--dry-run root bin usr/bin").exit_code == 0
+    expect run_command("root bin usr/bin").exit_code == 0
+    power_loss()
+    expect tree_now() == "bin -> usr/bin, etc/e -> /f, f = f, usr/bin/d/a = a, usr/bin/ro/x = x"
+    expect read_only_now() == afterward
+  })
+}
+
+test "a conversion that's undone closes the folders that it opened" with scenarios {
+  with_tree("bin/ro/x = x, usr/bin/", () => {
+    make_read_only(["bin", "bin/ro", "usr/bin"])
+    main_host().edit_disk(disk => { disk.supports_swaps = false })
+    expect run_command("root bin usr/bin").stdout.ends_with("failed: the tree is as it was\n")
+    expect tree_now() == "bin/ro/x = x, usr/bin/"
+    expect read_only_now() == ["bin", "bin/ro", "usr/bin"]
+  })
+}
+
 test "a file that another program writes during a conversion isn't lost" with scenarios {
   set_time_limit(120s)
   name = each("new", "a")

@@ -8,15 +8,18 @@ import unix { FileInfo, Metadata }
 import ./findings { Blocker }
 import ./fingerprints { Digest, Fingerprints }
 import ./paths
+import ./read_only
 import ./tree { Access, File, Tree }
 
-// The tree is whole only if there are no blockers.
-pub data Scan { tree: Tree, blockers: List<Blocker> = [] }
+// The tree is whole only if there are no blockers. It has the real modes of the `opened` folders,
+// which a conversion has made writable for now.
+pub data Scan { tree: Tree, blockers: List<Blocker> = [], opened: Set<Text> = Set() }
 
 // The whole tree is read, since a link anywhere in it may lead through a legacy folder.
 pub fn whole_tree(root: io.Folder) -> Scan {
   var scan = Scan { tree: Tree.new() }, waiting = List<Text>()
   root_mount = mount_of(root)
+  scan.read_work_folder(root)
   scan.add_entries(root, paths.root, edit waiting)
   while waiting.pop() is some(path) {
     folder = root.subfolder(paths.below_root(path))
@@ -35,14 +38,12 @@ pub fn whole_tree(root: io.Folder) -> Scan {
 fn Scan.add_entries(edit self, folder: io.Folder, folder_path: Str, edit subfolders: List<Text>) {
   for name in folder.list_names() {
     path = paths.join(folder_path, name)
-    details = file_details.metadata_in(folder, name) else fail folder.error(name, :changed)
-    if path == paths.work_folder {
-      if not is_left_by_a_run(folder, name, details) { @blockers.push(:work_folder_taken) }
-      continue
-    }
+    if path == paths.work_folder { continue }
 
+    details = file_details.metadata_in(folder, name) else fail folder.error(name, :changed)
     if details.kind is :folder { subfolders.push(path) }
     @tree.put(path, match details.kind {
+      :folder if @opened.has(path) => :folder(read_only.closed(access_of(details)))
       :folder => :folder(access_of(details))
       :link => :link(system.decode_file_name(file_details.link_target_in(folder, name)))
       else => :file(file_of(details))
@@ -50,11 +51,22 @@ fn Scan.add_entries(edit self, folder: io.Folder, folder_path: Str, edit subfold
   }
 }
 
+fn Scan.read_work_folder(edit self, root: io.Folder) {
+  name = paths.below_root(paths.work_folder)
+  details = file_details.metadata_in(root, name) else return
+  if is_left_by_a_run(root, name, details) {
+    @opened = read_only.listed(root)
+  } else {
+    @blockers.push(:work_folder_taken)
+  }
+}
+
 // The next conversion removes the work folder, so it mustn't be something of the user's.
 fn is_left_by_a_run(root: io.Folder, name: Str, details: Metadata) -> Bool {
   if details.kind is not :folder { return false }
   folder = root.subfolder(name)
-  mount_of(folder) == mount_of(root) and folder.list_names().all(slot => is_slot_name(slot))
+  mount_of(folder) == mount_of(root)
+    and folder.list_names().all(inside => is_slot_name(inside) or inside == read_only.list_name)
 }
 
 fn is_slot_name(name: Str) -> Bool {

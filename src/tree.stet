@@ -7,6 +7,8 @@ pub const max_hops = 40
 
 pub data Access { mode: Int, user: Int, group: Int }
 
+pub const set_group_id = 0o2000
+
 // Anything but a folder or a link. Two are equal if they are one inode, unchanged, by any name.
 pub data File {
   device: Int,

@@ -7,7 +7,7 @@ import unix { FileControl }
 import ./paths { below_root }
 import ./scan
 import ./steps { Item, Step }
-import ./tree { Access }
+import ./tree { Access, set_group_id }
 
 pub const folder: Str = below_root(paths.work_folder)
 
@@ -95,7 +95,10 @@ fn make_link(root: io.Folder, at: Str, target: Str, origin: Str) {
 fn copy_attributes_and_times(root: io.Folder, from: Str, to: Str) {
   original = io.File.of(root.subfolder(from).into_handle(), root.name_of(from))
   made = root.subfolder(to)
-  for (name, value) in scan.attributes_of(original) {
+
+  // An ACL goes last, since it sets the mode too, and a read-only folder takes no more attributes.
+  attributes = scan.attributes_of(original).sorted_by(((name, _)) => name.starts_with("system."))
+  for (name, value) in attributes {
     if FileControl.set_attribute(made.handle, name, value) is :failed(reason) {
       fail root.error(to, reason)
     }
@@ -105,6 +108,11 @@ fn copy_attributes_and_times(root: io.Folder, from: Str, to: Str) {
   file_details.set_metadata(made, modified: details.modified, accessed: details.accessed)
 }
 
-fn set_access(root: io.Folder, at: Str, access: Access) {
+pub fn set_access(root: io.Folder, at: Str, access: Access) {
   file_details.set_metadata(root, at, mode: access.mode, user: access.user, group: access.group)
+
+  // Linux leaves this bit out, with no error, for a user who isn't in the group.
+  if (access.mode & set_group_id) != 0 and file_details.metadata_in(root, at)?.mode != access.mode {
+    fail root.error(at, :denied)
+  }
 }

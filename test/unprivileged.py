@@ -1,0 +1,74 @@
+#!/usr/bin/env python3
+"""Converts trees on a real disk as their owner, without root's rights."""
+import errno, itertools, os, struct, subprocess, sys
+
+sys.dont_write_bytecode = True
+from disk import NO_RIGHTS, access, convert, draw
+
+
+def check_modes_are_enforced():
+    os.mkdir("closed", 0o555)
+    run = subprocess.run([*NO_RIGHTS, "sh", "-c", "! mkdir closed/x"], capture_output=True)
+    assert run.returncode == 0, f"root's rights couldn't be dropped: {run.stderr}"
+
+
+def expected_after(before):
+    """Whatever was in bin is in usr/bin with the same mode and owner, unless its name was taken."""
+    moved = {f"usr/{path}": was for path, was in before.items() if path.split("/")[0] == "bin"}
+    stayed = {path: was for path, was in before.items() if path.split("/")[0] != "bin"}
+    return {**moved, **stayed, "bin": ("lrwxrwxrwx", *before["bin"][1:])}
+
+
+def check_read_only(name, sketch, choices):
+    """Makes each combination of the choices read-only."""
+    for n, chosen in enumerate(itertools.product(*[("", choice) for choice in choices])):
+        root = f"{name}{n}"
+        draw(root, sketch)
+        for folder in " ".join(chosen).split():
+            os.chmod(f"{root}/{folder}", 0o555)
+        before = access(root)
+        convert(root, 0, NO_RIGHTS)
+        assert access(root) == expected_after(before), (chosen, access(root))
+
+
+def check_attributes():
+    """Setting an ACL sets the mode too, and a read-only folder then takes no more attributes."""
+    anyone = 0xFFFFFFFF
+    rules = [(1, anyone), (2, 1234), (4, anyone), (16, anyone), (32, anyone)]
+    acl = struct.pack("<I", 2) + b"".join(struct.pack("<HHI", tag, 5, who) for tag, who in rules)
+    attributes = {"user.label": b"kept", "system.posix_acl_access": acl}
+    draw("acl", "bin/ro/x = x")
+    try:
+        for name, value in attributes.items():
+            os.setxattr("acl/bin/ro", name, value)
+    except OSError as error:
+        if error.errno == errno.ENOTSUP:
+            return
+        raise
+    convert("acl", 0, NO_RIGHTS)
+    moved = "acl/usr/bin/ro"
+    assert {name: os.getxattr(moved, name) for name in attributes} == attributes
+
+
+def check_unreadable():
+    draw("unreadable", "bin/x = x, secret/")
+    before = access("unreadable")
+    os.chmod("unreadable/secret", 0)
+    convert("unreadable", 2, NO_RIGHTS)
+    os.chmod("unreadable/secret", 0o755)
+    assert access("unreadable") == before
+
+
+os.umask(0o022)
+try:
+    check_modes_are_enforced()
+    check_read_only(
+        "merged",
+        "bin/x = x, bin/ro/deep/y = y, bin/d/a -> gone, usr/bin/d/a = a, etc/up -> /bin/../etc",
+        ["bin usr/bin", "bin/ro", "bin/ro/deep", "bin/d usr/bin/d", "etc"],
+    )
+    check_read_only("new", "bin/ro/x = x, usr/", ["bin", "bin/ro", "usr"])
+    check_attributes()
+    check_unreadable()
+finally:
+    subprocess.run(["chmod", "-R", "u+rwX", "."], check=True)
