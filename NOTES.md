@@ -42,6 +42,8 @@
 - The link that replaces an old folder is relative, and belongs to that folder's owner.
 - A read-only folder that a conversion changes or moves is writable by its owner until the run is
   over. If the run is killed, the next one makes it read-only again, from a list in /.foldroot-work.
+- A read-only ROOT is marked by its mode instead, so 555 is 5755 during a run, and a ROOT that's
+  found as 5755 ends up as 555. One that has a special bit, or that others can write in, isn't opened.
 - Runs on one tree take turns, by a lock on its root.
 - If a check on the disk fails, the conversion is undone and /.foldroot-work is kept, since another
   program's files may be in it. It blocks later runs until someone removes it.

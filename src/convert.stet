@@ -56,6 +56,7 @@ pub fn carry_out(root: io.Folder, plan: Plan, before: Tree, prints: Fingerprints
 fn tidy_up(root: io.Folder) {
   read_only.close(root)
   work.remove(root)
+  read_only.close_root(root)
 }
 
 // A run that was killed may have left steps that aren't synced. They have to be, before we build on
@@ -63,11 +64,13 @@ fn tidy_up(root: io.Folder) {
 fn clear_leftovers(root: io.Folder, before: Tree) {
   if not root.exists(work.folder) { return }
   root.sync_all(before.folders.keys().map(path => "{below_root(path)}") + [work.folder])
+  read_only.open_root(root)
   tidy_up(root)
 }
 
 // Whatever needs room or special rights happens here, before the tree is touched.
 fn prepare(root: io.Folder, plan: Plan, before: Tree) -> List<List<Ready>> {
+  read_only.open_root(root)
   work.create(root)
   var phases = List<List<Ready>>(), unsynced: List<Text> = [work.folder], count = 0
   var to_open = Set<Closed>()
@@ -122,14 +125,17 @@ fn back_out(root: io.Folder, phases: [List<Ready>], cause: Cause) -> State {
     if is_kept { work.keep(root) }
     undo(root, phases)
     read_only.close(root)
+    if not is_kept {
+      work.remove(root) catch e { Log.line("foldroot: couldn't remove the work folder: {e}") }
+    }
+
+    read_only.close_root(root)
   } catch e {
     Log.line("foldroot: couldn't undo the conversion: {e}")
     return :partly_done
   }
 
-  if is_kept { return :set_aside }
-  work.remove(root) catch e { Log.line("foldroot: couldn't remove the work folder: {e}") }
-  :unchanged
+  if is_kept { :set_aside } else { :unchanged }
 }
 
 // Wherever this stops, the tree is in a state that the conversion passed through on its way.

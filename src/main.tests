@@ -181,13 +181,13 @@ fn read_only_now() -> List<Text> { main_host().run_function(() => on_disk.read_o
 
 // Between them, the steps add to, remove from, bring in and take out a read-only folder.
 const guarded = "bin/d/a -> gone, bin/ro/x = x, etc/e -> /bin/../f, f = f, usr/bin/d/a = a"
-const guarded_folders: List<Text> = ["bin", "bin/d", "bin/ro", "etc", "usr/bin", "usr/bin/d"]
+const guarded_folders: List<Text> = ["", "bin", "bin/d", "bin/ro", "etc", "usr/bin", "usr/bin/d"]
 
 test "whatever fails, a second run leaves the read-only folders read-only" with scenarios {
   set_time_limit(120s)
   with_tree(guarded, () => {
     make_read_only(guarded_folders)
-    afterward: List<Text> = ["etc", "usr/bin", "usr/bin/d", "usr/bin/ro"]
+    afterward: List<Text> = ["", "etc", "usr/bin", "usr/bin/d", "usr/bin/ro"]
     first = simulate(() => run_command("root bin usr/bin"))
     if first.exit_code == 0 { expect read_only_now() == afterward }
     if first.stdout.contains("as it was") { expect read_only_now() == guarded_folders }
@@ -202,11 +202,11 @@ test "whatever fails, a second run leaves the read-only folders read-only" with 
 
 test "a conversion that's undone closes the folders that it opened" with scenarios {
   with_tree("bin/ro/x = x, usr/bin/", () => {
-    make_read_only(["bin", "bin/ro", "usr/bin"])
+    make_read_only(["", "bin", "bin/ro", "usr/bin"])
     main_host().edit_disk(disk => { disk.supports_swaps = false })
     expect run_command("root bin usr/bin").stdout.ends_with("failed: the tree is as it was\n")
     expect tree_now() == "bin/ro/x = x, usr/bin/"
-    expect read_only_now() == ["bin", "bin/ro", "usr/bin"]
+    expect read_only_now() == ["", "bin", "bin/ro", "usr/bin"]
   })
 }
 

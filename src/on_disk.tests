@@ -41,12 +41,9 @@ pub fn read() -> Text {
   items.sorted().join(", ")
 }
 
-// Returns the folders whose mode is 555, sorted, apart from any in the work folder.
+// Returns the folders whose mode is 555, sorted, apart from any in the work folder. The root is "".
 pub fn read_only_folders() -> List<Text> {
   root = io.Folder.open_to_read("root")
-  root
-    .walk(enter: below => below != ".foldroot-work")
-    .map(entry => entry.name)
-    .filter(path => file_details.metadata_in(root, path)?.mode == 0o555)
-    .sorted()
+  below = root.walk(enter: path => path != ".foldroot-work").map(entry => entry.name)
+  (below + [""]).filter(path => file_details.metadata_in(root, path)?.mode == 0o555).sorted()
 }

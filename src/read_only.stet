@@ -71,3 +71,22 @@ pub fn close(root: io.Folder) {
   root.sync_all(unsynced)
   root.remove(list_path)
 }
+
+// The root has to be opened before it can hold a list, so it's marked in its own mode instead, by
+// the setuid and sticky bits. Neither has a use on a folder that only its owner can write in.
+const root_mark = 0o5000 | owner_may_write
+const special_and_write_bits = 0o7222
+
+pub fn open_root(root: io.Folder) {
+  mode = file_details.metadata_of(root).mode
+  if (mode & special_and_write_bits) == 0 {
+    file_details.set_metadata(root, mode: mode | root_mark)
+  }
+}
+
+pub fn close_root(root: io.Folder) {
+  mode = file_details.metadata_of(root).mode
+  if (mode & special_and_write_bits) != root_mark { return }
+  file_details.set_metadata(root, mode: mode & ~root_mark)
+  root.sync()
+}

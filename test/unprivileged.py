@@ -65,9 +65,9 @@ try:
     check_read_only(
         "merged",
         "bin/x = x, bin/ro/deep/y = y, bin/d/a -> gone, usr/bin/d/a = a, etc/up -> /bin/../etc",
-        ["bin usr/bin", "bin/ro", "bin/ro/deep", "bin/d usr/bin/d", "etc"],
+        [".", "bin usr/bin", "bin/ro", "bin/ro/deep", "bin/d usr/bin/d", "etc"],
     )
-    check_read_only("new", "bin/ro/x = x, usr/", ["bin", "bin/ro", "usr"])
+    check_read_only("new", "bin/ro/x = x, usr/", [".", "bin", "bin/ro", "usr"])
     check_attributes()
     check_unreadable()
 finally:
