@@ -210,6 +210,67 @@ test "a conversion that's undone closes the folders that it opened" with scenari
   })
 }
 
+fn give(path: Str, user: Int, group: Int) {
+  main_host().run_function(() => {
+    file_details.set_metadata(io.Folder.open_to_edit("root"), path, user: user, group: group)
+  })
+}
+
+fn owner_of(path: Str) -> (Int, Int)? {
+  main_host().run_function(() => {
+    details = file_details.metadata_in(io.Folder.open_to_read("root"), path) else return none
+    (details.user, details.group)
+  })
+}
+
+test "a different owner or group blocks a merge, until both sides have it" with scenarios {
+  path = each("bin", "bin/d", "bin/f")
+  (user, group) = each((7, 0), (0, 7))
+  drawn = "bin/d/, bin/f = same, usr/bin/d/, usr/bin/f = same"
+  with_tree(drawn, () => {
+    give(path, user, group)
+    expect run_command("root bin usr/bin") == CommandResult {
+      exit_code: 1,
+      stdout: """
+        blocker: /usr/{path} and /{path} want one name, but their modes, owners or groups differ
+        blocked: 1 blocker, and nothing was changed
+
+        """,
+    }
+
+    expect tree_now() == drawn
+
+    give("usr/{path}", user, group)
+    expect run_command("root bin usr/bin").exit_code == 0
+    expect owner_of("usr/{path}") == (user, group)
+  })
+}
+
+// Each entry after a conversion, and the entry before it whose owner and group it has to have.
+const heirs: List<(Text, Text)> = [
+  ("bin", "bin"),
+  ("etc", "etc"),
+  ("etc/detour", "etc/detour"),
+  ("usr", "bin"),
+  ("usr/bin", "bin"),
+  ("usr/bin/d", "bin/d"),
+  ("usr/bin/d/f", "bin/d/f"),
+  ("usr/bin/same", "bin/same"),
+  ("usr/bin/up", "bin/up"),
+]
+
+test "whatever a conversion makes gets the owner of what it stands for" with scenarios {
+  with_tree("bin/d/f = f, bin/same -> d, bin/up -> ../etc, etc/detour -> /bin/../etc", () => {
+    originals = Set.of(heirs.map(((_, original)) => original)).keys()
+    for n, original in originals { give(original, 100 + n, 200 + n) }
+    owners = heirs.map(((_, original)) => owner_of(original))
+
+    expect run_command("root bin usr/bin").exit_code == 0
+    expect heirs.map(((heir, _)) => owner_of(heir)) == owners
+    expect not owners.has(none)
+  })
+}
+
 test "a file that another program writes during a conversion isn't lost" with scenarios {
   set_time_limit(120s)
   name = each("new", "a")

@@ -62,10 +62,15 @@ pub fn close(root: io.Folder) {
     // It may not have arrived yet, or have gone with a legacy folder.
     at = below_root(path)
     found = file_details.metadata_in(root, at) catch io.Error { reason: :link, .. } { none }
-    if found is some(details) and details.kind is :folder {
+    details = found else continue
+    if details.kind is not :folder { continue }
+
+    // One that wasn't opened is left alone, for the sake of its setgid bit.
+    if (details.mode & owner_may_write) != 0 {
       file_details.set_metadata(root, at, mode: details.mode & ~owner_may_write)
-      unsynced.push(at)
     }
+
+    unsynced.push(at)
   }
 
   root.sync_all(unsynced)
