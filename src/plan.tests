@@ -1,5 +1,6 @@
 import random
 import ./audit { Fault }
+import ./model
 import ./sketch { pairs_of, tree_of }
 import ./tangles
 
@@ -116,18 +117,38 @@ test "the rehearsal blocks a conversion that would break a path" {
   }
 }
 
-// Stops after each step, with each phase in a random order, as a power cut may leave it.
-fn check_tangle(before: Tree, pairs: Str, edit rng: random.Rng) {
-  first = plan_for(before, pairs) catch Blocked { blockers } {
-    // The rehearsal is a safety net, which a tree this small should never need.
-    if blockers.any(blocker => blocker is :would_break(_)) {
-      panic("a bad draft for {pairs} in {sketch.of(before)}")
-    }
+// A tree is blocked for just what the model finds wrong with it, and every clash is reported.
+fn expect_deserved(before: Tree, pairs: Str, blockers: [Blocker]) {
+  scene = "{pairs} in {sketch.of(before)} has the blockers {blockers}"
 
+  // The rehearsal is a safety net, which a tree this small should never need.
+  if blockers.any(blocker => blocker is :would_break(_)) { panic("a bad draft: {scene}") }
+
+  moves = model.moves_of(before, pairs_of(pairs)) else {
+    if blockers.all(blocker => blocker is :conflict(_, _, _)) { panic("bad pairs passed: {scene}") }
     return
   }
 
-  file_paths = tangles.file_paths(before)
+  clashes = model.clashes(before, moves)
+  var unreported = clashes.map(((path, _)) => model.final_name(moves, path))
+  for blocker in blockers {
+    :conflict(first, second, _) = blocker else panic("good pairs were refused: {scene}")
+    if not clashes.has((first, second)) { panic("{first} and {second} don't clash: {scene}") }
+    unreported.retain(name => name != model.final_name(moves, first))
+  }
+
+  if not unreported.is_empty() { panic("some of {clashes} were missed: {scene}") }
+}
+
+// Stops after each step, with each phase in a random order, as a power cut may leave it.
+fn check_tangle(before: Tree, pairs: Str, edit rng: random.Rng) {
+  first = plan_for(before, pairs) catch Blocked { blockers } {
+    expect not blockers.is_empty()
+    return expect_deserved(before, pairs, blockers)
+  }
+
+  expect_deserved(before, pairs, [])
+  file_paths = model.file_paths(before)
   is_seamless = not has_crossed_folder_links(before, pairs)
   var staged = copy before
   for phase in first.steps.by_phase {
@@ -152,7 +173,9 @@ fn check_tangle(before: Tree, pairs: Str, edit rng: random.Rng) {
 
 fn expect_kept(before: Tree, file_paths: [(Text, Int)], after: Tree, scene: Str) {
   for (path, inode) in file_paths {
-    if tangles.reached_file(after, path) != inode { panic("{path} is broken by {scene}") }
+    if model.reached(after, path) != model.Reached.file(inode) {
+      panic("{path} is broken by {scene}")
+    }
   }
 
   // Midway, a path through a link to a folder may reach a real file by way of a link to it.
@@ -177,4 +200,12 @@ fn has_crossed_folder_links(before: Tree, pairs: Str) -> Bool {
 test "in a random tangle, each step keeps every path, and a second run can finish" (seed: u64) {
   var rng = random.new(seed)
   for pairs in tangles.pair_choices { check_tangle(tangles.random_tree(edit rng), pairs, edit rng) }
+}
+
+test "every way for three entries to want one name gets the model's verdict" {
+  shapes: List<Text> = [" = 1", " = 2", "/", "/b = 1", "/b = 2", " -> gone", " -> .", " -> /c"]
+  links: List<Text> = [" -> /bin/a", " -> /lib/a", " -> /usr/bin/a"]
+  var drawn = "c = 1", rng = random.new(0)
+  for path in ["bin/a", "lib/a", "usr/bin/a"] { drawn.add(", {path}{each(shapes + links)}") }
+  check_tangle(tree_of(drawn), "bin usr/bin, lib usr/bin", edit rng)
 }

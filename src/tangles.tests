@@ -1,4 +1,4 @@
-// Random trees whose links are tangled together, and a plain model of what their paths reach.
+// Random trees whose links are tangled together.
 import random
 import ./paths
 import ./sketch
@@ -55,42 +55,4 @@ fn random_target(edit rng: random.Rng, folder: Str, known: [Text]) -> Text {
   }
 
   target
-}
-
-// The model shares nothing with the program's resolver. As the kernel does, it splices each link's
-// target into the names that are left. Returns the file's inode, if the path reaches a file.
-pub fn reached_file(staged: Tree, path: Str) -> Int? {
-  var left: List<Text> = path.split('/').map(name => "{name}").reversed()
-  var here = List<Text>(), hops = 0
-  while left.pop() is some(name) {
-    if name == ".." { _ = here.pop() }
-    if name is "" | "." | ".." { continue }
-    match try staged.entry(here.map(part => "/{part}").join(""), name) {
-      :folder(_) => here.push(name)
-      :file(file) => return if left.is_empty() { file.inode } else { none }
-      :link(target) => {
-        hops += 1
-        if hops > 40 { return none }
-        if target.starts_with("/") { here.clear() }
-        for part in target.split('/').list().reversed() { left.push(part) }
-      }
-    }
-  }
-
-  none
-}
-
-// Every path of up to `depth` names that reaches a file, with that file.
-pub fn file_paths(staged: Tree, depth: Int = 4, start: Str = "") -> List<(Text, Int)> {
-  var found = List<(Text, Int)>()
-  for name in ["a", "b", "c", "bin", "lib", "usr", "etc"] {
-    path = "{start}/{name}"
-    if reached_file(staged, path) is some(inode) {
-      found.push((path, inode))
-    } else if depth > 1 and staged.resolve(path).end is :folder(_) {
-      found.append(file_paths(staged, depth - 1, path))
-    }
-  }
-
-  found
 }

@@ -4,23 +4,21 @@
 openat2 with RESOLVE_IN_ROOT resolves links as a chroot would, so this shares nothing with the
 program's own resolver.
 """
-import ctypes, errno, os, random, shutil, stat, struct, subprocess, sys
+import collections, ctypes, errno, os, random, re, shutil, stat, struct, subprocess, sys
+
+sys.dont_write_bytecode = True
+from disk import access, skip
 
 SYS_OPENAT2, RESOLVE_IN_ROOT = 437, 0x10
 NAMES = ["a", "b", "c"]
 TOPS = ["bin", "lib", "usr/bin", "usr/lib", "etc"]
 PAIRS = ["bin usr/bin", "bin usr/bin lib usr/lib", "bin usr/bin lib usr/lib usr/lib usr/bin"]
 libc = ctypes.CDLL(None, use_errno=True)
-
-
-def skip(reason):
-    with open(os.environ["SKIP_FILE"], "w") as file:
-        file.write(reason)
-    sys.exit(0)
+File = collections.namedtuple("File", "contents mode")
 
 
 def reach(root, path):
-    """Returns a file's bytes, "folder", or None if the path leads nowhere."""
+    """Returns a File, a folder's inode, or None if the path leads nowhere."""
     how = struct.pack("QQQ", os.O_RDONLY, 0, RESOLVE_IN_ROOT)
     while True:
         fd = libc.syscall(SYS_OPENAT2, root, path.encode(), how, ctypes.c_size_t(len(how)))
@@ -35,7 +33,8 @@ def reach(root, path):
         if error != errno.EAGAIN:
             raise OSError(error, os.strerror(error), path)
     try:
-        return "folder" if stat.S_ISDIR(os.fstat(fd).st_mode) else os.read(fd, 100)
+        found = os.fstat(fd)
+        return found.st_ino if stat.S_ISDIR(found.st_mode) else File(os.read(fd, 100), found.st_mode)
     finally:
         os.close(fd)
 
@@ -44,7 +43,7 @@ def file_paths(root, start="", depth=4):
     for name in NAMES + ["bin", "lib", "usr", "etc"]:
         path = f"{start}/{name}"
         reached = reach(root, path)
-        if isinstance(reached, bytes):
+        if isinstance(reached, File):
             yield path, reached
         elif reached and depth > 1:
             yield from file_paths(root, path, depth - 1)
@@ -77,19 +76,63 @@ def listing():
     return subprocess.check_output(["ls", "-AliR", "--full-time", "root"], text=True)
 
 
-def check_random_tree(seed):
+def vary_modes(rng):
+    for path in sorted(access("root")):
+        if path.split("/")[-1] in NAMES and not os.path.islink(f"root/{path}"):
+            os.chmod(f"root/{path}", rng.choice([0o755, 0o700]))
+
+
+def final_name(path, pairs):
+    for old, new in zip(pairs[::2], pairs[1::2]):
+        if f"{path}/".startswith(f"{old}/"):
+            return final_name(new + path[len(old):], pairs)
+    return path
+
+
+def find_clashes(root, pairs):
+    """Returns every two entries that would end up with one name, but lead to different things."""
+    entries = access("root")
+    by_inode = {os.lstat(f"root/{path}").st_ino: path for path in entries}
+    real_folders = {path: was for path, was in entries.items() if was[0].startswith("d")}
+    ends = {
+        path: end if isinstance(end, File) else final_name(by_inode[end], pairs)
+        for path in entries
+        if (end := reach(root, path))
+    }
+    return {
+        (a, b)
+        for facts in [ends, real_folders]
+        for a in facts
+        for b in facts
+        if facts[a] != facts[b] and final_name(a, pairs) == final_name(b, pairs)
+    }
+
+
+def check_blockers(report, clashes, pairs, scene):
+    """Each blocker is a real clash, and there's one for each name that has a clash."""
+    named = re.findall(r"^blocker: /(\S+) and /(\S+) want one name", report, re.MULTILINE)
+    assert len(named) == report.count("blocker: ") and set(named) <= clashes, scene
+    names = {final_name(path, pairs) for path, _ in clashes}
+    assert sorted(final_name(path, pairs) for path, _ in named) == sorted(names), scene
+
+
+def check_random_tree(seed, has_varied_modes):
     """Returns whether the tree was converted."""
     rng = random.Random(seed)
     make_tree(rng)
+    if has_varied_modes:
+        vary_modes(rng)
     pairs = rng.choice(PAIRS).split()
     root = os.open("root", os.O_RDONLY)
     reached, before = dict(file_paths(root)), listing()
+    clashes = find_clashes(root, pairs)
     real_files = [f"{top}/{name}" for top in TOPS for name in NAMES if is_real_file(f"{top}/{name}")]
 
     run = subprocess.run([os.environ["PROGRAM"], "root", *pairs], capture_output=True, text=True)
     scene = f"seed {seed}, {pairs}:\n{before}\n{run.stdout}{run.stderr}"
-    if run.returncode == 1:
-        assert "want one name" in run.stdout and listing() == before, scene
+    if clashes:
+        assert run.returncode == 1 and listing() == before, scene
+        check_blockers(run.stdout, clashes, pairs, scene)
     else:
         assert run.returncode == 0, scene
         assert all(os.path.islink(f"root/{legacy}") for legacy in pairs[::2]), scene
@@ -118,6 +161,7 @@ def check_attributes():
     assert os.getxattr("root/usr/lib/new", "user.label") == b"kept"
 
 
-converted = sum(check_random_tree(seed) for seed in range(300))
-assert 100 <= converted <= 200, f"{converted} of 300 trees were converted, so one outcome is barely tried"
+for has_varied_modes in [False, True]:
+    converted = sum(check_random_tree(seed, has_varied_modes) for seed in range(300))
+    assert 100 <= converted <= 200, f"{converted} of 300 trees were converted, so one outcome is barely tried"
 check_attributes()

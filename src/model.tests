@@ -1,0 +1,114 @@
+// A plain model of what a tree's paths reach, and of what should block its conversion. It only
+// looks entries up, and shares nothing with the program's resolver, layout or contests.
+import ./layout { Fold }
+import ./tree { Tree }
+
+pub type Reached = folder(path: Text) | file(inode: Int)
+
+fn joined(names: [Text]) -> Text { names.map(name => "/{name}").join("") }
+
+// As the kernel does, this splices each link's target into the names that are left.
+pub fn reached(staged: Tree, path: Str) -> Reached? {
+  var left: List<Text> = path.split('/').map(name => "{name}").reversed()
+  var here = List<Text>(), hops = 0
+  while left.pop() is some(name) {
+    if name == ".." { _ = here.pop() }
+    if name is "" | "." | ".." { continue }
+    match try staged.entry(joined(here), name) {
+      :folder(_) => here.push(name)
+      :file(file) => return if left.is_empty() { Reached.file(file.inode) } else { none }
+      :link(target) => {
+        hops += 1
+        if hops > 40 { return none }
+        if target.starts_with("/") { here.clear() }
+        for part in target.split('/').list().reversed() { left.push(part) }
+      }
+    }
+  }
+
+  Reached.folder(joined(here))
+}
+
+// Every path of up to `depth` names that reaches a file, with that file.
+pub fn file_paths(staged: Tree, depth: Int = 4, start: Str = "") -> List<(Text, Int)> {
+  var found = List<(Text, Int)>()
+  for name in ["a", "b", "c", "bin", "lib", "usr", "etc"] {
+    path = "{start}/{name}"
+    match reached(staged, path) else continue {
+      :file(inode) => found.push((path, inode))
+      :folder(_) => if depth > 1 { found.append(file_paths(staged, depth - 1, path)) }
+    }
+  }
+
+  found
+}
+
+fn is_inside(path: Str, folder: Str) -> Bool { "{path}/".starts_with("{folder}/") }
+
+// Returns where `path` ends up, or none if it would never stop moving.
+pub fn final_name(moves: [Fold], path: Str) -> Text? {
+  var name: Text = path
+  for _ in 0..10 {
+    move = moves.first_where(move => is_inside(name, move.legacy)) else return name
+    name = "{move.home}{name[move.legacy.size..]}"
+  }
+
+  none
+}
+
+// Returns the real folders that a random tangle's pairs mean, or none if NOTES.md refuses them.
+pub fn moves_of(staged: Tree, pairs: [Fold]) -> List<Fold>? {
+  var moves = List<Fold>(), linked = List<Fold>()
+  for pair in pairs {
+    if staged.at(pair.legacy) is some(:link(_)) {
+      linked.push(pair)
+    } else {
+      moves.push(Fold { ..pair, home: real_home(staged, pair) })
+    }
+  }
+
+  for move in moves {
+    home = try final_name(moves, move.home)
+    if moves.any(other => is_inside(other.legacy, home)) { return none }
+  }
+
+  for pair in linked {
+    some(:folder(target)) = reached(staged, pair.legacy) else return none
+    if final_name(moves, target) != final_name(moves, real_home(staged, pair)) { return none }
+  }
+
+  moves
+}
+
+fn real_home(staged: Tree, pair: Fold) -> Text {
+  if reached(staged, pair.home) is some(:folder(real)) and real != pair.legacy { return real }
+  (parent, some(name)) = pair.home.cut_last('/') else panic("a path begins with a slash")
+  if reached(staged, parent) is some(:folder(real)) { "{real}/{name}" } else { pair.home }
+}
+
+// Returns every two entries that would end up with one name, but lead to different things.
+pub fn clashes(staged: Tree, moves: [Fold]) -> List<(Text, Text)> {
+  var live = List<(Text, Reached)>(), found = List<(Text, Text)>()
+  for folder, entries in staged.folders {
+    for name, _ in entries {
+      path = "{folder}/{name}"
+      live.push(
+        (
+          path,
+          match reached(staged, path) else continue {
+            :file(inode) => :file(inode)
+            :folder(real) => :folder(final_name(moves, real) else panic("the moves make sense"))
+          },
+        )
+      )
+    }
+  }
+
+  for (a, a_end) in live {
+    for (b, b_end) in live {
+      if a_end != b_end and final_name(moves, a) == final_name(moves, b) { found.push((a, b)) }
+    }
+  }
+
+  found
+}
