@@ -17,7 +17,8 @@
 4. A dry run, or a blocked one, changes nothing.
 5. Links are resolved inside the staged tree, and nothing outside it is read or changed.
 6. A run that fails or is interrupted loses nothing, and running it again finishes the job.
-7. Success is reported only after the old paths have been checked on the disk.
+7. Success is reported only after the old paths have been checked on the disk, and each old folder
+   has been seen there to be a link to its new one.
 
 ## Other rules
 - Every path keeps working while a conversion is under way or interrupted, with one exception. If a

@@ -11,6 +11,7 @@ pub table Harm     | message: Str {
   lost             | "no longer reaches anything"
   changed          | "reaches something different"
   replaced_by_link | "is a link instead of a real file"
+  not_folded       | "isn't a link to its new folder"
 }
 
 pub data Fault { path: Text, harm: Harm }

@@ -3,6 +3,7 @@ import file_details
 import io
 import ./audit { Fault }
 import ./fingerprints { Fingerprints }
+import ./goal { Goal }
 import ./paths { below_root }
 import ./plan { Plan }
 import ./read_only { Closed }
@@ -27,19 +28,25 @@ pub data Stopped { cause: Cause, state: State }
 data Ready { path: Text, action: Action, slot: Text, inode: Int? }
 
 pub fn carry_out(root: io.Folder, plan: Plan, before: Tree, prints: Fingerprints) {
-  claim if succeeds { check returned _ }
+  claim if succeeds {
+    any check(_, goal, original, _) returned _ { goal == plan.goal and identical(original, before) }
+  }
+
+  // No step is taken once the check has begun, and a conversion that succeeds has undone none.
+  claim before Ready.apply(_, _) { not check called }
+  claim if succeeds { Ready.revert never called }
 
   clear_leftovers(root, before) catch e { fail Stopped { cause: :disk(e), state: :unchanged } }
 
   var phases = List<List<Ready>>()
   {
-    if not plan.folds.is_empty() { phases = prepare(root, plan, before) }
+    if not plan.goal.folds.is_empty() { phases = prepare(root, plan, before) }
     for phase in phases {
       for step in phase { step.apply(root) }
       sync(root, phase)
     }
 
-    check(root, before, prints)
+    check(root, plan.goal, before, prints)
     if not phases.is_empty() { check_taken_out(root, before, phases) }
   } catch failure {
     cause: Cause = match failure {
@@ -167,11 +174,17 @@ fn sync(root: io.Folder, phase: [Ready]) {
   root.sync_all(folders.keys())
 }
 
-// Reads the whole tree again, and trusts nothing that the plan said.
-fn check(root: io.Folder, before: Tree, prints: Fingerprints) {
-  claim if succeeds { audit.faults returned [] }
+// Reads the whole tree again, and trusts none of the plan's steps.
+fn check(root: io.Folder, goal: Goal, before: Tree, prints: Fingerprints) {
+  claim if succeeds {
+    any scan.whole_tree(_) returned scanned {
+      audit.faults(before, scanned.tree, prints).is_empty()
+        and goal.unmet(before, scanned.tree).is_empty()
+    }
+  }
 
-  faults = audit.faults(before, scan.whole_tree(root).tree, prints)
+  after = scan.whole_tree(root).tree
+  faults = audit.faults(before, after, prints) + goal.unmet(before, after)
   if not faults.is_empty() { fail Cause.failed_check(faults) }
 }
 

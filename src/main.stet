@@ -62,6 +62,8 @@ fn run(options: Options, pairs: [Fold]) {
   ]
   claim if options.dry_run { convert.carry_out never called }
   claim before convert.carry_out(_, carried, _, _) { plan.make returned carried }
+  claim before convert.carry_out(_, carried, _, _) { carried.goal.pairs == pairs }
+  claim before report.done(_, _) { convert.carry_out returned _ }
   claim if succeeds and not options.dry_run { convert.carry_out returned _ }
 
   path = options.root.path()
@@ -81,6 +83,8 @@ fn run(options: Options, pairs: [Fold]) {
 }
 
 fn main() -> u8 {
+  claim if run called { (result == 0) == (run returned _) }
+
   options = cli.read<Options>("foldroot") catch e { return cli.report(e) }
   pairs = pairs_of(options.folders) catch e { return cli.report(e) }
   run(options, pairs) catch failure {

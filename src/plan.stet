@@ -4,6 +4,7 @@ import ./contests { Contest }
 import ./draft { Draft }
 import ./findings { Blocker, Findings, Note }
 import ./fingerprints { Fingerprints }
+import ./goal { Goal }
 import ./layout { Fold, Layout }
 import ./paths
 import ./steps { Steps }
@@ -11,6 +12,7 @@ import ./tree { Entry, File, Tree }
 
 // All that can be worked out without reading a file.
 pub type Survey {
+  pub readonly goal: Goal,
   layout: Layout,
   start: Draft,
   straightened: Tree,
@@ -19,11 +21,20 @@ pub type Survey {
 }
 
 pub fn survey(before: Tree, pairs: [Fold]) -> Survey {
+  claim result.goal.pairs == pairs
+
   var found = Findings {}
   folds = layout.of(before, pairs, edit found)
   start = draft.straightening(before, folds)
   straightened = start.steps.rehearse(before)
-  Survey { contests: contests.all(straightened, folds), layout: folds, start, straightened, found }
+  Survey {
+    goal: Goal { pairs, folds: folds.folds },
+    contests: contests.all(straightened, folds),
+    layout: folds,
+    start,
+    straightened,
+    found,
+  }
 }
 
 pub fn Survey.files_to_read(self) -> List<(Text, File)> {
@@ -32,7 +43,7 @@ pub fn Survey.files_to_read(self) -> List<(Text, File)> {
 
 // Only `make` builds one, so whoever holds a Plan holds steps that passed their rehearsal.
 pub type Plan {
-  pub readonly folds: List<Fold>,
+  pub readonly goal: Goal,
   pub readonly steps: Steps,
   pub readonly notes: List<Note>,
   pub readonly moved: Int,
@@ -49,6 +60,11 @@ pub fn make(before: Tree, survey: Survey, prints: Fingerprints) -> Plan {
     audit.faults(before, result.steps.rehearse(before), prints).is_empty()
   }
 
+  claim if succeeds {
+    result.goal == survey.goal
+      and survey.goal.unmet(before, result.steps.rehearse(before)).is_empty()
+  }
+
   blockers = survey.found.blockers + survey.blocked_homes() + survey.conflicts(prints)
   if not blockers.is_empty() { fail Blocked { blockers } }
 
@@ -56,13 +72,14 @@ pub fn make(before: Tree, survey: Survey, prints: Fingerprints) -> Plan {
   self_pointing = survey.self_pointing(finished.steps.rehearse(before))
   if not self_pointing.is_empty() { finished = survey.draft(self_pointing) }
 
-  faults = audit.faults(before, finished.steps.rehearse(before), prints)
+  after = finished.steps.rehearse(before)
+  faults = audit.faults(before, after, prints) + survey.goal.unmet(before, after)
   if not faults.is_empty() {
     fail Blocked { blockers: faults.map(fault => :would_break(fault)) }
   }
 
   Plan {
-    folds: survey.layout.folds,
+    goal: survey.goal,
     steps: finished.steps,
     notes: survey.found.notes + finished.notes,
     moved: finished.moved,

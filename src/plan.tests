@@ -162,7 +162,7 @@ fn check_tangle(before: Tree, pairs: Str, edit rng: random.Rng) {
       finished = second.steps.rehearse(staged)
       expect_kept(before, file_paths, finished, "a second run of {scene}")
       expect audit.faults(before, finished, Fingerprints {}) == []
-      expect first.folds.all(fold => finished.at(fold.legacy) is some(:link(_)))
+      expect first.goal.folds.all(fold => finished.at(fold.legacy) is some(:link(_)))
     }
   }
 

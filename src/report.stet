@@ -62,12 +62,12 @@ fn note_line(note: Note) -> Text {
 }
 
 fn plan_lines(plan: Plan) -> List<Text> {
-  plan.folds.map(fold => "fold: {shown(fold.legacy)} into {shown(fold.home)}")
+  plan.goal.folds.map(fold => "fold: {shown(fold.legacy)} into {shown(fold.home)}")
     + plan.notes.map(note => note_line(note))
 }
 
 fn totals(plan: Plan, before: Tree) -> Text {
-  folds = plan.folds.size.with_noun("folder", "folders")
+  folds = plan.goal.folds.size.with_noun("folder", "folders")
   moved = plan.moved.with_noun("entry", "entries")
   "{folds} folded, {moved} moved, {before.size().with_noun("old path", "old paths")} checked"
 }

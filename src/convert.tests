@@ -1,0 +1,45 @@
+import system { FakeDisk }
+import unix { FileControl, FileInfo }
+import ./on_disk
+import ./sketch { pairs_of }
+
+with Fs, Disk, FileInfo, FileControl = FakeDisk.new()
+
+const no_prints = Fingerprints {}
+
+fn plan_for(before: Tree) -> Plan {
+  plan.make(before, plan.survey(before, pairs_of("bin usr/bin")), no_prints)
+}
+
+test "the check on the disk refuses a tree that was never converted" {
+  root = on_disk.write("bin/a = 1, usr/bin/")
+  before = scan.whole_tree(root).tree
+  expect check(root, plan_for(before).goal, before, no_prints) fails Cause(:failed_check([
+    Fault { path: "/bin", harm: :not_folded },
+  ]))
+}
+
+test "the check on the disk refuses a converted tree that has lost a file" {
+  root = on_disk.write("bin/a = 1, usr/bin/")
+  before = scan.whole_tree(root).tree
+  approved = plan_for(before)
+  carry_out(root, approved, before, no_prints)
+  expect check(root, approved.goal, before, no_prints) succeeds
+
+  root.remove("usr/bin/a")
+  expect check(root, approved.goal, before, no_prints) fails Cause(:failed_check([
+    Fault { path: "/bin/a", harm: :lost },
+  ]))
+}
+
+test "a conversion is undone if the disk only says that it made the link" {
+  root = on_disk.write("bin/a = 1, usr/bin/")
+  before = scan.whole_tree(root).tree
+  FileControl.swap_in.answer_next(:done)
+  expect carry_out(root, plan_for(before), before, no_prints) fails Stopped {
+    cause: :failed_check([Fault { path: "/bin", harm: :not_folded }]),
+    state: :set_aside,
+  }
+
+  expect scan.whole_tree(root).tree == before
+}

@@ -1,0 +1,62 @@
+// What a conversion has to achieve. The audit only says that no path came to harm, which is also
+// true of a tree that was never touched.
+import ./audit { Fault }
+import ./layout { Fold }
+import ./paths
+import ./tree { Tree }
+
+// The pairs as the user gave them, and the real folders that they were taken to mean.
+pub data Goal { pairs: List<Fold>, folds: List<Fold> }
+
+// Returns a fault for each old folder that isn't a link to its new one in `after`.
+pub fn Goal.unmet(self, before: Tree, after: Tree) -> List<Fault> {
+  claim if result.is_empty() {
+    every fold in @folds {
+      after.at(fold.legacy) is some(:link(_))
+        and after.resolve(fold.legacy).end is :folder(reached)
+        and reached == fold.home
+    }
+  }
+
+  // This one holds even if a pair was left out of the folds.
+  claim if result.is_empty() {
+    every pair in @pairs { is_honored(before, after, pair) }
+  }
+
+  var missed = @folds.filter(fold => not is_folded(after, fold))
+  if missed.is_empty() {
+    missed = @pairs.filter(pair => not is_honored(before, after, pair))
+  }
+
+  missed.map(fold => Fault { path: fold.legacy, harm: :not_folded })
+}
+
+fn is_folded(after: Tree, fold: Fold) -> Bool {
+  after.at(fold.legacy) is some(:link(_)) and after.resolve(fold.legacy).end == :folder(fold.home)
+}
+
+fn is_honored(before: Tree, after: Tree, pair: Fold) -> Bool {
+  claim if result and before.resolve(pair.legacy).end is :folder(_) {
+    if after.resolve(pair.home).end.exists() {
+      after.resolve(pair.legacy).end == after.resolve(pair.home).end
+    } else {
+      after.resolve(paths.parent(pair.legacy)).end is :folder(folder)
+        and after.entry(folder, paths.name(pair.legacy)) is some(:link(_))
+    }
+  }
+
+  if before.resolve(pair.legacy).end is not :folder(_) { return true }
+
+  // A new folder isn't made if it's missing, and a later pair sends its entries on.
+  home = after.resolve(pair.home).end
+  if home.exists() {
+    after.resolve(pair.legacy).end == home
+  } else {
+    ends_in_link(after, pair.legacy)
+  }
+}
+
+fn ends_in_link(staged: Tree, path: Str) -> Bool {
+  staged.resolve(paths.parent(path)).end is :folder(folder)
+    and staged.entry(folder, paths.name(path)) is some(:link(_))
+}
