@@ -19,10 +19,12 @@ pub data Fault { path: Text, harm: Harm }
 // Returns the paths of `before` that have come to harm in `after`.
 pub fn faults(before: Tree, after: Tree, prints: Fingerprints) -> List<Fault> {
   claim if result.is_empty() {
-    compare(routes_of(before), routes_of(after), prints).is_empty()
+    every names: [Text] {
+      is_kept(last_route(before, "", names), last_route(after, "", names), prints)
+    }
   }
 
-  var found = compare(routes_of(before), routes_of(after), prints)
+  var found = compare(before, after, prints)
   if not found.is_empty() { return found }
 
   // `compare` resolves one name at a time, but Linux limits the links in a whole path, and a folded
@@ -39,33 +41,41 @@ pub fn faults(before: Tree, after: Tree, prints: Fingerprints) -> List<Fault> {
 // Where one name in a folder leads.
 data Route { end: End, is_link: Bool }
 
-data Routes { folders: Map<Text, Map<Text, Route>> }
-
-fn routes_of(staged: Tree) -> Routes {
-  var routes = Routes { folders: Map() }
-  for folder, entries in staged.folders {
-    var by_name = Map<Text, Route>()
-    for name, entry in entries {
-      by_name[name] = Route { end: staged.resolve(name, folder).end, is_link: entry is :link(_) }
-    }
-
-    routes.folders[folder] = by_name
+fn route_of(staged: Tree, folder: Str, name: Str) -> Route? {
+  // Every entry has a route, and only a link's depends on the resolver.
+  claim match staged.entry(folder, name) {
+    none => result is none
+    some(:file(file)) => result is some(route)
+      and not route.is_link
+      and route.end is :file(_, reached)
+      and reached == file
+    some(:folder(_)) => result is some(route)
+      and not route.is_link
+      and route.end is :folder(reached)
+      and reached == "{folder}/{name}"
+    some(:link(_)) =>
+      result is some(route) and route.is_link and route.end == staged.resolve(name, folder).end
   }
 
-  routes
-}
+  entry = try staged.entry(folder, name)
+  end: End = match entry {
+    :file(file) => :file(paths.join(folder, name), file)
+    :folder(_) => :folder(paths.join(folder, name))
+    :link(_) => staged.resolve(name, folder).end
+  }
 
-fn Routes.get(self, folder: Str, name: Str) -> read Route? { (try @folders.get(folder)).get(name) }
+  Route { end, is_link: entry is :link(_) }
+}
 
 // The folders that one path gets to in the two trees.
 data Pair { before: Text, after: Text }
 
 // The route that is taken by the last of `names`, starting in `folder`.
-spec fn last_route(routes: Routes, folder: Str, names: [Text]) -> Route? {
+spec fn last_route(staged: Tree, folder: Str, names: [Text]) -> Route? {
   first = try names.first()
-  route = try routes.get(folder, first)
+  route = try route_of(staged, folder, first)
   if names.size == 1 { return route }
-  if route.end is :folder(next) { last_route(routes, next, names[1..]) } else { none }
+  if route.end is :folder(next) { last_route(staged, next, names[1..]) } else { none }
 }
 
 // If a path reached a file, it reaches the same one or a copy, and if it was a real file, it's not
@@ -81,7 +91,7 @@ spec fn is_kept(was: Route?, now: Route?, prints: Fingerprints) -> Bool {
   }
 }
 
-fn compare(before: Routes, after: Routes, prints: Fingerprints) -> List<Fault> {
+fn compare(before: Tree, after: Tree, prints: Fingerprints) -> List<Fault> {
   claim if result.is_empty() {
     every names: [Text] {
       is_kept(last_route(before, "", names), last_route(after, "", names), prints)
@@ -106,7 +116,7 @@ fn compare(before: Routes, after: Routes, prints: Fingerprints) -> List<Fault> {
 }
 
 // Returns each pair of folders that some path gets to, with the shortest such path.
-fn reachable_pairs(before: Routes, after: Routes) -> Map<Pair, Text> {
+fn reachable_pairs(before: Tree, after: Tree) -> Map<Pair, Text> {
   claim result.has(Pair { before: "", after: "" })
 
   top = Pair { before: paths.root, after: paths.root }
@@ -114,9 +124,10 @@ fn reachable_pairs(before: Routes, after: Routes) -> Map<Pair, Text> {
   pairs[top] = paths.root
   waiting.push_back((top, paths.root))
   while waiting.pop_front() is some((pair, via)) {
-    for name, route in before.folders.get(pair.before) else continue {
-      :folder(was) = route.end else continue
-      some(Route { end: :folder(now), .. }) = after.get(pair.after, name) else continue
+    for name, entry in before.folders.get(pair.before) else continue {
+      if entry is :file(_) { continue }
+      some(Route { end: :folder(was), .. }) = route_of(before, pair.before, name) else continue
+      some(Route { end: :folder(now), .. }) = route_of(after, pair.after, name) else continue
       next = Pair { before: was, after: now }
       if not pairs.has(next) {
         pairs[next] = paths.join(via, name)
@@ -129,8 +140,8 @@ fn reachable_pairs(before: Routes, after: Routes) -> Map<Pair, Text> {
 }
 
 fn faults_in(
-  before: Routes,
-  after: Routes,
+  before: Tree,
+  after: Tree,
   pairs: Map<Pair, Text>,
   pair: Pair,
   via: Str,
@@ -139,8 +150,9 @@ fn faults_in(
   claim if result.is_empty() { is_sound(before, after, pairs, pair, prints) }
 
   var found = List<Fault>()
-  for name, route in before.folders.get(pair.before) else return found {
-    if harm_to(route, after.get(pair.after, name), pairs, prints) is some(harm) {
+  for name, _ in before.folders.get(pair.before) else return found {
+    was = route_of(before, pair.before, name)
+    if harm_to(was, route_of(after, pair.after, name), pairs, prints) is some(harm) {
       found.push(Fault { path: paths.join(via, name), harm })
     }
   }
@@ -148,7 +160,8 @@ fn faults_in(
   found
 }
 
-fn harm_to(was: Route, now: read Route?, pairs: Map<Pair, Text>, prints: Fingerprints) -> Harm? {
+fn harm_to(earlier: Route?, now: Route?, pairs: Map<Pair, Text>, prints: Fingerprints) -> Harm? {
+  was = earlier else return none
   if not was.end.exists() { return none }
   route = now else return :lost
   if not route.end.exists() { return :lost }
@@ -167,22 +180,23 @@ fn harm_to(was: Route, now: read Route?, pairs: Map<Pair, Text>, prints: Fingerp
 
 // No name in this pair of folders comes to harm.
 spec fn is_sound(
-  before: Routes,
-  after: Routes,
+  before: Tree,
+  after: Tree,
   pairs: Map<Pair, Text>,
   pair: Pair,
   prints: Fingerprints,
 ) -> Bool {
   by_name = before.folders.get(pair.before) else return true
-  every name, route in by_name {
-    harm_to(route, after.get(pair.after, name), pairs, prints) is none
+  every name, _ in by_name {
+    harm_to(route_of(before, pair.before, name), route_of(after, pair.after, name), pairs, prints)
+      is none
   }
 }
 
 // From a sound pair, a name leads to another sound pair, so a path of any length is kept.
 proof fn sound_pairs_keep(
-  before: Routes,
-  after: Routes,
+  before: Tree,
+  after: Tree,
   pairs: Map<Pair, Text>,
   pair: Pair,
   names: [Text],
@@ -196,8 +210,8 @@ proof fn sound_pairs_keep(
   )
 
   if names.size > 1
-      and before.get(pair.before, names[0]) is some(Route { end: :folder(was), .. })
-      and after.get(pair.after, names[0]) is some(Route { end: :folder(now), .. }) {
+      and route_of(before, pair.before, names[0]) is some(Route { end: :folder(was), .. })
+      and route_of(after, pair.after, names[0]) is some(Route { end: :folder(now), .. }) {
     sound_pairs_keep(before, after, pairs, Pair { before: was, after: now }, names[1..], prints)
   }
 }
