@@ -11,27 +11,83 @@ pub data Rival { path: Text, entry: Entry, end: End, hops: Int }
 // already there, it comes first.
 pub data Contest { path: Text, rivals: List<Rival> } where not rivals.is_empty()
 
+// The entry at `path` is called `name` already, or would be afterward.
+pub spec fn wants(layout: Layout, path: Str, name: Str) -> Bool {
+  path == name or (layout.new_name(path) is some(moved) and moved == name)
+}
+
+// The rivals are just the entries of the tree that want this name.
+pub spec fn Contest.is_exact(self, staged: Tree, layout: Layout) -> Bool {
+  (every path: Text {
+    if rival_at(staged, path) is some(rival) and wants(layout, path, @path) { @rivals.has(rival) }
+  })
+    and every rival in @rivals {
+      rival_at(staged, rival.path) == rival and wants(layout, rival.path, @path)
+    }
+}
+
+// Each name that an entry moves to has a contest, which leaves out no rival.
+pub spec fn are_complete(contests: [Contest], staged: Tree, layout: Layout) -> Bool {
+  (every contest in contests { contest.is_exact(staged, layout) }) and every path: Text {
+    if staged.at(path) is not none and layout.new_name(path) is some(name) {
+      any contest in contests { contest.path == name }
+    }
+  }
+}
+
 // Returns a contest for each name that an entry moves to. A folder comes before what is in it.
 pub fn all(staged: Tree, layout: Layout) -> List<Contest> {
-  var sources = Map<Text, List<Text>>()
-  for fold in layout.folds {
-    sources.get_or_insert(fold.home, []).push(fold.legacy)
-    staged.each_below(fold.legacy, (path, _) => {
-      sources.get_or_insert(layout.home_of(path), []).push(path)
-    })
-  }
+  claim are_complete(result, staged, layout)
 
   var contests = List<Contest>()
-  for path, arriving in sources {
-    rivals = ([path] + arriving).filter_map(source => rival_at(staged, source))
-    contests.push(Contest { path, rivals })
+  for name, arriving in arrivals(staged, layout) {
+    contests.push(contest_for(staged, layout, name, arriving))
   }
 
   contests.sort_by(contest => contest.path[..])
   contests
 }
 
-fn rival_at(staged: Tree, path: Str) -> Rival? {
+// Returns the paths of the entries that move, by the names that they move to.
+fn arrivals(staged: Tree, layout: Layout) -> Map<Text, List<Text>> {
+  claim every path: Text {
+    if staged.at(path) is not none and layout.new_name(path) is some(name) {
+      result.get(name) is some(arriving) and arriving.has(path)
+    }
+  }
+
+  claim every name, arriving in result {
+    every path in arriving { layout.new_name(path) == name }
+  }
+
+  var by_name = Map<Text, List<Text>>()
+  for path in staged.entry_paths() {
+    if layout.new_name(path) is some(name) { by_name.get_or_insert(name, []).push(path) }
+  }
+
+  by_name
+}
+
+fn contest_for(staged: Tree, layout: Layout, name: Str, arriving: [Text]) -> Contest {
+  proved require every path: Text {
+    if staged.at(path) is not none and layout.new_name(path) == name { arriving.has(path) }
+  }
+
+  proved require every path in arriving { layout.new_name(path) == name }
+  claim result.path == name and result.is_exact(staged, layout)
+
+  // They are in the order of the pairs, since a tie goes to the first.
+  var sources = arriving.sorted_by(path => layout.position_of(path))
+  sources.insert(0, name)
+  Contest { path: name, rivals: sources.filter_map(source => rival_at(staged, source)) }
+}
+
+pub fn rival_at(staged: Tree, path: Str) -> Rival? {
+  claim (result is none) == (staged.at(path) is none)
+  claim if result is some(rival) {
+    rival.path == path and staged.at(path) == rival.entry and rival.end == staged.resolve(path).end
+  }
+
   entry = try staged.at(path)
   resolution = staged.resolve(path)
   Rival { path, entry, end: resolution.end, hops: resolution.hops }
@@ -65,6 +121,15 @@ pub fn Contest.files_to_read(self) -> List<(Text, File)> {
   files.filter(((_, file)) => {
     file.is_regular and files.any(((_, other)) => other != file and other.size == file.size)
   })
+}
+
+// The entry at `a` moves to a name that the one at `b` wants, and they lead to different files.
+pub spec fn clash(staged: Tree, layout: Layout, prints: Fingerprints, a: Str, b: Str) -> Bool {
+  layout.new_name(a) is some(name)
+    and wants(layout, b, name)
+    and rival_at(staged, a) is some(Rival { end: :file(_, first), .. })
+    and rival_at(staged, b) is some(Rival { end: :file(_, second), .. })
+    and not prints.are_same(first, second)
 }
 
 // No two of the rivals lead to different files.

@@ -32,6 +32,10 @@ test "a tie goes to the entry that's in place" {
   expect verdict("bin/x -> ., usr/bin/x -> .") == "/usr/bin/x"
 }
 
+test "a tie between two legacy folders goes to the one that was named first" {
+  expect verdict(each("bin/x = 1, sbin/x = 1", "sbin/x = 1, bin/x = 1")) == "/bin/x"
+}
+
 test "a link that leads nowhere gives way" {
   expect verdict("f = 1, g -> f, bin/x -> /g, usr/bin/x -> gone") == "/bin/x"
 }

@@ -10,13 +10,29 @@ pub data Fold { legacy: Text, home: Text }
 // within another one, or within a home, or holds one.
 pub type Layout { pub readonly folds: List<Fold> }
 
-// Returns where `path` is after the conversion.
-pub fn Layout.home_of(self, path: Str) -> Text {
-  fold = fold_holding(@folds, path) else return path
+// Returns where `path` moves to, or none if it stays.
+pub fn Layout.new_name(self, path: Str) -> Text? {
+  claim (result is none) == every fold in @folds { not paths.is_within(path, fold.legacy) }
+  claim if result is some(name) {
+    any fold in @folds {
+      paths.is_within(path, fold.legacy)
+        and name.bytes == fold.home.bytes + path.bytes[fold.legacy.size..]
+    }
+  }
+
+  fold = try fold_holding(@folds, path)
   paths.rebase(path, fold.legacy, fold.home)
 }
 
+// Returns where `path` is after the conversion.
+pub fn Layout.home_of(self, path: Str) -> Text { @new_name(path) else path }
+
 pub fn Layout.moves(self, path: Str) -> Bool { fold_holding(@folds, path) is not none }
+
+// Returns which of the folds moves `path`.
+pub fn Layout.position_of(self, path: Str) -> Int {
+  @folds.find_where(fold => paths.is_within(path, fold.legacy)) else panic("the path moves")
+}
 
 fn fold_holding(folds: [Fold], path: Str) -> read Fold? {
   folds.first_where(fold => paths.is_within(path, fold.legacy))

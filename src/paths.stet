@@ -28,6 +28,8 @@ pub fn names(path: Str) -> List<Str> { path.split('/').filter(part => not part.i
 
 // Whether `path` is `folder` itself or something below it.
 pub fn is_within(path: Str, folder: Str) -> Bool {
+  claim result == (path == folder or (path.starts_with(folder) and path.get(folder.size) == '/'))
+
   path.strip_prefix(folder) is some(rest) and (rest.is_empty() or rest.starts_with("/"))
 }
 

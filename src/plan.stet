@@ -19,6 +19,8 @@ pub type Survey {
   pub readonly contests: List<Contest>,
   found: Findings,
 }
+  claim contests.are_complete(@contests, @straightened, @layout)
+  claim @goal.folds == @layout.folds
 
 pub fn survey(before: Tree, pairs: [Fold]) -> Survey {
   claim result.goal.pairs == pairs
@@ -54,6 +56,15 @@ pub data Blocked { blockers: List<Blocker> }
 pub fn make(before: Tree, survey: Survey, prints: Fingerprints) -> Plan {
   claim if succeeds {
     every contest in survey.contests { contest.has_one_file(prints) }
+  }
+
+  // No entry anywhere in the tree moves to a name that's wanted for a different file.
+  claim if succeeds {
+    every a: Text {
+      every b: Text {
+        not contests.clash(survey.straightened, survey.layout, prints, a, b)
+      }
+    }
   }
 
   claim if succeeds {

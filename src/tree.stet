@@ -31,7 +31,31 @@ pub fn Tree.entry(self, folder: Str, name: Str) -> read Entry? {
 }
 
 // Returns the entry at a path, without following any link.
-pub fn Tree.at(self, path: Str) -> read Entry? { @entry(paths.parent(path), paths.name(path)) }
+pub fn Tree.at(self, path: Str) -> read Entry? {
+  (folder, name) = path.cut_last('/')
+  @entry(folder, try name)
+}
+
+pub fn Tree.entry_paths(self) -> List<Text> {
+  claim every path: Text {
+    if @at(path) is not none { result.has(path) }
+  }
+
+  var found = List<Text>()
+  for folder, entries in @folders {
+    invariant every done, inside in @folders {
+      _rest.has(done) or every name, _ in inside { found.has("{done}/{name}") }
+    }
+
+    found.append(entries.keys().map(name => paths.join(folder, name)))
+  }
+
+  prove every path: Text {
+    if path.cut_last('/') is (folder, some(name)) { path == "{folder}/{name}" }
+  }
+
+  found
+}
 
 pub fn Tree.is_folder(self, path: Str) -> Bool { @folders.has(path) }
 
