@@ -116,6 +116,17 @@ fn Rival.rank(self) -> (Bool, Bool, Int) { (@entry is :link(_), not @end.exists(
 
 // The files whose digests `blocker` needs. Those of different sizes differ without being read.
 pub fn Contest.files_to_read(self) -> List<(Text, File)> {
+  // Two copies are never taken for different files just because one wasn't read.
+  claim every a in @rivals {
+    every b in @rivals {
+      if a.end is :file(path, file) and b.end is :file(_, other) {
+        if file.is_regular and file != other and file.size == other.size {
+          result.has((path, file))
+        }
+      }
+    }
+  }
+
   files =
     @rivals.filter_map(rival => if rival.end is :file(path, file) { (path, file) } else { none })
   files.filter(((_, file)) => {
@@ -141,9 +152,29 @@ pub spec fn Contest.has_one_file(self, prints: Fingerprints) -> Bool {
   }
 }
 
+// Two rivals can share a name if one is a dead link, or they lead to one file or its copies, or to
+// folders that become one and, if both are real, have the same mode and owner.
+pub spec fn can_share(a: Rival, b: Rival, layout: Layout, prints: Fingerprints) -> Bool {
+  if a.entry is :folder(first) and b.entry is :folder(second) and first != second { return false }
+  match (a.end, b.end) {
+    (:file(_, first), :file(_, second)) => prints.are_same(first, second)
+    (:folder(first), :folder(second)) =>
+      (layout.new_name(first) else first) == (layout.new_name(second) else second)
+    (:file(_, _), :folder(_)) | (:folder(_), :file(_, _)) => false
+    else => true
+  }
+}
+
 // Returns why the rivals can't share the name, if they can't.
 pub fn Contest.blocker(self, layout: Layout, prints: Fingerprints) -> Blocker? {
   claim if result is none { @has_one_file(prints) }
+  claim if result is some(blocker) {
+    blocker is :conflict(first, second, _) and any a in @rivals {
+      any b in @rivals {
+        a.path == first and b.path == second and not can_share(a, b, layout, prints)
+      }
+    }
+  }
 
   for a in @rivals {
     for b in @rivals {

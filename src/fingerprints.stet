@@ -12,6 +12,9 @@ pub fn Fingerprints.are_same(self, a: File, b: File) -> Bool {
   claim if a == b { result }
   claim if result { a.access == b.access }
   claim if result and a != b { @digests.has(a) and @digests.get(a) == @digests.get(b) }
+  claim if a.access == b.access and @digests.has(a) and @digests.get(a) == @digests.get(b) {
+    result
+  }
 
   if a == b { return true }
   digest = @digests.get(a) else return false

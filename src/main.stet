@@ -83,7 +83,7 @@ fn run(options: Options, pairs: [Fold]) {
 }
 
 fn main() -> u8 {
-  claim if run called { (result == 0) == (run returned _) }
+  claim if run called { (result == 0) == (run returned _) } else { cli.report returned result }
 
   options = cli.read<Options>("foldroot") catch e { return cli.report(e) }
   pairs = pairs_of(options.folders) catch e { return cli.report(e) }

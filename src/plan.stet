@@ -124,6 +124,18 @@ fn Survey.conflicts(self, prints: Fingerprints) -> List<Blocker> {
     every contest in @contests { contest.has_one_file(prints) }
   }
 
+  // Each conflict names two entries of the tree that want one name, and can't share it.
+  claim every blocker in result {
+    blocker is :conflict(first, second, _)
+      and contests.rival_at(@straightened, first) is some(a)
+      and contests.rival_at(@straightened, second) is some(b)
+      and not contests.can_share(a, b, @layout, prints)
+      and any contest in @contests {
+        contests.wants(@layout, first, contest.path)
+          and contests.wants(@layout, second, contest.path)
+      }
+  }
+
   @contests.filter_map(contest => contest.blocker(@layout, prints))
 }
 
