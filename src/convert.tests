@@ -43,3 +43,38 @@ test "a conversion is undone if the disk only says that it made the link" {
 
   expect scan.whole_tree(root).tree == before
 }
+
+test "a link that another program has made since the scan isn't destroyed" {
+  root = on_disk.write("bin/a = 1, usr/bin/")
+  before = scan.whole_tree(root).tree
+  _ = on_disk.write("bin/late -> a")
+  expect carry_out(root, plan_for(before), before, no_prints) fails Stopped {
+    cause: :changed_meanwhile("/bin/late"),
+    state: :set_aside,
+  }
+
+  expect scan.whole_tree(root).tree.at("/bin/late") == :link("a")
+}
+
+test "a conversion that's set aside closes the folders that it opened" {
+  root = on_disk.write("bin/d/, usr/bin/")
+  closed: List<Text> = ["", "bin", "usr/bin"]
+  for folder in closed { file_details.set_metadata(root, folder, mode: 0o555) }
+  before = scan.whole_tree(root).tree
+  root.save("bin/d/late", "late")
+  expect carry_out(root, plan_for(before), before, no_prints) fails Stopped {
+    cause: :changed_meanwhile("/bin/d/late"),
+    state: :set_aside,
+  }
+
+  expect on_disk.read_only_folders() == closed
+}
+
+fn folder_with(mode: Int) -> Entry { :folder(tree.Access { ..sketch.usual, mode }) }
+
+test "a folder that was taken out may differ only in having been opened" {
+  scanned = folder_with(0o555)
+  expect is_expected(folder_with(0o755), scanned, true)
+  expect not is_expected(folder_with(0o755), scanned, false)
+  expect not is_expected(folder_with(0o700), scanned, true)
+}

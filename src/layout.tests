@@ -45,7 +45,7 @@ test "an absent legacy folder isn't made just to be another pair's home" {
 test "pairs that make no sense are blockers" {
   expect blockers("bin = 1", "bin usr/bin") == [:not_a_folder("/bin")]
   expect blockers("bin/, usr = 1", "bin usr/bin") == [:not_a_folder("/usr")]
-  expect blockers("bin -> opt, opt/, usr/bin/", "bin usr/bin")
+  expect blockers("bin -> {each("opt", "gone", "f")}, opt/, f = 1, usr/bin/", "bin usr/bin")
     == [:link_elsewhere("/bin", "/usr/bin")]
   expect blockers("bin/", each("bin bin", "bin bin/x")) == [:into_itself("/bin")]
   expect blockers("bin/, usr -> .", "bin usr/bin") == [:into_itself("/bin")]

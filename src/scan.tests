@@ -33,12 +33,33 @@ test "what a run left in the work folder is passed over, but anything else there
   expect whole_tree(on_disk.write(".foldroot-work/mine = text")).blockers == [:work_folder_taken]
 }
 
+test "a file or a link that has the work folder's name is a blocker" {
+  root = on_disk.write(each(".foldroot-work = text", ".foldroot-work -> empty, empty/"))
+  expect whole_tree(root).blockers == [:work_folder_taken]
+}
+
 test "copies have the same bytes and the same extended attributes" {
   root = on_disk.write("a = one, b = one, c = two")
   expect are_copies(root, "/a", "/b") and not are_copies(root, "/a", "/c")
 
   expect FileControl.set_attribute(root.open_to_write("b").handle, "user.x", "y") == :done
   expect not are_copies(root, "/a", "/b")
+}
+
+test "the values of extended attributes count, and their order doesn't" {
+  root = on_disk.write("a = one, b = one, c = one")
+  for (file, name, value) in [
+    ("a", "user.x", "1"),
+    ("a", "user.y", "2"),
+    ("b", "user.y", "2"),
+    ("b", "user.x", "1"),
+    ("c", "user.x", "2"),
+    ("c", "user.y", "1"),
+  ] {
+    expect FileControl.set_attribute(root.open_to_write(file).handle, name, value) == :done
+  }
+
+  expect are_copies(root, "/a", "/b") and not are_copies(root, "/a", "/c")
 }
 
 test "a file that has changed since the scan gets no digest" {

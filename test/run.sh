@@ -26,6 +26,24 @@ chmod u+s setuid/bin/su
 expect_exit 1 setuid bin usr/bin
 expect_text out 'their modes, owners or groups differ'
 
+# One byte makes two large files different, wherever it is.
+mkdir -p large/bin large/usr/bin
+head -c 3000000 /dev/zero > large/usr/bin/data
+for at in 0 1500001 2999999; do
+  cp large/usr/bin/data large/bin/data
+  printf x | dd of=large/bin/data bs=1 seek=$at conv=notrunc status=none
+  expect_exit 1 large bin usr/bin
+  expect_text out 'they are different files'
+done
+cp large/usr/bin/data large/bin/data
+expect_exit 0 large bin usr/bin
+
+# Two pipes are never copies, and aren't read to find out.
+mkdir -p pipes/bin pipes/usr/bin
+mkfifo pipes/bin/pipe pipes/usr/bin/pipe
+expect_exit 1 pipes bin usr/bin
+expect_text out 'they are different files'
+
 # Whatever moves keeps its inode or, for a folder, its mode and time. Names needn't be UTF-8.
 odd=$(printf 'a\377\nb')
 mkdir -p kept/bin/private kept/usr/bin
@@ -37,10 +55,11 @@ mkfifo kept/bin/pipe
 ln -s "../bin/$odd" kept/bin/to-odd
 ln -s su kept/bin/to-su
 chmod 2750 kept/bin/private
-touch -d 2001-02-03 kept/bin/private
+ln -s ../usr kept/bin/rewritten
+touch -h -d 2001-02-03 kept/bin/private kept/bin/rewritten
 describe() {
   (cd kept/bin && stat -c '%n %i %h %a %u %g %Y' su pipe to-su private/also-su)
-  stat -c '%a %u %g %Y' kept/bin/private
+  stat -c '%a %u %g %Y' kept/bin/private kept/bin/rewritten
   cat kept/bin/to-odd
 }
 describe > before
