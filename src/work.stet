@@ -13,7 +13,25 @@ pub const folder: Str = below_root(paths.work_folder)
 
 pub fn slot(number: Int) -> Text { "{folder}/{paths.slot_prefix}{number}" }
 
-pub fn create(root: io.Folder) { root.make_folders(folder, mode: 0o700) }
+const default_acl: Str = "system.posix_acl_default"
+
+pub fn create(root: io.Folder) {
+  root.make_folders(folder, mode: 0o700)
+
+  // A default ACL from the root limits that mode, and would pass to each folder that's built here.
+  // Setting an empty one removes it.
+  made = as_file(root, folder)
+  if scan.attributes_of(made).any(((name, _)) => name == default_acl) {
+    file_details.set_metadata(made, mode: 0o700)
+    if FileControl.set_attribute(made.handle, default_acl, "") is :failed(reason) {
+      fail made.error(reason)
+    }
+  }
+}
+
+fn as_file(root: io.Folder, path: Str) -> io.File {
+  io.File.of(root.subfolder(path).into_handle(), root.name_of(path))
+}
 
 // A work folder with anything but slots in it blocks later runs, so they can't remove it.
 pub fn keep(root: io.Folder) {
@@ -93,7 +111,7 @@ fn make_link(root: io.Folder, at: Str, target: Str, origin: Str) {
 }
 
 fn copy_attributes_and_times(root: io.Folder, from: Str, to: Str) {
-  original = io.File.of(root.subfolder(from).into_handle(), root.name_of(from))
+  original = as_file(root, from)
   made = root.subfolder(to)
 
   // An ACL goes last, since it sets the mode too, and a read-only folder takes no more attributes.

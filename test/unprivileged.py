@@ -32,7 +32,7 @@ def check_read_only(name, sketch, choices):
 
 
 def check_attributes():
-    """Setting an ACL sets the mode too, and a read-only folder then takes no more attributes."""
+    """A read-only folder keeps its ACL and its other attributes, and inherits none from the root."""
     anyone = 0xFFFFFFFF
     rules = [(1, anyone), (2, 1234), (4, anyone), (16, anyone), (32, anyone)]
     acl = struct.pack("<I", 2) + b"".join(struct.pack("<HHI", tag, 5, who) for tag, who in rules)
@@ -41,11 +41,14 @@ def check_attributes():
     try:
         for name, value in attributes.items():
             os.setxattr("acl/bin/ro", name, value)
+        os.setxattr("acl", "system.posix_acl_default", acl)
     except OSError as error:
         if error.errno == errno.ENOTSUP:
             return
         raise
+    names = {path: sorted(os.listxattr(f"acl/{path}")) for path in ["bin", "bin/ro"]}
     convert("acl", 0, NO_RIGHTS)
+    assert {path: sorted(os.listxattr(f"acl/usr/{path}")) for path in names} == names
     moved = "acl/usr/bin/ro"
     assert {name: os.getxattr(moved, name) for name in attributes} == attributes
 
