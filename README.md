@@ -39,25 +39,47 @@ is killed or loses power, run it again.
 
 The tree has to be on one file system that has hard links and can exchange two names, such as ext4,
 with nothing mounted inside it. Run it as root or as the tree's owner, while nothing else writes there.
-A tree of a million entries took 25 seconds and 1.5 GB of memory. NOTES.md has the finer rules.
+An owner who isn't root can convert read-only folders too, but has to be able to read every folder.
+If an entry would have to be made for another user, or a group that they aren't in, the run fails and
+changes nothing.
+
+A tree of a million entries took 20 seconds and 1 GB of memory. NOTES.md has the finer rules.
 
 ## What's proved
+The proofs are about the tree as it was read into memory. They take as given where each link leads,
+and each file's digest.
 - **The check misses no path.** If it passes, every path that reached a file, however many links to
-  folders it goes through, reaches that file or a copy with the same digest, mode and owner, and a
-  real file hasn't become a link. This takes as given where each single name leads.
-- **Different files block the conversion.** No plan is made if two of the entries found to compete
-  for a name lead to different files. A link never wins a name from a real entry.
+  folders it goes through, reaches that file or a copy with the same digest, mode, owner and group,
+  and a real file hasn't become a link. Linux's limit on the links in a whole path is left out.
+- **The check passes only a converted tree.** Each folder that the plan folds is a link to its new
+  one. In each pair whose OLD led to a folder, OLD leads where NEW does, or is a link if there's no
+  NEW, as when a later pair sends its entries on.
+- **Different files block the conversion.** No plan is made if any two entries of the tree would get
+  one name and lead to different files. This is proved of the tree once detours such as `/bin/../etc`
+  have been cut out of its links, and for the real folders that the pairs were taken to mean.
+- **A conflict is deserved.** In that same tree, each conflict that's found names two entries that
+  would get one name. They lead to different files, to a file and a folder, or to folders that don't
+  merge, or they are folders whose modes, owners or groups differ.
+- **A link never wins a name from a real entry.**
 - **Nothing is changed without a plan,** and nothing in a dry run.
 
 ## What's checked on every run
-That a plan keeps every path isn't proved. The check above runs on its rehearsal, and again on the
-disk, and it's proved that a conversion can't succeed without passing both. It knows a file by its
-inode, size, time, mode and owner, and reads only the files that compete for a name.
+That a plan keeps every path and folds every folder isn't proved. The check above runs on its
+rehearsal, and again on the disk after the last step, and it's proved that a conversion can't exit
+with 0 without passing both. It knows a file by its inode, size, time, mode and owner, and reads only
+the files that compete for a name. It doesn't look at the modes or owners of folders and links.
 
 ## What's only tested
-- Reading the tree, resolving a name, finding the entries that compete, and hashing them.
-- That a tree with no conflict is converted. Random tangles of links are compared with a plain model,
-  and on a real disk with the kernel's own `RESOLVE_IN_ROOT`.
-- That a kill, a power cut or a failing disk loses nothing, on a simulated disk, and that two runs at
-  once take turns.
+- Reading the tree, following a link, cutting out detours, finding the folders that the pairs mean,
+  hashing files, and the words of the report.
+- That a tree with no conflict is converted, and that the other blockers are deserved. For random
+  tangles of links, a plain model works out which blockers there should be and what each path should
+  reach. On a real disk, a script does so with the kernel's own `RESOLVE_IN_ROOT`.
+- That folders and links get the right modes, owners, times and attributes. On a real disk, the test
+  with several owners is skipped unless it's run as root.
+- That the tree's owner needs no special rights, on a real disk. If root runs that test, the program
+  runs with all of root's capabilities dropped.
+- That a kill, a power cut or a failing disk loses nothing, and that read-only folders are read-only
+  again after a second run. That's on a simulated disk, apart from one kill, and so are mounts,
+  another program's writes, and two runs at once.
 - That nothing outside ROOT is touched, which the runtime also enforces.
