@@ -61,7 +61,15 @@ fn arrivals(staged: Tree, layout: Layout) -> Map<Text, List<Text>> {
   }
 
   var by_name = Map<Text, List<Text>>()
-  for path in staged.entry_paths() {
+  entry_paths = staged.entry_paths()
+  for at, path in entry_paths {
+    // Each path so far that moves is listed under its new name.
+    invariant every done in entry_paths[..at] {
+      if layout.new_name(done) is some(name) {
+        by_name.get(name) is some(arriving) and arriving.has(done)
+      }
+    }
+
     if layout.new_name(path) is some(name) { by_name.get_or_insert(name, []).push(path) }
   }
 

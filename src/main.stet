@@ -66,6 +66,15 @@ fn run(options: Options, pairs: [Fold]) {
   claim before report.done(_, _) { convert.carry_out returned _ }
   claim if succeeds and not options.dry_run { convert.carry_out returned _ }
 
+  // It's the tree that was read that's surveyed, and that the outcome is compared with.
+  claim before plan.survey(staged, _) {
+    last scan.whole_tree returned seen and identical(seen.tree, staged)
+  }
+
+  claim before convert.carry_out(_, _, staged, _) {
+    last scan.whole_tree returned seen and identical(seen.tree, staged) and seen.blockers.is_empty()
+  }
+
   path = options.root.path()
   root = if options.dry_run { io.Folder.open_to_read(path) } else { io.Folder.open_to_edit(path) }
   _lock = root.lock(shared: options.dry_run)

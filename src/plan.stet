@@ -24,6 +24,7 @@ pub type Survey {
 
 pub fn survey(before: Tree, pairs: [Fold]) -> Survey {
   claim result.goal.pairs == pairs
+  claim identical(result.straightened, result.start.steps.rehearse(before))
 
   var found = Findings {}
   folds = layout.of(before, pairs, edit found)
