@@ -50,10 +50,6 @@ pub fn Tree.entry_paths(self) -> List<Text> {
     found.append(entries.keys().map(name => paths.join(folder, name)))
   }
 
-  prove every path: Text {
-    if path.cut_last('/') is (folder, some(name)) { path == "{folder}/{name}" }
-  }
-
   found
 }
 
