@@ -86,6 +86,14 @@ fn real_home(staged: Tree, pair: Fold) -> Text {
   if reached(staged, parent) is some(:folder(real)) { "{real}/{name}" } else { pair.home }
 }
 
+// Whether a new folder would be below `name`, which a file or a link wants for itself.
+pub fn is_in_the_way(staged: Tree, moves: [Fold], name: Str) -> Bool {
+  moves.any(move => final_name(moves, move.home) is some(home) and home.starts_with("{name}/"))
+    and staged.folders.any((folder, entries) => entries.any((last, entry) => {
+      entry is not :folder(_) and final_name(moves, "{folder}/{last}") == name
+    }))
+}
+
 // Returns every two entries that would end up with one name, but lead to different things.
 pub fn clashes(staged: Tree, moves: [Fold]) -> List<(Text, Text)> {
   var live = List<(Text, Reached)>(), found = List<(Text, Text)>()

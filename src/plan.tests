@@ -132,6 +132,7 @@ fn expect_deserved(before: Tree, pairs: Str, blockers: [Blocker]) {
   clashes = model.clashes(before, moves)
   var unreported = clashes.map(((path, _)) => model.final_name(moves, path))
   for blocker in blockers {
+    if blocker is :not_a_folder(name) and model.is_in_the_way(before, moves, name) { continue }
     :conflict(first, second, _) = blocker else panic("good pairs were refused: {scene}")
     if not clashes.has((first, second)) { panic("{first} and {second} don't clash: {scene}") }
     unreported.retain(name => name != model.final_name(moves, first))
@@ -200,6 +201,12 @@ fn has_crossed_folder_links(before: Tree, pairs: Str) -> Bool {
 test "in a random tangle, each step keeps every path, and a second run can finish" (seed: u64) {
   var rng = random.new(seed)
   for pairs in tangles.pair_choices { check_tangle(tangles.random_tree(edit rng), pairs, edit rng) }
+}
+
+test "the model agrees that a file in a home's way is a blocker" {
+  var rng = random.new(0)
+  drawn = "bin/, lib/c/b/, usr/lib/a -> /lib/c/b, usr/lib/c = 1"
+  check_tangle(tree_of(drawn), "bin usr/lib/a, lib usr/lib", edit rng)
 }
 
 test "every way for three entries to want one name gets the model's verdict" {
