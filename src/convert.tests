@@ -56,6 +56,29 @@ test "a link that another program has made since the scan isn't destroyed" {
   expect scan.whole_tree(root).tree.at("/bin/late") == :link("a")
 }
 
+test "a link that another program has turned elsewhere since the scan isn't turned back" {
+  root = on_disk.write("bin/bash = 1, bin/dash = 2, bin/sh -> dash, usr/bin/")
+  before = scan.whole_tree(root).tree
+  root.remove("bin/sh")
+  _ = on_disk.write("bin/sh -> bash")
+  expect carry_out(root, plan_for(before), before, no_prints) fails Stopped {
+    cause: :changed_meanwhile("/bin/sh"),
+    state: :set_aside,
+  }
+
+  expect scan.whole_tree(root).tree.at("/bin/sh") == :link("bash")
+}
+
+test "undoing a conversion doesn't destroy a file that another program has put in place" {
+  root = on_disk.write("bin/a = 1, usr/bin/")
+  before = scan.whole_tree(root).tree
+  phases = prepare(root, plan_for(before), before)
+  phases[0][0].apply(root)
+  root.save("usr/bin/a", "late")
+  expect back_out(root, phases, :disk(root.error("bin", :full))) == :set_aside
+  expect on_disk.read().contains(" = late")
+}
+
 test "a conversion that's set aside closes the folders that it opened" {
   root = on_disk.write("bin/d/, usr/bin/")
   closed: List<Text> = ["", "bin", "usr/bin"]
