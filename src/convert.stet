@@ -36,6 +36,9 @@ pub fn carry_out(root: io.Folder, plan: Plan, before: Tree, prints: Fingerprints
   claim before Ready.apply(_, _) { not check called }
   claim if succeeds { Ready.revert never called }
 
+  // Once a step has been taken, nothing is destroyed without a look at what's in the work folder.
+  claim before work.remove(_) { not Ready.apply called or last check_taken_out returned () }
+
   clear_leftovers(root, before) catch e { fail Stopped { cause: :disk(e), state: :unchanged } }
 
   var phases = List<List<Ready>>()

@@ -7,6 +7,7 @@ import server/scenarios {
 }
 import ./on_disk
 import ./scan
+import ./sketch
 
 fn with_tree(drawn: Str, scene: fn()) {
   scenarios.run(main, autostart: false, () => {
@@ -296,3 +297,55 @@ test "a file that another program writes during a conversion isn't lost" with sc
 }
 
 const operation_count = 150
+
+// What another program may do. Each entry of `puts` takes the place of whatever has its name.
+data Meddling { puts: Text = "", removes: Text? = none }
+
+const meddlings: List<Meddling> = [
+  Meddling { puts: "bin/b -> /late" },
+  Meddling { puts: "bin/a -> /late" },
+  Meddling { puts: "usr/bin/a = late, usr/bin/b = late" },
+  Meddling { puts: "usr/bin/a -> /late, usr/bin/b -> /late" },
+  Meddling { removes: "bin/b" },
+]
+
+fn Meddling.make(self) {
+  root = io.Folder.open_to_edit("root")
+  if @removes is some(path) { root.remove(real_path(root, "/{path}")) }
+  for (path, shape) in sketch.parse(@puts) {
+    at = real_path(root, path)
+    root.remove(at)
+    on_disk.put(root, at, shape)
+  }
+}
+
+// Follows /bin, once that's a link.
+fn real_path(root: io.Folder, path: Str) -> Text {
+  is_folded = path.starts_with("/bin/") and root.stat("bin")?.kind == :link
+  if is_folded { "usr{path}" } else { paths.below_root(path) }
+}
+
+test "whenever another program changes the tree, that stands or is set aside" with scenarios {
+  set_time_limit(120s)
+  meddling = each(meddlings)
+  operation = each(1..=meddled_operation_count)
+  with_tree("bin/a = 1, bin/b -> a, late = 2, {each("usr/bin/", "usr/bin/b -> gone")}", () => {
+    (result, made) = sim.pause_at_file_operation(
+      operation,
+      1m,
+      () => run_command("root bin usr/bin"),
+      _ => main_host().run_function(() => meddling.make()),
+    )
+
+    if operation == meddled_operation_count { expect made is none }  // So none was left out.
+    if made is none { return }
+
+    is_set_aside = result.stdout.ends_with(" is kept in /.foldroot-work\n")
+    if is_set_aside { expect run_command("root bin usr/bin").exit_code == 1 }
+    kept = if is_set_aside { tree_now() } else { without_work_folder(tree_now()) }
+    expect kept.count("late") == 1 + meddling.puts.count("late")
+    if meddling.removes is some(path) and not is_set_aside { expect contents_at(path) is none }
+  })
+}
+
+const meddled_operation_count = 200

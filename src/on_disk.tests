@@ -11,17 +11,21 @@ pub fn write(drawn: Str) -> io.Folder {
   for (absolute, shape) in sketch.parse(drawn) {
     path = paths.below_root(absolute)
     if path.has('/') { root.make_folders(paths.parent(path)) }
-    match shape {
-      :folder => root.make_folders(path)
-      :file(contents) => root.save(path, contents)
-      :link(target) => root.with_parent(path, (parent, name) => {
-        if FileControl.any_link_in(target, parent.handle, name) is :failed(reason) { fail reason }
-      })
-    }
+    put(root, path, shape)
   }
 
   root.sync_tree()
   root
+}
+
+pub fn put(root: io.Folder, path: Str, shape: sketch.Shape) {
+  match shape {
+    :folder => root.make_folders(path)
+    :file(contents) => root.save(path, contents)
+    :link(target) => root.with_parent(path, (parent, name) => {
+      if FileControl.any_link_in(target, parent.handle, name) is :failed(reason) { fail reason }
+    })
+  }
 }
 
 pub fn read() -> Text {
