@@ -46,5 +46,6 @@
 - A read-only ROOT is marked by its mode instead, so 555 is 5755 during a run, and a ROOT that's
   found as 5755 ends up as 555. One that has a special bit, or that others can write in, isn't opened.
 - Runs on one tree take turns, by a lock on its root.
-- If a check on the disk fails, the conversion is undone and /.foldroot-work is kept, since another
+- If a check on the disk fails, or another program has changed something that a step or its undoing
+  takes out, the conversion is undone as far as it can be, and /.foldroot-work is kept, since that
   program's files may be in it. It blocks later runs until someone removes it.

@@ -8,18 +8,20 @@ import ./paths { below_root }
 import ./plan { Plan }
 import ./read_only { Closed }
 import ./scan
+import ./slots
 import ./steps { Action, Step }
-import ./tree { Entry, Tree }
+import ./tree { Tree }
 import ./work
 
 pub type Cause = disk(io.Error) | failed_check(List<Fault>) | changed_meanwhile(path: Text)
 
 // What a conversion that stopped has left behind.
-pub table State | message: Str {
-  unchanged     | "the tree is as it was"
-  set_aside     | "the conversion was undone, and what that took out is kept in /.foldroot-work"
-  partly_done   | "the tree is partly converted, so run this again to finish"
-  untidy        | "the tree is converted and checked, but its work folder is still there"
+pub table State    | message: Str {
+  unchanged        | "the tree is as it was"
+  set_aside        | "the conversion was undone, and what that took out is kept in /.foldroot-work"
+  partly_done      | "the tree is partly converted, so run this again to finish"
+  partly_set_aside | "the tree is partly converted, and what came out is kept in /.foldroot-work"
+  untidy           | "the tree is converted and checked, but its work folder is still there"
 }
 
 pub data Stopped { cause: Cause, state: State }
@@ -36,8 +38,10 @@ pub fn carry_out(root: io.Folder, plan: Plan, before: Tree, prints: Fingerprints
   claim before Ready.apply(_, _) { not check called }
   claim if succeeds { Ready.revert never called }
 
-  // Once a step has been taken, nothing is destroyed without a look at what's in the work folder.
-  claim before work.remove(_) { not Ready.apply called or last check_taken_out returned () }
+  // Once a step has been taken, nothing is destroyed unless it's been seen to be our own.
+  claim before work.remove(_) {
+    not Ready.apply called or last changed_meanwhile returned none
+  }
 
   clear_leftovers(root, before) catch e { fail Stopped { cause: :disk(e), state: :unchanged } }
 
@@ -50,14 +54,16 @@ pub fn carry_out(root: io.Folder, plan: Plan, before: Tree, prints: Fingerprints
     }
 
     check(root, plan.goal, before, prints)
-    if not phases.is_empty() { check_taken_out(root, before, phases) }
+    if not phases.is_empty() and changed_meanwhile(root, plan, before) is some(path) {
+      fail Cause.changed_meanwhile(path)
+    }
   } catch failure {
     cause: Cause = match failure {
       io.Error(e) => :disk(e)
       Cause(cause) => cause
     }
 
-    fail Stopped { cause, state: back_out(root, phases, cause) }
+    fail Stopped { cause, state: back_out(root, plan, before, phases, cause) }
   }
 
   tidy_up(root) catch e { fail Stopped { cause: :disk(e), state: :untidy } }
@@ -128,12 +134,29 @@ fn Ready.apply(self, root: io.Folder) {
 
 fn inode_at(root: io.Folder, path: Str) -> Int? { file_details.metadata_in(root, path)?.inode }
 
-fn back_out(root: io.Folder, phases: [List<Ready>], cause: Cause) -> State {
+fn back_out(
+  root: io.Folder,
+  plan: Plan,
+  before: Tree,
+  phases: [List<Ready>],
+  cause: Cause,
+) -> State {
   // If a check failed, another program is probably at work, and undoing may take its files out.
-  is_kept = cause is not :disk(_) and not phases.is_empty()
+  var is_kept = cause is not :disk(_) and not phases.is_empty(), is_undone = true
   {
     if is_kept { work.keep(root) }
-    undo(root, phases)
+    undo(root, phases) catch e {
+      Log.line("foldroot: couldn't undo the conversion: {e}")
+      is_undone = false
+    }
+
+    // Another program can also make a step fail, by taking its name.
+    if not is_kept and not phases.is_empty() and changed_meanwhile(root, plan, before) is not none {
+      work.keep(root)
+      is_kept = true
+    }
+
+    if not is_undone and not is_kept { return :partly_done }
     read_only.close(root)
     if not is_kept {
       work.remove(root) catch e { Log.line("foldroot: couldn't remove the work folder: {e}") }
@@ -145,7 +168,7 @@ fn back_out(root: io.Folder, phases: [List<Ready>], cause: Cause) -> State {
     return :partly_done
   }
 
-  if is_kept { :set_aside } else { :unchanged }
+  if not is_undone { :partly_set_aside } else if is_kept { :set_aside } else { :unchanged }
 }
 
 // Wherever this stops, the tree is in a state that the conversion passed through on its way.
@@ -191,31 +214,8 @@ fn check(root: io.Folder, goal: Goal, before: Tree, prints: Fingerprints) {
   if not faults.is_empty() { fail Cause.failed_check(faults) }
 }
 
-// The lock only keeps out other conversions. What another program has put in a legacy folder since
-// the scan wasn't moved, and would be destroyed with the work folder.
-fn check_taken_out(root: io.Folder, before: Tree, phases: [List<Ready>]) {
-  var taken_out = scan.whole_tree(root.subfolder(work.folder)).tree
-  taken_out.remove(paths.join(paths.root, read_only.list_name))
-  opened = read_only.listed(root)
-  var sources = Map<Text, Text>(), stranger: Text? = none
-  for phase in phases {
-    for step in phase { sources[paths.name(step.slot)] = step.path }
-  }
-
-  taken_out.each_below(paths.root, (in_slot, entry) => {
-    slot = paths.names(in_slot)[0]
-    path =
-      paths.rebase(in_slot, "/{slot}", sources.get(slot) else paths.join(paths.work_folder, slot))
-    if not is_expected(entry, before.at(path), opened.has(path)) { stranger = path }
-  })
-
-  if stranger is some(path) { fail Cause.changed_meanwhile(path) }
-}
-
-fn is_expected(entry: Entry, scanned: read Entry?, is_opened: Bool) -> Bool {
-  match entry {
-    :link(_) => scanned is some(:link(_))  // An earlier step may have rewritten it.
-    :folder(access) if is_opened => scanned == Entry.folder(read_only.closed(access))
-    :folder(_) | :file(_) => scanned == entry
-  }
+// Returns a path that another program has changed, if removing the work folder would lose that.
+fn changed_meanwhile(root: io.Folder, plan: Plan, before: Tree) -> Text? {
+  held = scan.whole_tree(root.subfolder(work.folder)).tree
+  slots.changed_path(plan.steps, before, held, read_only.listed(root))
 }

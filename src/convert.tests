@@ -72,11 +72,30 @@ test "a link that another program has turned elsewhere since the scan isn't turn
 test "undoing a conversion doesn't destroy a file that another program has put in place" {
   root = on_disk.write("bin/a = 1, usr/bin/")
   before = scan.whole_tree(root).tree
-  phases = prepare(root, plan_for(before), before)
+  approved = plan_for(before)
+  phases = prepare(root, approved, before)
   phases[0][0].apply(root)
   root.save("usr/bin/a", "late")
-  expect back_out(root, phases, :disk(root.error("bin", :full))) == :set_aside
+  expect back_out(root, approved, before, phases, :disk(root.error("bin", :full))) == :set_aside
   expect on_disk.read().contains(" = late")
+}
+
+test "an undo that can't finish keeps another program's file too, and closes its folders" {
+  root = on_disk.write("bin/a = 1, bin/b = 2, usr/bin/b -> gone")
+  for folder in ["bin", "usr/bin"] { file_details.set_metadata(root, folder, mode: 0o555) }
+  before = scan.whole_tree(root).tree
+  approved = plan_for(before)
+  phases = prepare(root, approved, before)
+  phases[0][0].apply(root)  // Removes the dead link.
+  phases[1][0].apply(root)
+  root.save("usr/bin/a", "first")
+  root.save("usr/bin/b", "second")
+
+  cause = Cause.disk(root.error("usr/bin/b", :exists))
+  expect back_out(root, approved, before, phases, cause) == :partly_set_aside
+  expect on_disk.read().contains(" = first") and root.read_text("usr/bin/b") == "second"
+  expect on_disk.read_only_folders() == ["bin", "usr/bin"]
+  expect scan.whole_tree(root).blockers == [:work_folder_taken]
 }
 
 test "a conversion that's set aside closes the folders that it opened" {
@@ -91,13 +110,4 @@ test "a conversion that's set aside closes the folders that it opened" {
   }
 
   expect on_disk.read_only_folders() == closed
-}
-
-fn folder_with(mode: Int) -> Entry { :folder(tree.Access { ..sketch.usual, mode }) }
-
-test "a folder that was taken out may differ only in having been opened" {
-  scanned = folder_with(0o555)
-  expect is_expected(folder_with(0o755), scanned, true)
-  expect not is_expected(folder_with(0o755), scanned, false)
-  expect not is_expected(folder_with(0o700), scanned, true)
 }

@@ -304,8 +304,8 @@ data Meddling { puts: Text = "", removes: Text? = none }
 const meddlings: List<Meddling> = [
   Meddling { puts: "bin/b -> /late" },
   Meddling { puts: "bin/a -> /late" },
-  Meddling { puts: "usr/bin/a = late, usr/bin/b = late" },
-  Meddling { puts: "usr/bin/a -> /late, usr/bin/b -> /late" },
+  Meddling { puts: "usr/bin/a = first, usr/bin/b = second" },
+  Meddling { puts: "usr/bin/a -> /late, usr/bin/b -> ../../late" },
   Meddling { removes: "bin/b" },
 ]
 
@@ -343,8 +343,13 @@ test "whenever another program changes the tree, that stands or is set aside" wi
     is_set_aside = result.stdout.ends_with(" is kept in /.foldroot-work\n")
     if is_set_aside { expect run_command("root bin usr/bin").exit_code == 1 }
     kept = if is_set_aside { tree_now() } else { without_work_folder(tree_now()) }
-    expect kept.count("late") == 1 + meddling.puts.count("late")
-    if meddling.removes is some(path) and not is_set_aside { expect contents_at(path) is none }
+    for item in meddling.puts.split_text(", ") {
+      if item.cut(' ').1 is some(shape) { expect kept.contains(" {shape}") }
+    }
+
+    // An undo puts the old folder back whole, so it may bring back what was removed from the new.
+    is_warned = is_set_aside or result.stdout.contains("partly converted")
+    if meddling.removes is some(path) and not is_warned { expect contents_at(path) is none }
   })
 }
 
