@@ -1,9 +1,9 @@
 #!/usr/bin/env python3
 """Merges folders that have ACLs, on a real disk, since the simulated one has none."""
-import errno, os, struct, sys
+import errno, itertools, os, struct, subprocess, sys
 
 sys.dont_write_bytecode = True
-from disk import convert, draw, skip
+from disk import NO_RIGHTS, convert, draw, skip
 
 ACL = "system.posix_acl_access"
 OWNER, USER, OWN_GROUP, GROUP, MASK, OTHERS = 1, 2, 4, 8, 16, 32
@@ -35,5 +35,51 @@ def check_guest_folder():
     )
 
 
+def rights(folder):
+    """All that the kernel goes by when someone enters the folder."""
+    found = os.stat(folder)
+    acl = os.getxattr(folder, ACL) if ACL in os.listxattr(folder) else None
+    return found.st_mode, found.st_uid, found.st_gid, acl
+
+
+RULES = [
+    [],
+    [(USER, 5, 7), (OWN_GROUP, 0, NO_ID)],
+    [(USER, 5, 7), (OWN_GROUP, 5, NO_ID)],
+    [(USER, 0, 7), (OWN_GROUP, 5, NO_ID)],
+    [(USER, 5, 8), (OWN_GROUP, 5, NO_ID)],
+    [(GROUP, 5, 7), (OWN_GROUP, 5, NO_ID)],
+]
+
+
+def check_rights_are_kept():
+    """No folder's path leads to other rights afterward, and only a difference blocks a merge."""
+    cases = itertools.product(["bin", "bin/d"], [0o750, 0o550], RULES, RULES)
+    for n, (path, mode, old_rules, new_rules) in enumerate(cases):
+        root = f"pair{n}"
+        draw(root, "bin/d/x = x, bin/moved/y = y, usr/bin/d/")
+        restrict(f"{root}/{path}", mode, old_rules)
+        restrict(f"{root}/usr/{path}", mode, new_rules)
+        restrict(f"{root}/bin/moved", mode, old_rules)
+        before = {folder: rights(folder) for folder, _, _ in os.walk(root)}
+        convert(root, 0 if old_rules == new_rules else 1, NO_RIGHTS)
+        assert {folder: rights(folder) for folder in before} == before, root
+
+
+def check_opened_folder():
+    """Opening a read-only folder changes its ACL too, which mustn't block the run after a kill."""
+    draw("opened", "bin/x = x, usr/bin/, .foldroot-work/opened-folders = /bin")
+    restrict("opened/bin", 0o750, RULES[1])
+    restrict("opened/usr/bin", 0o550, RULES[1])
+    before = rights("opened/usr/bin")
+    convert("opened", 0, NO_RIGHTS)
+    assert rights("opened/bin") == before
+
+
 os.umask(0o022)
-check_guest_folder()
+try:
+    check_rights_are_kept()
+    check_opened_folder()
+    check_guest_folder()
+finally:
+    subprocess.run(["chmod", "-R", "u+rwX", "."], check=True)
