@@ -26,8 +26,9 @@
   merge with that one, a path through it may fail until the conversion is finished.
 - Of two links to the same thing, the one that goes through fewer links is kept. In a tie, and
   between two copies of a file, the entry that's already in the new folder is kept.
-- Two folders merge only if their modes, owners and groups match. The new one keeps its own extended
-  attributes, which aren't compared. A folder doesn't merge with a link to some other folder.
+- Two folders merge only if their modes, owners, groups and ACLs match. The new one keeps its other
+  extended attributes, such as a label or a default ACL, which aren't compared. A folder doesn't merge
+  with a link to some other folder.
 - Devices, pipes and sockets are moved, but two of them are never taken for copies.
 - Other links that lead nowhere are moved and rewritten like the rest. A loop that the conversion
   neither makes nor moves is left alone.

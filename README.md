@@ -59,7 +59,7 @@ and each file's digest.
   have been cut out of its links, and for the real folders that the pairs were taken to mean.
 - **A conflict is deserved.** In that same tree, each conflict that's found names two entries that
   would get one name. They lead to different files, to a file and a folder, or to folders that don't
-  merge, or they are folders whose modes, owners or groups differ.
+  merge, or they are folders whose modes, owners, groups or ACLs differ.
 - **A link never wins a name from a real entry.**
 - **Nothing is changed without a plan,** and nothing in a dry run.
 

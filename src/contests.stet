@@ -161,7 +161,7 @@ pub spec fn Contest.has_one_file(self, prints: Fingerprints) -> Bool {
 }
 
 // Two rivals can share a name if one is a dead link, or they lead to one file or its copies, or to
-// folders that become one and, if both are real, have the same mode and owner.
+// folders that become one and, if both are real, have the same mode, owner and ACL.
 pub spec fn can_share(a: Rival, b: Rival, layout: Layout, prints: Fingerprints) -> Bool {
   if a.entry is :folder(first) and b.entry is :folder(second) and first != second { return false }
   match (a.end, b.end) {
@@ -194,7 +194,10 @@ pub fn Contest.blocker(self, layout: Layout, prints: Fingerprints) -> Blocker? {
 }
 
 fn difference(a: Rival, b: Rival, layout: Layout, prints: Fingerprints) -> findings.Difference? {
-  if a.entry is :folder(first) and b.entry is :folder(second) and first != second { return :access }
+  if a.entry is :folder(first) and b.entry is :folder(second) and first != second {
+    return if first.access == second.access { :acls } else { :access }
+  }
+
   if not a.end.exists() or not b.end.exists() { return none }
 
   if a.end is :file(_, first) and b.end is :file(_, second) {

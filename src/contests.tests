@@ -1,6 +1,6 @@
 import ./findings { Findings }
 import ./sketch { file_numbered, pairs_of, tree_of }
-import ./tree { Access }
+import ./tree { Access, Folder }
 
 // The winner of /usr/bin/x, or the kind of conflict, when bin and sbin are folded into usr/bin.
 fn verdict_on(staged: Tree, prints: Fingerprints = Fingerprints {}) -> Text {
@@ -60,6 +60,9 @@ test "copies can share a name, unless their modes differ" {
 
 test "a private folder isn't merged into a public one" {
   var staged = tree_of("bin/, usr/bin/x/")
-  staged.put("/bin/x", :folder(Access { ..sketch.usual, mode: 0o700 }))
+  staged.put("/bin/x", :folder(Folder { access: Access { ..sketch.usual, mode: 0o700 } }))
   expect verdict_on(staged) == "access"
+
+  staged.put("/bin/x", :folder(Folder { access: sketch.usual, acl: [1] }))
+  expect verdict_on(staged) == "acls"
 }

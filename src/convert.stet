@@ -10,7 +10,7 @@ import ./read_only { Closed }
 import ./scan
 import ./slots
 import ./steps { Action, Step }
-import ./tree { Tree }
+import ./tree { Folder, Tree }
 import ./work
 
 pub type Cause = disk(io.Error) | failed_check(List<Fault>) | changed_meanwhile(path: Text)
@@ -112,12 +112,13 @@ fn prepare(root: io.Folder, plan: Plan, before: Tree) -> List<List<Ready>> {
 fn closed_folders(step: Step, slot: Str, before: Tree) -> List<Closed> {
   var folders = List<Closed>()
   for path in [paths.parent(step.path), step.path] {
-    if before.at(path) is some(:folder(access)) and read_only.is_closed(access) {
+    if before.at(path) is some(:folder(Folder { access, .. })) and read_only.is_closed(access) {
       folders.push(Closed { path, at: below_root(path), access })
     }
   }
 
-  if step.items.first()?.entry is some(:folder(access)) and read_only.is_closed(access) {
+  if step.items.first()?.entry is some(:folder(Folder { access, .. }))
+      and read_only.is_closed(access) {
     folders.push(Closed { path: step.path, at: slot, access })
   }
 

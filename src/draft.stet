@@ -5,7 +5,7 @@ import ./layout { Layout }
 import ./links
 import ./paths
 import ./steps { Action, Item, Phase, Step, Steps }
-import ./tree { Access, Entry, Tree }
+import ./tree { Access, Entry, Folder, Tree }
 
 pub type Draft {
   pub readonly steps: Steps = Steps {},
@@ -43,8 +43,8 @@ pub fn Draft.finish(
       continue
     }
 
-    if contest.winner().entry is :folder(access) {
-      @make_parents(staged, paths.parent(contest.path), access)
+    if contest.winner().entry is :folder(folder) {
+      @make_parents(staged, paths.parent(contest.path), folder.access)
     }
 
     @settle(staged, layout, contest)
@@ -64,7 +64,7 @@ fn Draft.make_parents(edit self, staged: Tree, folder: Str, access: Access) {
   @make_parents(staged, paths.parent(folder), access)
   @put(:add, :add, Item {
     path: folder,
-    entry: :folder(Access { ..access, mode: 0o755 }),
+    entry: :folder(Folder { access: Access { ..access, mode: 0o755 } }),
     origin: none,
   })
 }

@@ -18,6 +18,7 @@ pub table Difference | message: Str {
   folders            | "they are different folders"
   kinds              | "one is a file and the other is a folder"
   access             | "their modes, owners or groups differ"
+  acls               | "their ACLs differ"
 }
 
 // Something that a conversion does or leaves out, beyond moving an entry as it is.

@@ -6,7 +6,7 @@
 import file_details
 import io
 import ./paths { below_root }
-import ./tree { Access, set_group_id }
+import ./tree { Access, Folder, set_group_id }
 import ./work
 
 const owner_may_write = 0o200
@@ -20,8 +20,9 @@ pub data Closed { path: Text, at: Text, access: Access }
 
 pub fn is_closed(access: Access) -> Bool { (access.mode & owner_may_write) == 0 }
 
-pub fn closed(access: Access) -> Access {
-  Access { ..access, mode: access.mode & ~owner_may_write }
+pub fn closed(take folder: Folder) -> Folder {
+  folder.access.mode &= ~owner_may_write
+  folder
 }
 
 // The list is written in `spare_slot`, where a later run will pass over it if it's torn.

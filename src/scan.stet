@@ -9,7 +9,7 @@ import ./findings { Blocker }
 import ./fingerprints { Digest, Fingerprints }
 import ./paths
 import ./read_only
-import ./tree { Access, File, Tree }
+import ./tree { Access, File, Folder, Tree }
 
 // The tree is whole only if there are no blockers. It has the real modes of the `opened` folders,
 // which a conversion has made writable for now.
@@ -43,8 +43,10 @@ fn Scan.add_entries(edit self, folder: io.Folder, folder_path: Str, edit subfold
     details = file_details.metadata_in(folder, name) else fail folder.error(name, :changed)
     if details.kind is :folder { subfolders.push(path) }
     @tree.put(path, match details.kind {
-      :folder if @opened.has(path) => :folder(read_only.closed(access_of(details)))
-      :folder => :folder(access_of(details))
+      :folder => {
+        found = Folder { access: access_of(details), acl: acl_of(folder.subfolder(name)) }
+        :folder(if @opened.has(path) { read_only.closed(found) } else { found })
+      }
       :link => :link(system.decode_file_name(file_details.link_target_in(folder, name)))
       else => :file(file_of(details))
     })
@@ -86,6 +88,18 @@ fn mount_of(folder: io.Folder) -> (Int, Int?) {
 
 fn access_of(details: Metadata) -> Access {
   Access { mode: details.mode, user: details.user, group: details.group }
+}
+
+// Linux stores a version in 4 bytes, and then 8 for each entry. The owner's comes first.
+const acl_owner_end = 12
+
+// The owner's entry is left out, since opening a read-only folder changes it.
+fn acl_of(folder: io.Folder) -> List<u8> {
+  match FileInfo.get_attribute(folder.handle, "system.posix_acl_access") {
+    :ok(stored) => stored.slice(acl_owner_end, stored.size) else fail folder.error("", :invalid)
+    :failed(:missing | :unsupported) => []
+    :failed(reason) => fail folder.error("", reason)
+  }
 }
 
 fn file_of(details: Metadata) -> File {

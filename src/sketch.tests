@@ -6,7 +6,7 @@
 import system
 import ./layout { Fold }
 import ./paths
-import ./tree { Access, File, Tree }
+import ./tree { Access, File, Folder, Tree }
 
 pub type Shape = folder | file(contents: Text) | link(target: Text)
 
@@ -26,6 +26,7 @@ pub fn parse(sketch: Str) -> List<(Text, Shape)> {
 }
 
 pub const usual = Access { mode: 0o755, user: 0, group: 0 }
+pub const usual_folder = Folder { access: usual }
 
 pub fn file_numbered(inode: Int) -> File {
   File {
@@ -57,7 +58,7 @@ pub fn tree_of(sketch: Str) -> Tree {
 fn add_folders(edit built: Tree, path: Str) {
   if built.is_folder(path) { return }
   add_folders(edit built, paths.parent(path))
-  built.put(path, :folder(usual))
+  built.put(path, :folder(usual_folder))
 }
 
 // The sketch of a tree, sorted by path. Only a folder that's empty is listed.

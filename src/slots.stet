@@ -45,8 +45,8 @@ fn difference(staged: Tree, path: Str, held: Tree, at: Str, opened: Set<Text>) -
 }
 
 fn is_expected(entry: read Entry?, expected: read Entry?, is_opened: Bool) -> Bool {
-  if is_opened and entry is some(:folder(access)) {
-    expected == Entry.folder(read_only.closed(access))
+  if is_opened and entry is some(:folder(folder)) {
+    expected == Entry.folder(read_only.closed(folder))
   } else {
     expected == entry
   }

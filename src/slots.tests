@@ -25,7 +25,9 @@ test "anything else in the work folder is another program's doing" {
   expect changed("{taken_out}, step-3 = 2") == "/.foldroot-work/step-3"
 }
 
-fn folder_with(mode: Int) -> Entry { :folder(tree.Access { ..sketch.usual, mode }) }
+fn folder_with(mode: Int) -> Entry {
+  :folder(tree.Folder { access: tree.Access { ..sketch.usual, mode } })
+}
 
 test "a folder that was taken out may differ only in having been opened" {
   scanned = folder_with(0o555)

@@ -25,7 +25,7 @@ pub fn random_tree(edit rng: random.Rng) -> Tree {
     if top.starts_with("/usr") and rng.chance(0.15) {
       if rng.chance(0.5) { staged.put(top, :link("../{paths.name(top)}")) }
     } else {
-      staged.put(top, :folder(sketch.usual))
+      staged.put(top, :folder(sketch.usual_folder))
       known.push(top)
     }
   }
@@ -35,7 +35,7 @@ pub fn random_tree(edit rng: random.Rng) -> Tree {
     path = paths.join(folder, pick(edit rng, leaves))
     if staged.at(path) is not none { continue }
     staged.put(path, match rng.below(8) {
-      0 => :folder(sketch.usual)
+      0 => :folder(sketch.usual_folder)
       1 | 2 => :file(sketch.file_numbered(rng.between(1, 3)))
       else => :link(random_target(edit rng, folder, known))
     })

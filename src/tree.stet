@@ -19,7 +19,10 @@ pub data File {
   access: Access,
 }
 
-pub type Entry = folder(Access) | file(File) | link(target: Text)
+// `acl` has the entries of its ACL, if it has one, apart from the owner's, which repeats the mode.
+pub data Folder { access: Access, acl: List<u8> = [] }
+
+pub type Entry = folder(Folder) | file(File) | link(target: Text)
 
 // Each real folder's path, and the entries in it by name.
 pub type Tree { pub readonly folders: Map<Text, Map<Text, Entry>> }

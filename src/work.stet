@@ -66,10 +66,10 @@ pub fn prepare(root: io.Folder, step: Step, slot: Str) -> List<Text> {
   // time.
   var folders = List<Text>()
   for item in reverse step.items {
-    :folder(access) = item.entry else continue
+    :folder(made) = item.entry else continue
     at = paths.rebase(item.path, step.path, slot)
     if item.origin is some(origin) { copy_attributes_and_times(root, below_root(origin), at) }
-    set_access(root, at, access)
+    set_access(root, at, made.access)
     folders.push(at)
   }
 
