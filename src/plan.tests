@@ -117,6 +117,20 @@ test "the rehearsal blocks a conversion that would break a path" {
   }
 }
 
+test "a missing old folder isn't made by one pair, and then left unfolded by its own" {
+  before = tree_of("sbin/a = 1, opt -> gone")
+  expect plan_for(before, "sbin usr/sbin, usr/sbin opt/bin") fails Blocked {
+    blockers: [:would_break(Fault { path: "/usr/sbin", harm: :not_folded })],
+  }
+}
+
+test "an old folder isn't called folded, and then made real by another pair" {
+  before = tree_of("bin/a = 1, usr/bin -> ../bin")
+  expect plan_for(before, "bin usr/bin, usr/bin bin") fails Blocked {
+    blockers: [:would_break(Fault { path: "/usr/bin", harm: :not_folded })],
+  }
+}
+
 // A tree is blocked for just what the model finds wrong with it, and every clash is reported.
 fn expect_deserved(before: Tree, pairs: Str, blockers: [Blocker]) {
   scene = "{pairs} in {sketch.of(before)} has the blockers {blockers}"
