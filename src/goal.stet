@@ -23,6 +23,15 @@ pub fn Goal.unmet(self, before: Tree, after: Tree) -> List<Fault> {
     every pair in @pairs { is_honored(before, after, pair) }
   }
 
+  // No old folder is left as a real one, or made into one, whatever it was before.
+  claim if result.is_empty() {
+    every pair in @pairs {
+      if after.resolve(paths.parent(pair.legacy)).end is :folder(folder) {
+        after.entry(folder, paths.name(pair.legacy)) is none | some(:link(_))
+      }
+    }
+  }
+
   var missed = @folds.filter(fold => not is_folded(after, fold))
   if missed.is_empty() {
     missed = @pairs.filter(pair => not is_honored(before, after, pair))

@@ -86,6 +86,15 @@ fn real_home(staged: Tree, pair: Fold) -> Text {
   if reached(staged, parent) is some(:folder(real)) { "{real}/{name}" } else { pair.home }
 }
 
+// A new folder may be missing, if a later pair has sent its entries on.
+pub fn is_folded_or_missing(staged: Tree, pair: Fold) -> Bool {
+  (parent, some(name)) = pair.legacy.cut_last('/') else panic("a path begins with a slash")
+  some(:folder(real)) = reached(staged, parent) else return true
+  entry = staged.entry(real, name) else return true
+  (legacy, home) = (reached(staged, pair.legacy), reached(staged, pair.home))
+  entry is :link(_) and legacy is some(:folder(_)) and (home is none or home == legacy)
+}
+
 // Whether a new folder would be below `name`, which a file or a link wants for itself.
 pub fn is_in_the_way(staged: Tree, moves: [Fold], name: Str) -> Bool {
   moves.any(move => final_name(moves, move.home) is some(home) and home.starts_with("{name}/"))

@@ -217,6 +217,23 @@ test "in a random tangle, each step keeps every path, and a second run can finis
   for pairs in tangles.pair_choices { check_tangle(tangles.random_tree(edit rng), pairs, edit rng) }
 }
 
+test "whatever the pairs, a plan leaves each old folder missing, or a link to its new one" (
+  seed: u64,
+) {
+  var rng = random.new(seed)
+  before = tangles.random_tree(edit rng)
+  for _ in 0..100 {
+    pairs = tangles.random_pairs(edit rng)
+    approved = plan_for(before, pairs) catch Blocked { .. } { continue }
+    after = approved.steps.rehearse(before)
+    for pair in pairs_of(pairs) {
+      if not model.is_folded_or_missing(after, pair) {
+        panic("{pair.legacy} isn't folded by {pairs} in {sketch.of(before)}")
+      }
+    }
+  }
+}
+
 test "the model agrees that a file in a home's way is a blocker" {
   var rng = random.new(0)
   drawn = "bin/, lib/c/b/, usr/lib/a -> /lib/c/b, usr/lib/c = 1"

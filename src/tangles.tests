@@ -19,6 +19,22 @@ const leaves: List<Text> = ["a", "b", "c"]
 
 fn pick(edit rng: random.Rng, choices: [Text]) -> Text { choices[rng.below(choices.size)] }
 
+// Up to three pairs of any names at all, most of which make no sense together.
+pub fn random_pairs(edit rng: random.Rng) -> Text {
+  var pairs = List<Text>()
+  for _ in 0..rng.between(1, 3) {
+    pairs.push("{random_name(edit rng)} {random_name(edit rng)}")
+  }
+
+  pairs.join(", ")
+}
+
+fn random_name(edit rng: random.Rng) -> Text {
+  var name = pick(edit rng, if rng.chance(0.6) { tops } else { ["/a", "/b"] })
+  while rng.chance(0.2) { name.add("/{pick(edit rng, leaves)}") }
+  paths.below_root(name)
+}
+
 pub fn random_tree(edit rng: random.Rng) -> Tree {
   var staged = sketch.tree_of("usr/"), known = List<Text>()
   for top in tops {
