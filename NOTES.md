@@ -34,8 +34,9 @@
   neither makes nor moves is left alone.
 - A conversion is blocked if it would put a link over Linux's limit of 40 links in a path. A path
   that goes round a link such as `X11 -> .` until it's just at that limit isn't protected.
-- An old folder that doesn't exist is skipped, and no link is made for it. One that's already a link
-  has to lead to its new folder.
+- An old folder that doesn't exist is skipped, and no link is made for it, but its pair still has to
+  fit with the others. One that's already a link has to lead to its new folder. It's a blocker if
+  another pair would make a real folder of either.
 - A missing new folder is a copy of the old one. Its missing parents get mode 755 and the same owner.
 - A new folder that's a link means the folder that it leads to, unless that's the old folder. Then
   the two change places.

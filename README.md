@@ -52,8 +52,8 @@ and each file's digest.
   folders it goes through, reaches that file or a copy with the same digest, mode, owner and group,
   and a real file hasn't become a link. Linux's limit on the links in a whole path is left out.
 - **The check passes only a converted tree.** Each folder that the plan folds is a link to its new
-  one. In each pair whose OLD led to a folder, OLD leads where NEW does, or is a link if there's no
-  NEW, as when a later pair sends its entries on.
+  one. Each OLD is a link afterward, or is missing and led to no folder before. The link leads where
+  NEW does, unless there's no NEW, as when a later pair sends its entries on.
 - **Different files block the conversion.** No plan is made if any two entries of the tree would get
   one name and lead to different files. This is proved of the tree once detours such as `/bin/../etc`
   have been cut out of its links, and for the real folders that the pairs were taken to mean.

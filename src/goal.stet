@@ -3,7 +3,7 @@
 import ./audit { Fault }
 import ./layout { Fold }
 import ./paths
-import ./tree { Tree }
+import ./tree { Entry, Tree }
 
 // The pairs as the user gave them, and the real folders that they were taken to mean.
 pub data Goal { pairs: List<Fold>, folds: List<Fold> }
@@ -54,18 +54,26 @@ fn is_honored(before: Tree, after: Tree, pair: Fold) -> Bool {
     }
   }
 
-  if before.resolve(pair.legacy).end is not :folder(_) { return true }
+  // Whatever has an old folder's name afterward, even if nothing had it before, is such a link.
+  claim if result and after.resolve(paths.parent(pair.legacy)).end is :folder(folder) {
+    if after.entry(folder, paths.name(pair.legacy)) is some(entry) {
+      entry is :link(_)
+        and if after.resolve(pair.home).end.exists() {
+          after.resolve(pair.legacy).end == after.resolve(pair.home).end
+        }
+    }
+  }
+
+  entry =
+    last_entry(after, pair.legacy) else return before.resolve(pair.legacy).end is not :folder(_)
 
   // A new folder isn't made if it's missing, and a later pair sends its entries on.
-  home = after.resolve(pair.home).end
-  if home.exists() {
-    after.resolve(pair.legacy).end == home
-  } else {
-    ends_in_link(after, pair.legacy)
-  }
+  (legacy, home) = (after.resolve(pair.legacy).end, after.resolve(pair.home).end)
+  entry is :link(_) and legacy is :folder(_) and (legacy == home or not home.exists())
 }
 
-fn ends_in_link(staged: Tree, path: Str) -> Bool {
-  staged.resolve(paths.parent(path)).end is :folder(folder)
-    and staged.entry(folder, paths.name(path)) is some(:link(_))
+// Returns the entry that a path names, following every link but the last.
+fn last_entry(staged: Tree, path: Str) -> read Entry? {
+  :folder(folder) = staged.resolve(paths.parent(path)).end else return none
+  staged.entry(folder, paths.name(path))
 }
