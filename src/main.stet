@@ -66,9 +66,20 @@ fn run(options: Options, pairs: [Fold]) {
   claim before report.done(_, _) { convert.carry_out returned _ }
   claim if succeeds and not options.dry_run { convert.carry_out returned _ }
 
-  // It's the tree that was read that's surveyed, and that the outcome is compared with.
+  // It's the tree that was read that's surveyed and rehearsed on, and that the outcome is compared
+  // with, by the digests that were read.
   claim before plan.survey(staged, _) {
     last scan.whole_tree returned seen and identical(seen.tree, staged)
+  }
+
+  claim before plan.make(staged, surveyed, digests) {
+    (last scan.whole_tree returned seen and identical(seen.tree, staged))
+      and (last plan.survey returned made and identical(made, surveyed))
+      and (last scan.fingerprints returned taken and identical(taken, digests))
+  }
+
+  claim before convert.carry_out(_, _, _, digests) {
+    last scan.fingerprints returned taken and identical(taken, digests)
   }
 
   claim before convert.carry_out(_, _, staged, _) {
