@@ -8,7 +8,17 @@
   group and extended attributes all match, so that a setuid bit or a capability is never gained or
   lost. Times don't count.
 - **Does a link that leads nowhere compete for a name?** We say no, so it gives way to its rival and
-  the report says so. It may have been meant for something that only exists at run time, in /run.
+  the report says so. It may have been meant for something that only exists at run time: a service
+  that's masked by a link to /dev/null is unmasked if /dev is empty. Should that block instead?
+- **Does "every path" include one that already takes 40 links, Linux's limit?** A folded folder adds
+  one. We block if a single link would go over, but not if a path through several would, so such a
+  path can stop working after a run that succeeds. To protect them all we'd have to refuse any tree
+  with a link like `X11 -> .`, which a path can go round until it's at the limit.
+- **Must links keep their SELinux labels?** A link that's rewritten loses its extended attributes,
+  and the one that replaces an old folder has none, so a labeled tree has to be relabeled. Nor does a
+  moved folder keep its `chattr` flags. Keeping either would take a library in C.
+- **Should the folders above OLD and NEW be compared?** We take the pairs as they're given. So moving
+  a folder out of a private parent shows its files to others, and moving it into one hides them.
 
 ## Rules that must always hold
 1. Every path that reached a file before reaches the same contents afterward.
@@ -32,8 +42,6 @@
 - Devices, pipes and sockets are moved, but two of them are never taken for copies.
 - Other links that lead nowhere are moved and rewritten like the rest. A loop that the conversion
   neither makes nor moves is left alone.
-- A conversion is blocked if it would put a link over Linux's limit of 40 links in a path. A path
-  that goes round a link such as `X11 -> .` until it's just at that limit isn't protected.
 - An old folder that doesn't exist is skipped, and no link is made for it, but its pair still has to
   fit with the others. One that's already a link has to lead to its new folder. It's a blocker if
   another pair would make a real folder of either.
@@ -45,9 +53,13 @@
 - The link that replaces an old folder is relative, and belongs to that folder's owner.
 - A read-only folder that a conversion changes or moves is writable by its owner until the run is
   over. If the run is killed, the next one makes it read-only again, from a list in /.foldroot-work.
+  So don't remove that by hand after a kill.
 - A read-only ROOT is marked by its mode instead, so 555 is 5755 during a run, and a ROOT that's
   found as 5755 ends up as 555. One that has a special bit, or that others can write in, isn't opened.
 - Runs on one tree take turns, by a lock on its root.
 - If a check on the disk fails, or another program has changed something that a step or its undoing
   takes out, the conversion is undone as far as it can be, and /.foldroot-work is kept, since that
-  program's files may be in it. It blocks later runs until someone removes it.
+  program's files may be in it. It blocks later runs until someone removes it. But if a run is killed
+  before it notices, the next one removes the folder with whatever is in it.
+- If something in an old folder can't be deleted, such as an immutable file, the tree is converted,
+  but each run fails until someone removes /.foldroot-work.

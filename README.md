@@ -34,16 +34,19 @@ doesn't find out whether the disk would allow the changes.
 ## How it works
 The whole conversion is planned and checked in memory first. The new entries are then prepared in
 ROOT/.foldroot-work, and renamed into place. Nothing is deleted until the tree has been read again and
-checked. A file keeps its inode, and a folder its mode, owner, times and extended attributes. If a run
-is killed or loses power, run it again.
+checked. A file keeps its inode, and a folder its mode, owner, modification time and extended
+attributes. A link that's rewritten loses its extended attributes. If a run is killed or loses power,
+run it again.
 
 The tree has to be on one file system that has hard links and can exchange two names, such as ext4,
-with nothing mounted inside it. Run it as root or as the tree's owner, while nothing else writes there.
-An owner who isn't root can convert read-only folders too, but has to be able to read every folder.
+with nothing mounted inside it. Run it as root or as the tree's owner, from outside the old folders,
+while nothing else writes there. An owner who isn't root can convert read-only folders too, but has to
+be able to read every folder, and the files that compete for a name.
 If an entry would have to be made for another user, or a group that they aren't in, the run fails and
 changes nothing.
 
-A tree of a million entries took 20 seconds and 1 GB of memory. NOTES.md has the finer rules.
+A tree of a million entries took 20 seconds and 1 GB of memory. Paths of over 4,096 bytes are far
+slower. NOTES.md has the finer rules.
 
 ## What's proved
 The proofs are about the tree as it was read into memory. They take as given where each link leads,
@@ -60,7 +63,7 @@ and each file's digest.
 - **A conflict is deserved.** In that same tree, each conflict that's found names two entries that
   would get one name. They lead to different files, to a file and a folder, or to folders that don't
   merge, or they are folders whose modes, owners, groups or ACLs differ.
-- **A link never wins a name from a real entry.**
+- **A link is never picked over a real entry** that wants the same name.
 - **Nothing is changed without a plan,** and nothing in a dry run.
 
 ## What's checked on every run
@@ -69,14 +72,18 @@ rehearsal, and again on the disk after the last step, and it's proved that a con
 with 0 without passing both. It knows a file by its inode, size, time, mode and owner, and reads only
 the files that compete for a name. It doesn't look at the modes or owners of folders and links.
 
+Before a run that has taken a step removes its work folder, it compares what's in there with what it
+expected to take out, so as not to destroy another program's change. It's proved that the comparison
+has to pass first. The comparison itself is only tested.
+
 ## What's only tested
 - Reading the tree, following a link, cutting out detours, finding the folders that the pairs mean,
   hashing files, and the words of the report.
 - That a tree with no conflict is converted, and that the other blockers are deserved. For random
   tangles of links, a plain model works out which blockers there should be and what each path should
   reach. On a real disk, a script does so with the kernel's own `RESOLVE_IN_ROOT`.
-- That folders and links get the right modes, owners, times and attributes. On a real disk, the test
-  with several owners is skipped unless it's run as root.
+- That folders and links get the right modes, owners and times, and folders their ACLs and other
+  attributes. On a real disk, the test with several owners is skipped unless it's run as root.
 - That the tree's owner needs no special rights, on a real disk. If root runs that test, the program
   runs with all of root's capabilities dropped.
 - That a kill, a power cut or a failing disk loses nothing, and that read-only folders are read-only
