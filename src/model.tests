@@ -3,7 +3,7 @@
 import ./layout { Fold }
 import ./tree { Tree }
 
-pub type Reached = folder(path: Text) | file(inode: Int)
+pub type Reached = folder(path: Text) | file(inode: Int) | missing(destination: Text)
 
 fn joined(names: [Text]) -> Text { names.map(name => "/{name}").join("") }
 
@@ -14,7 +14,12 @@ pub fn reached(staged: Tree, path: Str) -> Reached? {
   while left.pop() is some(name) {
     if name == ".." { _ = here.pop() }
     if name is "" | "." | ".." { continue }
-    match try staged.entry(joined(here), name) {
+    entry = staged.entry(joined(here), name) else {
+      rest = left.reversed().filter(part => part is not "" | ".")
+      return Reached.missing(joined(here + [name] + rest))
+    }
+
+    match entry {
       :folder(_) => here.push(name)
       :file(file) => return if left.is_empty() { Reached.file(file.inode) } else { none }
       :link(target) => {
@@ -29,14 +34,22 @@ pub fn reached(staged: Tree, path: Str) -> Reached? {
   Reached.folder(joined(here))
 }
 
-// Every path of up to `depth` names that reaches a file, with that file.
-pub fn file_paths(staged: Tree, depth: Int = 4, start: Str = "") -> List<(Text, Int)> {
-  var found = List<(Text, Int)>()
-  for name in ["a", "b", "c", "bin", "lib", "usr", "etc"] {
+// Of all that's missing, only what the running system provides is worth leading to.
+fn meaning(staged: Tree, path: Str) -> Reached? {
+  end = try reached(staged, path)
+  :missing(destination) = end else return end
+  if ["/dev", "/proc", "/run", "/sys"].any(top => is_inside(destination, top)) { end } else { none }
+}
+
+// Every path of up to `depth` names that leads to a file or a run-time destination, and which one.
+pub fn paths_to_keep(staged: Tree, depth: Int = 4, start: Str = "") -> List<(Text, Reached)> {
+  var found = List<(Text, Reached)>()
+  for name in ["a", "b", "c", "bin", "lib", "usr", "etc", "run"] {
     path = "{start}/{name}"
-    match reached(staged, path) else continue {
-      :file(inode) => found.push((path, inode))
-      :folder(_) => if depth > 1 { found.append(file_paths(staged, depth - 1, path)) }
+    end = meaning(staged, path) else continue
+    match end {
+      :file(_) | :missing(_) => found.push((path, end))
+      :folder(_) => if depth > 1 { found.append(paths_to_keep(staged, depth - 1, path)) }
     }
   }
 
@@ -92,7 +105,7 @@ pub fn is_folded_or_missing(staged: Tree, pair: Fold) -> Bool {
   some(:folder(real)) = reached(staged, parent) else return true
   entry = staged.entry(real, name) else return true
   (legacy, home) = (reached(staged, pair.legacy), reached(staged, pair.home))
-  entry is :link(_) and legacy is some(:folder(_)) and (home is none or home == legacy)
+  entry is :link(_) and legacy is some(:folder(_)) and (home is none | some(:missing(_)) or home == legacy)
 }
 
 // Whether a new folder would be below `name`, which a file or a link wants for itself.
@@ -112,8 +125,9 @@ pub fn clashes(staged: Tree, moves: [Fold]) -> List<(Text, Text)> {
       live.push(
         (
           path,
-          match reached(staged, path) else continue {
+          match meaning(staged, path) else continue {
             :file(inode) => :file(inode)
+            :missing(destination) => :missing(destination)
             :folder(real) => :folder(final_name(moves, real) else panic("the moves make sense"))
           },
         )

@@ -163,7 +163,7 @@ fn check_tangle(before: Tree, pairs: Str, edit rng: random.Rng) {
   }
 
   expect_deserved(before, pairs, [])
-  file_paths = model.file_paths(before)
+  paths_to_keep = model.paths_to_keep(before)
   is_seamless = not has_crossed_folder_links(before, pairs)
   var staged = copy before
   for phase in first.steps.by_phase {
@@ -172,10 +172,10 @@ fn check_tangle(before: Tree, pairs: Str, edit rng: random.Rng) {
     for step in shuffled {
       step.rehearse(edit staged)
       scene = "{pairs} in {sketch.of(before)}, stopped at {sketch.of(staged)}"
-      if is_seamless { expect_kept(before, file_paths, staged, scene) }
+      if is_seamless { expect_kept(before, paths_to_keep, staged, scene) }
       second = plan_for(staged, pairs) catch _ { panic("a second run is blocked: {scene}") }
       finished = second.steps.rehearse(staged)
-      expect_kept(before, file_paths, finished, "a second run of {scene}")
+      expect_kept(before, paths_to_keep, finished, "a second run of {scene}")
       expect audit.faults(before, finished, Fingerprints {}) == []
       expect first.goal.folds.all(fold => finished.at(fold.legacy) is some(:link(_)))
     }
@@ -186,11 +186,15 @@ fn check_tangle(before: Tree, pairs: Str, edit rng: random.Rng) {
   })
 }
 
-fn expect_kept(before: Tree, file_paths: [(Text, Int)], after: Tree, scene: Str) {
-  for (path, inode) in file_paths {
-    if model.reached(after, path) != model.Reached.file(inode) {
-      panic("{path} is broken by {scene}")
+fn expect_kept(before: Tree, paths_to_keep: [(Text, model.Reached)], after: Tree, scene: Str) {
+  for (path, was) in paths_to_keep {
+    expected: model.Reached? = if was is :missing(destination) {
+      model.reached(after, destination)
+    } else {
+      was
     }
+
+    if model.reached(after, path) != expected { panic("{path} is broken by {scene}") }
   }
 
   // Midway, a path through a link to a folder may reach a real file by way of a link to it.
@@ -215,6 +219,23 @@ fn has_crossed_folder_links(before: Tree, pairs: Str) -> Bool {
 test "in a random tangle, each step keeps every path, and a second run can finish" (seed: u64) {
   var rng = random.new(seed)
   for pairs in tangles.pair_choices { check_tangle(tangles.random_tree(edit rng), pairs, edit rng) }
+}
+
+test "the same goes for a tangle with run-time links" (seed: u64) {
+  var rng = random.new(seed)
+  for pairs in tangles.pair_choices {
+    check_tangle(tangles.random_run_time_tree(edit rng), pairs, edit rng)
+  }
+}
+
+test "a path follows its run-time destination, even if a pair fills or moves that" (seed: u64) {
+  var rng = random.new(seed)
+  for pairs in ["lib run", "run usr/lib", "bin usr/bin, etc run/a"] {
+    before = tangles.random_run_time_tree(edit rng)
+    approved = plan_for(before, pairs) catch Blocked { .. } { continue }
+    after = approved.steps.rehearse(before)
+    expect_kept(before, model.paths_to_keep(before), after, "{pairs} in {sketch.of(before)}")
+  }
 }
 
 test "whatever the pairs, a plan leaves each old folder missing, or a link to its new one" (
@@ -242,7 +263,7 @@ test "the model agrees that a file in a home's way is a blocker" {
 
 test "every way for three entries to want one name gets the model's verdict" {
   shapes: List<Text> = [" = 1", " = 2", "/", "/b = 1", "/b = 2", " -> gone", " -> .", " -> /c"]
-  links: List<Text> = [" -> /bin/a", " -> /lib/a", " -> /usr/bin/a"]
+  links: List<Text> = [" -> /bin/a", " -> /lib/a", " -> /usr/bin/a", " -> /dev/null", " -> ../run"]
   var drawn = "c = 1", rng = random.new(0)
   for path in ["bin/a", "lib/a", "usr/bin/a"] { drawn.add(", {path}{each(shapes + links)}") }
   check_tangle(tree_of(drawn), "bin usr/bin, lib usr/bin", edit rng)

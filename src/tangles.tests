@@ -62,6 +62,28 @@ pub fn random_tree(edit rng: random.Rng) -> Tree {
   staged
 }
 
+const run_time_targets: List<Text> = [
+  "/dev/null", "/dev//./null", "/dev/zero", "/proc/1/../2", "/run", "/run/a", "/run/a/b", "/run/b", "/sys", "/system",
+]
+
+// A tangle in which most files have become links to things that aren't there before the system runs.
+pub fn random_run_time_tree(edit rng: random.Rng) -> Tree {
+  var staged = random_tree(edit rng)
+  for top in ["/dev", "/run"] {
+    if rng.chance(0.5) { staged.put(top, :folder(sketch.usual_folder)) }
+  }
+
+  favorite = pick(edit rng, run_time_targets)  // So that rivals often agree.
+  for path in staged.entry_paths() {
+    if staged.at(path) is not some(:file(_)) or rng.chance(0.2) { continue }
+    target = if rng.chance(0.6) { favorite } else { pick(edit rng, run_time_targets) }
+    start = pick(edit rng, ["", "/bin/..", paths.relative(paths.parent(path), paths.root)])
+    staged.put(path, :link("{start}{target}"))
+  }
+
+  staged
+}
+
 // Mostly something that exists, and often something recent, so that chains form.
 fn random_target(edit rng: random.Rng, folder: Str, known: [Text]) -> Text {
   var target = pick(edit rng, if rng.chance(0.6) { known.last_items(3) } else { known })
