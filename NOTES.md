@@ -7,9 +7,6 @@
 - **When are two files "different"?** We take them to be the same only if their bytes, mode, owner,
   group and extended attributes all match, so that a setuid bit or a capability is never gained or
   lost. Times don't count.
-- **Does a link that leads nowhere compete for a name?** We say no, so it gives way to its rival and
-  the report says so. It may have been meant for something that only exists at run time: a service
-  that's masked by a link to /dev/null is unmasked if /dev is empty. Should that block instead?
 - **Does "every path" include one that already takes 40 links, Linux's limit?** A folded folder adds
   one. We block if a single link would go over, but not if a path through several would, so such a
   path can stop working after a run that succeeds. To protect them all we'd have to refuse any tree
@@ -29,11 +26,21 @@
 6. A run that fails or is interrupted loses nothing, and running it again finishes the job.
 7. Success is reported only after the old paths have been checked on the disk, and each old folder
    has been seen there to be a link to its new one.
+8. A path that led to a run-time destination, such as /dev/null, leads afterward wherever that
+   destination does.
 
 ## Other rules
-- Every path keeps working while a conversion is under way or interrupted, with one exception. If a
+- Every path keeps working while a conversion is under way or interrupted, with two exceptions. If a
   link in a new folder leads into an old folder, and its rival leads to another of the folders that
-  merge with that one, a path through it may fail until the conversion is finished.
+  merge with that one, a path through it may fail until the conversion is finished. And if a pair
+  fills or moves the folder of a run-time destination, a path may not lead there until then.
+- A link that leads nowhere is a *run-time link* if following it, through any other links, stops at a
+  missing name that is /dev, /proc, /run or /sys, or is inside one of them. Its *destination* is that
+  path plus whatever was still to follow, with any `..`, but without `.` and extra slashes.
+- A run-time link blocks if it competes with a real entry, a working link or a run-time link of
+  another destination. Two of one destination are links to the same thing. Any other link that leads
+  nowhere gives way to its rival, even to a run-time link.
+- A link that would point at itself is dropped, but it's a blocker if that would break rule 8.
 - Of two links to the same thing, the one that goes through fewer links is kept. In a tie, and
   between two copies of a file, the entry that's already in the new folder is kept.
 - Two folders merge only if their modes, owners, groups and ACLs match. The new one keeps its other

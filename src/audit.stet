@@ -11,6 +11,7 @@ pub table Harm     | message: Str {
   lost             | "no longer reaches anything"
   changed          | "reaches something different"
   replaced_by_link | "is a link instead of a real file"
+  misdirected      | "no longer leads where it would at run time"
   not_folded       | "isn't a link to its new folder"
 }
 
@@ -20,7 +21,7 @@ pub data Fault { path: Text, harm: Harm }
 pub fn faults(before: Tree, after: Tree, prints: Fingerprints) -> List<Fault> {
   claim if result.is_empty() {
     every names: [Text] {
-      is_kept(last_route(before, "", names), last_route(after, "", names), prints)
+      is_kept(last_route(before, "", names), last_route(after, "", names), after, prints)
     }
   }
 
@@ -30,12 +31,27 @@ pub fn faults(before: Tree, after: Tree, prints: Fingerprints) -> List<Fault> {
   // `compare` resolves one name at a time, but Linux limits the links in a whole path, and a folded
   // folder adds one to them.
   before.each_below(paths.root, (path, entry) => {
-    if entry is :link(_) and before.resolve(path).end.exists() {
-      if not after.resolve(path).end.exists() { found.push(Fault { path, harm: :lost }) }
+    if entry is not :link(_) { return }
+    (was, now) = (before.resolve(path).end, after.resolve(path).end)
+    if was.exists() and not now.exists() { found.push(Fault { path, harm: :lost }) }
+    if due_end(was, after) is some(due) and now != due {
+      found.push(Fault { path, harm: :misdirected })
     }
   })
 
   found
+}
+
+// Returns where a run-time link has to lead afterward. A conversion may fill or move its
+// destination, so that's looked up again.
+fn due_end(was: End, after: Tree) -> End? {
+  claim (result is not none) == was.is_run_time()
+  claim if result is some(end) {
+    was is :missing(_, destination) and end == after.resolve(destination).end
+  }
+
+  :missing(_, destination) = was else return none
+  if was.is_run_time() { after.resolve(destination).end } else { none }
 }
 
 // Where one name in a folder leads.
@@ -67,25 +83,30 @@ fn route_of(staged: Tree, folder: Str, name: Str) -> Route? {
   Route { end, is_link: entry is :link(_) }
 }
 
+// The route of a name that has no entry. A link can be removed where that is its very destination.
+fn vacant(path: Str) -> Route { Route { end: :missing(path, path), is_link: false } }
+
 // The folders that one path gets to in the two trees.
 data Pair { before: Text, after: Text }
 
 // The route that is taken by the last of `names`, starting in `folder`.
 spec fn last_route(staged: Tree, folder: Str, names: [Text]) -> Route? {
   first = try names.first()
-  route = try route_of(staged, folder, first)
+  route = route_of(staged, folder, first) else vacant(paths.join(folder, first))
   if names.size == 1 { return route }
   if route.end is :folder(next) { last_route(staged, next, names[1..]) } else { none }
 }
 
 // If a path reached a file, it reaches the same one or a copy, and if it was a real file, it's not
-// a link now.
-spec fn is_kept(was: Route?, now: Route?, prints: Fingerprints) -> Bool {
+// a link now. If it named a run-time link, it leads wherever that link's destination does.
+spec fn is_kept(was: Route?, now: Route?, after: Tree, prints: Fingerprints) -> Bool {
   if was is some(old_route) and old_route.end is :file(_, old_file) {
     now is some(route)
       and route.end is :file(_, file)
       and prints.are_same(old_file, file)
       and (old_route.is_link or not route.is_link)
+  } else if was is some(link) and link.is_link and due_end(link.end, after) is some(end) {
+    now is some(route) and route.end == end
   } else {
     true
   }
@@ -94,7 +115,7 @@ spec fn is_kept(was: Route?, now: Route?, prints: Fingerprints) -> Bool {
 fn compare(before: Tree, after: Tree, prints: Fingerprints) -> List<Fault> {
   claim if result.is_empty() {
     every names: [Text] {
-      is_kept(last_route(before, "", names), last_route(after, "", names), prints)
+      is_kept(last_route(before, "", names), last_route(after, "", names), after, prints)
     }
   }
 
@@ -107,7 +128,7 @@ fn compare(before: Tree, after: Tree, prints: Fingerprints) -> List<Fault> {
   if not found.is_empty() { return found }
 
   prove every names: [Text] {
-    is_kept(last_route(before, "", names), last_route(after, "", names), prints)
+    is_kept(last_route(before, "", names), last_route(after, "", names), after, prints)
   } by {
     sound_pairs_keep(before, after, pairs, Pair { before: "", after: "" }, names, prints)
   }
@@ -151,8 +172,9 @@ fn faults_in(
 
   var found = List<Fault>()
   for name, _ in before.folders.get(pair.before) else return found {
-    was = route_of(before, pair.before, name)
-    if harm_to(was, route_of(after, pair.after, name), pairs, prints) is some(harm) {
+    was = route_of(before, pair.before, name) else continue
+    now = route_of(after, pair.after, name) else vacant(paths.join(pair.after, name))
+    if harm_to(was, now, due_end(was.end, after), pairs, prints) is some(harm) {
       found.push(Fault { path: paths.join(via, name), harm })
     }
   }
@@ -160,10 +182,15 @@ fn faults_in(
   found
 }
 
-fn harm_to(earlier: Route?, now: Route?, pairs: Map<Pair, Text>, prints: Fingerprints) -> Harm? {
-  was = earlier else return none
+fn harm_to(
+  was: Route,
+  route: Route,
+  due: End?,
+  pairs: Map<Pair, Text>,
+  prints: Fingerprints,
+) -> Harm? {
+  if due is some(end) and route.end != end { return :misdirected }
   if not was.end.exists() { return none }
-  route = now else return :lost
   if not route.end.exists() { return :lost }
 
   if was.end is :file(_, old_file) and route.end is :file(_, file) {
@@ -171,8 +198,8 @@ fn harm_to(earlier: Route?, now: Route?, pairs: Map<Pair, Text>, prints: Fingerp
     return if route.is_link and not was.is_link { :replaced_by_link } else { none }
   }
 
-  if was.end is :folder(before) and route.end is :folder(after) {
-    if pairs.has(Pair { before, after }) { return none }
+  if was.end is :folder(old_folder) and route.end is :folder(folder) {
+    if pairs.has(Pair { before: old_folder, after: folder }) { return none }
   }
 
   :changed
@@ -188,8 +215,10 @@ spec fn is_sound(
 ) -> Bool {
   by_name = before.folders.get(pair.before) else return true
   every name, _ in by_name {
-    harm_to(route_of(before, pair.before, name), route_of(after, pair.after, name), pairs, prints)
-      is none
+    now = route_of(after, pair.after, name) else vacant(paths.join(pair.after, name))
+    if route_of(before, pair.before, name) is some(was) {
+      harm_to(was, now, due_end(was.end, after), pairs, prints) is none
+    }
   }
 }
 
@@ -206,6 +235,7 @@ proof fn sound_pairs_keep(
   claim is_kept(
     last_route(before, pair.before, names),
     last_route(after, pair.after, names),
+    after,
     prints,
   )
 

@@ -42,3 +42,16 @@ test "the link that replaces a folder can be one too many" {
   expect harms("bin/a -> /link39, {rest}", "bin -> usr/bin, usr/bin/a -> /link39, {rest}")
     == "/bin/a lost"
 }
+
+test "a run-time link has to lead wherever its destination does" {
+  after = each("", "a = 1", "a/", "a -> a", "a -> /run/b", "a -> /run/a/b", "a = 2, run/a = 1")
+  expect harms("a -> /run/a", after) == "/a misdirected"
+  expect harms("a -> /run/a", "a -> run/a, {each("", "run/", "run/a = 1", "run -> b, b/")}") == ""
+  expect harms("b/a -> /run/a", "b -> run, run/") == ""
+}
+
+test "the link that replaces a folder can be one too many for a run-time link" {
+  rest = sketch.chain("link", 39, "/dev/null")
+  expect harms("bin/a -> /link39, {rest}", "bin -> usr/bin, usr/bin/a -> /link39, {rest}")
+    == "/bin/a misdirected"
+}

@@ -101,8 +101,8 @@ pub fn rival_at(staged: Tree, path: Str) -> Rival? {
   Rival { path, entry, end: resolution.end, hops: resolution.hops }
 }
 
-// A real entry beats a link, and a link that works beats one that doesn't. After that, the one that
-// goes through the fewest links wins, and then the one that's already in place.
+// A real entry beats a link, and a link that works, now or at run time, beats a dead one. After
+// that, the one that goes through the fewest links wins, and then the one that's already in place.
 //
 // That untangles every chain at once. The winner only depends on entries that need fewer links than
 // it does, and so do the winners of their names, so none can come to depend on itself.
@@ -120,7 +120,7 @@ pub fn Contest.winner(self) -> read Rival {
   @rivals[best]
 }
 
-fn Rival.rank(self) -> (Bool, Bool, Int) { (@entry is :link(_), not @end.exists(), @hops) }
+fn Rival.rank(self) -> (Bool, Bool, Int) { (@entry is :link(_), @end.is_dead(), @hops) }
 
 // The files whose digests `blocker` needs. Those of different sizes differ without being read.
 pub fn Contest.files_to_read(self) -> List<(Text, File)> {
@@ -160,8 +160,18 @@ pub spec fn Contest.has_one_file(self, prints: Fingerprints) -> Bool {
   }
 }
 
+// Each rival of a run-time link is dead, or has the same destination.
+pub spec fn Contest.has_one_destination(self) -> Bool {
+  every a in @rivals {
+    every b in @rivals {
+      if a.end.is_run_time() { b.end.is_dead() or b.end == a.end }
+    }
+  }
+}
+
 // Two rivals can share a name if one is a dead link, or they lead to one file or its copies, or to
-// folders that become one and, if both are real, have the same mode, owner and ACL.
+// folders that become one and, if both are real, have the same mode, owner and ACL, or to one
+// run-time destination.
 pub spec fn can_share(a: Rival, b: Rival, layout: Layout, prints: Fingerprints) -> Bool {
   if a.entry is :folder(first) and b.entry is :folder(second) and first != second { return false }
   match (a.end, b.end) {
@@ -169,13 +179,13 @@ pub spec fn can_share(a: Rival, b: Rival, layout: Layout, prints: Fingerprints) 
     (:folder(first), :folder(second)) =>
       (layout.new_name(first) else first) == (layout.new_name(second) else second)
     (:file(_, _), :folder(_)) | (:folder(_), :file(_, _)) => false
-    else => true
+    else => a.end.is_dead() or b.end.is_dead() or a.end == b.end
   }
 }
 
 // Returns why the rivals can't share the name, if they can't.
 pub fn Contest.blocker(self, layout: Layout, prints: Fingerprints) -> Blocker? {
-  claim if result is none { @has_one_file(prints) }
+  claim if result is none { @has_one_file(prints) and @has_one_destination() }
   claim if result is some(blocker) {
     blocker is :conflict(first, second, _) and any a in @rivals {
       any b in @rivals {
@@ -198,7 +208,10 @@ fn difference(a: Rival, b: Rival, layout: Layout, prints: Fingerprints) -> findi
     return if first.access == second.access { :acls } else { :access }
   }
 
-  if not a.end.exists() or not b.end.exists() { return none }
+  if a.end.is_dead() or b.end.is_dead() { return none }
+  if a.end.is_run_time() or b.end.is_run_time() {
+    return if a.end == b.end { none } else { :run_time }
+  }
 
   if a.end is :file(_, first) and b.end is :file(_, second) {
     if prints.are_same(first, second) { return none }

@@ -40,6 +40,13 @@ test "a link that leads nowhere gives way" {
   expect verdict("f = 1, g -> f, bin/x -> /g, usr/bin/x -> gone") == "/bin/x"
 }
 
+test "a run-time link shares a name only with a dead link, or one of its own destination" {
+  rival = each(" = 1", "/", " -> /f", " -> .", " -> /dev/zero", " -> /dev/a/../null")
+  expect verdict("f = 1, bin/x -> /dev/null, usr/bin/x{rival}") == "run_time"
+  expect verdict("bin/x -> ../dev//./null, usr/bin/x -> /dev/null") == "/usr/bin/x"
+  expect verdict("mask -> /dev/null, bin/x -> /mask, usr/bin/x -> {each("gone", "x")}") == "/bin/x"
+}
+
 test "different things can't share a name" {
   expect verdict("bin/x = 1, usr/bin/x = 2") == "files"
   expect verdict("bin/x = 1, sbin/x = 2") == "files"

@@ -88,7 +88,7 @@ fn Draft.settle(edit self, staged: Tree, layout: Layout, contest: Contest) {
 
   @moved += 1
   standing = contest.rivals[0]
-  if standing.path != contest.path or not standing.end.exists() { return @put(:add, :add, item) }
+  if standing.path != contest.path or standing.end.is_dead() { return @put(:add, :add, item) }
 
   // The link in the way may go through names that are replaced before it is, and so come to loop.
   // Pointed right at the winner, it needs none of them.
@@ -105,10 +105,10 @@ fn Draft.dismiss(edit self, loser: Rival, winner: Rival) {
   match loser.entry {
     :folder(_) => {}
     :file(_) => @notes.push(:duplicate(loser.path, winner.path))
-    :link(_) if loser.end.exists() => @notes.push(:untangled(loser.path, winner.path))
+    :link(_) if not loser.end.is_dead() => @notes.push(:untangled(loser.path, winner.path))
     :link(target) => {
       @notes.push(:dangling(loser.path, target, winner.path))
-      @remove(loser.path)
+      @remove(:clear, loser.path)
     }
   }
 }
@@ -136,11 +136,13 @@ fn are_different_folders(a: Rival, b: Rival) -> Bool {
 fn Draft.remove_self_pointing(edit self, staged: Tree, path: Str) {
   some(:link(target)) = staged.at(path) else panic("a link only wins against links")
   @notes.push(:self_pointing(path, target))
-  @remove(path)
+
+  // The links that go through a run-time link look dead without it, so their dead rivals go first.
+  @remove(if staged.resolve(path).end.is_run_time() { :replace } else { :clear }, path)
 }
 
-fn Draft.remove(edit self, path: Str) {
-  @steps.by_phase[Int(Phase.clear)].push(Step { path, action: :remove })
+fn Draft.remove(edit self, phase: Phase, path: Str) {
+  @steps.by_phase[Int(phase)].push(Step { path, action: :remove })
 }
 
 fn Draft.put(edit self, phase: Phase, action: Action, take item: Item) {

@@ -19,6 +19,7 @@ pub table Difference | message: Str {
   kinds              | "one is a file and the other is a folder"
   access             | "their modes, owners or groups differ"
   acls               | "their ACLs differ"
+  run_time           | "they may differ at run time"
 }
 
 // Something that a conversion does or leaves out, beyond moving an entry as it is.

@@ -105,7 +105,9 @@ pub fn is_folded_or_missing(staged: Tree, pair: Fold) -> Bool {
   some(:folder(real)) = reached(staged, parent) else return true
   entry = staged.entry(real, name) else return true
   (legacy, home) = (reached(staged, pair.legacy), reached(staged, pair.home))
-  entry is :link(_) and legacy is some(:folder(_)) and (home is none | some(:missing(_)) or home == legacy)
+  entry is :link(_)
+    and legacy is some(:folder(_))
+    and (home is none | some(:missing(_)) or home == legacy)
 }
 
 // Whether a new folder would be below `name`, which a file or a link wants for itself.

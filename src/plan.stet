@@ -56,7 +56,9 @@ pub data Blocked { blockers: List<Blocker> }
 
 pub fn make(before: Tree, survey: Survey, prints: Fingerprints) -> Plan {
   claim if succeeds {
-    every contest in survey.contests { contest.has_one_file(prints) }
+    every contest in survey.contests {
+      contest.has_one_file(prints) and contest.has_one_destination()
+    }
   }
 
   // No entry anywhere in the tree moves to a name that's wanted for a different file.
@@ -122,7 +124,9 @@ fn Survey.self_pointing(self, after: Tree) -> Set<Text> {
 
 fn Survey.conflicts(self, prints: Fingerprints) -> List<Blocker> {
   claim if result.is_empty() {
-    every contest in @contests { contest.has_one_file(prints) }
+    every contest in @contests {
+      contest.has_one_file(prints) and contest.has_one_destination()
+    }
   }
 
   // Each conflict names two entries of the tree that want one name, and can't share it.

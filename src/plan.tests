@@ -86,6 +86,16 @@ test "other dead links are kept" {
     == "bin -> usr/bin, usr/bin/a -> /run/a, usr/bin/loop -> loop"
 }
 
+test "a run-time link that would point at itself is removed, unless that loses its destination" {
+  before = tree_of("var/run/a -> /run/a")
+  after = plan_for(before, "var/run run").steps.rehearse(before)
+  expect sketch.of(after) == "run/, var/run -> ../run"
+
+  expect plan_for(tree_of("etc/a -> /run/a, var/run/a -> /etc/a"), "var/run run") fails Blocked {
+    blockers: [:would_break(Fault { path: "/etc/a", harm: :misdirected })],
+  }
+}
+
 test "several folders can go to one home" {
   expect converted(
     "bin/a = 1, sbin/a -> /bin/a, usr/sbin/a -> /sbin/a, usr/sbin/b = 2",
@@ -155,7 +165,6 @@ fn expect_deserved(before: Tree, pairs: Str, blockers: [Blocker]) {
   if not unreported.is_empty() { panic("some of {clashes} were missed: {scene}") }
 }
 
-// Stops after each step, with each phase in a random order, as a power cut may leave it.
 fn check_tangle(before: Tree, pairs: Str, edit rng: random.Rng) {
   first = plan_for(before, pairs) catch Blocked { blockers } {
     expect not blockers.is_empty()
@@ -163,8 +172,14 @@ fn check_tangle(before: Tree, pairs: Str, edit rng: random.Rng) {
   }
 
   expect_deserved(before, pairs, [])
+  check_steps(before, pairs, first, edit rng)
+}
+
+// Stops after each step, with each phase in a random order, as a power cut may leave it.
+fn check_steps(before: Tree, pairs: Str, first: Plan, edit rng: random.Rng) {
   paths_to_keep = model.paths_to_keep(before)
-  is_seamless = not has_crossed_folder_links(before, pairs)
+  is_seamless =
+    not has_crossed_folder_links(before, pairs) and not drops_run_time_link(before, first)
   var staged = copy before
   for phase in first.steps.by_phase {
     var shuffled = copy phase
@@ -216,6 +231,13 @@ fn has_crossed_folder_links(before: Tree, pairs: Str) -> Bool {
   })
 }
 
+// Such a link's name only becomes its destination with the last step (see NOTES.md).
+fn drops_run_time_link(before: Tree, approved: Plan) -> Bool {
+  approved.notes.any(
+    note => note is :self_pointing(link, _) and before.resolve(link).end.is_run_time()
+  )
+}
+
 test "in a random tangle, each step keeps every path, and a second run can finish" (seed: u64) {
   var rng = random.new(seed)
   for pairs in tangles.pair_choices { check_tangle(tangles.random_tree(edit rng), pairs, edit rng) }
@@ -236,6 +258,15 @@ test "a path follows its run-time destination, even if a pair fills or moves tha
     after = approved.steps.rehearse(before)
     expect_kept(before, model.paths_to_keep(before), after, "{pairs} in {sketch.of(before)}")
   }
+}
+
+test "a second run doesn't take a link for dead because it went through one that's dropped" (
+  seed: u64,
+) {
+  var rng = random.new(seed)
+  before = tree_of("lib/a -> /bin/a, bin/a -> /run/a, usr/lib/a -> gone")
+  pairs = "bin run, lib usr/lib"
+  check_steps(before, pairs, plan_for(before, pairs), edit rng)
 }
 
 test "whatever the pairs, a plan leaves each old folder missing, or a link to its new one" (

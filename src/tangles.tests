@@ -63,10 +63,12 @@ pub fn random_tree(edit rng: random.Rng) -> Tree {
 }
 
 const run_time_targets: List<Text> = [
-  "/dev/null", "/dev//./null", "/dev/zero", "/proc/1/../2", "/run", "/run/a", "/run/a/b", "/run/b", "/sys", "/system",
+  "/dev/null", "/dev//./null", "/dev/zero", "/proc/1/../2", "/run", "/run/a", "/run/a/b", "/run/b",
+  "/sys", "/system",
 ]
 
-// A tangle in which most files have become links to things that aren't there before the system runs.
+// A tangle in which most files have become links to things that aren't there before the system
+// runs.
 pub fn random_run_time_tree(edit rng: random.Rng) -> Tree {
   var staged = random_tree(edit rng)
   for top in ["/dev", "/run"] {

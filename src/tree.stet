@@ -92,10 +92,21 @@ pub fn Tree.each_below(self, folder: Str, visit: fn(Str, Entry)) {
 pub type End =
   | folder(path: Text)
   | file(path: Text, File)
-  | nothing
-  | loop_at(link: Text)  // The first link that was needed to resolve itself.
+  | missing(path: Text, destination: Text)  // That's `path` plus whatever was still to follow.
+  | nothing                                 // A file was in the way, or there were too many links.
+  | loop_at(link: Text)                     // The first link that was needed to resolve itself.
 
 pub fn End.exists(self) -> Bool { self is :folder(_) | :file(_, _) }
+
+// The running system fills these, so what the staged tree lacks there may yet exist.
+const run_time_folders: List<Text> = ["/dev", "/proc", "/run", "/sys"]
+
+pub fn End.is_run_time(self) -> Bool {
+  self is :missing(path, _) and run_time_folders.any(folder => paths.is_within(path, folder))
+}
+
+// Whether it leads nowhere, even once the system is running.
+pub fn End.is_dead(self) -> Bool { not @exists() and not @is_run_time() }
 
 // `hops` counts the links that were followed, even if they led nowhere.
 pub data Resolution { end: End, hops: Int }
@@ -117,8 +128,9 @@ type Trail { hops: Int = 0, open_links: List<Text> = [] }
 fn Tree.walk(self, folder: Str, path: Str, edit trail: Trail) -> End {
   var end = End.folder(if path.starts_with("/") { paths.root } else { folder })
   for name in path.split('/') {
-    end = match end {
-      :folder(here) => @step(here, name, edit trail)
+    match edit end {
+      :folder(here) => end = @step(here, name, edit trail)
+      :missing(_, destination) => if name is not "" | "." { destination.add("/{name}") }
       :file(_, _) => return :nothing  // Even a final slash asks for a folder.
       :nothing | :loop_at(_) => return end
     }
@@ -132,7 +144,7 @@ fn Tree.step(self, folder: Str, name: Str, edit trail: Trail) -> End {
   if name == ".." { return :folder(paths.parent(folder)) }
 
   path = paths.join(folder, name)
-  match @entry(folder, name) else return :nothing {
+  match @entry(folder, name) else return :missing(path, path) {
     :folder(_) => :folder(path)
     :file(file) => :file(path, file)
     :link(target) => {

@@ -15,7 +15,26 @@ test "a .. after a link leaves the folder that the link led to" {
 
 test "a file isn't a folder" {
   staged = tree_of("a = 1, b -> a/")
-  expect staged.resolve(each("/a/", "/a/.", "/a/..", "/a/x", "/b", "/c/..")).end == :nothing
+  expect staged.resolve(each("/a/", "/a/.", "/a/..", "/a/x", "/b")).end == :nothing
+}
+
+test "a path stops at its first missing name, and keeps what was still to follow" {
+  staged = tree_of("run/, var/run -> ../run/./a/, x -> var/run//b/..")
+  expect staged.resolve("/c/..").end == :missing("/c", "/c/..")
+  expect staged.resolve("/x/c/.").end == :missing("/run/a", "/run/a/b/../c")
+}
+
+test "only a name that's missing from /dev, /proc, /run or /sys may be there at run time" {
+  staged = tree_of("run/file = 1, run/loop -> loop, run/out -> /gone")
+  for path in ["/dev", "/dev/null", "/proc/1/..", "/run/a", "/sys/a/b"] {
+    expect staged.resolve(path).end.is_run_time()
+  }
+
+  for path in [
+    "/devices", "/usr/dev", "/gone/../dev", "/run/../a", "/run/file/a", "/run/loop", "/run/out",
+  ] {
+    expect staged.resolve(path).end.is_dead()
+  }
 }
 
 test "a loop names the link that it comes back to" {
