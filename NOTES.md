@@ -40,7 +40,8 @@
 - A run-time link blocks if it competes with a real entry, a working link or a run-time link of
   another destination. Two of one destination are links to the same thing. Any other link that leads
   nowhere gives way to its rival, even to a run-time link.
-- A link that would point at itself is dropped, but it's a blocker if that would break rule 8.
+- A link that would point at itself is dropped, unless that breaks rule 8. Then it's kept if dropping
+  the rest of its loop is enough, and otherwise it blocks.
 - Of two links to the same thing, the one that goes through fewer links is kept. In a tie, and
   between two copies of a file, the entry that's already in the new folder is kept.
 - Two folders merge only if their modes, owners, groups and ACLs match. The new one keeps its other

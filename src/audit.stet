@@ -44,7 +44,7 @@ pub fn faults(before: Tree, after: Tree, prints: Fingerprints) -> List<Fault> {
 
 // Returns where a run-time link has to lead afterward. A conversion may fill or move its
 // destination, so that's looked up again.
-fn due_end(was: End, after: Tree) -> End? {
+pub fn due_end(was: End, after: Tree) -> End? {
   claim (result is not none) == was.is_run_time()
   claim if result is some(end) {
     was is :missing(_, destination) and end == after.resolve(destination).end

@@ -114,11 +114,18 @@ fn Survey.self_pointing(self, after: Tree) -> Set<Text> {
     if entry is :link(_) and after.points_at_itself(path) { looping.add(path) }
   })
 
-  arriving = Set.of(@contests.filter_map(contest => {
-    if looping.has(contest.path) { contest.path } else { none }
+  arriving = Map.of_pairs(@contests.filter_map(contest => {
+    if looping.has(contest.path) { (contest.path, contest.winner().end) } else { none }
   }))
 
   looping.retain(path => arriving.has(path) or not @straightened.points_at_itself(path))
+
+  // A run-time link is spared if its destination leads to another link of the loop, which can go.
+  looping.retain(path => {
+    was = arriving.get(path) else @straightened.resolve(path).end
+    audit.due_end(was, after) is not some(:loop_at(link)) or link == path
+  })
+
   looping
 }
 

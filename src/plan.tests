@@ -86,13 +86,15 @@ test "other dead links are kept" {
     == "bin -> usr/bin, usr/bin/a -> /run/a, usr/bin/loop -> loop"
 }
 
-test "a run-time link that would point at itself is removed, unless that loses its destination" {
-  before = tree_of("var/run/a -> /run/a")
+test "a link that arrives at its own run-time destination is removed, but not those on its way" {
+  before = tree_of("etc/a -> /run/a, var/run/a -> {each("/run/a", "/etc/a")}")
   after = plan_for(before, "var/run run").steps.rehearse(before)
-  expect sketch.of(after) == "run/, var/run -> ../run"
+  expect sketch.of(after) == "etc/a -> /run/a, run/, var/run -> ../run"
+}
 
-  expect plan_for(tree_of("etc/a -> /run/a, var/run/a -> /etc/a"), "var/run run") fails Blocked {
-    blockers: [:would_break(Fault { path: "/etc/a", harm: :misdirected })],
+test "a run-time link that would point at itself blocks, if removing it loses its destination" {
+  expect plan_for(tree_of("var/run/a -> /run/a/b"), "var/run run") fails Blocked {
+    blockers: [:would_break(Fault { path: "/var/run/a", harm: :misdirected })],
   }
 }
 
