@@ -33,13 +33,17 @@
 - Every path keeps working while a conversion is under way or interrupted, with two exceptions. If a
   link in a new folder leads into an old folder, and its rival leads to another of the folders that
   merge with that one, a path through it may fail until the conversion is finished. And if a pair
-  fills or moves the folder of a run-time destination, a path may not lead there until then.
+  fills or moves the folder of a run-time destination, a path may not lead there until then. If
+  that destination has a `..`, a second run keeps the meaning that it had come to have by then.
 - A link that leads nowhere is a *run-time link* if following it, through any other links, stops at a
   missing name that is /dev, /proc, /run or /sys, or is inside one of them. Its *destination* is that
   path plus whatever was still to follow, with any `..`, but without `.` and extra slashes.
 - A run-time link blocks if it competes with a real entry, a working link or a run-time link of
   another destination. Two of one destination are links to the same thing. Any other link that leads
   nowhere gives way to its rival, even to a run-time link.
+- A run that finds an interrupted one's work folder sees no conflict in a run-time link whose missing
+  name is in a folder that's being merged, or above a new one, since the first run may have left it so.
+  It still blocks if rule 8 would be broken.
 - A link that would point at itself is dropped, unless that breaks rule 8. Then it's kept if dropping
   the rest of its loop is enough, and otherwise it blocks.
 - Of two links to the same thing, the one that goes through fewer links is kept. In a tie, and

@@ -34,7 +34,7 @@ pub fn faults(before: Tree, after: Tree, prints: Fingerprints) -> List<Fault> {
     if entry is not :link(_) { return }
     (was, now) = (before.resolve(path).end, after.resolve(path).end)
     if was.exists() and not now.exists() { found.push(Fault { path, harm: :lost }) }
-    if due_end(was, after) is some(due) and now != due {
+    if due_end(was, after) is some(due) and not arrives(now, due) {
       found.push(Fault { path, harm: :misdirected })
     }
   })
@@ -52,6 +52,12 @@ pub fn due_end(was: End, after: Tree) -> End? {
 
   :missing(_, destination) = was else return none
   if was.is_run_time() { after.resolve(destination).end } else { none }
+}
+
+// A final slash is no part of a destination, so a link that has one may stop at the file that's
+// there.
+fn arrives(now: End, due: End) -> Bool {
+  now == due or (now is :not_folder(stop) and due is :file(path, _) and stop == path)
 }
 
 // Where one name in a folder leads.
@@ -106,7 +112,7 @@ spec fn is_kept(was: Route?, now: Route?, after: Tree, prints: Fingerprints) -> 
       and prints.are_same(old_file, file)
       and (old_route.is_link or not route.is_link)
   } else if was is some(link) and link.is_link and due_end(link.end, after) is some(end) {
-    now is some(route) and route.end == end
+    now is some(route) and arrives(route.end, end)
   } else {
     true
   }
@@ -177,6 +183,8 @@ fn faults_in(
     if harm_to(was, now, due_end(was.end, after), pairs, prints) is some(harm) {
       found.push(Fault { path: paths.join(via, name), harm })
     }
+
+    prove if found.is_empty() { is_unharmed(before, after, pairs, pair, name, prints) }
   }
 
   found
@@ -189,7 +197,7 @@ fn harm_to(
   pairs: Map<Pair, Text>,
   prints: Fingerprints,
 ) -> Harm? {
-  if due is some(end) and route.end != end { return :misdirected }
+  if due is some(end) and not arrives(route.end, end) { return :misdirected }
   if not was.end.exists() { return none }
   if not route.end.exists() { return :lost }
 
@@ -214,12 +222,20 @@ spec fn is_sound(
   prints: Fingerprints,
 ) -> Bool {
   by_name = before.folders.get(pair.before) else return true
-  every name, _ in by_name {
-    now = route_of(after, pair.after, name) else vacant(paths.join(pair.after, name))
-    if route_of(before, pair.before, name) is some(was) {
-      harm_to(was, now, due_end(was.end, after), pairs, prints) is none
-    }
-  }
+  every name, _ in by_name { is_unharmed(before, after, pairs, pair, name, prints) }
+}
+
+spec fn is_unharmed(
+  before: Tree,
+  after: Tree,
+  pairs: Map<Pair, Text>,
+  pair: Pair,
+  name: Str,
+  prints: Fingerprints,
+) -> Bool {
+  was = route_of(before, pair.before, name) else return true
+  now = route_of(after, pair.after, name) else vacant(paths.join(pair.after, name))
+  harm_to(was, now, due_end(was.end, after), pairs, prints) is none
 }
 
 // From a sound pair, a name leads to another sound pair, so a path of any length is kept.

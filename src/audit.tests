@@ -47,6 +47,7 @@ test "a run-time link has to lead wherever its destination does" {
   after = each("", "a = 1", "a/", "a -> a", "a -> /run/b", "a -> /run/a/b", "a = 2, run/a = 1")
   expect harms("a -> /run/a", after) == "/a misdirected"
   expect harms("a -> /run/a", "a -> run/a, {each("", "run/", "run/a = 1", "run -> b, b/")}") == ""
+  expect harms("a -> /run/a/", "a -> /run/a/, run/a = 1") == ""
   expect harms("b/a -> /run/a", "b -> run, run/") == ""
 }
 

@@ -3,6 +3,7 @@ import ./findings { Blocker }
 import ./fingerprints { Fingerprints }
 import ./layout { Layout }
 import ./tree { End, Entry, File, Tree }
+import ./paths
 
 // An entry as it is before the conversion, and where it leads.
 pub data Rival { path: Text, entry: Entry, end: End, hops: Int }
@@ -120,7 +121,20 @@ pub fn Contest.winner(self) -> read Rival {
   @rivals[best]
 }
 
-fn Rival.rank(self) -> (Bool, Bool, Int) { (@entry is :link(_), @end.is_dead(), @hops) }
+fn Rival.rank(self) -> (Bool, Bool, Bool, Int) {
+  (@entry is :link(_), @end.is_dead(), @is_placeholder(), @hops)
+}
+
+// An interrupted run leaves such a link in place of one that has lost, so it has to lose again.
+fn Rival.is_placeholder(self) -> Bool {
+  @entry is :link(target) and target == @path and paths.is_run_time(@path)
+}
+
+// Halfway through a fold such as /var/run into /run, a link and its own copy can seem to differ at
+// run time. That mustn't stop the next run, so it's left to the rehearsal to say if they really do.
+fn Rival.is_unsettled(self, layout: Layout) -> Bool {
+  @end is :missing(path, _) and layout.is_half_merged(path)
+}
 
 // The files whose digests `blocker` needs. Those of different sizes differ without being read.
 pub fn Contest.files_to_read(self) -> List<(Text, File)> {
@@ -161,10 +175,12 @@ pub spec fn Contest.has_one_file(self, prints: Fingerprints) -> Bool {
 }
 
 // Each rival of a run-time link is dead, or has the same destination.
-pub spec fn Contest.has_one_destination(self) -> Bool {
+pub spec fn Contest.has_one_destination(self, layout: Layout) -> Bool {
   every a in @rivals {
     every b in @rivals {
-      if a.end.is_run_time() { b.end.is_dead() or b.end == a.end }
+      if a.end.is_run_time() and not a.is_unsettled(layout) and not b.is_unsettled(layout) {
+        b.end.is_dead() or b.end == a.end
+      }
     }
   }
 }
@@ -185,7 +201,7 @@ pub spec fn can_share(a: Rival, b: Rival, layout: Layout, prints: Fingerprints) 
 
 // Returns why the rivals can't share the name, if they can't.
 pub fn Contest.blocker(self, layout: Layout, prints: Fingerprints) -> Blocker? {
-  claim if result is none { @has_one_file(prints) and @has_one_destination() }
+  claim if result is none { @has_one_file(prints) and @has_one_destination(layout) }
   claim if result is some(blocker) {
     blocker is :conflict(first, second, _) and any a in @rivals {
       any b in @rivals {
@@ -209,6 +225,7 @@ fn difference(a: Rival, b: Rival, layout: Layout, prints: Fingerprints) -> findi
   }
 
   if a.end.is_dead() or b.end.is_dead() { return none }
+  if a.is_unsettled(layout) or b.is_unsettled(layout) { return none }
   if a.end.is_run_time() or b.end.is_run_time() {
     return if a.end == b.end { none } else { :run_time }
   }

@@ -88,19 +88,23 @@ fn Draft.settle(edit self, staged: Tree, layout: Layout, contest: Contest) {
 
   @moved += 1
   standing = contest.rivals[0]
-  if standing.path != contest.path or standing.end.is_dead() { return @put(:add, :add, item) }
+  if standing.path != contest.path { return @put(:add, :add, item) }
+  if standing.end.is_dead() {
+    return @put(:add, if paths.is_run_time(item.path) { :replace } else { :add }, item)
+  }
 
   // The link in the way may go through names that are replaced before it is, and so come to loop.
   // Pointed right at the winner, it needs none of them.
   if standing.hops > 1 and not are_different_folders(standing, winner) {
-    @put(:clear, :replace, Item { path: item.path, entry: :link(winner.path), origin: item.path })
+    @retarget(item.path, winner.path)
   }
 
   @put(:replace, :replace, item)
 }
 
 // A loser in a legacy folder goes with that folder. But a dead link is removed at once, or a new
-// entry could bring it to life, and a second run would take it for a conflict.
+// entry could bring it to life, and a second run would take it for a conflict. In a folder such as
+// /run it becomes a placeholder, since a gap would make run-time links of those that go through it.
 fn Draft.dismiss(edit self, loser: Rival, winner: Rival) {
   match loser.entry {
     :folder(_) => {}
@@ -108,7 +112,11 @@ fn Draft.dismiss(edit self, loser: Rival, winner: Rival) {
     :link(_) if not loser.end.is_dead() => @notes.push(:untangled(loser.path, winner.path))
     :link(target) => {
       @notes.push(:dangling(loser.path, target, winner.path))
-      @remove(:clear, loser.path)
+      if paths.is_run_time(loser.path) {
+        @retarget(loser.path, loser.path)
+      } else {
+        @remove(:clear, loser.path)
+      }
     }
   }
 }
@@ -137,8 +145,14 @@ fn Draft.remove_self_pointing(edit self, staged: Tree, path: Str) {
   some(:link(target)) = staged.at(path) else panic("a link only wins against links")
   @notes.push(:self_pointing(path, target))
 
-  // The links that go through a run-time link look dead without it, so their dead rivals go first.
-  @remove(if staged.resolve(path).end.is_run_time() { :replace } else { :clear }, path)
+  // Its rivals may go through it, and mustn't lose their destination if it's removed first.
+  end = staged.resolve(path).end
+  if end.is_run_time() and end is :missing(_, destination) { @retarget(path, destination) }
+  @remove(if end.is_run_time() or paths.is_run_time(path) { :unloop } else { :clear }, path)
+}
+
+fn Draft.retarget(edit self, path: Str, target: Str) {
+  @put(:clear, :replace, Item { path, entry: :link(target), origin: path })
 }
 
 fn Draft.remove(edit self, phase: Phase, path: Str) {

@@ -7,8 +7,9 @@ import ./tree { Tree }
 pub data Fold { legacy: Text, home: Text }
 
 // The folds that are left to do. Their paths have no links on the way, and no legacy folder is
-// within another one, or within a home, or holds one.
-pub type Layout { pub readonly folds: List<Fold> }
+// within another one, or within a home, or holds one. If `is_resumed`, an interrupted run may have
+// begun them.
+pub type Layout { pub readonly folds: List<Fold>, pub readonly is_resumed: Bool }
 
 // Returns where `path` moves to, or none if it stays.
 pub fn Layout.new_name(self, path: Str) -> Text? {
@@ -29,6 +30,17 @@ pub fn Layout.home_of(self, path: Str) -> Text { @new_name(path) else path }
 
 pub fn Layout.moves(self, path: Str) -> Bool { fold_holding(@folds, path) is not none }
 
+// Whether `path` may be missing only because an interrupted run hadn't finished a merge.
+pub fn Layout.is_half_merged(self, path: Str) -> Bool {
+  claim if result { @is_resumed }
+
+  @is_resumed and @folds.any(fold => {
+    paths.is_within(path, fold.legacy)
+      or paths.is_within(path, fold.home)
+      or paths.is_within(fold.home, path)
+  })
+}
+
 // Returns which of the folds moves `path`.
 pub fn Layout.position_of(self, path: Str) -> Int {
   @folds.find_where(fold => paths.is_within(path, fold.legacy)) else panic("the path moves")
@@ -39,7 +51,7 @@ fn fold_holding(folds: [Fold], path: Str) -> read Fold? {
 }
 
 // A pair that can't be folded is left out, with a blocker.
-pub fn of(staged: Tree, pairs: [Fold], edit found: Findings) -> Layout {
+pub fn of(staged: Tree, pairs: [Fold], edit found: Findings, is_resumed: Bool = false) -> Layout {
   var direct = List<Fold>(), linked = List<Fold>()
   for pair in pairs {
     path = locate(staged, pair.legacy) else {
@@ -73,7 +85,7 @@ pub fn of(staged: Tree, pairs: [Fold], edit found: Findings) -> Layout {
     }
   }
 
-  var layout = Layout { folds: [] }
+  var layout = Layout { folds: [], is_resumed }
   for fold in settled {
     match overlapped(settled, fold) {
       some(folder) => found.block(:overlap(fold.legacy, folder))

@@ -68,8 +68,10 @@ fn run(options: Options, pairs: [Fold]) {
 
   // It's the tree that was read that's surveyed and rehearsed on, and that the outcome is compared
   // with, by the digests that were read.
-  claim before plan.survey(staged, _) {
-    last scan.whole_tree returned seen and identical(seen.tree, staged)
+  claim before plan.survey(staged, _, is_resumed) {
+    last scan.whole_tree returned seen
+      and identical(seen.tree, staged)
+      and is_resumed == seen.was_interrupted
   }
 
   claim before plan.make(staged, surveyed, digests) {
@@ -93,7 +95,7 @@ fn run(options: Options, pairs: [Fold]) {
   if not scanned.blockers.is_empty() { fail Blocked { blockers: scanned.blockers } }
 
   before = scanned.tree
-  survey = plan.survey(before, pairs)
+  survey = plan.survey(before, pairs, is_resumed: scanned.was_interrupted)
   prints = scan.fingerprints(root, survey.files_to_read())
   approved = plan.make(before, survey, prints)
   if options.dry_run { return print(report.rehearsed(approved, before)) }

@@ -218,6 +218,16 @@ test "whatever fails, every path still works, and a second run finishes" with sc
   })
 }
 
+test "whatever fails, a second run finishes a fold of one run-time folder into another"
+    with scenarios {
+  set_time_limit(120s)
+  with_tree("dev/shm/a -> b, dev/shm/b = b, dev/shm/c -> later, run/shm/", () => {
+    _ = simulate(() => run_command("root dev/shm run/shm"))
+    expect run_command("root dev/shm run/shm").exit_code == 0
+    expect tree_now() == "dev/shm -> ../run/shm, run/shm/a -> b, run/shm/b = b, run/shm/c -> later"
+  })
+}
+
 fn without_work_folder(drawn: Str) -> Text {
   drawn.split_text(", ").filter(item => not item.starts_with(".foldroot-work")).join(", ")
 }

@@ -7,8 +7,9 @@ pub type Reached = folder(path: Text) | file(inode: Int) | missing(destination: 
 
 fn joined(names: [Text]) -> Text { names.map(name => "/{name}").join("") }
 
-// As the kernel does, this splices each link's target into the names that are left.
-pub fn reached(staged: Tree, path: Str) -> Reached? {
+// As the kernel does, this splices each link's target into the names that are left. If it's
+// lenient, a file may have a final slash, and a path may take more links than Linux allows.
+pub fn reached(staged: Tree, path: Str, is_lenient: Bool = false) -> Reached? {
   var left: List<Text> = path.split('/').map(name => "{name}").reversed()
   var here = List<Text>(), hops = 0
   while left.pop() is some(name) {
@@ -21,10 +22,13 @@ pub fn reached(staged: Tree, path: Str) -> Reached? {
 
     match entry {
       :folder(_) => here.push(name)
-      :file(file) => return if left.is_empty() { Reached.file(file.inode) } else { none }
+      :file(file) => {
+        is_last = left.all(part => is_lenient and part is "" | ".")
+        return if is_last { Reached.file(file.inode) } else { none }
+      }
       :link(target) => {
         hops += 1
-        if hops > 40 { return none }
+        if hops > (if is_lenient { 400 } else { 40 }) { return none }
         if target.starts_with("/") { here.clear() }
         for part in target.split('/').list().reversed() { left.push(part) }
       }

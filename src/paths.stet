@@ -33,6 +33,11 @@ pub fn is_within(path: Str, folder: Str) -> Bool {
   path.strip_prefix(folder) is some(rest) and (rest.is_empty() or rest.starts_with("/"))
 }
 
+// The running system fills these folders, so what the staged tree lacks there may yet exist.
+pub fn is_run_time(path: Str) -> Bool {
+  ["/dev", "/proc", "/run", "/sys"].any(folder => is_within(path, folder))
+}
+
 // Returns what `path` is called once the folder `from`, which holds it, is called `to`.
 pub fn rebase(path: Str, from: Str, to: Str) -> Text {
   "{to}{path.strip_prefix(from) else panic("the path is within the folder")}"

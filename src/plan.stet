@@ -22,12 +22,12 @@ pub type Survey {
   claim contests.are_complete(@contests, @straightened, @layout)
   claim @goal.folds == @layout.folds
 
-pub fn survey(before: Tree, pairs: [Fold]) -> Survey {
+pub fn survey(before: Tree, pairs: [Fold], is_resumed: Bool = false) -> Survey {
   claim result.goal.pairs == pairs
   claim identical(result.straightened, result.start.steps.rehearse(before))
 
   var found = Findings {}
-  folds = layout.of(before, pairs, edit found)
+  folds = layout.of(before, pairs, edit found, is_resumed)
   start = draft.straightening(before, folds)
   straightened = start.steps.rehearse(before)
   Survey {
@@ -57,7 +57,7 @@ pub data Blocked { blockers: List<Blocker> }
 pub fn make(before: Tree, survey: Survey, prints: Fingerprints) -> Plan {
   claim if succeeds {
     every contest in survey.contests {
-      contest.has_one_file(prints) and contest.has_one_destination()
+      contest.has_one_file(prints) and contest.has_one_destination(survey.layout)
     }
   }
 
@@ -132,7 +132,7 @@ fn Survey.self_pointing(self, after: Tree) -> Set<Text> {
 fn Survey.conflicts(self, prints: Fingerprints) -> List<Blocker> {
   claim if result.is_empty() {
     every contest in @contests {
-      contest.has_one_file(prints) and contest.has_one_destination()
+      contest.has_one_file(prints) and contest.has_one_destination(@layout)
     }
   }
 

@@ -4,8 +4,8 @@ import ./model
 import ./sketch { pairs_of, tree_of }
 import ./tangles
 
-fn plan_for(before: Tree, pairs: Str) -> Plan {
-  make(before, survey(before, pairs_of(pairs)), Fingerprints {})
+fn plan_for(before: Tree, pairs: Str, is_resumed: Bool = false) -> Plan {
+  make(before, survey(before, pairs_of(pairs), is_resumed), Fingerprints {})
 }
 
 // Returns the sketch of the converted tree. Every path has to work after each step on the way.
@@ -180,21 +180,35 @@ fn check_tangle(before: Tree, pairs: Str, edit rng: random.Rng) {
 // Stops after each step, with each phase in a random order, as a power cut may leave it.
 fn check_steps(before: Tree, pairs: Str, first: Plan, edit rng: random.Rng) {
   paths_to_keep = model.paths_to_keep(before)
-  is_seamless =
-    not has_crossed_folder_links(before, pairs) and not drops_run_time_link(before, first)
+
+  // These are the two exceptions in NOTES.md.
+  folds_run =
+    first.goal.folds.any(fold => paths.is_run_time(fold.legacy) or paths.is_run_time(fold.home))
+  is_seamless = not folds_run and not has_crossed_folder_links(before, pairs)
   var staged = copy before
-  for phase in first.steps.by_phase {
+  for number, phase in first.steps.by_phase {
     var shuffled = copy phase
     rng.shuffle(edit shuffled)
     for step in shuffled {
       step.rehearse(edit staged)
       scene = "{pairs} in {sketch.of(before)}, stopped at {sketch.of(staged)}"
       if is_seamless { expect_kept(before, paths_to_keep, staged, scene) }
-      second = plan_for(staged, pairs) catch _ { panic("a second run is blocked: {scene}") }
+      second = plan_for(staged, pairs, is_resumed: true) catch _ {
+        panic("a second run is blocked: {scene}")
+      }
+
       finished = second.steps.rehearse(staged)
+      expect first.goal.folds.all(fold => finished.at(fold.legacy) is some(:link(_)))
+
+      // A destination with a `..` has been filled, and its link keeps the meaning that it has now.
+      straighten = Int(steps.Phase.straighten)
+      if folds_run and number > straighten and not second.steps.by_phase[straighten].is_empty() {
+        expect_kept(staged, model.paths_to_keep(staged), finished, "a second run of {scene}")
+        continue
+      }
+
       expect_kept(before, paths_to_keep, finished, "a second run of {scene}")
       expect audit.faults(before, finished, Fingerprints {}) == []
-      expect first.goal.folds.all(fold => finished.at(fold.legacy) is some(:link(_)))
     }
   }
 
@@ -205,13 +219,13 @@ fn check_steps(before: Tree, pairs: Str, first: Plan, edit rng: random.Rng) {
 
 fn expect_kept(before: Tree, paths_to_keep: [(Text, model.Reached)], after: Tree, scene: Str) {
   for (path, was) in paths_to_keep {
-    expected: model.Reached? = if was is :missing(destination) {
-      model.reached(after, destination)
-    } else {
-      was
+    is_kept = match was {
+      :missing(destination) => model.reached(after, path, is_lenient: true)
+        == model.reached(after, destination, is_lenient: true)
+      else => model.reached(after, path) == was
     }
 
-    if model.reached(after, path) != expected { panic("{path} is broken by {scene}") }
+    if not is_kept { panic("{path} is broken by {scene}") }
   }
 
   // Midway, a path through a link to a folder may reach a real file by way of a link to it.
@@ -233,13 +247,6 @@ fn has_crossed_folder_links(before: Tree, pairs: Str) -> Bool {
   })
 }
 
-// Such a link's name only becomes its destination with the last step (see NOTES.md).
-fn drops_run_time_link(before: Tree, approved: Plan) -> Bool {
-  approved.notes.any(
-    note => note is :self_pointing(link, _) and before.resolve(link).end.is_run_time()
-  )
-}
-
 test "in a random tangle, each step keeps every path, and a second run can finish" (seed: u64) {
   var rng = random.new(seed)
   for pairs in tangles.pair_choices { check_tangle(tangles.random_tree(edit rng), pairs, edit rng) }
@@ -254,21 +261,50 @@ test "the same goes for a tangle with run-time links" (seed: u64) {
 
 test "a path follows its run-time destination, even if a pair fills or moves that" (seed: u64) {
   var rng = random.new(seed)
-  for pairs in ["lib run", "run usr/lib", "bin usr/bin, etc run/a"] {
-    before = tangles.random_run_time_tree(edit rng)
-    approved = plan_for(before, pairs) catch Blocked { .. } { continue }
-    after = approved.steps.rehearse(before)
-    expect_kept(before, model.paths_to_keep(before), after, "{pairs} in {sketch.of(before)}")
+  for pairs in [
+    "lib run",
+    "run usr/lib",
+    "bin usr/bin, etc run/a",
+    "bin run, usr/bin run",
+    "run dev",
+  ] {
+    // In the second tree, /run is as tangled as the rest.
+    drawn = sketch.of(tangles.random_run_time_tree(edit rng))
+    for before in [tree_of(drawn), tree_of(drawn.replace("lib", "run"))] {
+      approved = plan_for(before, pairs) catch Blocked { .. } { continue }
+      check_steps(before, pairs, approved, edit rng)
+    }
   }
 }
 
-test "a second run doesn't take a link for dead because it went through one that's dropped" (
-  seed: u64,
-) {
-  var rng = random.new(seed)
-  before = tree_of("lib/a -> /bin/a, bin/a -> /run/a, usr/lib/a -> gone")
-  pairs = "bin run, lib usr/lib"
+test "a second run isn't misled by links that only look dead, or run-time, midway" {
+  var rng = random.new(u64(each(0..8)))
+  before = tree_of(
+    each(
+      "bin/a -> /run/a, lib/a -> /bin/a, usr/lib/a -> gone",
+      "bin/a -> /etc, etc/b -> /run/a/b, run/",
+      "bin/a -> /run/a, etc/a -> /bin/a, usr/bin/a -> /etc/a",
+      "bin/c -> ../run, run/b -> c/b/.., run/c -> /run/b",
+      "bin/a -> /run/a, bin/b -> a, bin/c -> b, run/c -> /gone",
+      "bin/a -> b, bin/b = 1, run/",
+      "bin/a -> b/, bin/b = 1, run/",
+      "bin/a = 1, lib/a -> /run/a, run/a -> /gone, usr/lib/a = 2",
+    )
+  )
+  pairs = "bin run, usr/bin run, lib usr/lib"
   check_steps(before, pairs, plan_for(before, pairs), edit rng)
+}
+
+test "a real run-time conflict blocks, even after an interrupted run" {
+  before = tree_of("bin/, lib/a -> /run/a, usr/lib/a = 1")
+  (pairs, is_resumed) = each(("bin run, lib usr/lib", false), ("lib usr/lib", true))
+  expect plan_for(before, pairs, is_resumed) fails Blocked {
+    blockers: [:conflict("/usr/lib/a", "/lib/a", :run_time)],
+  }
+
+  expect plan_for(before, "bin run, lib usr/lib", is_resumed: true) fails Blocked {
+    blockers: [:would_break(Fault { path: "/lib/a", harm: :misdirected })],
+  }
 }
 
 test "whatever the pairs, a plan leaves each old folder missing, or a link to its new one" (

@@ -13,7 +13,12 @@ import ./tree { Access, File, Folder, Tree }
 
 // The tree is whole only if there are no blockers. It has the real modes of the `opened` folders,
 // which a conversion has made writable for now.
-pub data Scan { tree: Tree, blockers: List<Blocker> = [], opened: Set<Text> = Set() }
+pub data Scan {
+  tree: Tree,
+  blockers: List<Blocker> = [],
+  opened: Set<Text> = Set(),
+  was_interrupted: Bool = false,
+}
 
 // The whole tree is read, since a link anywhere in it may lead through a legacy folder.
 pub fn whole_tree(root: io.Folder) -> Scan {
@@ -57,6 +62,7 @@ fn Scan.read_work_folder(edit self, root: io.Folder) {
   name = paths.below_root(paths.work_folder)
   details = file_details.metadata_in(root, name) else return
   if is_left_by_a_run(root, name, details) {
+    @was_interrupted = true
     @opened = read_only.listed(root)
   } else {
     @blockers.push(:work_folder_taken)

@@ -93,17 +93,13 @@ pub type End =
   | folder(path: Text)
   | file(path: Text, File)
   | missing(path: Text, destination: Text)  // That's `path` plus whatever was still to follow.
-  | nothing                                 // A file was in the way, or there were too many links.
-  | loop_at(link: Text)                     // The first link that was needed to resolve itself.
+  | not_folder(file: Text)
+  | too_many_links
+  | loop_at(link: Text)  // The first link that was needed to resolve itself.
 
 pub fn End.exists(self) -> Bool { self is :folder(_) | :file(_, _) }
 
-// The running system fills these, so what the staged tree lacks there may yet exist.
-const run_time_folders: List<Text> = ["/dev", "/proc", "/run", "/sys"]
-
-pub fn End.is_run_time(self) -> Bool {
-  self is :missing(path, _) and run_time_folders.any(folder => paths.is_within(path, folder))
-}
+pub fn End.is_run_time(self) -> Bool { self is :missing(path, _) and paths.is_run_time(path) }
 
 // Whether it leads nowhere, even once the system is running.
 pub fn End.is_dead(self) -> Bool { not @exists() and not @is_run_time() }
@@ -131,8 +127,8 @@ fn Tree.walk(self, folder: Str, path: Str, edit trail: Trail) -> End {
     match edit end {
       :folder(here) => end = @step(here, name, edit trail)
       :missing(_, destination) => if name is not "" | "." { destination.add("/{name}") }
-      :file(_, _) => return :nothing  // Even a final slash asks for a folder.
-      :nothing | :loop_at(_) => return end
+      :file(file, _) => return :not_folder(file)  // Even a final slash asks for a folder.
+      :not_folder(_) | :too_many_links | :loop_at(_) => return end
     }
   }
 
@@ -149,7 +145,7 @@ fn Tree.step(self, folder: Str, name: Str, edit trail: Trail) -> End {
     :file(file) => :file(path, file)
     :link(target) => {
       if trail.open_links.has(path) { return :loop_at(path) }
-      if trail.hops == max_hops { return :nothing }
+      if trail.hops == max_hops { return :too_many_links }
       trail.hops += 1
       trail.open_links.push(path)
       end = @walk(folder, target, edit trail)

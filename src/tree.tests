@@ -15,7 +15,7 @@ test "a .. after a link leaves the folder that the link led to" {
 
 test "a file isn't a folder" {
   staged = tree_of("a = 1, b -> a/")
-  expect staged.resolve(each("/a/", "/a/.", "/a/..", "/a/x", "/b")).end == :nothing
+  expect staged.resolve(each("/a/", "/a/.", "/a/..", "/a/x", "/b")).end == :not_folder("/a")
 }
 
 test "a path stops at its first missing name, and keeps what was still to follow" {
@@ -47,7 +47,7 @@ test "a loop names the link that it comes back to" {
 test "forty links are followed, and no more" {
   staged = tree_of("file = 1, {sketch.chain("link", 41, "file")}")
   expect staged.resolve("/link40").end.exists()
-  expect staged.resolve("/link41").end == :nothing
+  expect staged.resolve("/link41").end == :too_many_links
 }
 
 test "replacing a folder removes what was in it" {
