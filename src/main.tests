@@ -168,6 +168,30 @@ test "a link into /devices isn't a run-time link" with scenarios {
   )
 }
 
+test "a pair can't name the work folder, and that's said once" with scenarios {
+  expect_blocked(
+    "bin/a = a, lib/b = b, top -> /, work -> .foldroot-work",
+    each(
+      "bin .foldroot-work",
+      "bin /.foldroot-work/bin lib ./.foldroot-work/lib",
+      "bin usr/bin .foldroot-work usr/work",
+      "bin top/.foldroot-work",
+      "bin work",
+      "work/a usr/a",
+    ),
+    "/.foldroot-work is reserved for the conversion",
+  )
+}
+
+test "a name that's only like the work folder's is ordinary" with scenarios {
+  home = each("usr/.foldroot-work", ".foldroot-works")
+  with_tree("bin/a = a", () => {
+    expect run_command("root bin {home}") == CommandResult {
+      stdout: "fold: /bin into /{home}\ndone: 1 folder folded, 2 entries moved, 2 old paths checked\n",
+    }
+  })
+}
+
 test "a wrong command line or a missing root exits with 2" with scenarios {
   with_tree("bin/", () => {
     for arguments in ["root", "root bin", "root bin ../x", "root / usr"] {
