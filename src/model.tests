@@ -114,6 +114,13 @@ pub fn is_folded_or_missing(staged: Tree, pair: Fold) -> Bool {
     and (home is none | some(:missing(_)) or home == legacy)
 }
 
+// A tree in memory never has the work folder, so a path stops there.
+pub fn names_work_folder(staged: Tree, pair: Fold) -> Bool {
+  [pair.legacy, pair.home].any(path => {
+    reached(staged, path) is some(:missing(stop)) and is_inside(stop, "/.foldroot-work")
+  })
+}
+
 // Whether a new folder would be below `name`, which a file or a link wants for itself.
 pub fn is_in_the_way(staged: Tree, moves: [Fold], name: Str) -> Bool {
   moves.any(move => final_name(moves, move.home) is some(home) and home.starts_with("{name}/"))

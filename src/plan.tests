@@ -1,6 +1,7 @@
 import random
 import ./audit { Fault }
 import ./model
+import ./report
 import ./sketch { pairs_of, tree_of }
 import ./tangles
 
@@ -321,6 +322,25 @@ test "whatever the pairs, a plan leaves each old folder missing, or a link to it
         panic("{pair.legacy} isn't folded by {pairs} in {sketch.of(before)}")
       }
     }
+  }
+}
+
+test "whatever the pairs, the work folder stays free, and just those that lead there are refused" (
+  seed: u64,
+) {
+  var rng = random.new(seed), before = tangles.random_tree(edit rng)
+  before.put("/b", :link(each("/", "/.foldroot-work", "usr/../.foldroot-work/a")))
+  for _ in 0..20 {
+    pairs = tangles.random_pairs(edit rng).replace("a", ".foldroot-work")
+    is_named = pairs_of(pairs).any(pair => model.names_work_folder(before, pair))
+    approved = plan_for(before, pairs) catch Blocked { blockers } {
+      refusals = report.blocked(blockers).count(line => line.contains(" is reserved "))
+      expect refusals == if is_named { 1 } else { 0 }
+      continue
+    }
+
+    expect approved.steps.rehearse(before).at("/.foldroot-work") is none
+    expect not is_named
   }
 }
 
