@@ -57,6 +57,8 @@
 - An old folder that doesn't exist is skipped, and no link is made for it, but its pair still has to
   fit with the others. One that's already a link has to lead to its new folder. It's a blocker if
   another pair would make a real folder of either.
+- An OLD or NEW that is /.foldroot-work or lies inside it, even by way of a link, is a blocker. Deeper
+  in the tree, that name is ordinary.
 - A missing new folder is a copy of the old one. Its missing parents get mode 755 and the same owner.
 - A new folder that's a link means the folder that it leads to, unless that's the old folder. Then
   the two change places.

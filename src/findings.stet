@@ -5,6 +5,7 @@ import ./audit { Fault }
 pub type Blocker =
   | mount(path: Text)
   | work_folder_taken
+  | work_folder_reserved
   | not_a_folder(path: Text)
   | link_elsewhere(legacy: Text, home: Text)
   | into_itself(legacy: Text)

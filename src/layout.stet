@@ -54,6 +54,11 @@ fn fold_holding(folds: [Fold], path: Str) -> read Fold? {
 pub fn of(staged: Tree, pairs: [Fold], edit found: Findings, is_resumed: Bool = false) -> Layout {
   var direct = List<Fold>(), linked = List<Fold>()
   for pair in pairs {
+    if is_reserved(staged, pair.legacy) or is_reserved(staged, pair.home) {
+      found.blockers.push_unique(:work_folder_reserved)
+      continue
+    }
+
     path = locate(staged, pair.legacy) else {
       found.note(:absent(pair.legacy))
       continue
@@ -102,6 +107,11 @@ pub fn of(staged: Tree, pairs: [Fold], edit found: Findings, is_resumed: Bool = 
   }
 
   layout
+}
+
+// The scan leaves the work folder out of the tree, so any path into it stops there.
+fn is_reserved(staged: Tree, path: Str) -> Bool {
+  staged.resolve(path).end is :missing(stop, _) and stop == paths.work_folder
 }
 
 // Returns `path` with the links before its last name resolved. It needn't exist yet, but the result

@@ -27,6 +27,7 @@ fn blocker_text(blocker: Blocker) -> Text {
   match blocker {
     :mount(path) => "{shown(path)} is a mount point"
     :work_folder_taken => "{paths.work_folder} has to be looked through and removed first"
+    :work_folder_reserved => "{paths.work_folder} is reserved for the conversion"
     :not_a_folder(path) => "{shown(path)} isn't a folder"
     :link_elsewhere(legacy, home) => "{shown(legacy)} is a link, but not to {shown(home)}"
     :into_itself(legacy) => "{shown(legacy)} would be folded into itself"
