@@ -192,6 +192,35 @@ test "a name that's only like the work folder's is ordinary" with scenarios {
   })
 }
 
+test "an old folder can't be named through a link that leads nowhere" with scenarios {
+  drawn = "bin/a = a, opt -> {each("/usr/bin", "/run/opt", "opt", "bin/a/b")}"
+  parent = each("opt", "opt/local")
+  expect_blocked(drawn, "{parent}/tools usr/bin bin usr/bin", "/{parent} isn't a folder")
+}
+
+test "any other missing old folder is skipped, however often the command is run" with scenarios {
+  with_tree("bin/a = a", () => {
+    command = "root opt/tools usr/bin bin usr/bin"
+    expect run_command(command) == CommandResult {
+      stdout: """
+        fold: /bin into /usr/bin
+        skip: /opt/tools doesn't exist
+        done: 1 folder folded, 2 entries moved, 2 old paths checked
+
+        """,
+    }
+
+    expect run_command(command) == CommandResult {
+      stdout: """
+        skip: /opt/tools doesn't exist
+        skip: /bin is folded already
+        done: 0 folders folded, 0 entries moved, 4 old paths checked
+
+        """,
+    }
+  })
+}
+
 test "a wrong command line or a missing root exits with 2" with scenarios {
   with_tree("bin/", () => {
     for arguments in ["root", "root bin", "root bin ../x", "root / usr"] {
