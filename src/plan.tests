@@ -344,6 +344,37 @@ test "whatever the pairs, the work folder stays free, and just those that lead t
   }
 }
 
+// Wherever a run stops, the same command finishes it, and has nothing left to do after that.
+fn expect_repeatable(before: Tree, pairs: Str, first: Plan) {
+  var staged = copy before
+  for phase in first.steps.by_phase {
+    for step in phase {
+      step.rehearse(edit staged)
+      scene = "{pairs} in {sketch.of(before)}, stopped at {sketch.of(staged)}"
+      second = plan_for(staged, pairs, is_resumed: true) catch _ {
+        panic("a second run is blocked: {scene}")
+      }
+
+      last = plan_for(second.steps.rehearse(staged), pairs) catch _ {
+        panic("a repeat is blocked: {scene}")
+      }
+
+      expect last.steps == Steps {}
+    }
+  }
+}
+
+test "whatever the pairs, a command that has succeeded succeeds again, and changes nothing" (
+  seed: u64,
+) {
+  var rng = random.new(seed)
+  before = tangles.random_tree(edit rng)
+  for _ in 0..100 {
+    pairs = tangles.random_pairs(edit rng)
+    expect_repeatable(before, pairs, plan_for(before, pairs) catch Blocked { .. } { continue })
+  }
+}
+
 test "the model agrees that a file in a home's way is a blocker" {
   var rng = random.new(0)
   drawn = "bin/, lib/c/b/, usr/lib/a -> /lib/c/b, usr/lib/c = 1"
