@@ -28,6 +28,7 @@
    has been seen there to be a link to its new one.
 8. A path that led to a run-time destination, such as /dev/null, leads afterward wherever that
    destination does.
+9. A command that has succeeded succeeds again, and changes nothing more.
 
 ## Other rules
 - Every path keeps working while a conversion is under way or interrupted, with two exceptions. If a
@@ -57,6 +58,10 @@
 - An old folder that doesn't exist is skipped, and no link is made for it, but its pair still has to
   fit with the others. One that's already a link has to lead to its new folder. It's a blocker if
   another pair would make a real folder of either.
+- An old folder that's named through a link that leads nowhere is a blocker. So is a pair that would
+  be refused on the converted tree, even if its old folder is missing.
+- If a skipped pair is named through a link that the conversion changes, it may block the run that
+  follows an interruption. Leaving that pair out finishes the job.
 - An OLD or NEW that is /.foldroot-work or lies inside it, even by way of a link, is a blocker. Deeper
   in the tree, that name is ordinary.
 - A missing new folder is a copy of the old one. Its missing parents get mode 755 and the same owner.

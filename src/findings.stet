@@ -12,6 +12,7 @@ pub type Blocker =
   | overlap(legacy: Text, with_folder: Text)
   | conflict(first: Text, second: Text, Difference)
   | would_break(Fault)
+  | on_repeat(Blocker)
 
 // Why two entries can't share a name.
 pub table Difference | message: Str {

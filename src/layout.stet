@@ -59,6 +59,11 @@ pub fn of(staged: Tree, pairs: [Fold], edit found: Findings, is_resumed: Bool = 
       continue
     }
 
+    if has_dead_link(staged, paths.parent(pair.legacy)) {
+      found.block(:not_a_folder(paths.parent(pair.legacy)))
+      continue
+    }
+
     path = locate(staged, pair.legacy) else {
       found.note(:absent(pair.legacy))
       continue
@@ -90,6 +95,9 @@ pub fn of(staged: Tree, pairs: [Fold], edit found: Findings, is_resumed: Bool = 
     }
   }
 
+  // A skipped pair fitted when the first run began, but its home may mean something else midway.
+  if is_resumed { settled.retain(fold => staged.is_folder(fold.legacy)) }
+
   var layout = Layout { folds: [], is_resumed }
   for fold in settled {
     match overlapped(settled, fold) {
@@ -112,6 +120,19 @@ pub fn of(staged: Tree, pairs: [Fold], edit found: Findings, is_resumed: Bool = 
 // The scan leaves the work folder out of the tree, so any path into it stops there.
 fn is_reserved(staged: Tree, path: Str) -> Bool {
   staged.resolve(path).end is :missing(stop, _) and stop == paths.work_folder
+}
+
+// Whether one of the names in `path` is a link that leads nowhere. A conversion could bring that to
+// life, and the path would then mean something else.
+fn has_dead_link(staged: Tree, path: Str) -> Bool {
+  var folder: Text = paths.root
+  for name in paths.names(path) {
+    end = staged.resolve(name, folder).end
+    :folder(next) = end else return not end.exists() and staged.entry(folder, name) is not none
+    folder = next
+  }
+
+  false
 }
 
 // Returns `path` with the links before its last name resolved. It needn't exist yet, but the result

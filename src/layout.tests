@@ -36,6 +36,11 @@ test "there's nothing to do for a folder that's absent or already folded" {
     == (pairs_of("lib usr/lib"), Findings { notes: [:already_folded("/lib64")] })
 }
 
+test "a legacy folder is absent if a file is in its way, or a working link leads to no such folder" {
+  drawn = each("opt = 1", "opt -> f, f = 1", "opt -> d, d/")
+  expect lay_out(drawn, "opt/a/b usr/b") == ([], Findings { notes: [:absent("/opt/a/b")] })
+}
+
 test "an absent legacy folder isn't made just to be another pair's home" {
   pairs = "sbin usr/sbin, usr/sbin usr/bin"
   expect lay_out("sbin/", pairs).0 == pairs_of("sbin usr/bin")

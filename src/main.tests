@@ -198,6 +198,14 @@ test "an old folder can't be named through a link that leads nowhere" with scena
   expect_blocked(drawn, "{parent}/tools usr/bin bin usr/bin", "/{parent} isn't a folder")
 }
 
+test "a command is blocked from the start if it couldn't be repeated" with scenarios {
+  expect_blocked(
+    "bin/a = a, opt -> /usr",
+    "usr/lib opt bin usr/bin",
+    "a second run would find that /usr/lib is inside /usr, which a pair also names",
+  )
+}
+
 test "any other missing old folder is skipped, however often the command is run" with scenarios {
   with_tree("bin/a = a", () => {
     command = "root opt/tools usr/bin bin usr/bin"

@@ -79,6 +79,10 @@ pub fn make(before: Tree, survey: Survey, prints: Fingerprints) -> Plan {
       and survey.goal.unmet(before, result.steps.rehearse(before)).is_empty()
   }
 
+  claim if succeeds {
+    repeat_blockers(result.steps.rehearse(before), survey.goal.pairs).is_empty()
+  }
+
   blockers = survey.found.blockers + survey.blocked_homes() + survey.conflicts(prints)
   if not blockers.is_empty() { fail Blocked { blockers } }
 
@@ -92,12 +96,22 @@ pub fn make(before: Tree, survey: Survey, prints: Fingerprints) -> Plan {
     fail Blocked { blockers: faults.map(fault => :would_break(fault)) }
   }
 
+  later = repeat_blockers(after, survey.goal.pairs)
+  if not later.is_empty() { fail Blocked { blockers: later } }
+
   Plan {
     goal: survey.goal,
     steps: finished.steps,
     notes: survey.found.notes + finished.notes,
     moved: finished.moved,
   }
+}
+
+// A conversion can change what a skipped pair means, by moving a link or bringing one to life.
+fn repeat_blockers(after: Tree, pairs: [Fold]) -> List<Blocker> {
+  var found = Findings {}
+  _ = layout.of(after, pairs, edit found)
+  found.blockers.map(blocker => :on_repeat(blocker))
 }
 
 fn Survey.draft(self, take self_pointing: Set<Text>) -> Draft {

@@ -334,7 +334,8 @@ test "whatever the pairs, the work folder stays free, and just those that lead t
     pairs = tangles.random_pairs(edit rng).replace("a", ".foldroot-work")
     is_named = pairs_of(pairs).any(pair => model.names_work_folder(before, pair))
     approved = plan_for(before, pairs) catch Blocked { blockers } {
-      refusals = report.blocked(blockers).count(line => line.contains(" is reserved "))
+      refusals = report.blocked(blockers)
+        .count(line => line.starts_with("blocker: /.foldroot-work is reserved"))
       expect refusals == if is_named { 1 } else { 0 }
       continue
     }
@@ -346,6 +347,9 @@ test "whatever the pairs, the work folder stays free, and just those that lead t
 
 // Wherever a run stops, the same command finishes it, and has nothing left to do after that.
 fn expect_repeatable(before: Tree, pairs: Str, first: Plan) {
+  expect plan_for(first.steps.rehearse(before), pairs).steps == Steps {}
+  if has_crossed_folder_links(before, pairs) { return }  // A pair's own path may fail midway.
+
   var staged = copy before
   for phase in first.steps.by_phase {
     for step in phase {
@@ -373,6 +377,11 @@ test "whatever the pairs, a command that has succeeded succeeds again, and chang
     pairs = tangles.random_pairs(edit rng)
     expect_repeatable(before, pairs, plan_for(before, pairs) catch Blocked { .. } { continue })
   }
+}
+
+test "a skipped pair that only seems not to fit midway doesn't stop a second run" {
+  (before, pairs) = (tree_of("lib/, usr/lib/a -> /usr"), "usr/lib lib, b lib/a")
+  expect_repeatable(before, pairs, plan_for(before, pairs))
 }
 
 test "the model agrees that a file in a home's way is a blocker" {

@@ -37,6 +37,7 @@ fn blocker_text(blocker: Blocker) -> Text {
       "{shown(first)} and {shown(second)} want one name, but {difference.message}"
     }
     :would_break(fault) => "afterward, {shown(fault.path)} {fault.harm.message}"
+    :on_repeat(later) => "a second run would find that {blocker_text(later)}"
   }
 }
 
