@@ -1,21 +1,10 @@
 # Notes
 
 ## Open questions about the spec
-- **Does "every path" include one that is typed with `..`?** It can't: once /bin is a link to
-  usr/bin, `/bin/../etc` means /usr/etc, whatever we do. So a path is a list of plain names. A `..`
-  that is stored in a link does count, and such a link is rewritten where it has to be.
-- **When are two files "different"?** We take them to be the same only if their bytes, mode, owner,
-  group and extended attributes all match, so that a setuid bit or a capability is never gained or
-  lost. Times don't count.
-- **Does "every path" include one that already takes 40 links, Linux's limit?** A folded folder adds
-  one. We block if a single link would go over, but not if a path through several would, so such a
-  path can stop working after a run that succeeds. To protect them all we'd have to refuse any tree
-  with a link like `X11 -> .`, which a path can go round until it's at the limit.
-- **Must links keep their SELinux labels?** A link that's rewritten loses its extended attributes,
-  and the one that replaces an old folder has none, so a labeled tree has to be relabeled. Nor does a
-  moved folder keep its `chattr` flags. Keeping either would take a library in C.
-- **Should the folders above OLD and NEW be compared?** We take the pairs as they're given. So moving
-  a folder out of a private parent shows its files to others, and moving it into one hides them.
+- **Is a final slash an "extra" one?** We say so, so links to `/dev/null` and `/dev/null/` have one
+  destination, and either may be kept, though the second won't open at run time.
+- **What if /run is itself a link, say to var/run?** We go by where a missing name really is, so a
+  link to /run/a then stops at /var/run/a, and is an ordinary dead link.
 
 ## Rules that must always hold
 1. Every path that reached a file before reaches the same contents afterward.
@@ -31,6 +20,14 @@
 9. A command that has succeeded succeeds again, and changes nothing more.
 
 ## Other rules
+The owner has decided these four:
+- A path that's typed with `..` isn't protected, nor one that already takes 40 links. A `..` that is
+  stored in a link does count, and it's a blocker if a single link would go over 40.
+- Files are the same if their bytes, mode, owner, group and extended attributes are. Times don't count.
+- Links needn't keep their labels, nor folders their `chattr` flags.
+- The folders above OLD and NEW aren't compared.
+
+The rest:
 - Every path keeps working while a conversion is under way or interrupted, with two exceptions. If a
   link in a new folder leads into an old folder, and its rival leads to another of the folders that
   merge with that one, a path through it may fail until the conversion is finished. And if a pair
@@ -61,9 +58,10 @@
 - An old folder that's named through a link that leads nowhere is a blocker. So is a pair that would
   be refused on the converted tree, even if its old folder is missing.
 - If a skipped pair is named through a link that the conversion changes, it may block the run that
-  follows an interruption. Leaving that pair out finishes the job.
+  follows an interruption, although that run lets skipped pairs overlap others. Then leave it out.
 - An OLD or NEW that is /.foldroot-work or lies inside it, even by way of a link, is a blocker. Deeper
-  in the tree, that name is ordinary.
+  in the tree, that name is ordinary. If the folder is there and has to be looked through, that's
+  reported instead.
 - A missing new folder is a copy of the old one. Its missing parents get mode 755 and the same owner.
 - A new folder that's a link means the folder that it leads to, unless that's the old folder. Then
   the two change places.

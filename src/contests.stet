@@ -2,8 +2,8 @@
 import ./findings { Blocker }
 import ./fingerprints { Fingerprints }
 import ./layout { Layout }
-import ./tree { End, Entry, File, Tree }
 import ./paths
+import ./tree { End, Entry, File, Tree }
 
 // An entry as it is before the conversion, and where it leads.
 pub data Rival { path: Text, entry: Entry, end: End, hops: Int }
