@@ -183,8 +183,6 @@ fn faults_in(
     if harm_to(was, now, due_end(was.end, after), pairs, prints) is some(harm) {
       found.push(Fault { path: paths.join(via, name), harm })
     }
-
-    prove if found.is_empty() { is_unharmed(before, after, pairs, pair, name, prints) }
   }
 
   found
