@@ -177,7 +177,15 @@ fn faults_in(
   claim if result.is_empty() { is_sound(before, after, pairs, pair, prints) }
 
   var found = List<Fault>()
-  for name, _ in before.folders.get(pair.before) else return found {
+  by_name = before.folders.get(pair.before) else return found
+  for name, _ in by_name {
+    // Each name so far is unharmed. The prover takes far longer to find this by itself.
+    invariant if found.is_empty() {
+      every done, _ in by_name {
+        _rest.has(done) or is_unharmed(before, after, pairs, pair, done, prints)
+      }
+    }
+
     was = route_of(before, pair.before, name) else continue
     now = route_of(after, pair.after, name) else vacant(paths.join(pair.after, name))
     if harm_to(was, now, due_end(was.end, after), pairs, prints) is some(harm) {
