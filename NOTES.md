@@ -1,31 +1,49 @@
 # Notes
 
 ## Open questions about the spec
-- **Is a final slash an "extra" one?** We say so, so links to `/dev/null` and `/dev/null/` have one
-  destination, and either may be kept, though the second won't open at run time.
-- **What if /run is itself a link, say to var/run?** We go by where a missing name really is, so a
-  link to /run/a then stops at /var/run/a, and is an ordinary dead link.
+- **What's "a shortest path" to a difference?** We count names, and in a tie take the path that comes
+  first, name by name, in the record's order.
+- **Which bytes are sorted?** A path's as it's printed, with its escapes, so that `LC_ALL=C sort` agrees.
 
 ## Rules that must always hold
 1. Every path that reached a file before reaches the same contents afterward.
 2. A real file is never replaced by a link that pointed to it.
 3. Two different files competing for one name block the conversion before anything moves.
-4. A dry run, or a blocked one, changes nothing.
-5. Links are resolved inside the staged tree, and nothing outside it is read or changed.
+4. A blocked run changes nothing. Nor does a dry run, apart from making a new record.
+5. Links are resolved inside the staged tree, and nothing outside it is read or changed, but the record.
 6. A run that fails or is interrupted loses nothing, and running it again finishes the job.
 7. Success is reported only after the old paths have been checked on the disk, and each old folder
    has been seen there to be a link to its new one.
 8. A path that led to a run-time destination, such as /dev/null, leads afterward wherever that
    destination does.
 9. A command that has succeeded succeeds again, and changes nothing more.
+10. A tree verifies only if every path that reached a file in the recorded tree reaches the same
+    contents. A successful conversion always verifies against its own record.
+11. A record is whole or absent, is never overwritten, and is safe on the disk before anything moves.
+12. Verifying changes nothing.
 
 ## Other rules
-The owner has decided these four:
+The owner has decided these six:
 - A path that's typed with `..` isn't protected, nor one that already takes 40 links. A `..` that is
   stored in a link does count, and it's a blocker if a single link would go over 40.
 - Files are the same if their bytes, mode, owner, group and extended attributes are. Times don't count.
 - Links needn't keep their labels, nor folders their `chattr` flags.
 - The folders above OLD and NEW aren't compared.
+- A final slash is an "extra" one, so links to `/dev/null` and `/dev/null/` have one destination, and
+  either may be kept, though the second won't open at run time.
+- We go by where a missing name really is. So if /run is a link to var/run, a link to /run/a stops at
+  /var/run/a, and is an ordinary dead link.
+
+Records:
+- A FILE that's a link means the record that it leads to. None is made through a link that leads nowhere.
+- A FILE that's named through a link in the tree is refused, even if that leads out again.
+- A record that has been edited isn't whole. Nor is a folder, a pipe or a device.
+- FILE is looked at before the tree is, so a bad one exits with 2 even if something would block.
+- The blocker for a new record of an interrupted conversion comes before the pairs are looked at.
+- If another run makes FILE first, that's the record to match.
+- A conversion that fails keeps its record, and its report has the `record:` line too.
+- Verifying or matching reads a file only if it's reached by a path that reached a regular file before.
+- Verifying passes over an interrupted run's work folder, and judges the tree as it stands.
 
 The rest:
 - Every path keeps working while a conversion is under way or interrupted, with two exceptions. If a
