@@ -30,7 +30,7 @@ test "a path through a link to a folder is checked" {
 test "a copy stands in for a file only if their digests match" {
   var prints = Fingerprints {}
   for (inode, byte) in [(1, u8(7)), (2, u8(7)), (3, u8(8))] {
-    prints.digests[file_numbered(inode)] = [byte; 32]
+    prints.digests[file_numbered(inode)] = :regular([byte; 32], none)
   }
 
   expect harms("a = 1", "a = 2", prints) == ""

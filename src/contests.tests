@@ -58,7 +58,10 @@ test "different things can't share a name" {
 test "copies can share a name, unless their modes differ" {
   var staged = tree_of("bin/x = 1, usr/bin/x = 2"), prints = Fingerprints {}
   setuid = File { ..file_numbered(2), access: Access { ..sketch.usual, mode: 0o4755 } }
-  for file in [file_numbered(1), file_numbered(2), setuid] { prints.digests[file] = [7; 32] }
+  for file in [file_numbered(1), file_numbered(2), setuid] {
+    prints.digests[file] = :regular([7; 32], none)
+  }
+
   expect verdict_on(staged, prints) == "/usr/bin/x"
 
   staged.put("/usr/bin/x", :file(setuid))

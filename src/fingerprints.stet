@@ -1,10 +1,15 @@
 // What is known about which files are copies of each other.
+import system { FileKind }
 import ./tree { File }
 
-// A hash of a file's bytes and extended attributes.
-pub type Digest = [u8; 32]
+pub type Hash = [u8; 32]
 
-// Only files that compete for a name are ever read, so most have no digest.
+// What a file holds. `attributes` is none if it has no extended attributes.
+pub type Digest =
+  | regular(bytes: Hash, attributes: Hash?)
+  | special(kind: FileKind, major: Int, minor: Int)
+
+// A conversion reads only the regular files that compete for a name, so most have no digest.
 pub data Fingerprints { digests: Map<File, Digest> = Map() }
 
 // Whether one file can stand in for the other.

@@ -6,7 +6,7 @@ import sha256 { Sha256 }
 import system
 import unix { FileInfo, Metadata }
 import ./findings { Blocker }
-import ./fingerprints { Digest, Fingerprints }
+import ./fingerprints { Digest, Fingerprints, Hash }
 import ./paths
 import ./read_only
 import ./tree { Access, File, Folder, Tree }
@@ -129,15 +129,28 @@ pub fn fingerprints(root: io.Folder, files: [(Text, File)]) -> Fingerprints {
 }
 
 fn digest_of(root: io.Folder, path: Str, expected: File) -> Digest {
-  file = root.open(paths.below_root(path))
+  // Opening a device or a pipe could set it going, or wait forever.
+  claim if not expected.is_regular { io.Folder.open never called }
+
+  at = paths.below_root(path)
+  if not expected.is_regular {
+    details = file_details.metadata_in(root, at) else fail root.error(at, :changed)
+    if file_of(details) != expected { fail root.error(at, :changed) }
+    return :special(details.kind, details.major, details.minor)
+  }
+
+  file = root.open(at)
   var contents = Sha256.new()
   file.read_with(chunk => contents.add(chunk))
   if file_of(file_details.metadata_of(file)) != expected { fail file.error(:changed) }
+  :regular(contents.digest(), hash_of(attributes_of(file)))
+}
 
-  // Each part is hashed by itself, so that none can run into the next.
+// Each part is hashed by itself, so that none can run into the next.
+fn hash_of(attributes: [(Text, List<u8>)]) -> Hash? {
+  if attributes.is_empty() { return none }
   var whole = Sha256.new()
-  whole.add(contents.digest())
-  for (name, value) in attributes_of(file) {
+  for (name, value) in attributes {
     whole.add(sha256.sha256(system.raw_name_bytes(name)))
     whole.add(sha256.sha256(value))
   }

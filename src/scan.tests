@@ -68,3 +68,21 @@ test "a file that has changed since the scan gets no digest" {
   root.save("a", "other")
   expect fingerprints(root, [("/a", scanned)]) fails io.Error { reason: :changed, .. }
 }
+
+fn digest_at(root: io.Folder, path: Str) -> Digest {
+  digest_of(root, path, file_at(whole_tree(root).tree, path))
+}
+
+test "a digest has the plain SHA-256 of the bytes, whatever the attributes" {
+  root = on_disk.write("a = one")
+  expect digest_at(root, "/a") == :regular(sha256.sha256("one"), none)
+
+  expect FileControl.set_attribute(root.open_to_write("a").handle, "user.x", "") == :done
+  expect digest_at(root, "/a") is :regular(bytes, some(_)) and bytes == sha256.sha256("one")
+}
+
+test "a pipe's digest is its kind" {
+  root = on_disk.write("bin/")
+  file_details.make_pipe("root/bin/p", 0o644)
+  expect digest_at(root, "/bin/p") == :special(:pipe, 0, 0)
+}
