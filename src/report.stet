@@ -1,25 +1,10 @@
 // The words of the report. Each line begins with one word that says what kind it is.
-import system
 import ./convert { Stopped }
+import ./escapes { escaped }
 import ./findings { Blocker, Note }
 import ./paths
 import ./plan { Plan }
 import ./tree { Tree }
-
-// Whoever made the tree chose its names, so a name mustn't be able to forge a line of the report.
-fn escaped(text: Str) -> Text {
-  var safe = ""
-  for char in text.chars {
-    raw = system.raw_name_bytes("{char}")
-    if char.is_unsafe_to_print() or char is '\\' | '\n' | '\t' or raw.size != char.utf8_size() {
-      for byte in raw { safe.add("\\x{byte.hex(2)}") }
-    } else {
-      safe.push_char(char)
-    }
-  }
-
-  safe
-}
 
 fn shown(path: Str) -> Text { escaped(paths.absolute(path)) }
 
@@ -91,10 +76,3 @@ pub fn stopped(stop: Stopped) -> List<Text> {
 
   causes + ["failed: {stop.state.message}"]
 }
-
-test escaped {
-  "naïve name"  => "naïve name"
-  "a\ndone: \\" => "a\\x0adone: \\x5c"
-}
-
-expect escaped(system.decode_file_name([0xff, 0x1b])) == "\\xff\\x1b"

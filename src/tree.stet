@@ -56,6 +56,13 @@ pub fn Tree.entry_paths(self) -> List<Text> {
   found
 }
 
+// Returns each file with its path, once for each of its names.
+pub fn Tree.files(self) -> List<(Text, File)> {
+  var found = List<(Text, File)>()
+  @each_below(paths.root, (path, entry) => if entry is :file(file) { found.push((path, file)) })
+  found
+}
+
 pub fn Tree.is_folder(self, path: Str) -> Bool { @folders.has(path) }
 
 pub fn Tree.size(self) -> Int { @folders.map((_, entries) => entries.size).sum() }
