@@ -1,6 +1,10 @@
 # Notes
 
 ## Open questions about the spec
+- **Should verifying add up the links in a path that goes through links to folders?** A conversion
+  doesn't, and one that succeeds has to verify, so we don't. With bin/X -> /bin, a path with twenty
+  X's goes over Linux's 40 links once /bin is folded, and the tree still verifies. An entry's own path
+  is held to the limit.
 - **What's "a shortest path" to a difference?** We count names, and in a tie take the path that comes
   first, name by name, in the record's order.
 - **Which bytes are sorted?** A path's as it's printed, with its escapes, so that `LC_ALL=C sort` agrees.

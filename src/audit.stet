@@ -3,13 +3,19 @@
 // A link to a folder can give a tree endlessly many paths, as X11 -> . does, so they can't be
 // listed. But what the rest of a path reaches depends only on which folder it has got to in each
 // tree, and there are few such pairs of folders. So we check each name in each pair.
+part differences
+
+import ./escapes { escaped }
 import ./fingerprints { Fingerprints }
 import ./paths
-import ./tree { End, Tree }
+import ./tree { End, File, Tree }
 
 pub table Harm     | message: Str {
   lost             | "no longer reaches anything"
   changed          | "reaches something different"
+  other_bytes      | "reaches different bytes"
+  other_access     | "has a different mode, owner or group"
+  other_attributes | "has different extended attributes"
   replaced_by_link | "is a link instead of a real file"
   misdirected      | "no longer leads where it would at run time"
   not_folded       | "isn't a link to its new folder"

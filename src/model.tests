@@ -156,3 +156,83 @@ pub fn clashes(staged: Tree, moves: [Fold]) -> List<(Text, Text)> {
 
   found
 }
+
+// A recorded path that fails, and the real path of the entry that it names.
+pub data Failure { path: Text, entry: Text, reason: Text }
+
+// Every path of up to `depth` names that fails, apart from those below a folder that does. `start`
+// gets to the real folder `was` in one tree, and to `now` in the other. As in a conversion, a path
+// through links to folders is held to Linux's limit on links only one name at a time.
+pub fn failures(
+  recorded: Tree,
+  staged: Tree,
+  depth: Int,
+  start: Str = "",
+  was: Str = "",
+  now: Str = "",
+) -> List<Failure> {
+  var found = List<Failure>()
+  for name, _ in recorded.folders.get(was) else panic("it's a folder") {
+    (path, entry) = ("{start}/{name}", "{was}/{name}")
+    at: Text = if path == entry { path } else { "{now}/{name}" }
+    if reason_for(recorded, entry, staged, at) is some(reason) {
+      found.push(Failure { path, entry, reason })
+    } else if depth > 1
+        and reached(recorded, entry) is some(:folder(next_was))
+        and reached(staged, at) is some(:folder(next_now)) {
+      found.append(failures(recorded, staged, depth - 1, path, next_was, next_now))
+    }
+  }
+
+  found
+}
+
+// Returns the first of the folders above an entry that fails, or else the entry if that does.
+pub fn first_to_fail(recorded: Tree, staged: Tree, entry: Str) -> Text? {
+  var path = ""
+  for name in entry[1..].split('/') {
+    path.add("/{name}")
+    if reason_for(recorded, path, staged, path) is not none { return path }
+  }
+
+  none
+}
+
+// Whether a run-time link's destination now loops or goes through a file. The model can't tell one
+// such dead end from another.
+pub fn has_dead_destination(recorded: Tree, staged: Tree, path: Str) -> Bool {
+  meaning(recorded, path) is some(:missing(destination))
+    and reached(staged, destination, is_lenient: true) is none
+}
+
+// A file's inode stands for its bytes.
+fn reason_for(recorded: Tree, entry: Str, staged: Tree, path: Str) -> Text? {
+  match (try meaning(recorded, entry), reached(staged, path)) {
+    (:missing(destination), _) => {
+      apart = renumbered(staged)
+      is_kept =
+        reached(apart, path, is_lenient: true) == reached(apart, destination, is_lenient: true)
+      if is_kept { none } else { "no longer leads where it would at run time" }
+    }
+    (_, none | some(:missing(_))) => "no longer reaches anything"
+    (:folder(_), some(:folder(_))) => none
+    (:file(was), some(:file(now))) if was != now => "reaches different bytes"
+    (:file(_), some(:file(_))) => {
+      is_replaced = is_link(staged, path) and not is_link(recorded, entry)
+      if is_replaced { "is a link instead of a real file" } else { none }
+    }
+    else => "reaches something different"
+  }
+}
+
+// Gives each file an inode of its own, since a run-time link has to lead to the very place.
+fn renumbered(staged: Tree) -> Tree {
+  var apart = copy staged
+  for inode, (path, file) in staged.files() { apart.put(path, :file(tree.File { ..file, inode })) }
+  apart
+}
+
+fn is_link(staged: Tree, path: Str) -> Bool {
+  (parent, some(name)) = path.cut_last('/') else panic("a path begins with a slash")
+  reached(staged, parent) is some(:folder(real)) and staged.entry(real, name) is some(:link(_))
+}

@@ -2,6 +2,7 @@
 import codec
 import sha256
 import system { FileKind }
+import ./audit { Fault }
 import ./escapes { escaped, unescaped }
 import ./fingerprints { Digest, Fingerprints, Hash }
 import ./paths
@@ -9,6 +10,12 @@ import ./tree { Access, Entry, File, Folder, Tree }
 
 // Every file of the tree has a digest.
 pub data Record { tree: Tree, prints: Fingerprints }
+
+// Returns the paths that fail in `staged`. `read_anew` has digests for `audit.files_to_read`.
+pub fn Record.differences(self, staged: Tree, take read_anew: Fingerprints) -> List<Fault> {
+  for file, digest in @prints.digests { read_anew.digests[file] = digest }
+  audit.differences(@tree, staged, read_anew)
+}
 
 // The first line sorts before every path, and the last one after, so the whole text is in order.
 pub const first_line: Str = "# foldroot record 1\n"

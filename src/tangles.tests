@@ -86,6 +86,23 @@ pub fn random_run_time_tree(edit rng: random.Rng) -> Tree {
   staged
 }
 
+// Removes or replaces up to three entries.
+pub fn damaged(edit rng: random.Rng, take staged: Tree) -> Tree {
+  known = staged.entry_paths()
+  for _ in 0..rng.between(0, 3) {
+    path = pick(edit rng, known)
+    if not staged.is_folder(paths.parent(path)) { continue }
+    match rng.below(5) {
+      0 => staged.remove(path)
+      1 => staged.put(path, :folder(sketch.usual_folder))
+      2 => staged.put(path, :file(sketch.file_numbered(rng.between(1, 3))))
+      else => staged.put(path, :link(random_target(edit rng, paths.parent(path), known)))
+    }
+  }
+
+  staged
+}
+
 // Mostly something that exists, and often something recent, so that chains form.
 fn random_target(edit rng: random.Rng, folder: Str, known: [Text]) -> Text {
   var target = pick(edit rng, if rng.chance(0.6) { known.last_items(3) } else { known })
