@@ -6,6 +6,7 @@ pub type Blocker =
   | mount(path: Text)
   | work_folder_taken
   | work_folder_reserved
+  | interrupted
   | not_a_folder(path: Text)
   | link_elsewhere(legacy: Text, home: Text)
   | into_itself(legacy: Text)

@@ -1,7 +1,8 @@
-// foldroot [--dry-run] ROOT OLD NEW [OLD NEW...]
+// foldroot [--dry-run] [--record FILE] ROOT OLD NEW [OLD NEW...]
 import cli
 import io
 import ./convert { Stopped }
+import ./evidence { Refused, Rehearsal }
 import ./layout { Fold }
 import ./paths
 import ./plan { Blocked }
@@ -11,13 +12,14 @@ import ./scan
 // Moves the entries of each OLD folder of the staged tree ROOT into the NEW one after it, and
 // replaces OLD with a link.
 data Options {
-  dry_run: Bool,  // report what would happen, and change nothing
+  dry_run: Bool,      // report what would happen, and change nothing
+  record: cli.File?,  // record every old path in FILE, or match the record that's there
   root: cli.File,
   folders: List<Text>,
 }
 
 Options is cli.Cli {
-  dry_run as "-n --dry-run", root as "ROOT", folders as "OLD NEW"
+  dry_run as "-n --dry-run", record as "--record FILE", root as "ROOT", folders as "OLD NEW"
 }
 
 table Exit | code: u8 {
@@ -52,18 +54,22 @@ fn print(lines: [Text]) {
   for line in lines { Console.print(line) }
 }
 
+// A conversion that stopped, and what the report says about its record.
+data Failed { stopped: Stopped, record_lines: List<Text> }
+
 fn run(options: Options, pairs: [Fold]) {
-  // Opening and locking the root changes nothing, so only `carry_out` can.
+  // Opening and locking the root changes nothing, so only `carry_out` and `secure` can.
   claim never uses files except [
     files.read,
     io.Folder.open_to_edit,
     io.Folder.lock,
     convert.carry_out,
+    evidence.secure,
   ]
   claim if options.dry_run { convert.carry_out never called }
   claim before convert.carry_out(_, carried, _, _) { plan.make returned carried }
   claim before convert.carry_out(_, carried, _, _) { carried.goal.pairs == pairs }
-  claim before report.done(_, _) { convert.carry_out returned _ }
+  claim before report.done(_, _, _) { convert.carry_out returned _ }
   claim if succeeds and not options.dry_run { convert.carry_out returned _ }
 
   // It's the tree that was read that's surveyed and rehearsed on, and that the outcome is compared
@@ -91,17 +97,36 @@ fn run(options: Options, pairs: [Fold]) {
   path = options.root.path()
   root = if options.dry_run { io.Folder.open_to_read(path) } else { io.Folder.open_to_edit(path) }
   _lock = root.lock(shared: options.dry_run)
+  existing = if options.record is some(file) { evidence.find(file.path(), path) } else { none }
   scanned = scan.whole_tree(root)
-  if not scanned.blockers.is_empty() { fail Blocked { blockers: scanned.blockers } }
+  var blockers = scanned.blockers
+  if scanned.was_interrupted and options.record is not none and existing is none {
+    blockers.push(:interrupted)
+  }
+
+  if not blockers.is_empty() { fail Blocked { blockers } }
 
   before = scanned.tree
   survey = plan.survey(before, pairs, is_resumed: scanned.was_interrupted)
   prints = scan.fingerprints(root, survey.files_to_read())
   approved = plan.make(before, survey, prints)
-  if options.dry_run { return print(report.rehearsed(approved, before)) }
+  var record_lines = List<Text>()
+  if options.record is some(file) {
+    after = approved.steps.rehearse(before)
+    rehearsal = Rehearsal { before, after, is_dry_run: options.dry_run }
+    receipt = evidence.secure(file.path(), existing, root, rehearsal)
+    record_lines.push(report.recorded(receipt, file.text()))
+  }
 
-  convert.carry_out(root, approved, before, prints)
-  print(report.done(approved, before))
+  if options.dry_run {
+    return print(report.rehearsed(approved, before, record_lines))
+  }
+
+  convert.carry_out(root, approved, before, prints) catch stopped {
+    fail Failed { stopped, record_lines }
+  }
+
+  print(report.done(approved, before, record_lines))
 }
 
 fn main() -> u8 {
@@ -115,10 +140,12 @@ fn main() -> u8 {
         print(report.blocked(blocked.blockers))
         Exit.blocked.code
       }
-      Stopped(stopped) => {
-        print(report.stopped(stopped))
+      Failed(failed) => {
+        print(report.stopped(failed.stopped, failed.record_lines))
         Exit.failed.code
       }
+      Refused(refused) =>
+        io.report(Exit.unable.code, "foldroot: {refused.file} {refused.why.message}")
       io.Error(e) => io.report(Exit.unable.code, "foldroot: {e}")
     }
   }

@@ -3,9 +3,10 @@ import file_details
 import io
 import sim
 import server/scenarios {
-  CommandResult, check_concurrent, main_host, power_loss, run_command, write_file,
+  CommandResult, check_concurrent, main_host, power_loss, read_file, run_command, write_file,
 }
 import ./on_disk
+import ./record
 import ./scan
 import ./sketch
 
@@ -495,3 +496,160 @@ test "whenever another program changes the tree, that stands or is set aside" wi
 }
 
 const meddled_operation_count = 200
+
+// The tree r, beside s, which has another /bin/a, and t, which has little in common with it.
+fn with_three_trees(scene: fn()) {
+  with_tree("bin/a = 1", () => {
+    for (path, contents) in [
+      ("r/bin/a", "a"),
+      ("r/usr/bin/b", "b"),
+      ("r/etc/c", "c"),
+      ("s/bin/a", "A"),
+      ("s/usr/bin/b", "b"),
+      ("s/etc/c", "c"),
+      ("t/bin/a/x", "a"),
+      ("t/usr/bin/b", "B"),
+      ("t/new", "n"),
+      ("notes", "hello"),
+    ] {
+      write_file(path, "{contents}\n")
+    }
+
+    scene()
+  })
+}
+
+test "a dry run makes a record, and only a conversion that matches it goes ahead" with scenarios {
+  with_three_trees(() => {
+    expect run_command("--dry-run --record rec r bin usr/bin") == CommandResult {
+      stdout: """
+        fold: /bin into /usr/bin
+        record: 7 old paths written to rec
+        rehearsed: 1 folder folded, 1 entry moved, 7 old paths checked, and nothing was changed
+
+        """,
+    }
+
+    made = read_file("rec") else panic("it was written")
+    entries = made.lines().filter(line => line.starts_with("/"))
+    expect entries.map(line => line.cut('\t').0).join(" ")
+      == "/bin /bin/a /etc /etc/c /usr /usr/bin /usr/bin/b"
+    expect entries[1].starts_with(
+      "/bin/a\tfile\t87428fc522803d31065e7bce3cf03fe475096631e5e07bbd7a0fde60c4cf25c7\t"
+    )
+
+    expect run_command("--record rec s bin usr/bin")
+      == blocked_by("afterward, /bin/a reaches different bytes")
+    expect read_file("r/usr/bin/a") is none and read_file("s/usr/bin/a") is none
+
+    expect run_command("--record rec r bin usr/bin") == CommandResult {
+      stdout: """
+        fold: /bin into /usr/bin
+        record: 7 old paths match rec
+        done: 1 folder folded, 1 entry moved, 7 old paths checked
+
+        """,
+    }
+
+    expect run_command("--record rec r bin usr/bin") == CommandResult {
+      stdout: """
+        skip: /bin is folded already
+        record: 7 old paths match rec
+        done: 0 folders folded, 0 entries moved, 7 old paths checked
+
+        """,
+    }
+
+    expect read_file("rec") == made
+  })
+}
+
+fn blocked_by(blocker: Str) -> CommandResult {
+  CommandResult {
+    exit_code: 1,
+    stdout: "blocker: {blocker}\nblocked: 1 blocker, and nothing was changed\n",
+  }
+}
+
+fn refused(message: Str) -> CommandResult {
+  CommandResult { exit_code: 2, stderr: "foldroot: {message}\n" }
+}
+
+test "a match counts the record's paths, and FILE is shown as it was typed" with scenarios {
+  with_tree("bin/", () => {
+    expect run_command("-n --record 'root/.././a\tb' root bin usr/bin").stdout
+      .contains("\nrecord: 1 old path written to root/.././a\\x09b\n")
+    write_file("root/bin/new", "new")
+    expect run_command("--record 'a\tb' root bin usr/bin").stdout.ends_with("""
+      record: 1 old path matches a\\x09b
+      done: 1 folder folded, 2 entries moved, 2 old paths checked
+
+      """)
+  })
+}
+
+test "a blocked conversion makes no record, and isn't compared with one" with scenarios {
+  with_tree("bin/a = 1", () => {
+    expect run_command("-n --record old root bin usr/bin").exit_code == 0
+    write_file("root/bin/a", "2")
+    write_file("root/usr/bin/a", "3")
+    expect run_command("--record {each("old", "new")} root bin usr/bin")
+      == blocked_by("/usr/bin/a and /bin/a want one name, but they are different files")
+    expect read_file("new") is none
+  })
+}
+
+fn make_link(at: Str, target: Str) {
+  main_host().run_function(() => on_disk.put(io.Folder.open_to_edit("."), at, :link(target)))
+}
+
+test "a record can't be inside the tree, even by way of a link" with scenarios {
+  file = each("root", "root/etc/rec", "root/gone/rec", "root/out/rec", "etc/rec", "old", "new")
+  with_tree("bin/a = 1, etc/old = 2, out -> /tmp", () => {
+    before = tree_now()
+    for name in ["old", "new"] { make_link(name, "root/etc/{name}") }
+    make_link("etc", "root/etc")
+    expect run_command("--record {file} root bin usr/bin") == refused("{file} is inside the tree")
+    expect tree_now() == before
+  })
+}
+
+test "a FILE that's something else is refused, and left as it is" with scenarios {
+  contents = each("hello\n", "", record.first_line)
+  with_tree("bin/a = 1", () => {
+    write_file("folder/notes", contents)
+    for file in ["folder", "folder/notes"] {
+      expect run_command("--record {file} root bin usr/bin")
+        == refused("{file} isn't a whole record")
+    }
+
+    expect read_file("folder/notes") == contents and tree_now() == "bin/a = 1"
+  })
+}
+
+test "nothing moves if the record can't be written, or a file can't be read" with scenarios {
+  with_tree("bin/a = 1, secret = 2", () => {
+    make_link("dead", "gone")
+    for file in ["gone/rec", "dead"] {
+      result = run_command("--record {file} root bin usr/bin")
+      expect result.exit_code == 2 and result.stderr.contains("no such file")
+    }
+
+    main_host().run_function(() => file_details.chmod("root/secret", 0))
+    result = run_command("--record rec root bin usr/bin")
+    expect result.exit_code == 2 and result.stderr.contains("secret")
+    expect read_file("rec") is none and read_file("gone") is none
+    expect read_file("root/usr/bin/a") is none
+  })
+}
+
+test "a conversion that fails still says where its record is" with scenarios {
+  with_tree("bin/a = 1", () => {
+    main_host().edit_disk(disk => { disk.supports_swaps = false })
+    result = run_command("--record rec root bin usr/bin")
+    expect result.exit_code == 3
+    expect result.stdout.ends_with(
+      "record: 2 old paths written to rec\nfailed: the tree is as it was\n"
+    )
+  })
+}

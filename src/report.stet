@@ -1,6 +1,7 @@
 // The words of the report. Each line begins with one word that says what kind it is.
 import ./convert { Stopped }
 import ./escapes { escaped }
+import ./evidence { Receipt }
 import ./findings { Blocker, Note }
 import ./paths
 import ./plan { Plan }
@@ -13,6 +14,7 @@ fn blocker_text(blocker: Blocker) -> Text {
     :mount(path) => "{shown(path)} is a mount point"
     :work_folder_taken => "{paths.work_folder} has to be looked through and removed first"
     :work_folder_reserved => "{paths.work_folder} is reserved for the conversion"
+    :interrupted => "the interrupted conversion has to be finished before a record is made"
     :not_a_folder(path) => "{shown(path)} isn't a folder"
     :link_elsewhere(legacy, home) => "{shown(legacy)} is a link, but not to {shown(home)}"
     :into_itself(legacy) => "{shown(legacy)} would be folded into itself"
@@ -59,20 +61,30 @@ fn totals(plan: Plan, before: Tree) -> Text {
   "{folds} folded, {moved} moved, {before.size().with_noun("old path", "old paths")} checked"
 }
 
-pub fn rehearsed(plan: Plan, before: Tree) -> List<Text> {
-  plan_lines(plan) + ["rehearsed: {totals(plan, before)}, and nothing was changed"]
+pub fn recorded(receipt: Receipt, file: Str) -> Text {
+  outcome = if receipt.is_new {
+    "{receipt.path_count.with_noun("old path")} written to"
+  } else {
+    receipt.path_count.with_noun("old path matches", "old paths match")
+  }
+
+  "record: {outcome} {escaped(file)}"
 }
 
-pub fn done(plan: Plan, before: Tree) -> List<Text> {
-  plan_lines(plan) + ["done: {totals(plan, before)}"]
+pub fn rehearsed(plan: Plan, before: Tree, record_lines: [Text]) -> List<Text> {
+  plan_lines(plan) + record_lines + ["rehearsed: {totals(plan, before)}, and nothing was changed"]
 }
 
-pub fn stopped(stop: Stopped) -> List<Text> {
+pub fn done(plan: Plan, before: Tree, record_lines: [Text]) -> List<Text> {
+  plan_lines(plan) + record_lines + ["done: {totals(plan, before)}"]
+}
+
+pub fn stopped(stop: Stopped, record_lines: [Text]) -> List<Text> {
   causes: List<Text> = match stop.cause {
     :disk(e) => ["error: {escaped(e.unquoted())}"]
     :changed_meanwhile(path) => ["error: another program has changed {shown(path)}"]
     :failed_check(faults) => faults.map(fault => "error: {shown(fault.path)} {fault.harm.message}")
   }
 
-  causes + ["failed: {stop.state.message}"]
+  causes + record_lines + ["failed: {stop.state.message}"]
 }
