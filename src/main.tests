@@ -653,3 +653,76 @@ test "a conversion that fails still says where its record is" with scenarios {
     )
   })
 }
+
+const recording = "--record rec root bin usr/bin"
+
+// Returns the text of a record of the tree as it is now.
+fn record_now() -> Text {
+  expect run_command("-n --record now root bin usr/bin").exit_code == 0
+  read_file("now") else panic("it was written")
+}
+
+test "whatever fails, a record is whole or absent, and is there if anything has moved"
+    with scenarios {
+  set_time_limit(120s)
+  with_tree("bin/a = 1, bin/b -> ../f, f = f, usr/bin/a -> /bin/a", () => {
+    (before, whole) = (tree_now(), record_now())
+    first = simulate(() => run_command(recording))
+    power_loss()
+    expect read_file("rec") == whole
+      or (read_file("rec") is none and tree_now() == before and first.exit_code != 0)
+
+    expect run_command(recording).exit_code == 0
+    power_loss()
+    expect read_file("rec") == whole
+    expect tree_now() == "bin -> usr/bin, f = f, usr/bin/a = 1, usr/bin/b -> ../../f"
+  })
+}
+
+test "a record that has only just been copied is made safe too" with scenarios {
+  file = each("kept/rec", "link")
+  with_tree("bin/a = 1", () => {
+    whole = record_now()
+    make_link("link", "kept/rec")
+    main_host().run_function(() => {
+      io.make_folders("kept")
+      io.save("kept/rec", whole, durable: false)
+    })
+
+    expect run_command("--record {file} root bin usr/bin").exit_code == 0
+    main_host().edit_disk(disk => disk.restart(each(0..10)))
+    expect read_file("kept/rec") == whole
+  })
+}
+
+test "a killed conversion is finished against its record, and can't be given a new one"
+    with scenarios {
+  set_time_limit(120s)
+  operation = each(1..=recording_operation_count)
+  with_tree("bin/a = 1, usr/bin/", () => {
+    (_, killed) = sim.pause_at_file_operation(operation, 1m, () => run_command(recording), sim.kill)
+    if operation == recording_operation_count { expect killed is none }  // So none was left out.
+    if not tree_now().contains(".foldroot-work") { return }
+
+    for options in ["--record new", "-n --record new"] {
+      expect run_command("{options} root bin usr/bin")
+        == blocked_by("the interrupted conversion has to be finished before a record is made")
+    }
+
+    second = run_command(recording)
+    expect second.exit_code == 0 and second.stdout.contains("record: 4 old paths match rec\ndone: ")
+    expect read_file("new") is none and tree_now() == "bin -> usr/bin, usr/bin/a = 1"
+  })
+}
+
+const recording_operation_count = 250
+
+test "of two runs at once that want one FILE, one makes it and the other has to match it"
+    with scenarios {
+  set_time_limit(120s)
+  second = each("-n {recording}", recording, "-n --record rec other bin usr/bin")
+  with_tree("bin/a = 1", () => {
+    write_file("other/bin/a", "2")
+    check_concurrent("-n {recording}", second)
+  })
+}
