@@ -86,6 +86,23 @@ fn confirm(file: Path, approved: Record, root: io.Folder, rehearsal: Rehearsal) 
   Receipt { path_count: approved.tree.size(), is_new: false }
 }
 
+// How a tree compares with a record. It's verified if there are no differences.
+pub data Verdict { path_count: Int, differences: List<Fault> }
+
+pub fn verify(file: Path, root_path: Path) -> Verdict {
+  if is_inside(file, root_path) { fail refusal(file, :inside) }
+  root = io.Folder.open_to_read(root_path)
+  _lock = root.lock(shared: true)
+  approved = read(file)
+  scanned = scan.whole_tree(root)
+  if not scanned.blockers.is_empty() { fail Blocked { blockers: scanned.blockers } }
+
+  Verdict {
+    path_count: approved.tree.size(),
+    differences: differences(approved, root, scanned.tree, scanned.tree),
+  }
+}
+
 fn block_on(faults: [Fault]) {
   if not faults.is_empty() {
     fail Blocked { blockers: faults.map(fault => :would_break(fault)) }

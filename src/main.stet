@@ -1,4 +1,5 @@
 // foldroot [--dry-run] [--record FILE] ROOT OLD NEW [OLD NEW...]
+// foldroot --verify FILE ROOT
 import cli
 import io
 import ./convert { Stopped }
@@ -14,17 +15,25 @@ import ./scan
 data Options {
   dry_run: Bool,      // report what would happen, and change nothing
   record: cli.File?,  // record every old path in FILE, or match the record that's there
+  verify: cli.File?,  // only compare ROOT with the record in FILE
   root: cli.File,
   folders: List<Text>,
 }
+  where verify is none or (folders.is_empty() and record is none and not dry_run),
+    "--verify takes no pairs or other options"
 
 Options is cli.Cli {
-  dry_run as "-n --dry-run", record as "--record FILE", root as "ROOT", folders as "OLD NEW"
+  dry_run as "-n --dry-run",
+  record as "--record FILE",
+  verify as "--verify FILE",
+  root as "ROOT",
+  folders as "OLD NEW"
 }
 
 table Exit | code: u8 {
   success  | 0
   blocked  | 1
+  differs  | 1
   unable   | 2
   failed   | 3
 }
@@ -129,12 +138,23 @@ fn run(options: Options, pairs: [Fold]) {
   print(report.done(approved, before, record_lines))
 }
 
+fn verify(file: Path, root: Path) -> Exit {
+  verdict = evidence.verify(file, root)
+  print(report.verdict_lines(verdict))
+  if verdict.differences.is_empty() { :success } else { :differs }
+}
+
 fn main() -> u8 {
-  claim if run called { (result == 0) == (run returned _) } else { cli.report returned result }
+  claim if run called { (result == 0) == (run returned _) }
+  claim if verify called { (result == 0) == (verify returned :success) }
+  claim run called or verify called or cli.report returned result
 
   options = cli.read<Options>("foldroot") catch e { return cli.report(e) }
-  pairs = pairs_of(options.folders) catch e { return cli.report(e) }
-  run(options, pairs) catch failure {
+  {
+    if options.verify is some(file) { return verify(file.path(), options.root.path()).code }
+    pairs = pairs_of(options.folders) catch e { return cli.report(e) }
+    run(options, pairs)
+  } catch failure {
     return match failure {
       Blocked(blocked) => {
         print(report.blocked(blocked.blockers))

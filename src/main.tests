@@ -676,6 +676,7 @@ test "whatever fails, a record is whole or absent, and is there if anything has 
     power_loss()
     expect read_file("rec") == whole
     expect tree_now() == "bin -> usr/bin, f = f, usr/bin/a = 1, usr/bin/b -> ../../f"
+    expect run_command(verifying) == verified(7)
   })
 }
 
@@ -709,6 +710,9 @@ test "a killed conversion is finished against its record, and can't be given a n
         == blocked_by("the interrupted conversion has to be finished before a record is made")
     }
 
+    left = tree_now()
+    expect run_command(verifying) == verified(4) and tree_now() == left
+
     second = run_command(recording)
     expect second.exit_code == 0 and second.stdout.contains("record: 4 old paths match rec\ndone: ")
     expect read_file("new") is none and tree_now() == "bin -> usr/bin, usr/bin/a = 1"
@@ -724,5 +728,142 @@ test "of two runs at once that want one FILE, one makes it and the other has to 
   with_tree("bin/a = 1", () => {
     write_file("other/bin/a", "2")
     check_concurrent("-n {recording}", second)
+  })
+}
+
+const verifying = "--verify rec root"
+
+fn verified(count: Int) -> CommandResult {
+  CommandResult { stdout: "verified: {count} old paths checked\n" }
+}
+
+fn differs(difference: Str) -> CommandResult {
+  CommandResult { exit_code: 1, stdout: "differs: {difference}\nunverified: 1 difference\n" }
+}
+
+// The scene begins with a record of the tree in rec.
+fn with_recorded_tree(drawn: Str, scene: fn()) {
+  with_tree(drawn, () => {
+    write_file("rec", record_now())
+    scene()
+  })
+}
+
+// Puts each entry of the sketch in place of whatever has its name.
+fn replace_entries(drawn: Str) {
+  main_host().run_function(() => {
+    root = io.Folder.open_to_edit("root")
+    for (path, shape) in sketch.parse(drawn) {
+      root.remove_tree(paths.below_root(path))
+      on_disk.put(root, paths.below_root(path), shape)
+    }
+  })
+}
+
+test "a tree verifies before and after its conversion, and another tree doesn't" with scenarios {
+  with_three_trees(() => {
+    for options in ["-n --record rec", "--record rec"] {
+      expect run_command("{options} r bin usr/bin").exit_code == 0
+      expect run_command("--verify rec r") == verified(7)
+    }
+
+    expect run_command("--verify rec t") == CommandResult {
+      exit_code: 1,
+      stdout: """
+        differs: /bin/a reaches something different
+        differs: /etc no longer reaches anything
+        differs: /usr/bin/b reaches different bytes
+        unverified: 3 differences
+
+        """,
+    }
+  })
+}
+
+test "a tangled conversion verifies, and verifying asks for no change" with scenarios {
+  with_tree(tangled, () => {
+    expect run_command("--record rec root {pairs}").stdout
+      == "{tangled_report}\nrecord: 16 old paths written to rec\ndone: {tangled_totals}\n"
+
+    var before = 0, after = -1
+    main_host().edit_disk(disk => { before = disk.changes_tried })
+    expect run_command(verifying) == verified(16)
+    main_host().edit_disk(disk => { after = disk.changes_tried })
+    expect after == before
+  })
+}
+
+test "a path through a link to a folder is verified, and so is a masked service" with scenarios {
+  (drawn, damage, difference) = each(
+    ("lib/a = 1, lib64 -> lib", "lib64/", "/lib64/a no longer reaches anything"),
+    ("lib/a = 1, lib64 -> lib", "lib/b = 1, lib/a -> b", "/lib/a is a link instead of a real file"),
+    ("lib/x -> /dev/null", "lib/x = unit", "/lib/x no longer leads where it would at run time"),
+  )
+  with_recorded_tree(drawn, () => {
+    replace_entries(damage)
+    expect run_command(verifying) == differs(difference)
+  })
+}
+
+test "other bytes are noticed, even with the same inode, size and time" with scenarios {
+  with_recorded_tree("lib/a = 1, lib64 -> lib", () => {
+    main_host().run_function(() => {
+      file = io.open_to_write("root/lib/a")
+      modified = file_details.metadata_of(file).modified
+      file.write_at(0, "2")
+      file_details.set_metadata(file, modified: modified)
+    })
+
+    expect run_command(verifying) == differs("/lib/a reaches different bytes")
+  })
+}
+
+test "a file's owner counts, but not a folder's, nor a new file that can't be read" with scenarios {
+  with_recorded_tree("lib/a = 1", () => {
+    give("lib", 7, 7)
+    write_file("root/lib/new", "new")
+    main_host().run_function(() => file_details.chmod("root/lib/new", 0))
+    expect run_command(verifying) == verified(2)
+    expect run_command("-n --record rec root lib usr/lib").exit_code == 0
+
+    give("lib/a", 0, 7)
+    expect run_command(verifying) == differs("/lib/a has a different mode, owner or group")
+
+    main_host().run_function(() => file_details.chmod("root/lib/a", 0))
+    result = run_command(verifying)
+    expect result.exit_code == 2 and result.stdout == "" and result.stderr.contains("lib/a")
+  })
+}
+
+test "what blocks reading a tree blocks verifying it" with scenarios {
+  with_recorded_tree("bin/a = 1, proc/", () => {
+    main_host().edit_disk(disk => disk.mount("root/proc"))
+    expect run_command(verifying) == blocked_by("/proc is a mount point")
+  })
+}
+
+test "verifying takes a whole record from outside the tree, and nothing else" with scenarios {
+  with_recorded_tree("bin/a = 1", () => {
+    whole = record_now()
+    write_file("root/rec", whole)
+    make_link("link", "root/rec")
+    for file in ["root/rec", "link"] {
+      expect run_command("--verify {file} root") == refused("{file} is inside the tree")
+    }
+
+    write_file("short", whole.replace(whole.lines()[2] + "\n", ""))
+    expect run_command("--verify short root") == refused("short isn't a whole record")
+    expect run_command("--verify gone root").exit_code == 2
+    for extra in ["bin usr/bin", "-n", "--record rec"] {
+      result = run_command("{verifying} {extra}")
+      expect result.exit_code == 2 and result.stderr.contains("takes no pairs or other options")
+    }
+  })
+}
+
+test "verifying takes turns with a conversion" with scenarios {
+  set_time_limit(120s)
+  with_recorded_tree("bin/a = 1, usr/bin/a -> /bin/a", () => {
+    check_concurrent(verifying, recording)
   })
 }

@@ -1,7 +1,7 @@
 // The words of the report. Each line begins with one word that says what kind it is.
 import ./convert { Stopped }
 import ./escapes { escaped }
-import ./evidence { Receipt }
+import ./evidence { Receipt, Verdict }
 import ./findings { Blocker, Note }
 import ./paths
 import ./plan { Plan }
@@ -87,4 +87,14 @@ pub fn stopped(stop: Stopped, record_lines: [Text]) -> List<Text> {
   }
 
   causes + record_lines + ["failed: {stop.state.message}"]
+}
+
+pub fn verdict_lines(verdict: Verdict) -> List<Text> {
+  faults = verdict.differences
+  if faults.is_empty() {
+    return ["verified: {verdict.path_count.with_noun("old path")} checked"]
+  }
+
+  faults.map(fault => "differs: {shown(fault.path)} {fault.harm.message}")
+    + ["unverified: {faults.size.with_noun("difference")}"]
 }
