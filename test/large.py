@@ -53,3 +53,10 @@ print(f"{report.splitlines()[-1]} in {time.monotonic() - started:.1f} s")
 check_paths()
 assert os.readlink("root/bin") == "usr/bin" and os.readlink("root/lib") == "usr/lib"
 assert sorted(os.listdir("root")) == ["bin", "etc", "lib", "usr"]
+
+# The same tree is now recorded, folded further, and verified.
+for arguments in [["--record", "rec", "root", "etc", "usr/etc"], ["--verify", "rec", "root"]]:
+    started = time.monotonic()
+    report = subprocess.check_output([os.environ["PROGRAM"], *arguments], text=True)
+    print(f"{report.splitlines()[-1]} in {time.monotonic() - started:.1f} s")
+assert report.startswith("verified: ")
