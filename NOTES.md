@@ -5,6 +5,9 @@
   doesn't, and one that succeeds has to verify, so we don't. With bin/X -> /bin, a path with twenty
   X's goes over Linux's 40 links once /bin is folded, and the tree still verifies. An entry's own path
   is held to the limit.
+- **Should a second run finish even if the result wouldn't verify?** That takes a pair that fills a
+  run-time destination with a `..` in it, and an interruption (see the first of "The rest"). Rule 6
+  then clashes with rules 8 and 10. With `--record` we block, and without it the run finishes as before.
 - **What's "a shortest path" to a difference?** We count names, and in a tie take the path that comes
   first, name by name, in the record's order.
 - **Which bytes are sorted?** A path's as it's printed, with its escapes, so that `LC_ALL=C sort` agrees.

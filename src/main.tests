@@ -867,3 +867,14 @@ test "verifying takes turns with a conversion" with scenarios {
     check_concurrent(verifying, recording)
   })
 }
+
+test "a second run that would change a run-time destination's meaning isn't called a match"
+    with scenarios {
+  with_recorded_tree("bin/d -> /bin, l -> /run/a/d/../f", () => {
+    replace_entries(".foldroot-work/, run/a/, run/a/d -> /bin")  // As the first step leaves it.
+    expect run_command("--record rec root bin run/a")
+      == blocked_by("afterward, /l no longer leads where it would at run time")
+    expect run_command("root bin run/a").exit_code == 0
+    expect run_command(verifying) == differs("/l no longer leads where it would at run time")
+  })
+}

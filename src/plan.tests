@@ -210,6 +210,7 @@ fn check_steps(before: Tree, pairs: Str, first: Plan, edit rng: random.Rng) {
 
       expect_kept(before, paths_to_keep, finished, "a second run of {scene}")
       expect audit.faults(before, finished, Fingerprints {}) == []
+      expect audit.differences(before, finished, Fingerprints {}) == []
     }
   }
 
