@@ -4,22 +4,40 @@ part of audit
 
 // Returns the paths of `recorded` that fail in `staged`, in the order of a record's lines.
 pub fn differences(recorded: Tree, staged: Tree, prints: Fingerprints) -> List<Fault> {
+  claim if result.is_empty() {
+    every names: [Text] {
+      is_kept(last_route(recorded, "", names), last_route(staged, "", names), staged, prints)
+    }
+  }
+
   pairs = reachable_pairs(recorded, staged)
   own = own_faults(recorded, staged, pairs, prints)
 
   // The pairs with the shortest paths come first, so an entry's first fault is the one to keep.
   var by_entry = copy own
   for pair, via in pairs {
-    for fault in faults_in(recorded, staged, pairs, pair, via, prints) {
-      name = paths.name(fault.path)
-      entry = paths.join(pair.before, name)
-      if by_entry.has(entry) or is_below(entry, own) or is_below(fault.path, own) { continue }
-      (was, now) = (recorded.resolve(name, pair.before).end, staged.resolve(name, pair.after).end)
-      by_entry[entry] = Fault { ..fault, harm: detailed(fault.harm, was, now, prints) }
+    invariant if by_entry.is_empty() {
+      own.is_empty() and every done, _ in pairs {
+        _rest.has(done) or is_sound(recorded, staged, pairs, done, prints)
+      }
+    }
+
+    in_pair = faults_in(recorded, staged, pairs, pair, via, prints)
+    for (entry, fault) in to_list(recorded, staged, pair, in_pair, own, prints) {
+      if not by_entry.has(entry) { by_entry[entry] = fault }
     }
   }
 
-  by_entry.values().sorted_by(fault => escaped(fault.path))
+  found = by_entry.values().sorted_by(fault => escaped(fault.path))
+  if not found.is_empty() { return found }
+
+  prove every names: [Text] {
+    is_kept(last_route(recorded, "", names), last_route(staged, "", names), staged, prints)
+  } by {
+    sound_pairs_keep(recorded, staged, pairs, Pair { before: "", after: "" }, names, prints)
+  }
+
+  found
 }
 
 // Returns the files of `staged` whose digests `differences` needs. A new file is never among them.
@@ -54,6 +72,29 @@ fn own_faults(
   found
 }
 
+// Returns a pair's faults with their entries' own paths, apart from any below a folder that fails.
+fn to_list(
+  recorded: Tree,
+  staged: Tree,
+  pair: Pair,
+  in_pair: [Fault],
+  own: Map<Text, Fault>,
+  prints: Fingerprints,
+) -> List<(Text, Fault)> {
+  claim if own.is_empty() { result.size == in_pair.size }
+
+  var listed = List<(Text, Fault)>()
+  for fault in in_pair {
+    name = paths.name(fault.path)
+    entry = paths.join(pair.before, name)
+    if is_below(entry, own) or is_below(fault.path, own) { continue }
+    (was, now) = (recorded.resolve(name, pair.before).end, staged.resolve(name, pair.after).end)
+    listed.push((entry, Fault { ..fault, harm: detailed(fault.harm, was, now, prints) }))
+  }
+
+  listed
+}
+
 // Unlike `route_of`, this holds all of a path to Linux's limit on links.
 fn whole_route(staged: Tree, path: Str) -> Route {
   is_link = staged.resolve(paths.parent(path)).end is :folder(folder)
@@ -62,6 +103,8 @@ fn whole_route(staged: Tree, path: Str) -> Route {
 }
 
 fn is_below(path: Str, failed: Map<Text, Fault>) -> Bool {
+  claim if failed.is_empty() { not result }
+
   var folder = paths.parent(path)
   while folder != paths.root and not failed.has(folder) { folder = paths.parent(folder) }
   folder != paths.root

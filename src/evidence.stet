@@ -38,11 +38,9 @@ fn is_inside(file: Path, root: Path) -> Bool {
 }
 
 fn read(file: Path) -> Record {
-  opened = file_details.open_regular_file(file) catch io.Error {
-    reason: :is_folder | :not_file,
-    ..,
-  } {
-    fail refusal(file, :not_whole)
+  opened = file_details.open_regular_file(file) catch e {
+    if e.reason is :is_folder | :not_file { fail refusal(file, :not_whole) }
+    fail e
   }
 
   // Something else may be too large to read whole.
@@ -58,6 +56,22 @@ pub data Rehearsal { before: read Tree, after: Tree, is_dry_run: Bool }
 
 // Sees to it that `file` is a record that the converted tree will verify against.
 pub fn secure(file: Path, approved: Record?, root: io.Folder, rehearsal: Rehearsal) -> Receipt {
+  // None of these can replace a file, and a new one appears whole and synced, or not at all.
+  claim never uses files except [files.read, io.save_new, io.sync, io.sync_parent]
+  claim if approved is not none { io.save_new never called }
+
+  // The very text that's saved has been read back, and the converted tree verifies against it.
+  claim before io.save_new(_, saved, _) {
+    last record.parse(parsed) returned some(read_back)
+      and parsed == saved
+      and last Record.differences(compared, judged, _) returned found
+      and identical(compared, read_back)
+      and identical(judged, rehearsal.after)
+      and found.is_empty()
+  }
+
+  claim if succeeds { io.save_new returned _ or confirm returned _ }
+
   if approved is some(existing) { return confirm(file, existing, root, rehearsal) }
 
   prints = scan.fingerprints(root, rehearsal.before.files())
@@ -74,6 +88,17 @@ pub fn secure(file: Path, approved: Record?, root: io.Folder, rehearsal: Rehears
 }
 
 fn confirm(file: Path, approved: Record, root: io.Folder, rehearsal: Rehearsal) -> Receipt {
+  claim if succeeds {
+    last differences(compared, _, _, judged) returned found
+      and identical(compared, approved)
+      and identical(judged, rehearsal.after)
+      and found.is_empty()
+  }
+
+  claim if succeeds and not rehearsal.is_dry_run {
+    io.sync returned _ and io.sync_parent returned _
+  }
+
   block_on(differences(approved, root, rehearsal.before, rehearsal.after))
 
   // It may have just been copied here, or made by a run that was killed before its own sync.
@@ -90,6 +115,20 @@ fn confirm(file: Path, approved: Record, root: io.Folder, rehearsal: Rehearsal) 
 pub data Verdict { path_count: Int, differences: List<Fault> }
 
 pub fn verify(file: Path, root_path: Path) -> Verdict {
+  claim never uses files except [files.read, io.Folder.lock]
+  claim if succeeds {
+    last differences returned found and found == result.differences
+  }
+
+  // It's the record that was read that's compared, with the whole of the tree that was read.
+  claim before differences(compared, _, on_disk, judged) {
+    (last read returned parsed and identical(parsed, compared))
+      and last scan.whole_tree returned seen
+      and seen.blockers.is_empty()
+      and identical(seen.tree, on_disk)
+      and identical(seen.tree, judged)
+  }
+
   if is_inside(file, root_path) { fail refusal(file, :inside) }
   root = io.Folder.open_to_read(root_path)
   _lock = root.lock(shared: true)

@@ -81,6 +81,19 @@ fn run(options: Options, pairs: [Fold]) {
   claim before report.done(_, _, _) { convert.carry_out returned _ }
   claim if succeeds and not options.dry_run { convert.carry_out returned _ }
 
+  // The record comes after every blocker, and before anything moves.
+  claim if options.record is none { evidence.secure never called }
+  claim before convert.carry_out(_, _, _, _) {
+    options.record is none or evidence.secure returned _
+  }
+
+  claim before evidence.secure(_, _, _, secured) {
+    (last scan.whole_tree returned seen and identical(seen.tree, secured.before))
+      and (last plan.make returned made
+        and identical(made.steps.rehearse(secured.before), secured.after))
+      and secured.is_dry_run == options.dry_run
+  }
+
   // It's the tree that was read that's surveyed and rehearsed on, and that the outcome is compared
   // with, by the digests that were read.
   claim before plan.survey(staged, _, is_resumed) {
@@ -96,7 +109,7 @@ fn run(options: Options, pairs: [Fold]) {
   }
 
   claim before convert.carry_out(_, _, _, digests) {
-    last scan.fingerprints returned taken and identical(taken, digests)
+    last plan.make(_, _, taken) returned _ and identical(taken, digests)
   }
 
   claim before convert.carry_out(_, _, staged, _) {
@@ -139,6 +152,11 @@ fn run(options: Options, pairs: [Fold]) {
 }
 
 fn verify(file: Path, root: Path) -> Exit {
+  claim never uses files except [files.read, io.Folder.lock]
+  claim if succeeds {
+    last evidence.verify returned found and (result == :success) == found.differences.is_empty()
+  }
+
   verdict = evidence.verify(file, root)
   print(report.verdict_lines(verdict))
   if verdict.differences.is_empty() { :success } else { :differs }
