@@ -150,6 +150,13 @@ fn block_on(faults: [Fault]) {
 
 // Each file of `judged` is read where it is in `on_disk`, since it may not have moved yet.
 fn differences(approved: Record, root: io.Folder, on_disk: Tree, judged: Tree) -> List<Fault> {
+  claim if succeeds {
+    last Record.differences(compared, staged, _) returned found
+      and identical(compared, approved)
+      and identical(staged, judged)
+      and found == result
+  }
+
   wanted = audit.files_to_read(approved.tree, judged)
   prints = scan.fingerprints(root, on_disk.files().filter(((_, file)) => wanted.has(file)))
   approved.differences(judged, prints)

@@ -13,6 +13,11 @@ pub data Record { tree: Tree, prints: Fingerprints }
 
 // Returns the paths that fail in `staged`. `read_anew` has digests for `audit.files_to_read`.
 pub fn Record.differences(self, staged: Tree, take read_anew: Fingerprints) -> List<Fault> {
+  claim last audit.differences(recorded, judged, _) returned found
+    and identical(recorded, @tree)
+    and identical(judged, staged)
+    and found == result
+
   for file, digest in @prints.digests { read_anew.digests[file] = digest }
   audit.differences(@tree, staged, read_anew)
 }
