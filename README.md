@@ -4,7 +4,8 @@ Folds the legacy folders of a staged system tree into their new homes, as in a /
 the entries, untangles those that point at each other, replaces each old folder with a link, and then
 checks every old path. Links are resolved as if the staged tree were the root.
 
-    foldroot [--dry-run] ROOT OLD NEW [OLD NEW...]
+    foldroot [--dry-run] [--record FILE] ROOT OLD NEW [OLD NEW...]
+    foldroot --verify FILE ROOT
 
 Build it with `stet build -o tmp/foldroot`, and try it:
 
@@ -26,16 +27,60 @@ doesn't find out whether the disk would allow the changes.
 
 | Exit code | Meaning |
 |-|-|
-| 0 | The tree is converted and checked, or a dry run found no blocker. |
-| 1 | There are blockers, which are listed. Nothing was changed. |
-| 2 | The command line is wrong, or the tree can't be read. Nothing was changed. |
+| 0 | The tree is converted and checked, a dry run found no blocker, or the tree verifies. |
+| 1 | There are blockers or differences, which are listed. Nothing was changed. |
+| 2 | The command line is wrong, the tree can't be read, or FILE can't be used. Nothing was changed. |
 | 3 | The conversion failed. It's undone if it can be, and the last line says how the tree was left. |
 
 A link to something that's missing from /dev, /proc, /run or /sys is a *run-time link*, since it may
 work once the system is running. A service that's masked by a link to /dev/null is one. If it competes
 for a name with anything but a dead link or one of the same destination, the conversion is blocked.
 
+## Records
+`--record FILE` writes down every old path before anything moves, unless something blocks. It goes
+with a conversion or a dry run. If FILE exists, it's taken for the record that was approved, and the
+conversion is blocked unless the tree, as it would end up, verifies against it. So a dry run can make
+the record, and the real run be held to it. FILE has to be outside ROOT, and is never overwritten. An
+interrupted conversion has to be finished before a new record is made.
+
+`--verify FILE ROOT` reads the files anew, and judges ROOT by a conversion's rules, whether it has
+been converted, copied or upgraded since. New entries, links that were dead, the modes and owners of
+folders, and whether anything was folded don't count. It prints `verified: 7 old paths checked`, or:
+
+    differs: /bin/a reaches different bytes
+    differs: /etc no longer reaches anything
+    unverified: 2 differences
+
+Nothing is listed below a folder that fails. An entry is listed once: by its own path if that fails,
+and otherwise by a shortest path through links to folders that does.
+
+A record is text, sorted bytewise, with tabs between the fields. It has no inodes or times, so a
+faithful copy of a tree gives the same one.
+
+| Line | Fields |
+|-|-|
+| The first | `# foldroot record 1` |
+| A folder | path, `folder` |
+| A link | path, `link`, target |
+| A file | path, `file`, SHA-256, mode, owner, group, attributes |
+| A device, pipe or socket | path, `special`, kind, mode, owner, group, major and minor device numbers |
+| The last | `end`, the SHA-256 of all the lines above |
+
+- In a path or a target, as in a report, `\xNN` stands for each byte of a backslash, a control
+  character, anything else that's unsafe to print, or what isn't UTF-8.
+- A mode is in octal, and an owner or group is a number. A kind is `char_device`, `block_device`,
+  `pipe` or `socket`.
+- The attributes are `-` if the file has no extended attributes. Otherwise they are one SHA-256, taken
+  over the SHA-256 of each name and then of its value, in the order of the names.
+- The last line shows that a record is whole, but it's no signature. Anyone who can write FILE can
+  forge one, so keep it, or that line, somewhere safe.
+
+Making a record means reading every file. Make it and verify it as the same user, since only root can
+see some attributes.
+
 ## Before you convert
+- A /run that's itself a link, say to var/run, can hide run-time links. A link to /run/a then counts
+  as an ordinary dead one, so it gives way to any rival, and isn't verified.
 - A labeled tree, as for SELinux, needs relabeling afterward.
 - The folders above NEW decide who can reach the moved files. They aren't compared with those above OLD.
 - A ROOT of mode 5755 ends as 555, since that mode is how a run marks a read-only ROOT.
@@ -56,7 +101,8 @@ If an entry would have to be made for another user, or a group that they aren't 
 changes nothing.
 
 A tree of a million entries took 20 seconds and 1 GB of memory. Paths of over 4,096 bytes are far
-slower. NOTES.md has the finer rules.
+slower. With a million small files, a record added 8 seconds and 0.4 GB, and verifying took 10 seconds
+and 0.9 GB. NOTES.md has the finer rules.
 
 ## What's proved
 The proofs are about the tree as it was read into memory. They take as given where each link leads,
@@ -79,13 +125,25 @@ which links are run-time links, and each file's digest.
   merge, or to a run-time destination and something else that isn't dead, or they are folders whose
   modes, owners, groups or ACLs differ.
 - **A link is never picked over a real entry** that wants the same name.
-- **Nothing is changed without a plan,** and nothing in a dry run.
+- **Nothing is changed without a plan,** and a dry run writes nothing but a new record.
+- **Verifying misses no path.** If it finds no difference, all that's said above under "The check
+  misses no path" holds from the recorded tree to ROOT. Only then does it exit with 0. Turning the
+  record's text into that tree, and giving each file its digest, are only tested.
+- **Verifying changes nothing.** It only reads, and takes a shared lock. The code that takes digests
+  opens nothing that was found to be a device, a pipe or a socket.
+- **The record comes first.** With `--record`, nothing moves until a new record has been saved, or the
+  one that's there has been matched and the calls to sync it have succeeded. It's only ever written by
+  the library's call that saves a whole file under a free name.
 
 ## What's checked on every run
 That a plan keeps every path and folds every folder isn't proved. The check above runs on its
 rehearsal, and again on the disk after the last step, and it's proved that a conversion can't exit
 with 0 without passing both. It knows a file by its inode, size, time, mode and owner, and reads only
 the files that compete for a name. It doesn't look at the modes or owners of folders and links.
+
+With `--record`, the rehearsed tree is verified against the record, and a new record's text is read
+back for that before it's saved. It's proved that this has to pass first. The files aren't read again
+after the conversion, so run `--verify` to see that on the disk.
 
 The pairs are also tried on the rehearsed tree, and no plan is made if they would be refused there.
 
@@ -110,4 +168,9 @@ has to pass first. The comparison itself is only tested.
 - That a kill, a power cut or a failing disk loses nothing, and that read-only folders are read-only
   again after a second run. That's on a simulated disk, apart from one kill, and so are mounts,
   another program's writes, and two runs at once.
-- That nothing outside ROOT is touched, which the runtime also enforces.
+- What a record says, that a damaged one is refused, and that FILE is outside ROOT.
+- Which differences are listed, and with what reasons. A plain model works those out for random trees,
+  once they've been converted and damaged. Devices are tried on a real disk if the test may make them.
+- That a record is whole or absent after a kill, a power cut or a failing disk, and is there if
+  anything has moved. That's on a simulated disk.
+- That nothing outside ROOT but FILE is touched, which the runtime also enforces.
