@@ -1,16 +1,14 @@
 # Notes
 
 ## Open questions about the spec
-- **Should verifying add up the links in a path that goes through links to folders?** A conversion
-  doesn't, and one that succeeds has to verify, so we don't. With bin/X -> /bin, a path with twenty
-  X's goes over Linux's 40 links once /bin is folded, and the tree still verifies. An entry's own path
-  is held to the limit.
-- **Should a second run finish even if the result wouldn't verify?** That takes a pair that fills a
-  run-time destination with a `..` in it, and an interruption (see the first of "The rest"). Rule 6
-  then clashes with rules 8 and 10. With `--record` we block, and without it the run finishes as before.
-- **What's "a shortest path" to a difference?** We count names, and in a tie take the path that comes
-  first, name by name, in the record's order.
-- **Which bytes are sorted?** A path's as it's printed, with its escapes, so that `LC_ALL=C sort` agrees.
+- **Should `--prune` remove run-time links?** They lead nowhere in the staged tree, but removing one
+  could unmask a service, and rule 8 outranks the ticket. So they stay, and get no `prune:` line. We
+  take a dead link that the conversion makes a run-time link to have been brought to life.
+- **What if a pair makes a run-time link an ordinary dead one,** as `run var/run` does? Rule 8 keeps
+  it, and by rule 9 a repeat has to keep it too. So if an OLD is /dev, /proc, /run or /sys, or is inside
+  one, and is folded already, a link that stops at a missing name in the folder that it leads to isn't
+  pruned. If a repeat couldn't tell even by that, as when a file arrives at /run/a and a link leads to
+  /run/a/b, `--prune` is blocked.
 
 ## Rules that must always hold
 1. Every path that reached a file before reaches the same contents afterward.
@@ -28,9 +26,10 @@
     contents. A successful conversion always verifies against its own record.
 11. A record is whole or absent, is never overwritten, and is safe on the disk before anything moves.
 12. Verifying changes nothing.
+13. A successful run's report names every link that it pruned, and a dry run names the same ones.
 
 ## Other rules
-The owner has decided these six:
+The owner has decided these ten:
 - A path that's typed with `..` isn't protected, nor one that already takes 40 links. A `..` that is
   stored in a link does count, and it's a blocker if a single link would go over 40.
 - Files are the same if their bytes, mode, owner, group and extended attributes are. Times don't count.
@@ -40,6 +39,25 @@ The owner has decided these six:
   either may be kept, though the second won't open at run time.
 - We go by where a missing name really is. So if /run is a link to var/run, a link to /run/a stops at
   /var/run/a, and is an ordinary dead link.
+- Like a conversion, verifying doesn't add up the links in a path that goes through links to folders.
+  With bin/X -> /bin, a path with twenty X's goes over Linux's 40 links once /bin is folded, and the
+  tree still verifies. An entry's own path is held to the limit.
+- If a pair fills a run-time destination with a `..` in it, and the run is interrupted, finishing it
+  may give a tree that wouldn't verify (see the first of "The rest"). Rule 6 then clashes with rules 8
+  and 10. With `--record` the second run is blocked, and without it the run finishes.
+- A "shortest path" to a difference has the fewest names. In a tie, it's the one that comes first, name
+  by name, in the record's order.
+- Paths are sorted by their bytes as they're printed, with their escapes, so that `LC_ALL=C sort` agrees.
+
+Pruning:
+- A link is judged in the tree that the conversion would leave without `--prune`. So one that leads to
+  a dead link in /run is pruned with it.
+- A NEW that leads to no folder afterward has nothing pruned. If it's a dead link itself, it stays,
+  unless it's inside another pair's new folder.
+- If a dead link gives way to one that's then pruned, the first has a `drop:` line, and the second a
+  `prune:` line.
+- A run that fails lists no pruned links, and undoing it puts them back. A run that finishes an
+  interrupted one lists only those that were left, with the targets that they had by then.
 
 Records:
 - A FILE that's a link means the record that it leads to. None is made through a link that leads nowhere.
