@@ -51,13 +51,18 @@ The owner has decided these ten:
 
 Pruning:
 - A link is judged in the tree that the conversion would leave without `--prune`. So one that leads to
-  a dead link in /run is pruned with it.
+  a dead link in /run is pruned with it, though the gap would have made it a run-time link.
 - A NEW that leads to no folder afterward has nothing pruned. If it's a dead link itself, it stays,
   unless it's inside another pair's new folder.
 - If a dead link gives way to one that's then pruned, the first has a `drop:` line, and the second a
   `prune:` line.
 - A run that fails lists no pruned links, and undoing it puts them back. A run that finishes an
   interrupted one lists only those that were left, with the targets that they had by then.
+- That run may keep a link that the first would have pruned, in two cases. It may pick another of
+  several dead links that want one name, which comes to life. And if a pair moves a folder such as
+  /run, it keeps those that would stop at a missing name in the new one, as a repeat does.
+- The pairs have to fit the tree as it is once it's pruned. So if a skipped pair is named through a
+  pruned link, `--prune` can add a blocker, or remove one.
 
 Records:
 - A FILE that's a link means the record that it leads to. None is made through a link that leads nowhere.

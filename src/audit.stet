@@ -19,6 +19,7 @@ pub table Harm     | message: Str {
   replaced_by_link | "is a link instead of a real file"
   misdirected      | "no longer leads where it would at run time"
   not_folded       | "isn't a link to its new folder"
+  not_pruned       | "leads nowhere, but can't be pruned"
 }
 
 pub data Fault { path: Text, harm: Harm }

@@ -7,6 +7,8 @@ import ./paths
 import ./steps { Action, Item, Phase, Step, Steps }
 import ./tree { Access, Entry, Folder, Tree }
 
+const nowhere: Text = "{paths.work_folder}/pruned"
+
 pub type Draft {
   pub readonly steps: Steps = Steps {},
   pub readonly notes: List<Note> = [],
@@ -30,16 +32,23 @@ pub fn straightening(staged: Tree, layout: Layout) -> Draft {
 
 // Adds the other phases. `staged` is the tree with its links straightened, and no contest is
 // blocked. `self_pointing` are the names to leave empty, as they would be called afterward.
+// `pruned` are the links to remove, as they are called now.
 pub fn Draft.finish(
   edit self,
   staged: Tree,
   layout: Layout,
   contests: [Contest],
   take self_pointing: Set<Text>,
+  pruned: Set<Text>,
 ) {
   for contest in contests {
     if self_pointing.swap_remove(contest.path) {
       for rival in contest.rivals { @remove_self_pointing(staged, rival.path) }
+      continue
+    }
+
+    if pruned.has(contest.winner().path) {
+      @vacate(contest)
       continue
     }
 
@@ -51,6 +60,8 @@ pub fn Draft.finish(
   }
 
   for path in self_pointing { @remove_self_pointing(staged, path) }
+  for path in pruned { @prune(layout, path) }
+  @notes.retain(note => not (note is :retargeted(link, _, _) and pruned.has(link)))
 
   for fold in layout.folds {
     target = paths.relative(paths.parent(fold.legacy), fold.home)
@@ -149,6 +160,28 @@ fn Draft.remove_self_pointing(edit self, staged: Tree, path: Str) {
   end = staged.resolve(path).end
   if end.is_run_time() and end is :missing(_, destination) { @retarget(path, destination) }
   @remove(if end.is_run_time() or paths.is_run_time(path) { :unloop } else { :clear }, path)
+}
+
+// The winner is pruned, so nothing will come to take the place of a loser's placeholder.
+fn Draft.vacate(edit self, contest: Contest) {
+  winner = contest.winner()
+  for rival in contest.rivals {
+    if rival.path == winner.path { continue }
+    @dismiss(rival, winner)
+    if paths.is_run_time(rival.path) { @remove(:unloop, rival.path) }
+  }
+}
+
+// A link is removed from where it is, before a new entry can make it seem alive to a second run. If
+// it's in a folder such as /run, or bound for one, a gap would make run-time links of those that go
+// through it. So until they are gone, it leads where no pair can put anything.
+fn Draft.prune(edit self, layout: Layout, path: Str) {
+  if paths.is_run_time(path) or paths.is_run_time(layout.home_of(path)) {
+    @put(:prune, :replace, Item { path, entry: :link(nowhere), origin: path })
+    @remove(:unloop, path)
+  } else {
+    @remove(:prune, path)
+  }
 }
 
 fn Draft.retarget(edit self, path: Str, target: Str) {

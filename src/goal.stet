@@ -3,10 +3,11 @@
 import ./audit { Fault }
 import ./layout { Fold }
 import ./paths
+import ./prune
 import ./tree { Entry, Tree }
 
 // The pairs as the user gave them, and the real folders that they were taken to mean.
-pub data Goal { pairs: List<Fold>, folds: List<Fold> }
+pub data Goal { pairs: List<Fold>, folds: List<Fold>, is_pruning: Bool = false }
 
 // Returns a fault for each old folder that isn't a link to its new one in `after`.
 pub fn Goal.unmet(self, before: Tree, after: Tree) -> List<Fault> {
@@ -38,6 +39,14 @@ pub fn Goal.unmet(self, before: Tree, after: Tree) -> List<Fault> {
   }
 
   missed.map(fold => Fault { path: fold.legacy, harm: :not_folded })
+}
+
+// Returns a fault for each broken link that's left in the new folders, if none should be.
+pub fn Goal.unpruned(self, after: Tree) -> List<Fault> {
+  if not @is_pruning { return [] }
+  prune.dead_links(after, @pairs)
+    .filter(link => prune.is_broken(after, @pairs, link))
+    .map(link => Fault { path: link, harm: :not_pruned })
 }
 
 fn is_folded(after: Tree, fold: Fold) -> Bool {

@@ -39,7 +39,7 @@ pub fn reached(staged: Tree, path: Str, is_lenient: Bool = false) -> Reached? {
 }
 
 // Of all that's missing, only what the running system provides is worth leading to.
-fn meaning(staged: Tree, path: Str) -> Reached? {
+pub fn meaning(staged: Tree, path: Str) -> Reached? {
   end = try reached(staged, path)
   :missing(destination) = end else return end
   if ["/dev", "/proc", "/run", "/sys"].any(top => is_inside(destination, top)) { end } else { none }
@@ -155,6 +155,14 @@ pub fn clashes(staged: Tree, moves: [Fold]) -> List<(Text, Text)> {
   }
 
   found
+}
+
+// Whether --prune removes the link at `path`, which is called `name` in the tree that's converted
+// without it.
+pub fn is_pruned(before: Tree, path: Str, converted: Tree, name: Str, pairs: [Fold]) -> Bool {
+  pairs.any(pair => reached(converted, pair.home) is some(:folder(home)) and is_inside(name, home))
+    and meaning(converted, name) is none
+    and meaning(before, path) is none
 }
 
 // A recorded path that fails, and the real path of the entry that it names.

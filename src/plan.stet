@@ -7,6 +7,7 @@ import ./fingerprints { Fingerprints }
 import ./goal { Goal }
 import ./layout { Fold, Layout }
 import ./paths
+import ./prune { Pruned }
 import ./steps { Steps }
 import ./tree { Entry, File, Tree }
 
@@ -22,7 +23,12 @@ pub type Survey {
   claim contests.are_complete(@contests, @straightened, @layout)
   claim @goal.folds == @layout.folds
 
-pub fn survey(before: Tree, pairs: [Fold], is_resumed: Bool = false) -> Survey {
+pub fn survey(
+  before: Tree,
+  pairs: [Fold],
+  is_resumed: Bool = false,
+  is_pruning: Bool = false,
+) -> Survey {
   claim result.goal.pairs == pairs
   claim identical(result.straightened, result.start.steps.rehearse(before))
 
@@ -31,7 +37,7 @@ pub fn survey(before: Tree, pairs: [Fold], is_resumed: Bool = false) -> Survey {
   start = draft.straightening(before, folds)
   straightened = start.steps.rehearse(before)
   Survey {
-    goal: Goal { pairs, folds: folds.folds },
+    goal: Goal { pairs, folds: folds.folds, is_pruning },
     contests: contests.all(straightened, folds),
     layout: folds,
     start,
@@ -49,6 +55,7 @@ pub type Plan {
   pub readonly goal: Goal,
   pub readonly steps: Steps,
   pub readonly notes: List<Note>,
+  pub readonly pruned: List<Pruned>,
   pub readonly moved: Int,
 }
 
@@ -86,9 +93,12 @@ pub fn make(before: Tree, survey: Survey, prints: Fingerprints) -> Plan {
   blockers = survey.found.blockers + survey.blocked_homes() + survey.conflicts(prints)
   if not blockers.is_empty() { fail Blocked { blockers } }
 
-  var finished = survey.draft(Set())
+  var finished = survey.draft(Set(), [])
   self_pointing = survey.self_pointing(finished.steps.rehearse(before))
-  if not self_pointing.is_empty() { finished = survey.draft(self_pointing) }
+  if not self_pointing.is_empty() { finished = survey.draft(self_pointing, []) }
+
+  pruned = survey.to_prune(before, finished.steps)
+  if not pruned.is_empty() { finished = survey.draft(self_pointing, pruned) }
 
   after = finished.steps.rehearse(before)
   faults = audit.faults(before, after, prints) + survey.goal.unmet(before, after)
@@ -96,13 +106,16 @@ pub fn make(before: Tree, survey: Survey, prints: Fingerprints) -> Plan {
     fail Blocked { blockers: faults.map(fault => :would_break(fault)) }
   }
 
+  // A run-time link has to stay even if it has become a broken one, but a repeat would prune it.
   later = repeat_blockers(after, survey.goal.pairs)
+    + survey.goal.unpruned(after).map(fault => Blocker.would_break(fault))
   if not later.is_empty() { fail Blocked { blockers: later } }
 
   Plan {
     goal: survey.goal,
     steps: finished.steps,
     notes: survey.found.notes + finished.notes,
+    pruned,
     moved: finished.moved,
   }
 }
@@ -114,9 +127,10 @@ fn repeat_blockers(after: Tree, pairs: [Fold]) -> List<Blocker> {
   found.blockers.map(blocker => :on_repeat(blocker))
 }
 
-fn Survey.draft(self, take self_pointing: Set<Text>) -> Draft {
+fn Survey.draft(self, self_pointing: Set<Text>, pruned: [Pruned]) -> Draft {
   var finished = @start
-  finished.finish(@straightened, @layout, @contests, self_pointing)
+  pruned_paths = Set.of(pruned.map(link => link.path))
+  finished.finish(@straightened, @layout, @contests, copy self_pointing, pruned_paths)
   finished
 }
 
@@ -141,6 +155,22 @@ fn Survey.self_pointing(self, after: Tree) -> Set<Text> {
   })
 
   looping
+}
+
+// Returns the links that are broken now, and that the `plain` steps leave dead in a new folder.
+fn Survey.to_prune(self, before: Tree, plain: Steps) -> List<Pruned> {
+  if not @goal.is_pruning { return [] }
+
+  after = plain.rehearse(before)
+  origins = Map.of(@contests, contest => (contest.path, contest.winner().path))
+  prune.dead_links(after, @goal.pairs).filter_map(dead => {
+    // Halfway through a fold such as /run into /var/run, a run-time link can seem broken.
+    if @layout.is_resumed and not prune.is_broken(after, @goal.pairs, dead) { return none }
+
+    path = origins.get(dead) else dead
+    some(:link(target)) = before.at(path) else return none
+    if prune.is_broken(before, @goal.pairs, path) { Pruned { path, target } } else { none }
+  })
 }
 
 fn Survey.conflicts(self, prints: Fingerprints) -> List<Blocker> {

@@ -5,8 +5,12 @@ import ./report
 import ./sketch { pairs_of, tree_of }
 import ./tangles
 
-fn plan_for(before: Tree, pairs: Str, is_resumed: Bool = false) -> Plan {
-  make(before, survey(before, pairs_of(pairs), is_resumed), Fingerprints {})
+fn plan_for(before: Tree, pairs: Str, is_resumed: Bool = false, is_pruning: Bool = false) -> Plan {
+  make(before, survey(before, pairs_of(pairs), is_resumed, is_pruning), Fingerprints {})
+}
+
+fn Plan.final_name(self, path: Str) -> Text {
+  model.final_name(@goal.folds, path) else panic("a plan's folds make sense")
 }
 
 // Returns the sketch of the converted tree. Every path has to work after each step on the way.
@@ -181,6 +185,7 @@ fn check_tangle(before: Tree, pairs: Str, edit rng: random.Rng) {
 // Stops after each step, with each phase in a random order, as a power cut may leave it.
 fn check_steps(before: Tree, pairs: Str, first: Plan, edit rng: random.Rng) {
   paths_to_keep = model.paths_to_keep(before)
+  is_pruning = first.goal.is_pruning
 
   // These are the two exceptions in NOTES.md.
   folds_run =
@@ -194,7 +199,7 @@ fn check_steps(before: Tree, pairs: Str, first: Plan, edit rng: random.Rng) {
       step.rehearse(edit staged)
       scene = "{pairs} in {sketch.of(before)}, stopped at {sketch.of(staged)}"
       if is_seamless { expect_kept(before, paths_to_keep, staged, scene) }
-      second = plan_for(staged, pairs, is_resumed: true) catch _ {
+      second = plan_for(staged, pairs, is_resumed: true, is_pruning: is_pruning) catch _ {
         panic("a second run is blocked: {scene}")
       }
 
@@ -211,12 +216,32 @@ fn check_steps(before: Tree, pairs: Str, first: Plan, edit rng: random.Rng) {
       expect_kept(before, paths_to_keep, finished, "a second run of {scene}")
       expect audit.faults(before, finished, Fingerprints {}) == []
       expect audit.differences(before, finished, Fingerprints {}) == []
+      expect_pruning_finished(first, number, staged, finished, scene)
     }
   }
 
   staged.each_below(paths.root, (path, _) => {
     expect not staged.points_at_itself(path) or before.points_at_itself(path)
   })
+}
+
+// A second run prunes what the `first` would have, which stopped at `staged`, in `phase`.
+fn expect_pruning_finished(first: Plan, phase: Int, staged: Tree, finished: Tree, scene: Str) {
+  for link in first.pruned {
+    name = first.final_name(link.path)
+    if finished.at(name) is none { continue }
+
+    // These are the two exceptions in NOTES.md.
+    is_alive = model.meaning(finished, name) is not none
+    if is_alive and phase <= Int(steps.Phase.clear) { continue }
+
+    is_like_run_time = staged.at(link.path) is not none
+      and model.reached(finished, name) is some(:missing(stop))
+      and first.goal.folds.any(
+        fold => paths.is_run_time(fold.legacy) and paths.is_within(stop, fold.home)
+      )
+    if not is_like_run_time { panic("{name} is left by a second run of {scene}") }
+  }
 }
 
 fn expect_kept(before: Tree, paths_to_keep: [(Text, model.Reached)], after: Tree, scene: Str) {
@@ -348,7 +373,8 @@ test "whatever the pairs, the work folder stays free, and just those that lead t
 
 // Wherever a run stops, the same command finishes it, and has nothing left to do after that.
 fn expect_repeatable(before: Tree, pairs: Str, first: Plan) {
-  expect plan_for(first.steps.rehearse(before), pairs).steps == Steps {}
+  is_pruning = first.goal.is_pruning
+  expect plan_for(first.steps.rehearse(before), pairs, is_pruning: is_pruning).steps == Steps {}
   if has_crossed_folder_links(before, pairs) { return }  // A pair's own path may fail midway.
 
   var staged = copy before
@@ -356,11 +382,11 @@ fn expect_repeatable(before: Tree, pairs: Str, first: Plan) {
     for step in phase {
       step.rehearse(edit staged)
       scene = "{pairs} in {sketch.of(before)}, stopped at {sketch.of(staged)}"
-      second = plan_for(staged, pairs, is_resumed: true) catch _ {
+      second = plan_for(staged, pairs, is_resumed: true, is_pruning: is_pruning) catch _ {
         panic("a second run is blocked: {scene}")
       }
 
-      last = plan_for(second.steps.rehearse(staged), pairs) catch _ {
+      last = plan_for(second.steps.rehearse(staged), pairs, is_pruning: is_pruning) catch _ {
         panic("a repeat is blocked: {scene}")
       }
 
@@ -397,4 +423,206 @@ test "every way for three entries to want one name gets the model's verdict" {
   var drawn = "c = 1", rng = random.new(0)
   for path in ["bin/a", "lib/a", "usr/bin/a"] { drawn.add(", {path}{each(shapes + links)}") }
   check_tangle(tree_of(drawn), "bin usr/bin, lib usr/bin", edit rng)
+}
+
+// Returns the sketch of the tree once it's converted with --prune.
+fn pruned(drawn: Str, pairs: Str = "bin usr/bin") -> Text {
+  var rng = random.new(u64(each(0..4)))
+  before = tree_of(drawn)
+  approved = plan_for(before, pairs, is_pruning: true)
+  expect_pruned_as_modeled(before, pairs, approved)
+  check_steps(before, pairs, approved, edit rng)
+  expect_repeatable(before, pairs, approved)
+  sketch.of(approved.steps.rehearse(before))
+}
+
+// The plan is the one without --prune, less just the links that it lists, which are the model's.
+fn expect_pruned_as_modeled(before: Tree, pairs: Str, approved: Plan) {
+  plain = plan_for(before, pairs)
+  unpruned = plain.steps.rehearse(before)
+  dropped = plain.notes.filter_map(note => match note {
+    :untangled(link, _) | :dangling(link, _, _) | :self_pointing(link, _) => link
+    else => none
+  })
+
+  var after = copy unpruned, notes = copy plain.notes, moved = plain.moved, listed = List<Pruned>()
+  for path in before.entry_paths().sorted() {
+    some(:link(target)) = before.at(path) else continue
+    name = plain.final_name(path)
+    if dropped.has(path) { continue }
+    if not model.is_pruned(before, path, unpruned, name, pairs_of(pairs)) { continue }
+
+    listed.push(Pruned { path, target })
+    after.remove(name)
+    notes.retain(note => note is not :retargeted(link, _, _) or link != path)
+    if name != path { moved -= 1 }
+  }
+
+  expect approved.pruned.sorted_by(link => link.path) == listed and plain.pruned == []
+  expect sketch.of(approved.steps.rehearse(before)) == sketch.of(after)
+  expect approved.notes == notes and approved.moved == moved
+}
+
+test "dead links and loops are pruned, whether or not they move, and their folders stay" {
+  expect pruned("bin/d/a -> ../../gone, etc/a -> gone, usr/bin/e/a -> a, usr/bin/e/b -> a")
+    == "bin -> usr/bin, etc/a -> gone, usr/bin/d/, usr/bin/e/"
+}
+
+test "a link that the conversion brings to life isn't pruned" {
+  expect pruned("bin/a = 1, bin/b -> c, usr/bin/c -> a")
+    == "bin -> usr/bin, usr/bin/a = 1, usr/bin/b -> c, usr/bin/c -> a"
+}
+
+test "a run-time link isn't pruned, nor one that becomes one" {
+  expect pruned("bin/a -> /dev/null, usr/bin/b -> a")
+    == "bin -> usr/bin, usr/bin/a -> /dev/null, usr/bin/b -> a"
+}
+
+test "a run-time link isn't pruned with a dead link that arrives at its destination" {
+  expect pruned("bin/a -> /gone, run/b -> a", "bin run") == "bin -> run, run/b -> a"
+}
+
+test "a run-time link isn't pruned if its destination moves, even by a repeat" {
+  expect pruned(
+    "run/a -> later, run/b -> /run/later, run/c -> /gone, var/run/d -> gone",
+    "run var/run",
+  ) == "run -> var/run, var/run/a -> later, var/run/b -> /run/later"
+}
+
+test "a second run doesn't prune a run-time link that went through a link that's been dropped" {
+  expect pruned("run/, var/run/a -> /run/a, var/run/b -> a", "run var/run")
+    == "run -> var/run, var/run/b -> a"
+  expect pruned("bin/a -> /run/a, bin/b -> a, new/a -> /run/a, run/", "run new, bin new")
+    == "bin -> new, new/b -> a, run -> new"
+  expect pruned("bin/a -> /run/a, bin/b -> a, lib/a -> /run/a", "bin run, lib run")
+    == "bin -> run, lib -> run, run/b -> a"
+}
+
+test "a second run isn't blocked by a dead link that stops where a file is about to arrive" {
+  expect pruned("new/a -> /gone, run/a = 1, run/b -> /new/a/b", "run new")
+    == "new/a = 1, run -> new"
+}
+
+test "pruning is blocked if a repeat would take a run-time link for a broken one" {
+  before = tree_of("bin/a = 1, run/b -> a/b")
+  expect plan_for(before, "bin run") succeeds
+  expect plan_for(before, "bin run", is_pruning: true) fails Blocked {
+    blockers: [:would_break(Fault { path: "/run/b", harm: :not_pruned })],
+  }
+}
+
+test "dead links in a run-time folder don't become run-time links halfway through pruning" {
+  drawn = each(
+    "bin/a -> /gone, bin/b -> a, run/c -> /bin/b",
+    "bin/, run/a -> b, run/b -> a, run/c -> a",
+    "bin/a -> /gone, bin/b -> /gone, run/a -> /bin/b, run/b -> /gone",
+  )
+  expect pruned(drawn, "bin run") == "bin -> run, run/"
+}
+
+test "a link isn't pruned if dropping a loop makes it a run-time link" {
+  drawn = "bin/c -> /c, bin/d -> /gone, c -> /run/a/b, run/a -> a, usr/bin/a -> /c"
+  expect pruned(drawn, "bin run, usr/bin run")
+    == "bin -> run, c -> /run/a/b, run/c -> /c, usr/bin -> ../run"
+}
+
+test "a second run prunes a chain that only reaches a run-time folder once it's converted" {
+  drawn = "bin/a -> /usr/bin/b, bin/b -> /etc/c, etc/c -> /gone"
+  expect pruned(drawn, "bin usr/bin, etc run") == "bin -> usr/bin, etc -> run, run/, usr/bin/"
+}
+
+test "a link that the conversion would break blocks it, and isn't pruned" {
+  before = tree_of("bin/, file = 1, usr/bin/a -> /link39, {sketch.chain("link", 39, "bin")}")
+  expect plan_for(before, "bin usr/bin", is_pruning: each(false, true)) fails Blocked {
+    blockers: [:would_break(Fault { path: "/usr/bin/a", harm: :lost })],
+  }
+}
+
+test "pruning can remove the link that would have blocked a repeat" {
+  before = tree_of("bin/a -> gone, old -> usr/bin, usr/bin/, x -> gone")
+  pairs = "old/a/b x/y, bin usr/bin"
+  expect plan_for(before, pairs) fails Blocked { blockers: [:on_repeat(:not_a_folder("/old/a"))] }
+  expect_repeatable(before, pairs, plan_for(before, pairs, is_pruning: true))
+}
+
+test "pruning can remove the link that would have arrived at a skipped old folder's name" {
+  (before, pairs) = (tree_of("lib/b -> gone, f = 1"), "lib a, a/b f/c")
+  expect plan_for(before, pairs) fails Blocked {
+    blockers: [:would_break(Fault { path: "/a/b", harm: :not_folded })],
+  }
+
+  expect_repeatable(before, pairs, plan_for(before, pairs, is_pruning: true))
+}
+
+test "pruning is blocked if it would change a skipped pair, so that a repeat would refuse it" {
+  (before, pairs) = (tree_of("new/a -> gone"), "old new, old new/a/b")
+  expect plan_for(before, pairs) succeeds
+  expect plan_for(before, pairs, is_pruning: true) fails Blocked {
+    blockers: [:on_repeat(:overlap("/old", "/old")), ..],
+  }
+}
+
+// Returns the plan with --prune, if there's one both with it and without. Pruning can change what a
+// skipped pair means. Otherwise it changes no blocker, and adds one only for a run-time link.
+fn pruning_plan(before: Tree, pairs: Str) -> Plan? {
+  plain = plan_for(before, pairs) catch Blocked { blockers } {
+    is_about_pairs = blockers.all(
+      blocker => blocker is :on_repeat(_) | :would_break(Fault { harm: :not_folded, .. })
+    )
+    approved = plan_for(before, pairs, is_pruning: true) catch again {
+      expect again.blockers == blockers or is_about_pairs
+      return none
+    }
+
+    expect is_about_pairs
+    expect_repeatable(before, pairs, approved)
+    return none
+  }
+
+  plan_for(before, pairs, is_pruning: true) catch Blocked { blockers } {
+    for blocker in blockers {
+      if blocker is :on_repeat(_) { continue }
+      :would_break(Fault { path: name, harm: :not_pruned }) = blocker else {
+        scene = "{pairs} in {sketch.of(before)}: {report.blocked(blockers)}"
+        panic("pruning blocks {scene}")
+      }
+
+      expect before.entry_paths().any(path => {
+        before.resolve(path).end.is_run_time() and plain.final_name(path) == name
+      })
+    }
+
+    return none
+  }
+}
+
+test "in a random tangle, the model's links are pruned, wherever the first run stops" (seed: u64) {
+  var rng = random.new(seed)
+  for pairs in tangles.pair_choices
+      + ["lib run", "run usr/lib", "bin run, usr/bin run", "bin usr/bin, etc run/a"] {
+    var drawn = sketch.of(
+      if rng.chance(0.5) {
+        tangles.random_tree(edit rng)
+      } else {
+        tangles.random_run_time_tree(edit rng)
+      }
+    )
+    if pairs.contains("run") and rng.chance(0.5) { drawn = drawn.replace("lib", "run") }
+
+    before = tree_of(drawn)
+    approved = pruning_plan(before, pairs) else continue
+    expect_pruned_as_modeled(before, pairs, approved)
+    check_steps(before, pairs, approved, edit rng)
+  }
+}
+
+test "whatever the pairs, the model's links are pruned, and a repeat prunes no more" (seed: u64) {
+  var rng = random.new(seed)
+  before = tangles.random_tree(edit rng)
+  for _ in 0..30 {
+    pairs = tangles.random_pairs(edit rng)
+    approved = pruning_plan(before, pairs) else continue
+    expect_pruned_as_modeled(before, pairs, approved)
+    expect_repeatable(before, pairs, approved)
+  }
 }

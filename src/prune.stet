@@ -3,6 +3,9 @@ import ./layout { Fold }
 import ./paths
 import ./tree { Tree }
 
+// A link that's pruned, as it was before the run.
+pub data Pruned { path: Text, target: Text }
+
 // Returns the dead links in the folders that the pairs' new folders lead to, at any depth.
 pub fn dead_links(staged: Tree, pairs: [Fold]) -> List<Text> {
   homes = pairs.filter_map(pair => folder_at(staged, pair.home))

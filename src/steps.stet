@@ -17,6 +17,7 @@ pub data Step { path: Text, action: Action, items: List<Item> = [] }
 pub type Phase =
   | straighten  // Cut the detours through legacy folders out of links.
   | clear       // Remove the dead links that lose, and point the live ones right at their winners.
+  | prune       // Remove the links that are pruned, which have no rivals left to take their names.
   | unloop      // Remove the self-pointing links that decide whether others are run-time links.
   | add         // Fill the free names in each home. The legacy folders stay as they are.
   | replace     // Put the winners in place of the links that lost to them.
