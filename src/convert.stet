@@ -47,7 +47,10 @@ pub fn carry_out(root: io.Folder, plan: Plan, before: Tree, prints: Fingerprints
 
   var phases = List<List<Ready>>()
   {
-    if not plan.goal.folds.is_empty() { phases = prepare(root, plan, before) }
+    if not plan.goal.folds.is_empty() or not plan.pruned.is_empty() {
+      phases = prepare(root, plan, before)
+    }
+
     for phase in phases {
       for step in phase { step.apply(root) }
       sync(root, phase)
@@ -211,7 +214,7 @@ fn check(root: io.Folder, goal: Goal, before: Tree, prints: Fingerprints) {
   }
 
   after = scan.whole_tree(root).tree
-  faults = audit.faults(before, after, prints) + goal.unmet(before, after)
+  faults = audit.faults(before, after, prints) + goal.unmet(before, after) + goal.unpruned(after)
   if not faults.is_empty() { fail Cause.failed_check(faults) }
 }
 

@@ -7,8 +7,8 @@ with Fs, Disk, FileInfo, FileControl = FakeDisk.new()
 
 const no_prints = Fingerprints {}
 
-fn plan_for(before: Tree) -> Plan {
-  plan.make(before, plan.survey(before, pairs_of("bin usr/bin")), no_prints)
+fn plan_for(before: Tree, is_pruning: Bool = false) -> Plan {
+  plan.make(before, plan.survey(before, pairs_of("bin usr/bin"), is_pruning: is_pruning), no_prints)
 }
 
 test "the check on the disk refuses a tree that was never converted" {
@@ -110,4 +110,26 @@ test "a conversion that's set aside closes the folders that it opened" {
   }
 
   expect on_disk.read_only_folders() == closed
+}
+
+test "the check on the disk refuses a tree that still has a link that was to be pruned" {
+  root = on_disk.write("usr/bin/a -> gone")
+  before = scan.whole_tree(root).tree
+  goal = plan_for(before, is_pruning: true).goal
+  expect check(root, goal, before, no_prints) fails Cause(:failed_check([
+    Fault { path: "/usr/bin/a", harm: :not_pruned },
+  ]))
+}
+
+test "a file that another program has put in place of a broken link isn't pruned" {
+  root = on_disk.write("usr/bin/a -> gone")
+  before = scan.whole_tree(root).tree
+  root.remove("usr/bin/a")
+  root.save("usr/bin/a", "late")
+  expect carry_out(root, plan_for(before, is_pruning: true), before, no_prints) fails Stopped {
+    cause: :changed_meanwhile("/usr/bin/a"),
+    state: :set_aside,
+  }
+
+  expect root.read_text("usr/bin/a") == "late"
 }

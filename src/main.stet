@@ -1,4 +1,4 @@
-// foldroot [--dry-run] [--record FILE] ROOT OLD NEW [OLD NEW...]
+// foldroot [--dry-run] [--prune] [--record FILE] ROOT OLD NEW [OLD NEW...]
 // foldroot --verify FILE ROOT
 import cli
 import io
@@ -14,12 +14,13 @@ import ./scan
 // replaces OLD with a link.
 data Options {
   dry_run: Bool,      // report what would happen, and change nothing
+  prune: Bool,        // remove the links in each NEW that would lead nowhere
   record: cli.File?,  // record every old path in FILE, or match the record that's there
   verify: cli.File?,  // only compare ROOT with the record in FILE
   root: cli.File,
   folders: List<Text>,
 }
-  where verify is none or (folders.is_empty() and record is none and not dry_run),
+  where verify is none or (folders.is_empty() and record is none and not dry_run and not prune),
     "--verify takes no pairs or other options"
 
 Options is cli.Cli {
@@ -96,10 +97,11 @@ fn run(options: Options, pairs: [Fold]) {
 
   // It's the tree that was read that's surveyed and rehearsed on, and that the outcome is compared
   // with, by the digests that were read.
-  claim before plan.survey(staged, _, is_resumed) {
+  claim before plan.survey(staged, _, is_resumed, is_pruning) {
     last scan.whole_tree returned seen
       and identical(seen.tree, staged)
       and is_resumed == seen.was_interrupted
+      and is_pruning == options.prune
   }
 
   claim before plan.make(staged, surveyed, digests) {
@@ -129,7 +131,8 @@ fn run(options: Options, pairs: [Fold]) {
   if not blockers.is_empty() { fail Blocked { blockers } }
 
   before = scanned.tree
-  survey = plan.survey(before, pairs, is_resumed: scanned.was_interrupted)
+  survey =
+    plan.survey(before, pairs, is_resumed: scanned.was_interrupted, is_pruning: options.prune)
   prints = scan.fingerprints(root, survey.files_to_read())
   approved = plan.make(before, survey, prints)
   var record_lines = List<Text>()

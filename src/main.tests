@@ -854,7 +854,7 @@ test "verifying takes a whole record from outside the tree, and nothing else" wi
     write_file("short", whole.replace(whole.lines()[2] + "\n", ""))
     expect run_command("--verify short root") == refused("short isn't a whole record")
     expect run_command("--verify gone root").exit_code == 2
-    for extra in ["bin usr/bin", "-n", "--record rec"] {
+    for extra in ["bin usr/bin", "-n", "--record rec", "--prune"] {
       result = run_command("{verifying} {extra}")
       expect result.exit_code == 2 and result.stderr.contains("takes no pairs or other options")
     }
@@ -877,4 +877,94 @@ test "a second run that would change a run-time destination's meaning isn't call
     expect run_command("root bin run/a").exit_code == 0
     expect run_command(verifying) == differs("/l no longer leads where it would at run time")
   })
+}
+
+fn printed(lines: [Str]) -> CommandResult { CommandResult { stdout: "{lines.join("\n")}\n" } }
+
+test "broken links are pruned from the new folders, and the tree still verifies" with scenarios {
+  drawn = """
+    bin/a = x, bin/old -> ../../opt/old, bin/tools/t = x, etc/gone -> ../../opt/gone,
+    usr/bin/live -> ../../../usr/bin/tools, usr/bin/sub/stale -> ../../../../opt/stale
+    """
+  start = """
+    fold: /bin into /usr/bin
+    prune: /bin/old -> ../../opt/old leads nowhere
+    prune: /usr/bin/sub/stale -> ../../../../opt/stale leads nowhere
+    """
+  totals = "1 folder folded, 3 entries moved, 12 old paths checked"
+  nothing_folded = "done: 0 folders folded, 0 entries moved, 10 old paths checked"
+  with_tree(drawn, () => {
+    expect run_command("--dry-run --prune root bin usr/bin")
+      == printed([start, "rehearsed: {totals}, and nothing was changed"])
+    expect tree_now() == drawn.replace("\n", " ")
+
+    expect run_command("--prune {recording}")
+      == printed([start, "record: 12 old paths written to rec", "done: {totals}"])
+    expect run_command("--prune root bin usr/bin")
+      == printed(["skip: /bin is folded already", nothing_folded])
+
+    skip = "skip: /config doesn't exist"
+    expect run_command("root config etc") == printed([skip, nothing_folded])
+    expect run_command("--prune root config etc")
+      == printed([skip, "prune: /etc/gone -> ../../opt/gone leads nowhere", nothing_folded])
+
+    expect run_command(verifying) == verified(12)
+    expect tree_now()
+      == "bin -> usr/bin, etc/, usr/bin/a = x, "
+        + "usr/bin/live -> ../../../usr/bin/tools, usr/bin/sub/, usr/bin/tools/t = x"
+  })
+}
+
+test "a pruned link has one line, with its old target, and a dropped one keeps its own"
+    with scenarios {
+  drawn = """
+    bin/both -> gone, bin/detour -> /bin/../gone, bin/mask -> ../dev/null, bin/up -> ../gone,
+    usr/bin/both -> lost, usr/bin/here -> /bin/../gone, usr/bin/self -> /bin/self
+    """
+  with_tree(drawn, () => {
+    expect run_command("--prune root bin usr/bin") == printed([
+      "fold: /bin into /usr/bin",
+      "drop: /bin/both -> gone leads nowhere, and gives way to /usr/bin/both",
+      "rewrite: /bin/mask -> ../dev/null becomes ../../dev/null",
+      "drop: /usr/bin/self -> /bin/self leads nowhere, and would point at itself",
+      "prune: /bin/detour -> /bin/../gone leads nowhere",
+      "prune: /bin/up -> ../gone leads nowhere",
+      "prune: /usr/bin/both -> lost leads nowhere",
+      "prune: /usr/bin/here -> /bin/../gone leads nowhere",
+      "done: 1 folder folded, 1 entry moved, 10 old paths checked",
+    ])
+    expect tree_now() == "bin -> usr/bin, usr/bin/mask -> ../../dev/null"
+  })
+}
+
+test "pruned links are escaped, and sorted by their paths as they're printed" with scenarios {
+  with_tree("new/d/a -> gone, new/d-a -> gone", () => {
+    for name in ["a\t", "a !", "a", "aZ"] { make_link("root/new/{name}", "x\ny") }
+    expect run_command("--prune root old new") == printed([
+      "skip: /old doesn't exist",
+      `prune: /new/a -> x\x0ay leads nowhere`,
+      `prune: /new/a ! -> x\x0ay leads nowhere`,
+      `prune: /new/aZ -> x\x0ay leads nowhere`,
+      `prune: /new/a\x09 -> x\x0ay leads nowhere`,
+      "prune: /new/d-a -> gone leads nowhere",
+      "prune: /new/d/a -> gone leads nowhere",
+      "done: 0 folders folded, 0 entries moved, 8 old paths checked",
+    ])
+  })
+}
+
+test "a run that's blocked prunes nothing" with scenarios {
+  expect_blocked(
+    "bin/a = 1, bin/b -> gone, usr/bin/a = 2, usr/bin/c -> gone",
+    "--prune bin usr/bin",
+    "/usr/bin/a and /bin/a want one name, but they are different files",
+  )
+}
+
+test "a run-time link that would end up broken blocks pruning" with scenarios {
+  expect_blocked(
+    "run/b -> a/b, var/run/a = 1",
+    "--prune var/run run",
+    "afterward, /run/b leads nowhere, but can't be pruned",
+  )
 }

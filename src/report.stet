@@ -5,6 +5,7 @@ import ./evidence { Receipt, Verdict }
 import ./findings { Blocker, Note }
 import ./paths
 import ./plan { Plan }
+import ./prune { Pruned }
 import ./tree { Tree }
 
 fn shown(path: Str) -> Text { escaped(paths.absolute(path)) }
@@ -50,9 +51,17 @@ fn note_line(note: Note) -> Text {
   }
 }
 
+fn prune_lines(pruned: [Pruned]) -> List<Text> {
+  pruned
+    .map(link => (shown(link.path), escaped(link.target)))
+    .sorted()
+    .map(((path, target)) => "prune: {path} -> {target} leads nowhere")
+}
+
 fn plan_lines(plan: Plan) -> List<Text> {
   plan.goal.folds.map(fold => "fold: {shown(fold.legacy)} into {shown(fold.home)}")
     + plan.notes.map(note => note_line(note))
+    + prune_lines(plan.pruned)
 }
 
 fn totals(plan: Plan, before: Tree) -> Text {
