@@ -968,3 +968,49 @@ test "a run-time link that would end up broken blocks pruning" with scenarios {
     "afterward, /run/b leads nowhere, but can't be pruned",
   )
 }
+
+test "whatever fails, pruning is undone or a second run finishes it, in read-only folders too"
+    with scenarios {
+  set_time_limit(120s)
+  (drawn, folder, finished) = each(
+    (
+      "old/a -> /gone, old/b -> a, run/d/c -> /old/b, run/e -> /old/../gone",
+      "run/d",
+      "old -> run, run/d/",
+    ),
+    ("old -> new, new/d/a -> gone, run -> new", "new/d", "new/d/, old -> new, run -> new"),
+  )
+  closed: List<Text> = [folder]
+  with_tree(drawn, () => {
+    make_read_only(closed)
+    before = tree_now()
+    rehearsed = run_command("-n --prune root old run").stdout.cut_text("rehearsed: ").0
+    first = simulate(() => run_command("--prune root old run"))
+    if first.exit_code == 0 {
+      expect tree_now() == finished and first.stdout.cut_text("done: ").0 == rehearsed
+    }
+
+    if first.stdout.contains("as it was") { expect without_work_folder(tree_now()) == before }
+
+    expect run_command("--prune root old run").exit_code == 0
+    power_loss()
+    expect tree_now() == finished and read_only_now() == closed
+  })
+}
+
+test "a conversion that's undone puts the pruned links back, and doesn't list them" with scenarios {
+  drawn = "bin/a -> ../gone, usr/bin/b -> gone"
+  with_tree(drawn, () => {
+    main_host().edit_disk(disk => { disk.supports_swaps = false })
+    result = run_command("--prune root bin usr/bin")
+    expect result.exit_code == 3 and not result.stdout.contains("prune:")
+    expect tree_now() == drawn
+  })
+}
+
+test "of two runs at once, only the one that prunes a link lists it" with scenarios {
+  second = each("--prune root bin usr/bin", "-n --prune root bin usr/bin", "root bin usr/bin")
+  with_tree("bin/a -> ../gone, usr/bin/b -> gone", () => {
+    check_concurrent("--prune root bin usr/bin", second, reads: ["-n --prune root bin usr/bin"])
+  })
+}
