@@ -30,9 +30,9 @@ def access(root):
     return {path: (stat.filemode(s.st_mode), s.st_uid, s.st_gid) for path, s in found.items()}
 
 
-def convert(root, exit_code, prefix=()):
+def convert(root, exit_code, prefix=(), options=()):
     """Folds bin into usr/bin, and returns the report."""
-    command = [*prefix, os.environ["PROGRAM"], root, "bin", "usr/bin"]
+    command = [*prefix, os.environ["PROGRAM"], *options, root, "bin", "usr/bin"]
     run = subprocess.run(command, capture_output=True, text=True)
     assert run.returncode == exit_code, f"{root}: exit {run.returncode}\n{run.stdout}{run.stderr}"
     return run.stdout

@@ -149,6 +149,48 @@ def is_real_file(path):
     return os.path.isfile(f"root/{path}") and not os.path.islink(f"root/{path}")
 
 
+def links_in(top):
+    return {path: os.readlink(f"{top}/{path}") for path in access(top) if os.path.islink(f"{top}/{path}")}
+
+
+def check_pruning(seed):
+    """--prune removes just the links that the kernel can't follow in a copy that's converted without
+    it. Returns how many there were."""
+    rng = random.Random(seed)
+    make_tree(rng)
+    for path in sorted(access("root")):
+        if is_real_file(path) and rng.random() < 0.6:
+            os.remove(f"root/{path}")
+            os.symlink(rng.choice(NAMES + ["../gone", "/bin/../gone"]), f"root/{path}")
+    shutil.copytree("root", "plain", symlinks=True)
+    pairs, targets, before = rng.choice(PAIRS).split(), links_in("root"), listing()
+
+    plain, dry, run = [
+        subprocess.run([os.environ["PROGRAM"], *start.split(), *pairs], capture_output=True, text=True)
+        for start in ["plain", "--dry-run --prune root", "--prune root"]
+    ]
+    scene = f"seed {seed}, {pairs}:\n{before}\n{run.stdout}{run.stderr}"
+    assert plain.returncode == dry.returncode == run.returncode, scene
+    assert dry.stdout.splitlines()[:-1] == run.stdout.splitlines()[:-1], scene
+    listed = re.findall(r"^prune: /(\S+) -> (\S+) leads nowhere$", run.stdout, re.MULTILINE)
+    if run.returncode == 0:
+        top = os.open("plain", os.O_RDONLY)
+        homes = tuple(f"{final_name(home, pairs)}/" for home in pairs[1::2])
+        dead = [path for path in links_in("plain") if path.startswith(homes) and not reach(top, path)]
+        os.close(top)
+        for path in dead:
+            os.remove(f"plain/{path}")
+        assert access("root") == access("plain") and links_in("root") == links_in("plain"), scene
+        assert sorted(final_name(path, pairs) for path, _ in listed) == sorted(dead), scene
+        assert listed == sorted((path, targets[path]) for path, _ in listed), scene
+    else:
+        assert run.returncode == 1 and listing() == before and not listed, scene
+
+    shutil.rmtree("root")
+    shutil.rmtree("plain")
+    return len(listed)
+
+
 def check_attributes():
     os.makedirs("root/lib/new")
     try:
@@ -164,4 +206,6 @@ def check_attributes():
 for has_varied_modes in [False, True]:
     converted = sum(check_random_tree(seed, has_varied_modes) for seed in range(300))
     assert 100 <= converted <= 200, f"{converted} of 300 trees were converted, so one outcome is barely tried"
+pruned = sum(check_pruning(seed) for seed in range(200))
+assert pruned >= 30, f"only {pruned} links were pruned"
 check_attributes()

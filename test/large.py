@@ -60,3 +60,13 @@ for arguments in [["--record", "rec", "root", "etc", "usr/etc"], ["--verify", "r
     report = subprocess.check_output([os.environ["PROGRAM"], *arguments], text=True)
     print(f"{report.splitlines()[-1]} in {time.monotonic() - started:.1f} s")
 assert report.startswith("verified: ")
+
+# Each package is then removed, and leaves its links behind.
+for n in range(packages):
+    os.remove(f"root/etc/p{n}")
+    for i in range(9):
+        os.symlink(f"gone{i}", f"root/lib/p{n}/stale{i}")
+started = time.monotonic()
+report = subprocess.check_output([os.environ["PROGRAM"], "--prune", "root", "usr/lib", "opt"], text=True)
+print(f"{report.splitlines()[-1]} in {time.monotonic() - started:.1f} s")
+assert report.count("\nprune: ") == 10 * packages and len(os.listdir("root/lib/p0")) == 45

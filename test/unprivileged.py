@@ -53,6 +53,15 @@ def check_attributes():
     assert {name: os.getxattr(moved, name) for name in attributes} == attributes
 
 
+def check_pruning():
+    draw("pruned", "bin/ro/a -> gone, usr/bin/d/b -> gone")
+    for folder in ["bin/ro", "usr/bin/d"]:
+        os.chmod(f"pruned/{folder}", 0o555)
+    folders = {path: was for path, was in access("pruned").items() if was[0].startswith("d")}
+    convert("pruned", 0, NO_RIGHTS, ["--prune"])
+    assert access("pruned") == expected_after(folders), access("pruned")
+
+
 def check_unreadable():
     draw("unreadable", "bin/x = x, secret/")
     before = access("unreadable")
@@ -72,6 +81,7 @@ try:
     )
     check_read_only("new", "bin/ro/x = x, usr/", [".", "bin", "bin/ro", "usr"])
     check_attributes()
+    check_pruning()
     check_unreadable()
 finally:
     subprocess.run(["chmod", "-R", "u+rwX", "."], check=True)
