@@ -210,6 +210,7 @@ fn check(root: io.Folder, goal: Goal, before: Tree, prints: Fingerprints) {
     any scan.whole_tree(_) returned scanned {
       audit.faults(before, scanned.tree, prints).is_empty()
         and goal.unmet(before, scanned.tree).is_empty()
+        and goal.unpruned(scanned.tree).is_empty()
     }
   }
 

@@ -29,7 +29,7 @@ pub fn survey(
   is_resumed: Bool = false,
   is_pruning: Bool = false,
 ) -> Survey {
-  claim result.goal.pairs == pairs
+  claim result.goal.pairs == pairs and result.goal.is_pruning == is_pruning
   claim identical(result.straightened, result.start.steps.rehearse(before))
 
   var found = Findings {}
@@ -88,6 +88,15 @@ pub fn make(before: Tree, survey: Survey, prints: Fingerprints) -> Plan {
 
   claim if succeeds {
     repeat_blockers(result.steps.rehearse(before), survey.goal.pairs).is_empty()
+  }
+
+  claim if succeeds {
+    survey.goal.unpruned(result.steps.rehearse(before)).is_empty()
+  }
+
+  claim if succeeds and not survey.goal.is_pruning { result.pruned.is_empty() }
+  claim if succeeds {
+    every link in result.pruned { link.was_dead(before) }
   }
 
   blockers = survey.found.blockers + survey.blocked_homes() + survey.conflicts(prints)
@@ -159,6 +168,9 @@ fn Survey.self_pointing(self, after: Tree) -> Set<Text> {
 
 // Returns the links that are broken now, and that the `plain` steps leave dead in a new folder.
 fn Survey.to_prune(self, before: Tree, plain: Steps) -> List<Pruned> {
+  claim if not @goal.is_pruning { result.is_empty() }
+  claim every link in result { link.was_dead(before) }
+
   if not @goal.is_pruning { return [] }
 
   after = plain.rehearse(before)

@@ -6,14 +6,39 @@ import ./tree { Tree }
 // A link that's pruned, as it was before the run.
 pub data Pruned { path: Text, target: Text }
 
-// Returns the dead links in the folders that the pairs' new folders lead to, at any depth.
+// It's a link with that target, and nobody could use it, even once the system was running.
+pub spec fn Pruned.was_dead(self, before: Tree) -> Bool {
+  before.at(@path) is some(:link(target))
+    and target == @target
+    and not before.resolve(@path).end.exists()
+    and not before.resolve(@path).end.is_run_time()
+}
+
+// There's a link at `path`, in a new folder, that works neither now nor at run time.
+pub spec fn is_dead_in_home(staged: Tree, pairs: [Fold], path: Str) -> Bool {
+  staged.at(path) is some(:link(_))
+    and not staged.resolve(path).end.exists()
+    and not staged.resolve(path).end.is_run_time()
+    and is_in_home(staged, pairs, path)
+}
+
 pub fn dead_links(staged: Tree, pairs: [Fold]) -> List<Text> {
-  homes = pairs.filter_map(pair => folder_at(staged, pair.home))
+  claim every path: Text { result.has(path) == is_dead_in_home(staged, pairs, path) }
+
   staged.entry_paths().filter(path => {
-    homes.any(home => paths.is_within(path, home))
-      and staged.at(path) is some(:link(_))
+    staged.at(path) is some(:link(_))
       and staged.resolve(path).end.is_dead()
+      and is_in_home(staged, pairs, path)
   })
+}
+
+// Whether `path` is at any depth in a folder that a pair's new one leads to.
+fn is_in_home(staged: Tree, pairs: [Fold], path: Str) -> Bool {
+  claim result == any pair in pairs {
+    staged.resolve(pair.home).end is :folder(home) and paths.is_within(path, home)
+  }
+
+  pairs.any(pair => folder_at(staged, pair.home) is some(home) and paths.is_within(path, home))
 }
 
 // Whether a link is dead, and can't be a run-time link that an earlier run of these pairs kept.
