@@ -9,6 +9,10 @@
   one, and is folded already, a link that stops at a missing name in the folder that it leads to isn't
   pruned. If a repeat couldn't tell even by that, as when a file arrives at /run/a and a link leads to
   /run/a/b, `--prune` is blocked.
+- **Should a NEW be refused if it's named through a link that the conversion changes?** Rule 6 can fail
+  there, with or without `--prune`. Take `bin usr/lib/a lib usr/lib`, where usr/lib -> ../lib,
+  lib/a -> c, lib/c -> ../bin/a, bin/a -> ../usr/bin and usr/bin/a -> /bin. Midway, usr/lib/a leads to
+  another folder, so the run after an interruption is blocked. Naming the real folder finishes it.
 
 ## Rules that must always hold
 1. Every path that reached a file before reaches the same contents afterward.

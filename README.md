@@ -4,7 +4,7 @@ Folds the legacy folders of a staged system tree into their new homes, as in a /
 the entries, untangles those that point at each other, replaces each old folder with a link, and then
 checks every old path. Links are resolved as if the staged tree were the root.
 
-    foldroot [--dry-run] [--record FILE] ROOT OLD NEW [OLD NEW...]
+    foldroot [--dry-run] [--prune] [--record FILE] ROOT OLD NEW [OLD NEW...]
     foldroot --verify FILE ROOT
 
 Build it with `stet build -o tmp/foldroot`, and try it:
@@ -35,6 +35,24 @@ doesn't find out whether the disk would allow the changes.
 A link to something that's missing from /dev, /proc, /run or /sys is a *run-time link*, since it may
 work once the system is running. A service that's masked by a link to /dev/null is one. If it competes
 for a name with anything but a dead link or one of the same destination, the conversion is blocked.
+
+## Pruning
+With `--prune`, a conversion also removes each link that would lead nowhere in the converted tree, loops
+included. That covers the folder that each NEW leads to afterward, at any depth, even if its pair is
+skipped. Links to other folders aren't followed in search of more. It goes with `--dry-run` and `--record`.
+
+A link that the conversion brings to life stays, and so does a folder that's left empty. So does a
+run-time link, so a masked service stays masked. If a pair would leave one broken, by putting something
+in its destination's way, the run is blocked.
+
+Each pruned link gets one line, with its path and target as they were before the run:
+
+    prune: /bin/old -> ../../opt/old leads nowhere
+
+These lines are sorted by path, and come just before the `record:` line, or else the last one. A pruned
+link counts as an old path, and is in a new record, but doesn't count as moved. A link that would be
+dropped anyway keeps its `drop:` line instead. A run that's killed lists nothing, and the next lists only
+what was left, so make a dry run first if you need the whole list.
 
 ## Records
 `--record FILE` writes down every old path before anything moves, unless something blocks. It goes
@@ -102,7 +120,7 @@ changes nothing.
 
 A tree of a million entries took 20 seconds and 1 GB of memory. Paths of over 4,096 bytes are far
 slower. With a million small files, a record added 8 seconds and 0.4 GB, and verifying took 10 seconds
-and 0.9 GB. NOTES.md has the finer rules.
+and 0.9 GB. Pruning 100,000 links from such a tree took 13 seconds. NOTES.md has the finer rules.
 
 ## What's proved
 The proofs are about the tree as it was read into memory. They take as given where each link leads,
@@ -126,6 +144,11 @@ which links are run-time links, and each file's digest.
   modes, owners, groups or ACLs differ.
 - **A link is never picked over a real entry** that wants the same name.
 - **Nothing is changed without a plan,** and a dry run writes nothing but a new record.
+- **Only dead links are listed for pruning.** Each was a link with the target that's given, which led
+  nowhere and wasn't a run-time link. Without `--prune`, the list is empty. That the steps remove just
+  those links, and only from the new folders, is only tested.
+- **With `--prune`, the check passes no dead link** in a folder that a NEW leads to, unless it stops in
+  a folder that one of the pairs has folded a run-time folder into, as with `run var/run`.
 - **Verifying misses no path.** If it finds no difference, all that's said above under "The check
   misses no path" holds from the recorded tree to ROOT. Only then does it exit with 0. Turning the
   record's text into that tree, and giving each file its digest, are only tested.
@@ -136,10 +159,11 @@ which links are run-time links, and each file's digest.
   the library's call that saves a whole file under a free name.
 
 ## What's checked on every run
-That a plan keeps every path and folds every folder isn't proved. The check above runs on its
-rehearsal, and again on the disk after the last step, and it's proved that a conversion can't exit
-with 0 without passing both. It knows a file by its inode, size, time, mode and owner, and reads only
-the files that compete for a name. It doesn't look at the modes or owners of folders and links.
+That a plan keeps every path, folds every folder and prunes every broken link isn't proved. The check
+above runs on its rehearsal, and again on the disk after the last step, and it's proved that a
+conversion can't exit with 0 without passing both. It knows a file by its inode, size, time, mode and
+owner, and reads only the files that compete for a name. It doesn't look at the modes or owners of
+folders and links.
 
 With `--record`, the rehearsed tree is verified against the record, and a new record's text is read
 back for that before it's saved. It's proved that this has to pass first. The files aren't read again
@@ -161,6 +185,9 @@ has to pass first. The comparison itself is only tested.
 - That a path leads to its run-time destination if it goes on past a run-time link, or through a link
   to a real /run, and that a command that has succeeded succeeds again and changes nothing. Those are
   tried on random trees in memory.
+- That `--prune` removes just the links that it reports, spares those that come to life, and changes
+  nothing else, and that a dry run names the same ones. Random trees are compared with their conversion
+  without it, by a plain model in memory, and by the kernel on a real disk.
 - That folders and links get the right modes, owners and times, and folders their ACLs and other
   attributes. On a real disk, the test with several owners is skipped unless it's run as root.
 - That the tree's owner needs no special rights, on a real disk. If root runs that test, the program
