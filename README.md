@@ -98,7 +98,7 @@ see some attributes.
 
 ## Before you convert
 - A /run that's itself a link, say to var/run, can hide run-time links. A link to /run/a then counts
-  as an ordinary dead one, so it gives way to any rival, and isn't verified.
+  as an ordinary dead one, so it gives way to any rival, isn't verified, and is removed by `--prune`.
 - A labeled tree, as for SELinux, needs relabeling afterward.
 - The folders above NEW decide who can reach the moved files. They aren't compared with those above OLD.
 - A ROOT of mode 5755 ends as 555, since that mode is how a run marks a read-only ROOT.
@@ -124,39 +124,48 @@ and 0.9 GB. Pruning 100,000 links from such a tree took 13 seconds. NOTES.md has
 
 ## What's proved
 The proofs are about the tree as it was read into memory. They take as given where each link leads,
-which links are run-time links, and each file's digest.
-- **The check misses no path.** If it passes, every path that reached a file, however many links to
-  folders it goes through, reaches that file or a copy with the same digest, mode, owner and group,
-  and a real file hasn't become a link. Every path that named a run-time link leads wherever that
-  link's destination does, final slash aside. Linux's limit on the links in a whole path is left out.
-- **The check passes only a converted tree.** Each folder that the plan folds is a link to its new
-  one. Each OLD is a link afterward, or is missing and led to no folder before. The link leads where
-  NEW does, unless there's no NEW, as when a later pair sends its entries on.
-- **Different files block the conversion.** No plan is made if any two entries of the tree would get
-  one name and lead to different files. This is proved of the tree once detours such as `/bin/../etc`
-  have been cut out of its links, and for the real folders that the pairs were taken to mean.
-- **A run-time link's rivals agree with it.** In that same tree, no plan is made unless each is dead or
-  has the same destination. After an interruption, destinations in the folders that are being merged
-  are left to the check.
-- **A conflict is deserved.** In that same tree, each conflict that's found names two entries that
-  would get one name. They lead to different files, to a file and a folder, to folders that don't
-  merge, or to a run-time destination and something else that isn't dead, or they are folders whose
-  modes, owners, groups or ACLs differ.
-- **A link is never picked over a real entry** that wants the same name.
+which links are run-time links, and each file's digest. A *dead* link leads nowhere, and isn't a
+run-time link.
+
+**The check** compares the tree before and after a conversion. If it passes:
+- **No path has lost its file.** Every path that reached a file, through any number of links to folders,
+  reaches that file or a copy with the same digest, mode, owner and group. No real file has become a link.
+- **Each run-time link still leads to its destination,** with or without a final slash.
+- **The old folders are links.** Each OLD is a link that leads where its NEW does. It may be missing
+  only if it led to no folder before. It may lead elsewhere only if NEW doesn't exist, as when a later
+  pair sends its entries on.
+- **With `--prune`, no dead link is overlooked** in a folder that a NEW leads to, though some may be
+  spared on purpose. Only those that may have been run-time links before a pair such as `run var/run`
+  should be. Choosing which to spare is only tested.
+
+The first two leave out paths that are typed with `..`, paths that end at a folder, and Linux's limit
+on the links in a whole path.
+
+**Planning** decides which entry gets a name that several want. These rules are proved for the real
+folders that the pairs were taken to mean, once detours such as `/bin/../etc` have been cut out of links.
+- **Different files block the conversion.** No plan is made if two entries want one name and lead to
+  different files.
+- **A run-time link's rivals agree with it.** No plan is made unless each is dead or has the same
+  destination. After an interruption, links into half-merged folders are left to the check instead.
+  That no others are is only tested.
+- **A conflict is deserved.** It names two entries that want one name, and that are different files, a
+  file and a folder, folders that don't merge, or a run-time link and a rival that disagrees with it.
+  A working link counts as what it leads to. Real folders don't merge if their modes, owners, groups or
+  ACLs differ.
+- **A link is never picked over a real entry.**
+
+**Running the program:**
 - **Nothing is changed without a plan,** and a dry run writes nothing but a new record.
-- **Only dead links are listed for pruning.** Each was a link with the target that's given, which led
-  nowhere and wasn't a run-time link. Without `--prune`, the list is empty. That the steps remove just
-  those links, and only from the new folders, is only tested.
-- **With `--prune`, the check passes no dead link** in a folder that a NEW leads to, unless it stops in
-  a folder that one of the pairs has folded a run-time folder into, as with `run var/run`.
-- **Verifying misses no path.** If it finds no difference, all that's said above under "The check
-  misses no path" holds from the recorded tree to ROOT. Only then does it exit with 0. Turning the
-  record's text into that tree, and giving each file its digest, are only tested.
-- **Verifying changes nothing.** It only reads, and takes a shared lock. The code that takes digests
-  opens nothing that was found to be a device, a pipe or a socket.
+- **Only dead links are listed for pruning,** each with the target that it had. Without `--prune`, none
+  are. That just those links are removed, and only from the new folders, is only tested.
 - **The record comes first.** With `--record`, nothing moves until a new record has been saved, or the
-  one that's there has been matched and the calls to sync it have succeeded. It's only ever written by
-  the library's call that saves a whole file under a free name.
+  one that's there has been matched and synced. A record is only ever written by the library's call
+  that saves a whole file under a free name.
+- **Verifying misses no file.** It exits with 0 only if the check's first two rules hold from the
+  recorded tree to ROOT. Writing and reading the record's text, and giving each file its digest, are
+  only tested.
+- **Verifying changes nothing.** It only reads and takes a lock. Nothing that was found to be a device,
+  a pipe or a socket is opened for its digest.
 
 ## What's checked on every run
 That a plan keeps every path, folds every folder and prunes every broken link isn't proved. The check
@@ -173,7 +182,8 @@ The pairs are also tried on the rehearsed tree, and no plan is made if they woul
 
 Before a run that has taken a step removes its work folder, it compares what's in there with what it
 expected to take out, so as not to destroy another program's change. It's proved that the comparison
-has to pass first. The comparison itself is only tested.
+has to pass first. The comparison itself is only tested. A work folder that was left by a killed run is
+removed without it.
 
 ## What's only tested
 - Reading the tree, following a link, cutting out detours, finding the folders that the pairs mean,
