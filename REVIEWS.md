@@ -63,3 +63,64 @@ I saw each of these. Those that the owner has decided already are left out.
   claim. If it spared too many links, the claims would still hold. So it is with `Rival.is_unsettled`,
   in the claim about a run-time link's rivals.
 - The claims that no path is missed leave out paths that are typed with `..`, and those that end at a folder.
+
+## 2027-01-08, a second look
+I saw two more bugs. Both need a kill, and then a second run that fails. Neither loses a file.
+
+### What I tried
+- KILL, TERM, INT, one disk error and a lasting one, at each of the 2,000 file system calls of a run with
+  `--prune --record`, read-only folders and ACLs, without root's rights. Each second run gave the right
+  tree, though I didn't compare times.
+- 16,600 random trees that convert, many with run-time links, and a third with `var/run run`. I stopped
+  each in every phase, with any subset of that phase's renames made, as a power cut might leave it. Then
+  I ran it again, with and without a failing run in between. No path that I checked lost its file,
+  even midway, and every tree that finished verified. Nine didn't finish, which is bug 1.
+- Odd spellings of ROOT and FILE, a record that's piped in or read-only, sticky folders, a planted work
+  folder, one tree inside another, the program inside its tree, and nine kinds of damage for `--verify`.
+- 100,000 each of duplicates, tangles, loops, chained links and links to folders. Each took under 15 seconds.
+- I didn't try mounts, real power cuts or running as another user, and didn't check what's called proved.
+
+### Bugs
+1. **After a kill and a failed retry, the same command is blocked for good.**
+
+       mkdir -p r/run/lock r/var/run r/var/lock; echo a > r/var/lock/a; ln -s ../lock/a r/var/run/b
+       c='foldroot r var/run run var/lock run/lock'
+       strace -f -o /dev/null -e inject=renameat2:signal=KILL:when=2 $c
+       strace -f -o /dev/null -e inject=mkdirat:error=ENOSPC $c
+       $c
+
+   The last run should finish the job, by rule 6, as it does without the full disk in between. Instead
+   it exits with 1 each time, and leaves the tree half converted, over a link that the first run made:
+   `blocker: /run/b and /var/run/b want one name, but they may differ at run time`. A second kill
+   (`mkdirat:signal=KILL`) does the same. Unlike in the last review's bug, no pair is named through a link.
+2. **After a kill and a failed retry, the half-converted tree is recorded as the old one.**
+
+       mkdir -p r/bin r/usr/bin; echo a > r/bin/a; echo b > r/bin/b; ln -s /bin/a r/usr/bin/a
+       strace -f -o /dev/null -e inject=renameat2:signal=KILL:when=3 foldroot r bin usr/bin
+       strace -f -o /dev/null -e inject=mkdirat:error=ENOSPC foldroot r bin usr/bin
+       foldroot --dry-run --record rec r bin usr/bin
+
+   The last run should be blocked, as it is right after the kill, since README.md says that an
+   interrupted conversion has to be finished before a new record is made. Instead it exits with 0, with
+   no warning. The record has /usr/bin/b, which wasn't an old path, and calls the link /usr/bin/a a
+   file. It's the same if the run in between succeeds with other pairs, even ones that are all skipped.
+
+### For the owner to decide
+I saw each of these. Those that are decided, or listed above, are left out.
+- **A link that would come to life can lose to one that's then pruned.** With /lib/libz.so -> libz.so.1,
+  a stale /usr/lib/libz.so -> libz.so.0 and a real /usr/lib/libz.so.1, `--prune` leaves no libz.so.
+  Without the stale link, it would work.
+- **`--prune` removes links that only look dead:** those to a missing name in /tmp, or in a real
+  /var/run or /var/lock, and the absolute links of a sysroot that's kept inside /usr/lib.
+- **A link into /run or /dev isn't protected if the staged tree has a stand-in file there.**
+  /lib/resolv.conf -> /run/resolv.conf gives way to a plain copy of it, and so misses what's written at boot.
+- **A link through /etc/alternatives loses to a direct link** to the same file, so choosing another
+  alternative would no longer change it.
+- **Hard links can be parted.** If /bin/a and /bin/b are one file, and /usr/bin/a is a copy, they end up as two.
+- **A file that's deleted after a kill comes back.** I removed /bin/a, and it was there after the next run.
+- **A record approves no pairs or options.** One from a dry run of `bin usr/bin` also matches
+  `--prune etc usr/etc`, though README.md says that the real run is "held to it".
+- **FILE's folder isn't synced if it can't be read,** as with mode 333. The run goes on in silence,
+  so rule 11 then depends on the file system.
+- **A record on a disk that refuses a sync passes a dry run, but stops the real one** with 2.
+  Read-only media may do that. I injected the error.
