@@ -998,6 +998,32 @@ test "whatever fails, pruning is undone or a second run finishes it, in read-onl
   })
 }
 
+test "whichever call fails, a report lists just the links that are gone" with scenarios {
+  set_time_limit(120s)
+  call = each(0..=pruning_call_count)
+  with_tree("bin/a -> ../gone, usr/bin/b -> gone", () => {
+    main_host().edit_disk(disk => { disk.failing_calls = [call] })
+    result = run_command("--prune root bin usr/bin")
+    main_host().edit_disk(disk => {
+      if call == pruning_call_count { expect not disk.failing_calls.is_empty() }  // That was all.
+      disk.failing_calls = []
+    })
+
+    // A run that can't be undone is as good as killed, and can't tell what it has left.
+    if result.stdout.contains("partly converted") {
+      expect not result.stdout.contains("prune:")
+      return
+    }
+
+    left = without_work_folder(tree_now())
+    gone = ["bin/a -> ../gone", "usr/bin/b -> gone"].filter(link => not left.contains(link))
+    expect result.stdout.lines().filter(line => line.starts_with("prune: ")).join("\n")
+      == gone.map(link => "prune: /{link} leads nowhere").join("\n")
+  })
+}
+
+const pruning_call_count = 300
+
 test "a conversion that's undone puts the pruned links back, and doesn't list them" with scenarios {
   drawn = "bin/a -> ../gone, usr/bin/b -> gone"
   with_tree(drawn, () => {
