@@ -30,7 +30,8 @@
     contents. A successful conversion always verifies against its own record.
 11. A record is whole or absent, is never overwritten, and is safe on the disk before anything moves.
 12. Verifying changes nothing.
-13. A successful run's report names every link that it pruned, and a dry run names the same ones.
+13. A run that converts and checks the tree names every link that it pruned, even if it can't remove
+    its work folder. A dry run names the same ones.
 
 ## Other rules
 The owner has decided these ten:
@@ -60,8 +61,9 @@ Pruning:
   unless it's inside another pair's new folder.
 - If a dead link gives way to one that's then pruned, the first has a `drop:` line, and the second a
   `prune:` line.
-- A run that fails lists no pruned links, and undoing it puts them back. A run that finishes an
-  interrupted one lists only those that were left, with the targets that they had by then.
+- A run that fails before the tree is checked lists no pruned links, and undoing it puts them back. If
+  it can't be undone, it counts as interrupted. A run that finishes an interrupted one lists only
+  those that were left, with the targets that they had by then.
 - That run may keep a link that the first would have pruned, in two cases. It may pick another of
   several dead links that want one name, which comes to life. And if a pair moves a folder such as
   /run, it keeps those that would stop at a missing name in the new one, as a repeat does.

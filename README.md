@@ -51,8 +51,9 @@ Each pruned link gets one line, with its path and target as they were before the
 
 These lines are sorted by path, and come just before the `record:` line, or else the last one. A pruned
 link counts as an old path, and is in a new record, but doesn't count as moved. A link that would be
-dropped anyway keeps its `drop:` line instead. A run that's killed lists nothing, and the next lists only
-what was left, so make a dry run first if you need the whole list.
+dropped anyway keeps its `drop:` line instead. A run that converts the tree but can't remove its work
+folder lists them too, after its `error:` line. A run that's killed, or leaves the tree partly converted,
+lists nothing, and the next lists only what was left, so make a dry run first if you need the whole list.
 
 ## Records
 `--record FILE` writes down every old path before anything moves, unless something blocks. It goes

@@ -7,6 +7,7 @@ import ./evidence { Refused, Rehearsal }
 import ./layout { Fold }
 import ./paths
 import ./plan { Blocked }
+import ./prune { Pruned }
 import ./report
 import ./scan
 
@@ -64,8 +65,8 @@ fn print(lines: [Text]) {
   for line in lines { Console.print(line) }
 }
 
-// A conversion that stopped, and what the report says about its record.
-data Failed { stopped: Stopped, record_lines: List<Text> }
+// A conversion that stopped, what it was to prune, and what the report says about its record.
+data Failed { stopped: Stopped, pruned: List<Pruned>, record_lines: List<Text> }
 
 fn run(options: Options, pairs: [Fold]) {
   // Opening and locking the root changes nothing, so only `carry_out` and `secure` can.
@@ -148,7 +149,7 @@ fn run(options: Options, pairs: [Fold]) {
   }
 
   convert.carry_out(root, approved, before, prints) catch stopped {
-    fail Failed { stopped, record_lines }
+    fail Failed { stopped, pruned: approved.pruned, record_lines }
   }
 
   print(report.done(approved, before, record_lines))
@@ -182,7 +183,7 @@ fn main() -> u8 {
         Exit.blocked.code
       }
       Failed(failed) => {
-        print(report.stopped(failed.stopped, failed.record_lines))
+        print(report.stopped(failed.stopped, failed.pruned, failed.record_lines))
         Exit.failed.code
       }
       Refused(refused) =>

@@ -88,14 +88,16 @@ pub fn done(plan: Plan, before: Tree, record_lines: [Text]) -> List<Text> {
   plan_lines(plan) + record_lines + ["done: {totals(plan, before)}"]
 }
 
-pub fn stopped(stop: Stopped, record_lines: [Text]) -> List<Text> {
+pub fn stopped(stop: Stopped, pruned: [Pruned], record_lines: [Text]) -> List<Text> {
   causes: List<Text> = match stop.cause {
     :disk(e) => ["error: {escaped(e.unquoted())}"]
     :changed_meanwhile(path) => ["error: another program has changed {shown(path)}"]
     :failed_check(faults) => faults.map(fault => "error: {shown(fault.path)} {fault.harm.message}")
   }
 
-  causes + record_lines + ["failed: {stop.state.message}"]
+  // The conversion stands, so no later run will find these links.
+  gone = if stop.state is :untidy { prune_lines(pruned) } else { [] }
+  causes + gone + record_lines + ["failed: {stop.state.message}"]
 }
 
 pub fn verdict_lines(verdict: Verdict) -> List<Text> {
