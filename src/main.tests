@@ -1040,3 +1040,64 @@ test "of two runs at once, only the one that prunes a link lists it" with scenar
     check_concurrent("--prune root bin usr/bin", second, reads: ["-n --prune root bin usr/bin"])
   })
 }
+
+fn blocked_by_all(blockers: [Text]) -> CommandResult {
+  lines = blockers.map(blocker => "blocker: {blocker}\n").join("")
+  CommandResult {
+    exit_code: 1,
+    stdout: "{lines}blocked: {blockers.size.with_noun("blocker")}, and nothing was changed\n",
+  }
+}
+
+fn only_copy(path: Str) -> Text {
+  "/.foldroot-work/{path} has no copy in the tree, so move it out first"
+}
+
+test "a file that's only in a leftover work folder blocks, before the pairs are looked at"
+    with scenarios {
+  drawn = each(
+    ".foldroot-work/step-1/notes = n, bin/a = a",
+    ".foldroot-work/step-1/notes = n, bin/a = a, usr/bin/a = A",
+  )
+  expect_blocked(drawn, each("bin usr/bin", "--prune bin usr/bin"), only_copy("step-1/notes"))
+}
+
+test "each such file has a line, and one with a copy in the tree has none" with scenarios {
+  drawn = """
+    bin/a = a, .foldroot-work/step-1/a = a, .foldroot-work/step-1/b = b,
+    .foldroot-work/step-0/sub/b = b
+    """
+  with_tree(drawn, () => {
+    expect run_command("--dry-run root bin usr/bin")
+      == blocked_by_all([only_copy("step-0/sub/b"), only_copy("step-1/b")])
+  })
+}
+
+test "a work folder that has to be looked through gets just that blocker" with scenarios {
+  expect_blocked(
+    "bin/a = a, .foldroot-work/mine = m, .foldroot-work/step-1/n = n",
+    "bin usr/bin",
+    "/.foldroot-work has to be looked through and removed first",
+  )
+}
+
+test "a leftover work folder is cleared away if its files have copies" with scenarios {
+  with_tree("bin/a = a, etc/kept = n, .foldroot-work/step-1/notes = n", () => {
+    expect run_command("root bin usr/bin") == printed([
+      "fold: /bin into /usr/bin",
+      "done: 1 folder folded, 2 entries moved, 4 old paths checked",
+    ])
+    expect run_command("--dry-run {recording}") == printed([
+      "skip: /bin is folded already",
+      "record: 6 old paths written to rec",
+      "rehearsed: 0 folders folded, 0 entries moved, 6 old paths checked, and nothing was changed",
+    ])
+  })
+}
+
+test "verifying passes over a file in a leftover work folder" with scenarios {
+  with_recorded_tree("bin/a = a", () => {
+    write_file("root/.foldroot-work/step-1/n", "n")
+    expect run_command(verifying) == verified(2)
+  })
+}
