@@ -1,9 +1,11 @@
 // These tests run the real main on a simulated machine, where the staged tree is in ./root.
 import file_details
 import io
+import random
 import sim
 import server/scenarios {
-  CommandResult, check_concurrent, main_host, power_loss, read_file, run_command, write_file,
+  CommandResult, check_concurrent, main_host, power_loss, read_file, remove_file, run_command,
+  write_file,
 }
 import ./on_disk
 import ./record
@@ -1099,5 +1101,80 @@ test "verifying passes over a file in a leftover work folder" with scenarios {
   with_recorded_tree("bin/a = a", () => {
     write_file("root/.foldroot-work/step-1/n", "n")
     expect run_command(verifying) == verified(2)
+  })
+}
+
+const folding = "root bin usr/bin"
+
+// Runs a command, and kills it before this file operation. Returns false if it ended first.
+fn kill_at(operation: Int, command: Str) -> Bool {
+  sim.pause_at_file_operation(operation, 1m, () => run_command(command), sim.kill).1 is not none
+}
+
+// Returns each place in the work folder where a file could turn up, below that folder: in one of
+// its slots' folders, in place of anything else that a slot holds, or as a slot of its own.
+fn leftover_places() -> List<Text> {
+  main_host().run_function(() => {
+    held = io.Folder.open_to_read("root/.foldroot-work").walk(enter: _ => true)
+    held
+        .filter(entry => entry.name.starts_with("step-"))
+        .map(entry => if entry.stat.kind is :folder { "{entry.name}/late" } else { entry.name })
+      + ["step-99"]
+  })
+}
+
+// Between them, the slots bring and take out files, links, folders and a duplicate.
+const assorted = "bin/a = 1, bin/d/e = 2, bin/same = 3, usr/bin/a -> /bin/a, usr/bin/same = 3"
+const assorted_folded = "bin -> usr/bin, usr/bin/a = 1, usr/bin/d/e = 2, usr/bin/same = 3"
+const assorted_operation_count = 300
+
+test "wherever a run is killed, just the files in its work folder that have no copy block the next"
+    with scenarios {
+  set_time_limit(120s)
+  operation = each(1..=assorted_operation_count)
+  with_tree(assorted, () => {
+    was_killed = kill_at(operation, folding)
+    if operation == assorted_operation_count { expect not was_killed }  // So none was left out.
+    if not tree_now().contains(".foldroot-work") { return }
+    expect run_command("-n {folding}").exit_code == 0
+
+    // All are of one size, so that only their bytes tell which have a copy.
+    var rng = random.new(u64(operation)), lone: List<Text> = ["step-99"]
+    for place in leftover_places() {
+      if rng.chance(0.5) { lone.push_unique(place) }
+      replace_entries(".foldroot-work/{place} = {if lone.has(place) { 9 } else { 3 }}")
+    }
+
+    left = tree_now()
+    for command in ["-n {folding}", folding] {
+      expect run_command(command) == blocked_by_all(lone.sorted().map(place => only_copy(place)))
+      expect tree_now() == left
+    }
+
+    for place in lone { remove_file("root/.foldroot-work/{place}") }
+    expect run_command(folding).exit_code == 0 and tree_now() == assorted_folded
+  })
+}
+
+test "whenever a file turns up in a leftover work folder, clearing that away doesn't destroy it"
+    with scenarios {
+  set_time_limit(120s)
+  operation = each(1..=assorted_operation_count)
+  with_tree(".foldroot-work/step-7/a = 1, bin/a = 1", () => {
+    (_, is_written) = sim.pause_at_file_operation(
+      operation,
+      1m,
+      () => run_command(folding),
+      _ => main_host().run_function(() => {
+        is_there = io.exists("root/.foldroot-work/step-7")
+        if is_there { io.save("root/.foldroot-work/step-7/late", "late") }
+        is_there
+      }),
+    )
+
+    if operation == assorted_operation_count { expect is_written is none }  // So none was left out.
+    if is_written == true {
+      expect run_command(folding) == blocked_by(only_copy("step-7/late"))
+    }
   })
 }
