@@ -32,6 +32,7 @@
 12. Verifying changes nothing.
 13. A run that converts and checks the tree names every link that it pruned, even if it can't remove
     its work folder. A dry run names the same ones.
+14. Clearing away a leftover work folder never destroys the only copy of a file.
 
 ## Other rules
 The owner has decided these ten:
@@ -80,6 +81,15 @@ Records:
 - A conversion that fails keeps its record, and its report has the `record:` line too.
 - Verifying or matching reads a file only if it's reached by a path that reached a regular file before.
 - Verifying passes over an interrupted run's work folder, and judges the tree as it stands.
+
+A leftover work folder:
+- Its files are looked at only if nothing else has blocked the run before the pairs: a mount, a work
+  folder that has to be looked through, or a new record. A mount inside it is a blocker too.
+- A device, a pipe or a socket there is a file. Links and folders aren't, and are cleared away.
+- An older release's unfinished list of read-only folders is in the last slot, and is known by its
+  contents. So is a user's file there taken for it, if the tree has a read-only folder, and the file
+  is empty or holds nothing but paths into the tree, with zero bytes between them.
+- If a file turns up there while it's being cleared, the run fails, and the next one is blocked.
 
 The rest:
 - Every path keeps working while a conversion is under way or interrupted, with two exceptions. If a
@@ -130,7 +140,6 @@ The rest:
 - Runs on one tree take turns, by a lock on its root.
 - If a check on the disk fails, or another program has changed something that a step or its undoing
   takes out, the conversion is undone as far as it can be, and /.foldroot-work is kept, since that
-  program's files may be in it. It blocks later runs until someone removes it. But if a run is killed
-  before it notices, the next one removes the folder with whatever is in it.
+  program's files may be in it. It blocks later runs until someone removes it.
 - If something in an old folder can't be deleted, such as an immutable file, the tree is converted,
   but each run fails until someone removes /.foldroot-work.

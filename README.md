@@ -97,6 +97,15 @@ faithful copy of a tree gives the same one.
 Making a record means reading every file. Make it and verify it as the same user, since only root can
 see some attributes.
 
+## After a run that stops early
+If a run is killed, loses power or can't be undone, it leaves ROOT/.foldroot-work. Run the same command
+again, which clears that away and finishes the job.
+
+A file in there blocks the run, even a dry one, unless it or a copy is also elsewhere in the tree. It
+may be one that another program wrote during the first run. The program's own notes don't count.
+
+    blocker: /.foldroot-work/step-1/n has no copy in the tree, so move it out first
+
 ## Before you convert
 - A /run that's itself a link, say to var/run, can hide run-time links. A link to /run/a then counts
   as an ordinary dead one, so it gives way to any rival, isn't verified, and is removed by `--prune`.
@@ -109,8 +118,7 @@ see some attributes.
 The whole conversion is planned and checked in memory first. The new entries are then prepared in
 ROOT/.foldroot-work, and renamed into place. Nothing is deleted until the tree has been read again and
 checked. A file keeps its inode, and a folder its mode, owner, modification time and extended
-attributes. A link that's rewritten loses its extended attributes. If a run is killed or loses power,
-run it again.
+attributes. A link that's rewritten loses its extended attributes.
 
 The tree has to be on one file system that has hard links and can exchange two names, such as ext4,
 with nothing mounted inside it. Run it as root or as the tree's owner, from outside the old folders,
@@ -157,6 +165,9 @@ folders that the pairs were taken to mean, once detours such as `/bin/../etc` ha
 
 **Running the program:**
 - **Nothing is changed without a plan,** and a dry run writes nothing but a new record.
+- **A leftover work folder is cleared only if each file that was found there has a copy in the tree,**
+  apart from the program's own notes. Telling which are notes, choosing which files to read, and
+  removing nothing but what was found are only tested.
 - **Only dead links are listed for pruning,** each with the target that it had. Without `--prune`, none
   are. That just those links are removed, and only from the new folders, is only tested.
 - **The record comes first.** With `--record`, nothing moves until a new record has been saved, or the
@@ -183,8 +194,7 @@ The pairs are also tried on the rehearsed tree, and no plan is made if they woul
 
 Before a run that has taken a step removes its work folder, it compares what's in there with what it
 expected to take out, so as not to destroy another program's change. It's proved that the comparison
-has to pass first. The comparison itself is only tested. A work folder that was left by a killed run is
-removed without it.
+has to pass first. The comparison itself is only tested.
 
 ## What's only tested
 - Reading the tree, following a link, cutting out detours, finding the folders that the pairs mean,

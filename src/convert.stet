@@ -4,6 +4,7 @@ import io
 import ./audit { Fault }
 import ./fingerprints { Fingerprints }
 import ./goal { Goal }
+import ./leftovers { Leftovers }
 import ./paths { below_root }
 import ./plan { Plan }
 import ./read_only { Closed }
@@ -29,7 +30,13 @@ pub data Stopped { cause: Cause, state: State }
 // A step whose items are waiting in its slot. `inode` is the one that's there, if any.
 data Ready { path: Text, action: Action, slot: Text, inode: Int? }
 
-pub fn carry_out(root: io.Folder, plan: Plan, before: Tree, prints: Fingerprints) {
+pub fn carry_out(
+  root: io.Folder,
+  plan: Plan,
+  before: Tree,
+  prints: Fingerprints,
+  left: Leftovers? = none,
+) {
   claim if succeeds {
     any check(_, goal, original, _) returned _ { goal == plan.goal and identical(original, before) }
   }
@@ -43,7 +50,11 @@ pub fn carry_out(root: io.Folder, plan: Plan, before: Tree, prints: Fingerprints
     not Ready.apply called or last changed_meanwhile returned none
   }
 
-  clear_leftovers(root, before) catch e { fail Stopped { cause: :disk(e), state: :unchanged } }
+  if left is some(found) {
+    clear_leftovers(root, before, found) catch e {
+      fail Stopped { cause: :disk(e), state: :unchanged }
+    }
+  }
 
   var phases = List<List<Ready>>()
   {
@@ -80,11 +91,15 @@ fn tidy_up(root: io.Folder) {
 
 // A run that was killed may have left steps that aren't synced. They have to be, before we build on
 // them or destroy what they took out.
-fn clear_leftovers(root: io.Folder, before: Tree) {
-  if not root.exists(work.folder) { return }
+fn clear_leftovers(root: io.Folder, before: Tree, left: Leftovers) {
+  claim work.remove never called
+
   root.sync_all(before.folders.keys().map(path => "{below_root(path)}") + [work.folder])
   read_only.open_root(root)
-  tidy_up(root)
+  read_only.close(root)
+  left.clear(root)
+  root.remove(work.folder)
+  read_only.close_root(root)
 }
 
 // Whatever needs room or special rights happens here, before the tree is touched.
@@ -106,7 +121,7 @@ fn prepare(root: io.Folder, plan: Plan, before: Tree) -> List<List<Ready>> {
     if not phase.is_empty() { phases.push(phase) }
   }
 
-  read_only.open(root, to_open.keys(), work.slot(count))
+  read_only.open(root, to_open.keys())
   root.sync_all(unsynced)
   phases
 }
@@ -221,6 +236,6 @@ fn check(root: io.Folder, goal: Goal, before: Tree, prints: Fingerprints) {
 
 // Returns a path that another program has changed, if removing the work folder would lose that.
 fn changed_meanwhile(root: io.Folder, plan: Plan, before: Tree) -> Text? {
-  held = scan.whole_tree(root.subfolder(work.folder)).tree
+  held = scan.held_for_work(root).tree
   slots.changed_path(plan.steps, before, held, read_only.listed(root))
 }

@@ -6,6 +6,7 @@ pub type Blocker =
   | mount(path: Text)
   | work_folder_taken
   | work_folder_reserved
+  | only_copy(path: Text)
   | interrupted
   | not_a_folder(path: Text)
   | link_elsewhere(legacy: Text, home: Text)

@@ -1,6 +1,6 @@
 // What is known about which files are copies of each other.
 import system { FileKind }
-import ./tree { File }
+import ./tree { Access, File }
 
 pub type Hash = [u8; 32]
 
@@ -24,4 +24,11 @@ pub fn Fingerprints.are_same(self, a: File, b: File) -> Bool {
   if a == b { return true }
   digest = @digests.get(a) else return false
   a.access == b.access and @digests.get(b) == digest
+}
+
+// A key by which a file finds those that can stand in for it.
+pub type Likeness = unread(File) | holding(Digest, Access)
+
+pub fn Fingerprints.likeness(self, file: File) -> Likeness {
+  if @digests.get(file) is some(digest) { :holding(digest, file.access) } else { :unread(file) }
 }

@@ -5,6 +5,7 @@ import io
 import ./convert { Stopped }
 import ./evidence { Refused, Rehearsal }
 import ./layout { Fold }
+import ./leftovers
 import ./paths
 import ./plan { Blocked }
 import ./prune { Pruned }
@@ -78,14 +79,14 @@ fn run(options: Options, pairs: [Fold]) {
     evidence.secure,
   ]
   claim if options.dry_run { convert.carry_out never called }
-  claim before convert.carry_out(_, carried, _, _) { plan.make returned carried }
-  claim before convert.carry_out(_, carried, _, _) { carried.goal.pairs == pairs }
+  claim before convert.carry_out(_, carried, _, _, _) { plan.make returned carried }
+  claim before convert.carry_out(_, carried, _, _, _) { carried.goal.pairs == pairs }
   claim before report.done(_, _, _) { convert.carry_out returned _ }
   claim if succeeds and not options.dry_run { convert.carry_out returned _ }
 
   // The record comes after every blocker, and before anything moves.
   claim if options.record is none { evidence.secure never called }
-  claim before convert.carry_out(_, _, _, _) {
+  claim before convert.carry_out(_, _, _, _, _) {
     options.record is none or evidence.secure returned _
   }
 
@@ -111,12 +112,22 @@ fn run(options: Options, pairs: [Fold]) {
       and (last scan.fingerprints returned taken and identical(taken, digests))
   }
 
-  claim before convert.carry_out(_, _, _, digests) {
+  claim before convert.carry_out(_, _, _, digests, _) {
     last plan.make(_, _, taken) returned _ and identical(taken, digests)
   }
 
-  claim before convert.carry_out(_, _, staged, _) {
+  claim before convert.carry_out(_, _, staged, _, _) {
     last scan.whole_tree returned seen and identical(seen.tree, staged) and seen.blockers.is_empty()
+  }
+
+  // What an interrupted run left has been compared with that tree, before it's cleared away.
+  claim before convert.carry_out(_, _, staged, _, left) {
+    last scan.whole_tree returned seen
+      and if seen.was_interrupted {
+        last leftovers.inspect(_, compared) returned found
+          and identical(compared, staged)
+          and identical(left, some(found))
+      }
   }
 
   path = options.root.path()
@@ -132,6 +143,7 @@ fn run(options: Options, pairs: [Fold]) {
   if not blockers.is_empty() { fail Blocked { blockers } }
 
   before = scanned.tree
+  left = if scanned.was_interrupted { leftovers.inspect(root, before) } else { none }
   survey =
     plan.survey(before, pairs, is_resumed: scanned.was_interrupted, is_pruning: options.prune)
   prints = scan.fingerprints(root, survey.files_to_read())
@@ -148,7 +160,7 @@ fn run(options: Options, pairs: [Fold]) {
     return print(report.rehearsed(approved, before, record_lines))
   }
 
-  convert.carry_out(root, approved, before, prints) catch stopped {
+  convert.carry_out(root, approved, before, prints, left) catch stopped {
     fail Failed { stopped, pruned: approved.pruned, record_lines }
   }
 

@@ -15,6 +15,7 @@ fn blocker_text(blocker: Blocker) -> Text {
     :mount(path) => "{shown(path)} is a mount point"
     :work_folder_taken => "{paths.work_folder} has to be looked through and removed first"
     :work_folder_reserved => "{paths.work_folder} is reserved for the conversion"
+    :only_copy(path) => "{shown(path)} has no copy in the tree, so move it out first"
     :interrupted => "the interrupted conversion has to be finished before a record is made"
     :not_a_folder(path) => "{shown(path)} isn't a folder"
     :link_elsewhere(legacy, home) => "{shown(legacy)} is a link, but not to {shown(home)}"

@@ -22,22 +22,33 @@ pub data Scan {
 
 // The whole tree is read, since a link anywhere in it may lead through a legacy folder.
 pub fn whole_tree(root: io.Folder) -> Scan {
-  var scan = Scan { tree: Tree.new() }, waiting = List<Text>()
-  root_mount = mount_of(root)
+  var scan = Scan { tree: Tree.new() }
   scan.read_work_folder(root)
-  scan.add_entries(root, paths.root, edit waiting)
+  scan.add_all(root, paths.root)
+  scan
+}
+
+// Reads what the work folder holds, as a tree of its own.
+pub fn held_for_work(root: io.Folder) -> Scan {
+  var scan = Scan { tree: Tree.new() }
+  scan.add_all(root.subfolder(paths.below_root(paths.work_folder)), paths.work_folder)
+  scan
+}
+
+fn Scan.add_all(edit self, top: io.Folder, top_path: Str) {
+  var waiting = List<Text>()
+  top_mount = mount_of(top)
+  @add_entries(top, paths.root, edit waiting)
   while waiting.pop() is some(path) {
-    folder = root.subfolder(paths.below_root(path))
+    folder = top.subfolder(paths.below_root(path))
 
     // Entries can't be moved between mounts, and a bind mount can make one folder look like two.
-    if mount_of(folder) == root_mount {
-      scan.add_entries(folder, path, edit waiting)
+    if mount_of(folder) == top_mount {
+      @add_entries(folder, path, edit waiting)
     } else {
-      scan.blockers.push(:mount(path))
+      @blockers.push(:mount("{top_path}{path}"))
     }
   }
-
-  scan
 }
 
 fn Scan.add_entries(edit self, folder: io.Folder, folder_path: Str, edit subfolders: List<Text>) {
@@ -73,12 +84,9 @@ fn Scan.read_work_folder(edit self, root: io.Folder) {
 fn is_left_by_a_run(root: io.Folder, name: Str, details: Metadata) -> Bool {
   if details.kind is not :folder { return false }
   folder = root.subfolder(name)
-  mount_of(folder) == mount_of(root)
-    and folder.list_names().all(inside => is_slot_name(inside) or inside == read_only.list_name)
-}
-
-fn is_slot_name(name: Str) -> Bool {
-  name.strip_prefix(paths.slot_prefix) is some(number) and number.to_u64() is not none
+  mount_of(folder) == mount_of(root) and folder.list_names().all(inside => {
+    paths.slot_number(inside) is not none or read_only.note_names.has(inside)
+  })
 }
 
 // An old kernel doesn't number its mounts, which leaves only the device to go by.
@@ -108,7 +116,7 @@ fn acl_of(folder: io.Folder) -> List<u8> {
   }
 }
 
-fn file_of(details: Metadata) -> File {
+pub fn file_of(details: Metadata) -> File {
   File {
     device: details.device,
     inode: details.inode,
