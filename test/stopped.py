@@ -6,6 +6,8 @@ sys.dont_write_bytecode = True
 from disk import draw, skip
 
 KILLED = -9
+FULL_DISK = "mkdirat:error=ENOSPC"
+NO_RECORD = "the interrupted conversion has to be finished before a record is made"
 
 
 def run(arguments, exit_code, fault=None):
@@ -15,6 +17,10 @@ def run(arguments, exit_code, fault=None):
     ran = subprocess.run(command, capture_output=True, text=True)
     assert ran.returncode == exit_code, f"{command}: exit {ran.returncode}\n{ran.stdout}{ran.stderr}"
     return ran.stdout.splitlines()
+
+
+def kill_at_rename(number, arguments):
+    run(arguments, KILLED, f"renameat2:signal=KILL:when={number}")
 
 
 def blocked(blocker):
@@ -34,6 +40,24 @@ def check_only_copy_is_kept():
     assert sorted(os.listdir("late")) == ["bin", "usr"] and sorted(os.listdir("late/bin")) == ["a", "n"]
 
 
+def check_no_record_after_failed_retry():
+    draw("half", "bin/a = a, bin/b = b, usr/bin/a -> /bin/a")
+    kill_at_rename(3, "half bin usr/bin")
+    assert run("half bin usr/bin", 3, FULL_DISK)[-1] == "failed: the tree is as it was"
+    assert run("--dry-run --record half.rec half bin usr/bin", 1) == blocked(NO_RECORD)
+    run("half bin usr/bin", 0)
+    run("--dry-run --record half.rec half bin usr/bin", 0)
+
+
+def check_finished_after_failed_retry():
+    draw("retried", "run/lock/, var/lock/a = a, var/run/b -> ../lock/a")
+    command = "retried var/run run var/lock run/lock"
+    kill_at_rename(2, command)
+    run(command, 3, FULL_DISK)
+    run(command, 0)
+    assert os.path.islink("retried/var/run") and os.path.isfile("retried/var/run/b")
+
+
 def check_pruned_links_are_listed():
     """Nothing can be deleted, as with an immutable file, so the work folder stays."""
     draw("untidy", "bin/a = a, usr/bin/a = a, usr/bin/old -> gone")
@@ -50,4 +74,6 @@ def check_pruned_links_are_listed():
 if subprocess.run("strace -o /dev/null true", shell=True, capture_output=True).returncode != 0:
     skip("strace doesn't work here")
 check_only_copy_is_kept()
+check_no_record_after_failed_retry()
+check_finished_after_failed_retry()
 check_pruned_links_are_listed()
