@@ -1178,3 +1178,58 @@ test "whenever a file turns up in a leftover work folder, clearing that away doe
     }
   })
 }
+
+// Runs a command that's killed, loses power or has a call fail, unless it ends first.
+fn stop_early(edit rng: random.Rng, command: Str) {
+  if rng.chance(0.6) {
+    _ = kill_at(rng.between(1, 250), command)
+  } else {
+    call = rng.below(150)
+    main_host().edit_disk(disk => { disk.failing_calls = [call] })
+    _ = run_command(command)
+    main_host().edit_disk(disk => { disk.failing_calls = [] })
+  }
+
+  if rng.chance(0.3) { power_loss() }
+}
+
+// A tree, the pairs for it, and what they make of it.
+data Job { drawn: Text, folders: Text, finished: Text }
+
+const jobs: List<Job> = [
+  Job { drawn: assorted, folders: "bin usr/bin", finished: assorted_folded },
+  Job {
+    drawn: "run/lock/, var/lock/a = a, var/run/b -> ../lock/a",
+    folders: "var/run run var/lock run/lock",
+    finished: "run/b -> lock/a, run/lock/a = a, var/lock -> ../run/lock, var/run -> ../run",
+  },
+  Job {
+    drawn: "bin/a -> gone, bin/b = b, usr/bin/c -> gone",
+    folders: "--prune bin usr/bin",
+    finished: "bin -> usr/bin, usr/bin/b = b",
+  },
+]
+
+test "however many runs stop early, no half-converted tree is recorded, and the job gets finished" (
+  seed: u64,
+) with scenarios {
+  set_time_limit(120s)
+  var rng = random.new(seed)
+  job = jobs[rng.below(jobs.size)]
+  command = "root {job.folders}"
+  with_tree(job.drawn, () => {
+    for _ in 0..12 {
+      stop_early(edit rng, command)
+      left = without_work_folder(tree_now())
+      if left == job.finished { break }
+      if left != job.drawn {
+        expect run_command("-n --record new {command}")
+          == blocked_by("the interrupted conversion has to be finished before a record is made")
+      }
+
+      expect run_command("-n {command}").exit_code == 0
+    }
+
+    expect run_command(command).exit_code == 0 and tree_now() == job.finished
+  })
+}
