@@ -33,6 +33,8 @@
 13. A run that converts and checks the tree names every link that it pruned, even if it can't remove
     its work folder. A dry run names the same ones.
 14. Clearing away a leftover work folder never destroys the only copy of a file.
+15. However many runs are killed or fail, no new record is made of the half-converted tree, and the
+    first command still finishes the job, apart from the exceptions below.
 
 ## Other rules
 The owner has decided these ten:
@@ -89,6 +91,9 @@ A leftover work folder:
 - An older release's unfinished list of read-only folders is in the last slot, and is known by its
   contents. So is a user's file there taken for it, if the tree has a read-only folder, and the file
   is empty or holds nothing but paths into the tree, with zero bytes between them.
+- It stays until a run has finished the conversion, even if no step had been taken. So a run that
+  finds one and fails says that "the tree is as it was", and that's still interrupted. Whoever removes
+  the folder by hand, as when it's kept for another program's files, removes the only sign of that.
 - If a file turns up there while it's being cleared, the run fails, and the next one is blocked.
 
 The rest:

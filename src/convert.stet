@@ -50,6 +50,14 @@ pub fn carry_out(
     not Ready.apply called or last changed_meanwhile returned none
   }
 
+  claim before work.remove_slots(_) {
+    not Ready.apply called or last changed_meanwhile returned none
+  }
+
+  // The work folder is the only sign that a conversion was interrupted, so it stays until that's
+  // over.
+  claim before work.remove(_) { left is none or check returned _ }
+
   if left is some(found) {
     clear_leftovers(root, before, found) catch e {
       fail Stopped { cause: :disk(e), state: :unchanged }
@@ -77,7 +85,10 @@ pub fn carry_out(
       Cause(cause) => cause
     }
 
-    fail Stopped { cause, state: back_out(root, plan, before, phases, cause) }
+    fail Stopped {
+      cause,
+      state: back_out(root, plan, before, phases, cause, is_resumed: left is not none),
+    }
   }
 
   tidy_up(root) catch e { fail Stopped { cause: :disk(e), state: :untidy } }
@@ -98,8 +109,6 @@ fn clear_leftovers(root: io.Folder, before: Tree, left: Leftovers) {
   read_only.open_root(root)
   read_only.close(root)
   left.clear(root)
-  root.remove(work.folder)
-  read_only.close_root(root)
 }
 
 // Whatever needs room or special rights happens here, before the tree is touched.
@@ -159,6 +168,7 @@ fn back_out(
   before: Tree,
   phases: [List<Ready>],
   cause: Cause,
+  is_resumed: Bool = false,
 ) -> State {
   // If a check failed, another program is probably at work, and undoing may take its files out.
   var is_kept = cause is not :disk(_) and not phases.is_empty(), is_undone = true
@@ -178,7 +188,11 @@ fn back_out(
     if not is_undone and not is_kept { return :partly_done }
     read_only.close(root)
     if not is_kept {
-      work.remove(root) catch e { Log.line("foldroot: couldn't remove the work folder: {e}") }
+      {
+        if is_resumed { work.remove_slots(root) } else { work.remove(root) }
+      } catch e {
+        Log.line("foldroot: couldn't remove the work folder: {e}")
+      }
     }
 
     read_only.close_root(root)

@@ -18,11 +18,12 @@ const default_acl: Str = "system.posix_acl_default"
 pub fn create(root: io.Folder) {
   root.make_folders(folder, mode: 0o700)
 
-  // A default ACL from the root limits that mode, and would pass to each folder that's built here.
-  // Setting an empty one removes it.
+  // It may have been there already, and a default ACL from the root limits that mode.
   made = as_file(root, folder)
+  file_details.set_metadata(made, mode: 0o700)
+
+  // That ACL would pass to each folder that's built here. Setting an empty one removes it.
   if scan.attributes_of(made).any(((name, _)) => name == default_acl) {
-    file_details.set_metadata(made, mode: 0o700)
     if FileControl.set_attribute(made.handle, default_acl, "") is :failed(reason) {
       fail made.error(reason)
     }
@@ -42,13 +43,25 @@ pub fn remove(root: io.Folder) {
   // An earlier run may have removed it, and been stopped before that was synced.
   if not root.exists(folder) { return root.sync() }
 
-  // Only root can empty a read-only folder as it is.
+  make_writable(root)
+  root.remove_tree(folder)
+}
+
+pub fn remove_slots(root: io.Folder) {
+  make_writable(root)
+  for name in root.list_names(folder) {
+    if paths.slot_number(name) is not none { root.remove_tree("{folder}/{name}", durable: false) }
+  }
+
+  root.sync(folder)
+}
+
+// Only root can empty a read-only folder as it is.
+fn make_writable(root: io.Folder) {
   _ = root.walk(folder, enter: below => {
     file_details.set_metadata(root, "{folder}/{below}", mode: 0o700)
     true
   })
-
-  root.remove_tree(folder)
 }
 
 // Builds a step's items in its slot, and returns the folders that it made, which need a sync.
