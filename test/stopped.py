@@ -49,6 +49,15 @@ def check_no_record_after_failed_retry():
     run("--dry-run --record half.rec half bin usr/bin", 0)
 
 
+def check_other_pairs_are_blocked():
+    draw("other", "bin/a = a, bin/b = b, usr/bin/a -> /bin/a")
+    kill_at_rename(3, "other bin usr/bin")
+    assert run("other lib usr/lib", 1) == blocked("the interrupted conversion of /bin has to be finished first")
+    assert run("--dry-run --record other.rec other bin usr/bin", 1) == blocked(NO_RECORD)
+    run("other bin usr/bin", 0)
+    run("other lib usr/lib", 0)
+
+
 def check_finished_after_failed_retry():
     draw("retried", "run/lock/, var/lock/a = a, var/run/b -> ../lock/a")
     command = "retried var/run run var/lock run/lock"
@@ -75,5 +84,6 @@ if subprocess.run("strace -o /dev/null true", shell=True, capture_output=True).r
     skip("strace doesn't work here")
 check_only_copy_is_kept()
 check_no_record_after_failed_retry()
+check_other_pairs_are_blocked()
 check_finished_after_failed_retry()
 check_pruned_links_are_listed()
