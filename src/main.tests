@@ -1002,12 +1002,12 @@ test "whatever fails, pruning is undone or a second run finishes it, in read-onl
 
 test "whichever call fails, a report lists just the links that are gone" with scenarios {
   set_time_limit(120s)
-  call = each(0..=pruning_call_count)
+  call = each(0..=call_count)
   with_tree("bin/a -> ../gone, usr/bin/b -> gone", () => {
     main_host().edit_disk(disk => { disk.failing_calls = [call] })
     result = run_command("--prune root bin usr/bin")
     main_host().edit_disk(disk => {
-      if call == pruning_call_count { expect not disk.failing_calls.is_empty() }  // That was all.
+      if call == call_count { expect not disk.failing_calls.is_empty() }  // That was all.
       disk.failing_calls = []
     })
 
@@ -1024,7 +1024,7 @@ test "whichever call fails, a report lists just the links that are gone" with sc
   })
 }
 
-const pruning_call_count = 300
+const call_count = 300
 
 test "a conversion that's undone puts the pruned links back, and doesn't list them" with scenarios {
   drawn = "bin/a -> ../gone, usr/bin/b -> gone"
@@ -1231,5 +1231,66 @@ test "however many runs stop early, no half-converted tree is recorded, and the 
     }
 
     expect run_command(command).exit_code == 0 and tree_now() == job.finished
+  })
+}
+
+fn unfinished(folder: Str) -> Text {
+  "the interrupted conversion of /{folder} has to be finished first"
+}
+
+test "wherever a run is killed, other pairs are blocked by just the old folders that they'd leave real"
+    with scenarios {
+  set_time_limit(120s)
+  operation = each(1..=assorted_operation_count)
+  others =
+    each("etc usr/etc", "gone usr/gone", "bin opt/bin", "lib usr/lib bin usr/bin etc usr/etc")
+  (drawn, command) = ("bin/a = a, etc/, lib/b = b", "root lib usr/lib bin usr/bin")
+  with_tree(drawn, () => {
+    was_killed = kill_at(operation, command)
+    if operation == assorted_operation_count { expect not was_killed }  // So none was left out.
+    left = tree_now()
+    if without_work_folder(left) == drawn { return }
+
+    real = ["bin", "lib"].filter(
+      folder => not left.split_text(", ").any(item => item.starts_with("{folder} -> "))
+    )
+    missed = real.filter(folder => not others.words().has(folder))
+    if others == "bin opt/bin" and not real.has("bin") {
+      expect run_command("root {others}") == blocked_by("/bin is a link, but not to /opt/bin")
+      return
+    }
+
+    if missed.is_empty() {
+      expect run_command("root {others}").exit_code == 0
+      return
+    }
+
+    for start in ["-n root", "root"] {
+      expect run_command("{start} {others}")
+        == blocked_by_all(missed.map(folder => unfinished(folder)))
+      expect tree_now() == left
+    }
+
+    expect run_command(command).exit_code == 0
+  })
+}
+
+test "whenever a retry with more pairs fails and is undone, the first command still finishes"
+    with scenarios {
+  set_time_limit(120s)
+  call = each(0..=call_count)
+  with_tree("bin/a = a, lib/b = b", () => {
+    replace_entries(".foldroot-work/")
+    main_host().edit_disk(disk => { disk.failing_calls = [call] })
+    result = run_command("{folding} lib usr/lib")
+    main_host().edit_disk(disk => {
+      if call == call_count { expect not disk.failing_calls.is_empty() }  // That was all.
+      disk.failing_calls = []
+    })
+
+    if result.stdout.ends_with("the tree is as it was\n") and result.stderr == "" {
+      expect run_command("-n {recording}").exit_code == 1
+      expect run_command(folding).exit_code == 0
+    }
   })
 }
