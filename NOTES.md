@@ -94,6 +94,9 @@ A leftover work folder:
 - It stays until a run has finished the conversion, even if no step had been taken. So a run that
   finds one and fails says that "the tree is as it was", and that's still interrupted. Whoever removes
   the folder by hand, as when it's kept for another program's files, removes the only sign of that.
+- Other pairs are blocked by an interrupted run's old folders, named by their real paths, from just
+  before its first step. Those lines come before any conflicts, and are left out if a pair is refused.
+  A run that's undone adds no such folders, and an older release's run names none.
 - If a file turns up there while it's being cleared, the run fails, and the next one is blocked.
 
 The rest:

@@ -106,6 +106,10 @@ may be one that another program wrote during the first run. The program's own no
 
     blocker: /.foldroot-work/step-1/n has no copy in the tree, so move it out first
 
+A command with other pairs is blocked if it would leave one of the interrupted run's old folders real:
+
+    blocker: the interrupted conversion of /bin has to be finished first
+
 ## Before you convert
 - A /run that's itself a link, say to var/run, can hide run-time links. A link to /run/a then counts
   as an ordinary dead one, so it gives way to any rival, isn't verified, and is removed by `--prune`.

@@ -4,6 +4,7 @@ import io
 import ./audit { Fault }
 import ./fingerprints { Fingerprints }
 import ./goal { Goal }
+import ./journal
 import ./leftovers { Leftovers }
 import ./paths { below_root }
 import ./plan { Plan }
@@ -67,7 +68,7 @@ pub fn carry_out(
   var phases = List<List<Ready>>()
   {
     if not plan.goal.folds.is_empty() or not plan.pruned.is_empty() {
-      phases = prepare(root, plan, before)
+      phases = prepare(root, plan, before, left?.next_run else 0)
     }
 
     for phase in phases {
@@ -85,10 +86,7 @@ pub fn carry_out(
       Cause(cause) => cause
     }
 
-    fail Stopped {
-      cause,
-      state: back_out(root, plan, before, phases, cause, is_resumed: left is not none),
-    }
+    fail Stopped { cause, state: back_out(root, plan, before, phases, cause, left) }
   }
 
   tidy_up(root) catch e { fail Stopped { cause: :disk(e), state: :untidy } }
@@ -112,10 +110,11 @@ fn clear_leftovers(root: io.Folder, before: Tree, left: Leftovers) {
 }
 
 // Whatever needs room or special rights happens here, before the tree is touched.
-fn prepare(root: io.Folder, plan: Plan, before: Tree) -> List<List<Ready>> {
+fn prepare(root: io.Folder, plan: Plan, before: Tree, run: Int = 0) -> List<List<Ready>> {
   read_only.open_root(root)
   work.create(root)
   var phases = List<List<Ready>>(), unsynced: List<Text> = [work.folder], count = 0
+  unsynced.push(journal.write(root, run, plan.intent))
   var to_open = Set<Closed>()
   for steps in plan.steps.by_phase {
     var phase = List<Ready>()
@@ -168,7 +167,7 @@ fn back_out(
   before: Tree,
   phases: [List<Ready>],
   cause: Cause,
-  is_resumed: Bool = false,
+  left: Leftovers? = none,
 ) -> State {
   // If a check failed, another program is probably at work, and undoing may take its files out.
   var is_kept = cause is not :disk(_) and not phases.is_empty(), is_undone = true
@@ -188,9 +187,7 @@ fn back_out(
     if not is_undone and not is_kept { return :partly_done }
     read_only.close(root)
     if not is_kept {
-      {
-        if is_resumed { work.remove_slots(root) } else { work.remove(root) }
-      } catch e {
+      remove_own_work(root, left) catch e {
         Log.line("foldroot: couldn't remove the work folder: {e}")
       }
     }
@@ -202,6 +199,12 @@ fn back_out(
   }
 
   if not is_undone { :partly_set_aside } else if is_kept { :set_aside } else { :unchanged }
+}
+
+fn remove_own_work(root: io.Folder, left: Leftovers?) {
+  earlier = left else return work.remove(root)
+  journal.withdraw(root, earlier.next_run)
+  work.remove_slots(root)
 }
 
 // Wherever this stops, the tree is in a state that the conversion passed through on its way.

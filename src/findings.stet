@@ -8,6 +8,7 @@ pub type Blocker =
   | work_folder_reserved
   | only_copy(path: Text)
   | interrupted
+  | unfinished(legacy: Text)
   | not_a_folder(path: Text)
   | link_elsewhere(legacy: Text, home: Text)
   | into_itself(legacy: Text)

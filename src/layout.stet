@@ -1,4 +1,5 @@
 // Works out which real folders the user's pairs name, and where each one's entries finally go.
+import json { Json }
 import ./findings { Findings }
 import ./paths
 import ./tree { Tree }
@@ -6,10 +7,36 @@ import ./tree { Tree }
 // The folder `legacy` is to become a link to `home`.
 pub data Fold { legacy: Text, home: Text }
 
+// What a run set out to do. Its `old_folders` were real ones when it began.
+pub data Intent { old_folders: List<Text> }
+
+pub Intent is Json { is_saved = true }
+
 // The folds that are left to do. Their paths have no links on the way, and no legacy folder is
 // within another one, or within a home, or holds one. If `is_resumed`, an interrupted run may have
 // begun them.
 pub type Layout { pub readonly folds: List<Fold>, pub readonly is_resumed: Bool }
+
+pub fn Layout.intent(self) -> Intent { Intent { old_folders: @folds.map(fold => fold.legacy) } }
+
+// Returns the old folders of the `interrupted` runs that would be real after these folds.
+pub fn Layout.unfinished(self, staged: Tree, interrupted: [Intent]) -> List<Text> {
+  claim every intent in interrupted {
+    every folder in intent.old_folders {
+      if staged.is_folder(folder) {
+        result.has(folder) or any fold in @folds { fold.legacy == folder }
+      }
+    }
+  }
+
+  interrupted.flat_map(intent => intent.old_folders).filter(folder => {
+    if staged.is_folder(folder) {
+      not @folds.any(fold => fold.legacy == folder)
+    } else {
+      @folds.any(fold => paths.is_within(fold.home, folder))
+    }
+  })
+}
 
 // Returns where `path` moves to, or none if it stays.
 pub fn Layout.new_name(self, path: Str) -> Text? {

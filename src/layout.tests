@@ -59,3 +59,16 @@ test "pairs that make no sense are blockers" {
   expect blockers("a/b/", "a/b a") == [:overlap("/a/b", "/a")]
   expect blockers("a/", "a x, a y") == [:overlap("/a", "/a"), :overlap("/a", "/a")]
 }
+
+test "an interrupted run's old folder is unfinished if it stays real, moves, or is made again" {
+  staged = tree_of("bin -> usr/bin, lib/, opt/sbin/, usr/bin/")
+  interrupted = [Intent { old_folders: ["/bin", "/lib", "/opt/sbin"] }]
+  (pairs, unfinished) = each(
+    ("lib usr/lib, opt/sbin sbin", ""),
+    ("lib usr/lib, opt usr/opt", "/opt/sbin"),
+    ("usr/bin bin, opt/sbin sbin", "/bin /lib"),
+  )
+  var found = Findings {}
+  expect of(staged, pairs_of(pairs), edit found).unfinished(staged, interrupted).join(" ")
+    == unfinished
+}

@@ -4,6 +4,8 @@ import file_details
 import io
 import ./escapes { escaped }
 import ./fingerprints { Fingerprints }
+import ./journal
+import ./layout { Intent }
 import ./paths { below_root }
 import ./plan { Blocked }
 import ./read_only
@@ -12,8 +14,13 @@ import ./tree { File, Tree }
 import ./work
 
 // Only `inspect` builds one, so each file that's `held` has a copy in the tree. The `notes` are the
-// program's own files. Paths begin at the work folder.
-pub type Leftovers { held: Tree, notes: List<Text> }
+// program's own files, apart from its journals, which stay. Paths begin at the work folder.
+pub type Leftovers {
+  held: Tree,
+  notes: List<Text>,
+  pub readonly intents: List<Intent>,
+  pub readonly next_run: Int,
+}
 
 pub fn inspect(root: io.Folder, staged: Tree) -> Leftovers {
   claim never uses files except [files.read]
@@ -28,7 +35,8 @@ pub fn inspect(root: io.Folder, staged: Tree) -> Leftovers {
 
   var held = scanned.tree
   notes = read_only.notes_in(root, held, staged)
-  for path in notes { held.remove(path) }
+  intents = journal.read_all(root, held)
+  for path in notes + journal.paths_in(held) { held.remove(path) }
 
   prints = scan.fingerprints(root, files_to_read(held, staged))
   lone = only_copies(held, staged, prints)
@@ -37,7 +45,7 @@ pub fn inspect(root: io.Folder, staged: Tree) -> Leftovers {
     fail Blocked { blockers: in_order.map(path => :only_copy(full_path(path))) }
   }
 
-  Leftovers { held, notes }
+  Leftovers { held, notes, intents, next_run: journal.next_run(held) }
 }
 
 fn full_path(path: Str) -> Text { "{paths.work_folder}{path}" }
@@ -82,7 +90,10 @@ pub fn Leftovers.clear(self, root: io.Folder) {
 
   // Only root can empty a read-only folder as it is.
   var found = List<Text>()
-  @held.each_below(paths.root, (path, _) => found.push(path))
+  @held.each_below(paths.root, (path, _) => if not journal.is_run_folder(@held, path) {
+    found.push(path)
+  })
+
   for path in found {
     if @held.is_folder(path) { file_details.set_metadata(root, on_disk(path), mode: 0o700) }
   }

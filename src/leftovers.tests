@@ -98,3 +98,20 @@ test "a file that a step brings isn't read, even in the last slot" {
   file_details.make_hard_link_in(root, "bin/secret", ".foldroot-work/step-2")
   expect inspected(root) succeeds
 }
+
+test "a journal doesn't count and stays, and one that's torn says nothing" {
+  root = disk.write(".foldroot-work/")
+  intent = Intent { old_folders: ["/bin", system.decode_file_name([0x2f, 0xff, 0x0a])] }
+  for run in [2, 10] { _ = journal.write(root, run, intent) }
+  whole = root.read(".foldroot-work/run-10/journal")
+  root.save(".foldroot-work/run-10/journal", concat([whole[..each(0..whole.size)], each("", "\0")]))
+
+  inspected(root).clear(root)
+  expect inspected(root).intents == [intent] and inspected(root).next_run == 11
+}
+
+test "a file beside a journal counts" {
+  root = disk.write(".foldroot-work/run-0/n = n")
+  _ = journal.write(root, 0, Intent { old_folders: [] })
+  expect_only_copy(root, "/run-0/n")
+}

@@ -99,7 +99,7 @@ fn run(options: Options, pairs: [Fold]) {
 
   // It's the tree that was read that's surveyed and rehearsed on, and that the outcome is compared
   // with, by the digests that were read.
-  claim before plan.survey(staged, _, is_resumed, is_pruning) {
+  claim before plan.survey(staged, _, is_resumed, is_pruning, _) {
     last scan.whole_tree returned seen
       and identical(seen.tree, staged)
       and is_resumed == seen.was_interrupted
@@ -144,8 +144,13 @@ fn run(options: Options, pairs: [Fold]) {
 
   before = scanned.tree
   left = if scanned.was_interrupted { leftovers.inspect(root, before) } else { none }
-  survey =
-    plan.survey(before, pairs, is_resumed: scanned.was_interrupted, is_pruning: options.prune)
+  survey = plan.survey(
+    before,
+    pairs,
+    is_resumed: scanned.was_interrupted,
+    is_pruning: options.prune,
+    interrupted: left?.intents else [],
+  )
   prints = scan.fingerprints(root, survey.files_to_read())
   approved = plan.make(before, survey, prints)
   var record_lines = List<Text>()

@@ -440,7 +440,7 @@ test "a file that another program writes during a conversion isn't lost" with sc
   })
 }
 
-const operation_count = 150
+const operation_count = 200
 
 // What another program may do. Each entry of `puts` takes the place of whatever has its name.
 data Meddling { puts: Text = "", removes: Text? = none }
@@ -497,7 +497,7 @@ test "whenever another program changes the tree, that stands or is set aside" wi
   })
 }
 
-const meddled_operation_count = 200
+const meddled_operation_count = 250
 
 // The tree r, beside s, which has another /bin/a, and t, which has little in common with it.
 fn with_three_trees(scene: fn()) {

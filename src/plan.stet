@@ -2,10 +2,11 @@
 import ./audit
 import ./contests { Contest }
 import ./draft { Draft }
+import ./escapes { escaped }
 import ./findings { Blocker, Findings, Note }
 import ./fingerprints { Fingerprints }
 import ./goal { Goal }
-import ./layout { Fold, Layout }
+import ./layout { Fold, Intent, Layout }
 import ./paths
 import ./prune { Pruned }
 import ./steps { Steps }
@@ -28,12 +29,20 @@ pub fn survey(
   pairs: [Fold],
   is_resumed: Bool = false,
   is_pruning: Bool = false,
+  interrupted: [Intent] = [],
 ) -> Survey {
   claim result.goal.pairs == pairs and result.goal.is_pruning == is_pruning
   claim identical(result.straightened, result.start.steps.rehearse(before))
 
   var found = Findings {}
   folds = layout.of(before, pairs, edit found, is_resumed)
+
+  // If a pair is refused, there's no telling which folders the command would leave real.
+  if found.blockers.is_empty() {
+    unfinished = folds.unfinished(before, interrupted).sorted_by(folder => escaped(folder))
+    found.blockers = unfinished.map(folder => :unfinished(folder))
+  }
+
   start = draft.straightening(before, folds)
   straightened = start.steps.rehearse(before)
   Survey {
@@ -53,6 +62,7 @@ pub fn Survey.files_to_read(self) -> List<(Text, File)> {
 // Only `make` builds one, so whoever holds a Plan holds steps that passed their rehearsal.
 pub type Plan {
   pub readonly goal: Goal,
+  pub readonly intent: Intent,
   pub readonly steps: Steps,
   pub readonly notes: List<Note>,
   pub readonly pruned: List<Pruned>,
@@ -122,6 +132,7 @@ pub fn make(before: Tree, survey: Survey, prints: Fingerprints) -> Plan {
 
   Plan {
     goal: survey.goal,
+    intent: survey.layout.intent(),
     steps: finished.steps,
     notes: survey.found.notes + finished.notes,
     pruned,

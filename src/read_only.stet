@@ -60,14 +60,16 @@ pub fn listed(root: io.Folder) -> Set<Text> {
 
 // Returns the paths in `held`, the work folder, of the list and its draft.
 pub fn notes_in(root: io.Folder, held: Tree, staged: Tree) -> List<Text> {
-  notes = note_names.map(name => "/{name}").filter(path => held.at(path) is some(:file(_)))
-  if notes.is_empty() and draft_in_slot(root, held, staged) is some(slot) { [slot] } else { notes }
+  if draft_in_slot(root, held, staged) is some(slot) { return [slot] }
+  note_names.map(name => "/{name}").filter(path => held.at(path) is some(:file(_)))
 }
 
 // Earlier releases wrote the draft in the slot after the last step's. Only its contents tell it
 // from a user's file: for each read-only folder, up to two paths of names in folders that exist.
 fn draft_in_slot(root: io.Folder, held: Tree, staged: Tree) -> Text? {
-  names = (try held.folders.get(paths.root)).keys()
+  names = held.names_at_top()
+  if names.any(name => paths.slot_number(name) is none) { return none }
+
   last = try names.filter_map(name => paths.slot_number(name)).max()
   slot = "/{paths.slot_prefix}{last}"
   some(:file(file)) = held.at(slot) else return none

@@ -17,6 +17,7 @@ fn blocker_text(blocker: Blocker) -> Text {
     :work_folder_reserved => "{paths.work_folder} is reserved for the conversion"
     :only_copy(path) => "{shown(path)} has no copy in the tree, so move it out first"
     :interrupted => "the interrupted conversion has to be finished before a record is made"
+    :unfinished(legacy) => "the interrupted conversion of {shown(legacy)} has to be finished first"
     :not_a_folder(path) => "{shown(path)} isn't a folder"
     :link_elsewhere(legacy, home) => "{shown(legacy)} is a link, but not to {shown(home)}"
     :into_itself(legacy) => "{shown(legacy)} would be folded into itself"

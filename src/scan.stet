@@ -85,7 +85,9 @@ fn is_left_by_a_run(root: io.Folder, name: Str, details: Metadata) -> Bool {
   if details.kind is not :folder { return false }
   folder = root.subfolder(name)
   mount_of(folder) == mount_of(root) and folder.list_names().all(inside => {
-    paths.slot_number(inside) is not none or read_only.note_names.has(inside)
+    paths.slot_number(inside) is not none
+      or paths.run_number(inside) is not none
+      or read_only.note_names.has(inside)
   })
 }
 

@@ -1,6 +1,7 @@
 // Checks that the work folder holds nothing but a conversion's own entries. The lock only keeps out
 // other conversions, so a step, or the undoing of one, may take out what another program has just
 // changed. That would be destroyed with the work folder.
+import ./journal
 import ./paths
 import ./read_only
 import ./steps { Steps }
@@ -25,7 +26,10 @@ pub fn changed_path(steps: Steps, before: Tree, take held: Tree, opened: Set<Tex
   }
 
   held.remove(paths.join(paths.root, read_only.list_name))
-  held.entry_paths().first().map(stray => "{paths.work_folder}{stray}")
+  for path in journal.paths_in(held) { held.remove(path) }
+  held.entry_paths()
+    .first_where(path => not journal.is_run_folder(held, path))
+    .map(stray => "{paths.work_folder}{stray}")
 }
 
 // Returns a path, from `path` down, where `staged` differs from what is `at` a place in `held`.

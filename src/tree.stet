@@ -63,6 +63,10 @@ pub fn Tree.files(self) -> List<(Text, File)> {
   found
 }
 
+pub fn Tree.names_at_top(self) -> List<Text> {
+  (@folders.get(paths.root) else panic("the root is never removed")).keys()
+}
+
 pub fn Tree.is_folder(self, path: Str) -> Bool { @folders.has(path) }
 
 pub fn Tree.size(self) -> Int { @folders.map((_, entries) => entries.size).sum() }

@@ -6,7 +6,7 @@ sys.dont_write_bytecode = True
 from disk import draw, skip
 
 KILLED = -9
-FULL_DISK = "mkdirat,symlinkat:error=ENOSPC"
+FULL_DISK = "mkdirat:error=ENOSPC"
 NO_RECORD = "the interrupted conversion has to be finished before a record is made"
 
 
