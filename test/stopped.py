@@ -67,6 +67,14 @@ def check_finished_after_failed_retry():
     assert os.path.islink("retried/var/run") and os.path.isfile("retried/var/run/b")
 
 
+def check_pair_named_through_link():
+    draw("linked", "usr/lib -> ../lib, lib/a -> ../sbin/a, sbin/a -> ../usr/sbin, usr/sbin/a -> /sbin")
+    command = "linked sbin usr/lib/a lib usr/lib"
+    kill_at_rename(2, command)
+    assert run(command, 0)[:2] == ["fold: /sbin into /usr/sbin", "fold: /lib into /usr/lib"]
+    assert os.readlink("linked/sbin") == "usr/sbin" and os.readlink("linked/lib") == "usr/lib"
+
+
 def check_pruned_links_are_listed():
     """Nothing can be deleted, as with an immutable file, so the work folder stays."""
     draw("untidy", "bin/a = a, usr/bin/a = a, usr/bin/old -> gone")
@@ -86,4 +94,5 @@ check_only_copy_is_kept()
 check_no_record_after_failed_retry()
 check_other_pairs_are_blocked()
 check_finished_after_failed_retry()
+check_pair_named_through_link()
 check_pruned_links_are_listed()
