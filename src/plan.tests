@@ -5,8 +5,18 @@ import ./report
 import ./sketch { pairs_of, tree_of }
 import ./tangles
 
-fn plan_for(before: Tree, pairs: Str, is_resumed: Bool = false, is_pruning: Bool = false) -> Plan {
-  make(before, survey(before, pairs_of(pairs), is_resumed, is_pruning), Fingerprints {})
+fn plan_for(
+  before: Tree,
+  pairs: Str,
+  is_resumed: Bool = false,
+  is_pruning: Bool = false,
+  interrupted: [Intent] = [],
+) -> Plan {
+  make(
+    before,
+    survey(before, pairs_of(pairs), is_resumed, is_pruning, interrupted),
+    Fingerprints {},
+  )
 }
 
 fn Plan.final_name(self, path: Str) -> Text {
@@ -203,6 +213,9 @@ fn check_steps(before: Tree, pairs: Str, first: Plan, edit rng: random.Rng) {
         panic("a second run is blocked: {scene}")
       }
 
+      // With these pairs, the first run's journal makes no difference.
+      expect plan_for(staged, pairs, true, is_pruning, [first.intent]).steps == second.steps
+
       finished = second.steps.rehearse(staged)
       expect first.goal.folds.all(fold => finished.at(fold.legacy) is some(:link(_)))
 
@@ -375,14 +388,17 @@ test "whatever the pairs, the work folder stays free, and just those that lead t
 fn expect_repeatable(before: Tree, pairs: Str, first: Plan) {
   is_pruning = first.goal.is_pruning
   expect plan_for(first.steps.rehearse(before), pairs, is_pruning: is_pruning).steps == Steps {}
-  if has_crossed_folder_links(before, pairs) { return }  // A pair's own path may fail midway.
+
+  // An older release left no journal, and without one a pair's own path may fail midway.
+  var journals: List<List<Intent>> = [[first.intent]]
+  if not has_crossed_folder_links(before, pairs) { journals.push([]) }
 
   var staged = copy before
-  for phase in first.steps.by_phase {
-    for step in phase {
-      step.rehearse(edit staged)
-      scene = "{pairs} in {sketch.of(before)}, stopped at {sketch.of(staged)}"
-      second = plan_for(staged, pairs, is_resumed: true, is_pruning: is_pruning) catch _ {
+  for step in first.steps.by_phase.flat_map(phase => copy phase) {
+    step.rehearse(edit staged)
+    scene = "{pairs} in {sketch.of(before)}, stopped at {sketch.of(staged)}"
+    for interrupted in journals {
+      second = plan_for(staged, pairs, true, is_pruning, interrupted) catch _ {
         panic("a second run is blocked: {scene}")
       }
 
@@ -624,5 +640,76 @@ test "whatever the pairs, the model's links are pruned, and a repeat prunes no m
     approved = pruning_plan(before, pairs) else continue
     expect_pruned_as_modeled(before, pairs, approved)
     expect_repeatable(before, pairs, approved)
+  }
+}
+
+// Stops a run after each step, with each phase in a random order, and stops the next run somewhere
+// too. Whichever run finishes has to fold just what the first set out to, and keep every path.
+fn expect_finished(before: Tree, pairs: Str, first: Plan, edit rng: random.Rng) {
+  var staged = copy before
+  for step in in_random_order(first, edit rng) {
+    step.rehearse(edit staged)
+    var again = copy staged, interrupted: List<Intent> = [first.intent]
+    for _ in 0..2 {
+      scene = "{pairs} in {sketch.of(before)}, stopped at {sketch.of(again)}"
+      next = plan_for(
+        again, pairs, true, first.goal.is_pruning, interrupted,
+      ) catch Blocked { blockers } {
+        panic("a later run is blocked: {scene}: {report.blocked(blockers)}")
+      }
+
+      if next.goal.folds != first.goal.folds.filter(fold => again.is_folder(fold.legacy)) {
+        panic("a later run folds {next.goal.folds}: {scene}")
+      }
+
+      expect first.goal.unmet(before, next.steps.rehearse(again)) == []
+      next_steps = in_random_order(next, edit rng)
+      for taken in next_steps[..rng.between(0, next_steps.size)] { taken.rehearse(edit again) }
+      interrupted.push(next.intent)
+    }
+  }
+}
+
+fn in_random_order(approved: Plan, edit rng: random.Rng) -> List<steps.Step> {
+  approved.steps.by_phase.flat_map(phase => {
+    var shuffled = copy phase
+    rng.shuffle(edit shuffled)
+    shuffled
+  })
+}
+
+// Trees and pairs that were hard to finish. Random ones seldom come near them.
+const hard_cases: List<(Text, Text)> = [
+  (
+    "bin/a -> ../usr/bin, lib/a -> ../bin/a, usr/bin/a -> /bin, usr/lib -> ../lib",
+    "bin usr/lib/a, lib usr/lib",
+  ),
+  (
+    "bin/a -> ../usr/bin, etc/a -> ../lib/a, lib/, usr/bin/, usr/lib/",
+    "bin usr/bin, usr/lib bin/a, bin/a/a etc/a/a, lib bin/a",
+  ),
+  ("etc -> run/a, run/a -> ../usr/bin/c, usr/", "run usr/run, usr/bin run/a/a"),
+]
+
+fn check_finishing(before: Tree, pairs: Str, edit rng: random.Rng) {
+  first = plan_for(before, pairs, is_pruning: rng.chance(0.4)) catch Blocked { .. } { return }
+  expect_finished(before, pairs, first, edit rng)
+}
+
+test "whatever links the pairs are named through, a command that has begun can be finished" (
+  seed: u64,
+) {
+  var rng = random.new(seed)
+  for _ in 0..50 {
+    drawn = tangles.random_linked_tree(edit rng)
+    top = ["bin", "etc", "lib", "usr", "run"][rng.below(5)]
+    pairs = tangles.random_linked_pairs(edit rng, drawn).replace(top, "run")
+    check_finishing(tree_of(sketch.of(drawn).replace(top, "run")), pairs, edit rng)
+  }
+
+  for (drawn, pairs) in hard_cases {
+    check_finishing(tree_of(drawn), pairs, edit rng)
+    check_finishing(tangles.damaged(edit rng, tree_of(drawn)), pairs, edit rng)
+    check_finishing(tree_of(drawn), "{pairs}, {tangles.random_pairs(edit rng)}", edit rng)
   }
 }

@@ -35,6 +35,54 @@ fn random_name(edit rng: random.Rng) -> Text {
   paths.below_root(name)
 }
 
+// One of the usual commands, with up to two more pairs. Its folders are often named through links.
+pub fn random_linked_pairs(edit rng: random.Rng, staged: Tree) -> Text {
+  var pairs: List<Text> = pick(edit rng, pair_choices).split_text(", ").map(pair => "{pair}")
+  for _ in 0..rng.between(0, 2) { pairs.push("{random_name(edit rng)} {random_name(edit rng)}") }
+  rng.shuffle(edit pairs)
+  pairs.map(pair => pair.words().map(name => by_way_of_link(edit rng, staged, name)).join(" ")).join(", ")
+}
+
+// Returns the name as it is, or one that goes through a link, and often leads to the same folder.
+fn by_way_of_link(edit rng: random.Rng, staged: Tree, name: Str) -> Text {
+  var links = staged.entry_paths().filter(path => staged.at(path) is some(:link(_)))
+  links += links.flat_map(link => leaves.map(leaf => "{link}/{leaf}"))
+  same = links.filter(link => staged.resolve(link).end == staged.resolve(name).end)
+  if not same.is_empty() and rng.chance(0.5) { return paths.below_root(pick(edit rng, same)) }
+  if not links.is_empty() and rng.chance(0.2) { return paths.below_root(pick(edit rng, links)) }
+  name
+}
+
+// A small tangle whose links are mostly rivals, and lead to each other or to the folders that merge.
+pub fn random_linked_tree(edit rng: random.Rng) -> Tree {
+  var staged = sketch.tree_of("bin/, etc/, lib/, usr/bin/, usr/lib/")
+  for top in ["/usr/bin", "/usr/lib"] {
+    if rng.chance(0.25) { staged.put(top, :link("../{paths.name(top)}")) }
+  }
+
+  favorites = [pick(edit rng, tops), pick(edit rng, tops)]
+  for folder in tops + [paths.root] {
+    for leaf, chance in Map.of_pairs([("a", 0.7), ("b", 0.2)]) {
+      if not staged.is_folder(folder) or not rng.chance(chance) { continue }
+      target = match rng.below(8) {
+        0 | 1 => pick(edit rng, favorites)
+        2 => pick(edit rng, tops)
+        3 => "{pick(edit rng, tops)}/{pick(edit rng, ["b", "c", "a/b", ".."])}"
+        else => "{pick(edit rng, tops)}/a"
+      }
+
+      staged.put(paths.join(folder, leaf), match rng.below(16) {
+        0 => :folder(sketch.usual_folder)
+        1 => :file(sketch.file_numbered(1))
+        2 => :link(pick(edit rng, run_time_targets))
+        else => :link(if rng.chance(0.5) { target } else { paths.relative(folder, target) })
+      })
+    }
+  }
+
+  staged
+}
+
 pub fn random_tree(edit rng: random.Rng) -> Tree {
   var staged = sketch.tree_of("usr/"), known = List<Text>()
   for top in tops {
