@@ -9,10 +9,6 @@
   one, and is folded already, a link that stops at a missing name in the folder that it leads to isn't
   pruned. If a repeat couldn't tell even by that, as when a file arrives at /run/a and a link leads to
   /run/a/b, `--prune` is blocked.
-- **Should a NEW be refused if it's named through a link that the conversion changes?** Rule 6 can fail
-  there, with or without `--prune`. Take `bin usr/lib/a lib usr/lib`, where usr/lib -> ../lib,
-  lib/a -> c, lib/c -> ../bin/a, bin/a -> ../usr/bin and usr/bin/a -> /bin. Midway, usr/lib/a leads to
-  another folder, so the run after an interruption is blocked. Naming the real folder finishes it.
 
 ## Rules that must always hold
 1. Every path that reached a file before reaches the same contents afterward.
@@ -97,6 +93,11 @@ A leftover work folder:
 - Other pairs are blocked by an interrupted run's old folders, named by their real paths, from just
   before its first step. Those lines come before any conflicts, and are left out if a pair is refused.
   A run that's undone adds no such folders, and an older release's run names none.
+- A command that has all of an interrupted run's pairs, in any order and among any others, takes them
+  to mean the folders that they did then. A pair is read anew if someone has since changed what its OLD is.
+- Any other command reads its pairs from the tree as it stands, and so does one that follows an older
+  release's run. A pair that's named through a link may then block. Name the real folders instead, or
+  leave it out if it's skipped.
 - If a file turns up there while it's being cleared, the run fails, and the next one is blocked.
 
 The rest:
@@ -129,8 +130,6 @@ The rest:
   another pair would make a real folder of either.
 - An old folder that's named through a link that leads nowhere is a blocker. So is a pair that would
   be refused on the converted tree, even if its old folder is missing.
-- If a skipped pair is named through a link that the conversion changes, it may block the run that
-  follows an interruption, although that run lets skipped pairs overlap others. Then leave it out.
 - An OLD or NEW that is /.foldroot-work or lies inside it, even by way of a link, is a blocker. Deeper
   in the tree, that name is ordinary. If the folder is there and has to be looked through, that's
   reported instead.

@@ -100,6 +100,7 @@ see some attributes.
 ## After a run that stops early
 If a run is killed, loses power or can't be undone, it leaves ROOT/.foldroot-work. Run the same command
 again, which clears that away and finishes the job. The folder stays until then, however many runs fail.
+It holds a journal of what each pair meant, so a pair keeps its meaning even if a link on its way changes.
 
 A file in there blocks the run, even a dry one, unless it or a copy is also elsewhere in the tree. It
 may be one that another program wrote during the first run. The program's own notes don't count.

@@ -7,17 +7,28 @@ import ./tree { Tree }
 // The folder `legacy` is to become a link to `home`.
 pub data Fold { legacy: Text, home: Text }
 
+// What a pair was taken to mean. A missing old folder has a fold too, if there's a place for both.
+pub type Meaning = fold(Fold) | absent | folded
+
+pub data Reading { pair: Fold, meaning: Meaning }
+
 // What a run set out to do. Its `old_folders` were real ones when it began.
-pub data Intent { old_folders: List<Text> }
+pub data Intent { old_folders: List<Text>, readings: List<Reading> = [] }
 
 pub Intent is Json { is_saved = true }
 
 // The folds that are left to do. Their paths have no links on the way, and no legacy folder is
 // within another one, or within a home, or holds one. If `is_resumed`, an interrupted run may have
 // begun them.
-pub type Layout { pub readonly folds: List<Fold>, pub readonly is_resumed: Bool }
+pub type Layout {
+  pub readonly folds: List<Fold>,
+  pub readonly is_resumed: Bool,
+  readings: List<Reading>,
+}
 
-pub fn Layout.intent(self) -> Intent { Intent { old_folders: @folds.map(fold => fold.legacy) } }
+pub fn Layout.intent(self) -> Intent {
+  Intent { old_folders: @folds.map(fold => fold.legacy), readings: @readings }
+}
 
 // Returns the old folders of the `interrupted` runs that would be real after these folds.
 pub fn Layout.unfinished(self, staged: Tree, interrupted: [Intent]) -> List<Text> {
@@ -78,70 +89,113 @@ fn fold_holding(folds: [Fold], path: Str) -> read Fold? {
 }
 
 // A pair that can't be folded is left out, with a blocker.
-pub fn of(staged: Tree, pairs: [Fold], edit found: Findings, is_resumed: Bool = false) -> Layout {
-  var direct = List<Fold>(), linked = List<Fold>()
+pub fn of(
+  staged: Tree,
+  pairs: [Fold],
+  edit found: Findings,
+  is_resumed: Bool = false,
+  interrupted: [Intent] = [],
+) -> Layout {
+  known = recalled(staged, pairs, interrupted)
+  var readings = List<Reading>()
   for pair in pairs {
-    if is_reserved(staged, pair.legacy) or is_reserved(staged, pair.home) {
-      found.blockers.push_unique(:work_folder_reserved)
-      continue
-    }
-
-    if has_dead_link(staged, paths.parent(pair.legacy)) {
-      found.block(:not_a_folder(paths.parent(pair.legacy)))
-      continue
-    }
-
-    path = locate(staged, pair.legacy) else {
+    meaning = known.get(pair) else meaning_of(staged, pair, edit found) else continue
+    readings.push(Reading { pair, meaning })
+    if meaning is :absent or (meaning is :fold(fold) and staged.at(fold.legacy) is none) {
       found.note(:absent(pair.legacy))
-      continue
-    }
-
-    match staged.at(path) {
-      none => {
-        found.note(:absent(pair.legacy))
-
-        // There's nothing to fold, but what another pair sends here still has to go on.
-        if destination(staged, path, pair.home) is some(home) {
-          direct.push(Fold { legacy: path, home })
-        }
-      }
-      some(:file(_)) => found.block(:not_a_folder(pair.legacy))
-      some(:link(_)) => linked.push(pair)
-      some(:folder(_)) => match destination(staged, path, pair.home) {
-        some(home) => direct.push(Fold { legacy: path, home })
-        none => found.block(:not_a_folder(paths.parent(pair.home)))
-      }
     }
   }
 
+  direct = readings.filter_map(reading => if reading.meaning is :fold(fold) { fold } else { none })
   var settled = List<Fold>()
-  for fold in direct {
-    match final_home(direct, fold.home) {
-      some(home) => settled.push_unique(Fold { legacy: fold.legacy, home })
-      none => found.block(:into_itself(fold.legacy))
+  for edit reading in readings {
+    if edit reading.meaning is :fold(fold) {
+      fold.home = final_home(direct, fold.home) else {
+        found.block(:into_itself(fold.legacy))
+        continue
+      }
+
+      settled.push_unique(fold)
     }
   }
 
-  // A skipped pair fitted when the first run began, but its home may mean something else midway.
+  // A skipped pair fitted when the first run began, and a fold that's done is out of the way.
   if is_resumed { settled.retain(fold => staged.is_folder(fold.legacy)) }
 
-  var layout = Layout { folds: [], is_resumed }
+  var folds = List<Fold>()
   for fold in settled {
     match overlapped(settled, fold) {
       some(folder) => found.block(:overlap(fold.legacy, folder))
-      none => if staged.is_folder(fold.legacy) { layout.folds.push(fold) }
+      none => if staged.is_folder(fold.legacy) { folds.push(fold) }
     }
   }
 
-  for pair in linked {
-    if is_folded(staged, direct, pair) {
+  for Reading { pair, meaning } in readings {
+    is_link =
+      meaning is :folded or (meaning is :fold(fold) and staged.at(fold.legacy) is some(:link(_)))
+    if not is_link { continue }
+    if known.has(pair) or is_folded(staged, direct, pair) {
       found.note(:already_folded(pair.legacy))
     } else {
       found.block(:link_elsewhere(pair.legacy, pair.home))
     }
   }
 
-  layout
+  Layout { folds, is_resumed, readings }
+}
+
+// Midway through a conversion, a link on a pair's way may lead elsewhere or nowhere. So a command
+// that has all the pairs of an interrupted run takes them to mean what they did when that began.
+fn recalled(staged: Tree, pairs: [Fold], interrupted: [Intent]) -> Map<Fold, Meaning> {
+  named = Set.of(pairs)
+  var known = Map<Fold, Meaning>()
+  for intent in interrupted {
+    if not intent.readings.all(reading => named.has(reading.pair)) { continue }
+    for reading in intent.readings {
+      if not known.has(reading.pair) and still_fits(staged, reading) {
+        known[reading.pair] = reading.meaning
+      }
+    }
+  }
+
+  known
+}
+
+// Someone may have changed an old folder since, or the journal.
+fn still_fits(staged: Tree, reading: Reading) -> Bool {
+  :fold(fold) = reading.meaning else return not staged.is_folder(reading.pair.legacy)
+  if not fold.home.starts_with("/") or paths.is_within(fold.home, paths.work_folder) {
+    return false
+  }
+
+  staged.at(fold.legacy) is none | some(:folder(_))
+    or staged.resolve(fold.legacy).end == :folder(fold.home)
+}
+
+// Returns what a pair means by itself, or none if it's a blocker. If its old folder is a link, the
+// caller has to see where that leads.
+fn meaning_of(staged: Tree, pair: Fold, edit found: Findings) -> Meaning? {
+  if is_reserved(staged, pair.legacy) or is_reserved(staged, pair.home) {
+    found.blockers.push_unique(:work_folder_reserved)
+    return none
+  }
+
+  if has_dead_link(staged, paths.parent(pair.legacy)) {
+    found.block(:not_a_folder(paths.parent(pair.legacy)))
+    return none
+  }
+
+  legacy = locate(staged, pair.legacy) else return :absent
+  match (staged.at(legacy), destination(staged, legacy, pair.home)) {
+    (some(:link(_)), _) => return :folded
+    (some(:file(_)), _) => found.block(:not_a_folder(pair.legacy))
+    (some(:folder(_)), none) => found.block(:not_a_folder(paths.parent(pair.home)))
+    (none, none) => return :absent
+    // Even if there's nothing to fold, what another pair sends here still has to go on.
+    (_, some(home)) => return :fold(Fold { legacy, home })
+  }
+
+  none
 }
 
 // The scan leaves the work folder out of the tree, so any path into it stops there.

@@ -72,3 +72,40 @@ test "an interrupted run's old folder is unfinished if it stays real, moves, or 
   expect of(staged, pairs_of(pairs), edit found).unfinished(staged, interrupted).join(" ")
     == unfinished
 }
+
+// Lays `pairs` out on the tree `midway`, after a run of the `first` pairs on the tree `drawn`.
+fn resumed(drawn: Str, first: Str, midway: Str, pairs: Str) -> (List<Fold>, Findings) {
+  var unused = Findings {}, found = Findings {}
+  intent = of(tree_of(drawn), pairs_of(first), edit unused).intent()
+  layout = of(tree_of(midway), pairs_of(pairs), edit found, true, [intent])
+  (layout.folds, found)
+}
+
+test "an interrupted run's pairs keep their meanings, in any order and among others" {
+  drawn = "a/, b/, c/, d/, done -> c, new -> c"
+  midway = "a/, b -> c, c/, d/, done -> gone, gone -> done, new -> d"
+  first = "a new, b new, done new, none new"
+  notes: List<findings.Note> = [:absent("/none"), :already_folded("/b"), :already_folded("/done")]
+  expect resumed(drawn, first, midway, first) == (pairs_of("a c"), Findings { notes })
+  expect resumed(drawn, first, midway, "d e, none new, b new, done new, a new")
+    == (pairs_of("d e, a c"), Findings { notes })
+}
+
+test "a command that lacks one of those pairs is read anew" {
+  expect resumed("a/", "a b, b c", "a/, c/", "a b").0 == pairs_of("a b")
+}
+
+test "so is a pair whose old folder has been changed since" {
+  drawn = each("b/", "a/, b/", "a -> b, b/")
+  expect resumed(drawn, "a b", "a/, b/", "a b") == (pairs_of("a b"), Findings {})
+  expect resumed("a/", "a b", "a = 1", "a b").1.blockers == [:not_a_folder("/a")]
+  expect resumed("a/", "a b", "a -> c, b/, c/", "a b").1.blockers == [:link_elsewhere("/a", "/b")]
+}
+
+test "a journal can't send a folder into the work folder, or out of the tree" {
+  pairs = pairs_of("a b")
+  meaning = Meaning.fold(Fold { legacy: "/a", home: each("/.foldroot-work/a", "../a", "") })
+  intent = Intent { old_folders: [], readings: [Reading { pair: pairs[0], meaning }] }
+  var found = Findings {}
+  expect of(tree_of("a/"), pairs, edit found, true, [intent]).folds == pairs
+}

@@ -1204,6 +1204,11 @@ const jobs: List<Job> = [
     finished: "run/b -> lock/a, run/lock/a = a, var/lock -> ../run/lock, var/run -> ../run",
   },
   Job {
+    drawn: "lib/a -> ../sbin/a, sbin/a -> ../usr/sbin, usr/lib -> ../lib, usr/sbin/a -> /sbin",
+    folders: "sbin usr/lib/a lib usr/lib",
+    finished: "lib -> usr/lib, sbin -> usr/sbin, usr/lib/a -> ../sbin/a, usr/sbin/a -> .",
+  },
+  Job {
     drawn: "bin/a -> gone, bin/b = b, usr/bin/c -> gone",
     folders: "--prune bin usr/bin",
     finished: "bin -> usr/bin, usr/bin/b = b",

@@ -35,7 +35,7 @@ pub fn survey(
   claim identical(result.straightened, result.start.steps.rehearse(before))
 
   var found = Findings {}
-  folds = layout.of(before, pairs, edit found, is_resumed)
+  folds = layout.of(before, pairs, edit found, is_resumed, interrupted)
 
   // If a pair is refused, there's no telling which folders the command would leave real.
   if found.blockers.is_empty() {

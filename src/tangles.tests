@@ -38,9 +38,14 @@ fn random_name(edit rng: random.Rng) -> Text {
 // One of the usual commands, with up to two more pairs. Its folders are often named through links.
 pub fn random_linked_pairs(edit rng: random.Rng, staged: Tree) -> Text {
   var pairs: List<Text> = pick(edit rng, pair_choices).split_text(", ").map(pair => "{pair}")
-  for _ in 0..rng.between(0, 2) { pairs.push("{random_name(edit rng)} {random_name(edit rng)}") }
+  for _ in 0..rng.between(0, 2) {
+    pairs.push("{random_name(edit rng)} {random_name(edit rng)}")
+  }
+
   rng.shuffle(edit pairs)
-  pairs.map(pair => pair.words().map(name => by_way_of_link(edit rng, staged, name)).join(" ")).join(", ")
+  pairs
+    .map(pair => pair.words().map(name => by_way_of_link(edit rng, staged, name)).join(" "))
+    .join(", ")
 }
 
 // Returns the name as it is, or one that goes through a link, and often leads to the same folder.
@@ -53,7 +58,8 @@ fn by_way_of_link(edit rng: random.Rng, staged: Tree, name: Str) -> Text {
   name
 }
 
-// A small tangle whose links are mostly rivals, and lead to each other or to the folders that merge.
+// A small tangle whose links are mostly rivals, and lead to each other or to the folders that
+// merge.
 pub fn random_linked_tree(edit rng: random.Rng) -> Tree {
   var staged = sketch.tree_of("bin/, etc/, lib/, usr/bin/, usr/lib/")
   for top in ["/usr/bin", "/usr/lib"] {
