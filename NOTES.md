@@ -98,6 +98,8 @@ A leftover work folder:
 - Any other command reads its pairs from the tree as it stands, and so does one that follows an older
   release's run. A pair that's named through a link may then block. Name the real folders instead, or
   leave it out if it's skipped.
+- The blocker for a pair that depends on a dead link comes last, if there's no other. A run that finds
+  a work folder doesn't give it.
 - If a file turns up there while it's being cleared, the run fails, and the next one is blocked.
 
 The rest:

@@ -100,7 +100,6 @@ see some attributes.
 ## After a run that stops early
 If a run is killed, loses power or can't be undone, it leaves ROOT/.foldroot-work. Run the same command
 again, which clears that away and finishes the job. The folder stays until then, however many runs fail.
-It holds a journal of what each pair meant, so a pair keeps its meaning even if a link on its way changes.
 
 A file in there blocks the run, even a dry one, unless it or a copy is also elsewhere in the tree. It
 may be one that another program wrote during the first run. The program's own notes don't count.
@@ -110,6 +109,17 @@ may be one that another program wrote during the first run. The program's own no
 A command with other pairs is blocked if it would leave one of the interrupted run's old folders real:
 
     blocker: the interrupted conversion of /bin has to be finished first
+
+The work folder holds a journal of what each pair meant, so a pair keeps its meaning even if a link on
+its way changes. But the next run may settle a dead link in another way than the first would have. So a
+skipped pair that depends on one is refused before anything moves, and has to be left out:
+
+    blocker: /usr/bin/a/x depends on a dead link at /usr/bin/a, so an interrupted run might not finish
+
+That's if OLD or NEW, once the tree is converted, leads to or through a name that several dead links
+want and nothing else does, or a link that leads nowhere now and has a `..` after a name. It's also if
+OLD goes by way of a link that would be dropped for pointing at itself, or, when an OLD is in /dev,
+/proc, /run or /sys, one that would be pruned.
 
 ## Before you convert
 - A /run that's itself a link, say to var/run, can hide run-time links. A link to /run/a then counts

@@ -15,6 +15,7 @@ pub type Blocker =
   | overlap(legacy: Text, with_folder: Text)
   | conflict(first: Text, second: Text, Difference)
   | would_break(Fault)
+  | unsure(folder: Text, by_way_of: Text)
   | on_repeat(Blocker)
 
 // Why two entries can't share a name.

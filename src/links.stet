@@ -4,7 +4,7 @@
 // Only the start of a target is replaced. A link that went through /etc/alternatives still does.
 import ./layout { Layout }
 import ./paths
-import ./tree { Tree }
+import ./tree { Entry, Tree }
 
 // A target such as /bin/../etc/x goes through a folder that will move, and then backs up. Returns
 // one that goes straight there, which means the same both now and afterward, or none if there's no
@@ -53,6 +53,13 @@ pub fn moved(staged: Tree, layout: Layout, folder: Str, target: Str) -> Text {
   }
 
   joined(paths.relative(home, layout.home_of(base)), parts[at..])
+}
+
+// Whether it's a link with a `..` after a name.
+pub fn backs_up(entry: Entry) -> Bool {
+  :link(target) = entry else return false
+  parts = target.split('/').list()
+  parts.find_where(part => is_name(part)) is some(first) and parts[first..].has("..")
 }
 
 fn is_name(part: Str) -> Bool { part is not "" | "." | ".." }

@@ -1299,3 +1299,12 @@ test "whenever a retry with more pairs fails and is undone, the first command st
     }
   })
 }
+
+test "a skipped pair that an interruption could spoil is refused before anything moves"
+    with scenarios {
+  expect_blocked(
+    "bin/a -> b, usr/bin/a -> gone, usr/bin/b/",
+    "bin usr/bin old usr/bin/a/x",
+    "/usr/bin/a/x depends on a dead link at /usr/bin/a, so an interrupted run might not finish",
+  )
+}

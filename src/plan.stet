@@ -7,6 +7,7 @@ import ./findings { Blocker, Findings, Note }
 import ./fingerprints { Fingerprints }
 import ./goal { Goal }
 import ./layout { Fold, Intent, Layout }
+import ./links
 import ./paths
 import ./prune { Pruned }
 import ./steps { Steps }
@@ -113,7 +114,8 @@ pub fn make(before: Tree, survey: Survey, prints: Fingerprints) -> Plan {
   if not blockers.is_empty() { fail Blocked { blockers } }
 
   var finished = survey.draft(Set(), [])
-  self_pointing = survey.self_pointing(finished.steps.rehearse(before))
+  plain = finished.steps.rehearse(before)
+  self_pointing = survey.self_pointing(plain)
   if not self_pointing.is_empty() { finished = survey.draft(self_pointing, []) }
 
   pruned = survey.to_prune(before, finished.steps)
@@ -130,6 +132,9 @@ pub fn make(before: Tree, survey: Survey, prints: Fingerprints) -> Plan {
     + survey.goal.unpruned(after).map(fault => Blocker.would_break(fault))
   if not later.is_empty() { fail Blocked { blockers: later } }
 
+  unsure = survey.unsure_pairs(plain, self_pointing, pruned)
+  if not unsure.is_empty() { fail Blocked { blockers: unsure } }
+
   Plan {
     goal: survey.goal,
     intent: survey.layout.intent(),
@@ -145,6 +150,42 @@ fn repeat_blockers(after: Tree, pairs: [Fold]) -> List<Blocker> {
   var found = Findings {}
   _ = layout.of(after, pairs, edit found)
   found.blockers.map(blocker => :on_repeat(blocker))
+}
+
+// The run after an interruption may settle dead links in another way, which mustn't change what a
+// skipped pair means. `plain` is the converted tree with all its loops and broken links still in.
+fn Survey.unsure_pairs(
+  self,
+  plain: Tree,
+  self_pointing: Set<Text>,
+  pruned: [Pruned],
+) -> List<Blocker> {
+  if @layout.is_resumed or @layout.folds.size == @goal.pairs.size { return [] }
+
+  // It may pick another of several that want one name, or cut a detour out of one that's come to
+  // life.
+  var may_differ = Set<Text>()
+  for contest in @contests {
+    if contest.rivals.size > 1 and contest.winner().end.is_dead() { may_differ.add(contest.path) }
+  }
+
+  @straightened.each_below(paths.root, (path, entry) => {
+    if not links.backs_up(entry) or @straightened.resolve(path).end.exists() { return }
+    name = @layout.home_of(path)
+    if plain.at(name) is some(kept) and links.backs_up(kept) { may_differ.add(name) }
+  })
+
+  // It may also keep part of a loop, or spare a link that seems to have been a run-time one. A link
+  // that merely stays dead only matters to an old folder.
+  var may_stay = may_differ.union(self_pointing)
+  if @goal.pairs.any(pair => prune.has_run_time_name(plain, pair)) {
+    may_stay.extend(pruned.map(link => @layout.home_of(link.path)))
+  }
+
+  @goal.pairs.filter_map(pair => {
+    if plain.first_on_way(pair.legacy, may_stay) is some(name) { return :unsure(pair.legacy, name) }
+    :unsure(pair.home, try plain.first_on_way(pair.home, may_differ))
+  })
 }
 
 fn Survey.draft(self, self_pointing: Set<Text>, pruned: [Pruned]) -> Draft {
@@ -186,13 +227,18 @@ fn Survey.to_prune(self, before: Tree, plain: Steps) -> List<Pruned> {
 
   after = plain.rehearse(before)
   origins = Map.of(@contests, contest => (contest.path, contest.winner().path))
+
+  // Midway, a broken link may come to stop where a skipped pair such as `run/a b` leads. That's no
+  // reason to spare it if /run is moving, since a repeat wouldn't.
+  sparing =
+    @goal.pairs.filter(pair => not @layout.is_resumed or prune.has_run_time_name(after, pair))
   prune.dead_links(after, @goal.pairs).filter_map(dead => {
     // Halfway through a fold such as /run into /var/run, a run-time link can seem broken.
     if @layout.is_resumed and not prune.is_broken(after, @goal.pairs, dead) { return none }
 
     path = origins.get(dead) else dead
     some(:link(target)) = before.at(path) else return none
-    if prune.is_broken(before, @goal.pairs, path) { Pruned { path, target } } else { none }
+    if prune.is_broken(before, sparing, path) { Pruned { path, target } } else { none }
   })
 }
 

@@ -689,6 +689,22 @@ const hard_cases: List<(Text, Text)> = [
     "bin usr/bin, usr/lib bin/a, bin/a/a etc/a/a, lib bin/a",
   ),
   ("etc -> run/a, run/a -> ../usr/bin/c, usr/", "run usr/run, usr/bin run/a/a"),
+  (
+    "bin/a -> /usr/bin/a, run/a -> /bin/a, run/b -> ../bin, usr/bin -> ../bin",
+    "run/b usr/bin, run usr/bin/b",
+  ),
+  (
+    "bin/a -> /usr/bin/a, etc/, lib/a -> /bin/a, usr/bin/a -> /lib/a, usr/bin/b -> /etc",
+    "usr/bin/b/a bin/a/a, lib etc, bin usr/bin",
+  ),
+  (
+    "bin/a -> ../usr/bin, bin/b -> /usr/run/a, run -> usr/run, usr/bin/, usr/run/a -> ../bin/c",
+    "usr/bin/a bin/b/b, usr/run bin/a, run usr/run",
+  ),
+  (
+    "b -> ., run/b -> a, usr/bin/a -> ../../run, usr/lib -> run/b/../., usr/run/a -> /usr/bin/a",
+    "run usr/run, b/c usr/lib",
+  ),
 ]
 
 fn check_finishing(before: Tree, pairs: Str, edit rng: random.Rng) {
@@ -712,4 +728,27 @@ test "whatever links the pairs are named through, a command that has begun can b
     check_finishing(tangles.damaged(edit rng, tree_of(drawn)), pairs, edit rng)
     check_finishing(tree_of(drawn), "{pairs}, {tangles.random_pairs(edit rng)}", edit rng)
   }
+}
+
+test "a skipped pair is refused if the next run could make something else of a dead link on its way" {
+  (drawn, pairs, folder, name) = each(
+    // Either of two dead links may win, and one would come to life.
+    ("bin/a -> b, usr/bin/a -> gone, usr/bin/b/", "old usr/bin/a", "/usr/bin/a", "/usr/bin/a"),
+    // Half of a loop may stay.
+    ("bin/a -> /l, f = 1, l -> /usr/bin/a", "usr/bin/a f/x", "/usr/bin/a", "/usr/bin/a"),
+    // A link with a detour comes to life.
+    ("bin/d/, l -> usr/bin/d/../d, usr/bin/", "old l", "/l", "/l"),
+  )
+  before = tree_of(drawn)
+  expect plan_for(before, "bin usr/bin") succeeds
+  expect plan_for(before, "bin usr/bin, {pairs}") fails Blocked { blockers }
+    and blockers == [:unsure(folder, name)]
+}
+
+test "a skipped pair isn't refused for a dead link that comes to life, or is dropped, either way" {
+  before = tree_of(
+    each("lib/, usr/lib64 -> lib", "lib/, usr/lib64 -> ../usr/lib", "lib/64 -> /usr/lib/64")
+  )
+  pairs = "lib usr/lib, lib64 usr/lib64, lib32 usr/lib/64"
+  expect_repeatable(before, pairs, plan_for(before, pairs))
 }

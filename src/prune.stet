@@ -51,10 +51,14 @@ pub fn is_broken(staged: Tree, pairs: [Fold], link: Str) -> Bool {
 
 // Whether the pair's old folder is one that the running system fills, and leads to where `path` is.
 fn was_run_time(staged: Tree, pair: Fold, path: Str) -> Bool {
-  folder_at(staged, paths.parent(pair.legacy)) is some(parent)
-    and paths.is_run_time(paths.join(parent, paths.name(pair.legacy)))
+  has_run_time_name(staged, pair)
     and folder_at(staged, pair.legacy) is some(folder)
     and paths.is_within(path, folder)
+}
+
+pub fn has_run_time_name(staged: Tree, pair: Fold) -> Bool {
+  folder_at(staged, paths.parent(pair.legacy)) is some(parent)
+    and paths.is_run_time(paths.join(parent, paths.name(pair.legacy)))
 }
 
 fn folder_at(staged: Tree, path: Str) -> Text? {

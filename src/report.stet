@@ -27,6 +27,9 @@ fn blocker_text(blocker: Blocker) -> Text {
       "{shown(first)} and {shown(second)} want one name, but {difference.message}"
     }
     :would_break(fault) => "afterward, {shown(fault.path)} {fault.harm.message}"
+    :unsure(folder, name) => {
+      "{shown(folder)} depends on a dead link at {shown(name)}, so an interrupted run might not finish"
+    }
     :on_repeat(later) => "a second run would find that {blocker_text(later)}"
   }
 }

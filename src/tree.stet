@@ -129,6 +129,29 @@ pub fn Tree.points_at_itself(self, link: Str) -> Bool {
   @resolve(link).end is :loop_at(again) and again == link
 }
 
+// Returns the first of the `wanted` paths that's looked up in resolving `path`, even if it's
+// missing.
+pub fn Tree.first_on_way(
+  self,
+  path: Str,
+  wanted: Set<Text>,
+  folder: Str = paths.root,
+  hops: Int = 0,
+) -> Text? {
+  var here: Text = if path.starts_with("/") { paths.root } else { folder }
+  for name in path.split('/') {
+    if wanted.has(paths.join(here, name)) { return paths.join(here, name) }
+    if @entry(here, name) is some(:link(target)) and hops < max_hops {
+      if @first_on_way(target, wanted, here, hops + 1) is some(found) { return found }
+    }
+
+    :folder(next) = @resolve(name, here).end else break
+    here = next
+  }
+
+  none
+}
+
 // `open_links` are those whose targets are still being resolved.
 type Trail { hops: Int = 0, open_links: List<Text> = [] }
 

@@ -56,3 +56,13 @@ test "replacing a folder removes what was in it" {
   expect sketch.of(staged) == "lib -> lib64, lib64/c = 2"
   expect not staged.is_folder("/lib/a")
 }
+
+test "a name is on a path's way if it's looked up, even inside a link, and even if it's missing" {
+  staged = sketch.tree_of("a -> d/../b, b -> gone/x, d/e = 1, loop -> loop")
+  for (path, name) in [("/a/z", "/d"), ("/a/z", "/b"), ("/a/z", "/gone"), ("/loop", "/loop")] {
+    expect staged.first_on_way(path, Set<Text>.of([name])) == name
+  }
+
+  unvisited = Set<Text>.of(["/d/e", "/gone/x", "/z"])
+  expect staged.first_on_way(each("/a/z", "/loop/z"), unvisited) is none
+}
