@@ -752,3 +752,9 @@ test "a skipped pair isn't refused for a dead link that comes to life, or is dro
   pairs = "lib usr/lib, lib64 usr/lib64, lib32 usr/lib/64"
   expect_repeatable(before, pairs, plan_for(before, pairs))
 }
+
+test "a loop doesn't become a run-time link while it's being dropped from run-time folders" {
+  var rng = random.new(u64(each(0..8)))
+  (before, pairs) = (tree_of("dev/shm/a -> /run/shm/a/b, run/shm/a -> a"), "dev/shm run/shm")
+  expect_finished(before, pairs, plan_for(before, pairs), edit rng)
+}
