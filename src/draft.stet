@@ -43,6 +43,7 @@ pub fn Draft.finish(
 ) {
   for contest in contests {
     if self_pointing.swap_remove(contest.path) {
+      @part_dead_rivals(contest)
       for rival in contest.rivals { @remove_self_pointing(staged, rival.path) }
       continue
     }
@@ -150,6 +151,14 @@ fn settled_entry(staged: Tree, layout: Layout, contest: Contest) -> Entry {
 
 fn are_different_folders(a: Rival, b: Rival) -> Bool {
   a.end is :folder(first) and b.end is :folder(second) and first != second
+}
+
+// In folders such as /run, removing one dead link would make a run-time link of a rival that goes
+// through it. So each becomes a placeholder first.
+fn Draft.part_dead_rivals(edit self, contest: Contest) {
+  dead = contest.rivals.filter(rival => rival.end.is_dead() and paths.is_run_time(rival.path))
+  if dead.size < 2 { return }
+  for rival in dead { @retarget(rival.path, rival.path) }
 }
 
 fn Draft.remove_self_pointing(edit self, staged: Tree, path: Str) {

@@ -755,6 +755,9 @@ test "a skipped pair isn't refused for a dead link that comes to life, or is dro
 
 test "a loop doesn't become a run-time link while it's being dropped from run-time folders" {
   var rng = random.new(u64(each(0..8)))
-  (before, pairs) = (tree_of("dev/shm/a -> /run/shm/a/b, run/shm/a -> a"), "dev/shm run/shm")
+  before = tree_of(
+    each("dev/shm/a -> /run/shm/a/b, run/shm/a -> a", "dev/shm/a -> a, run/shm/a -> /dev/shm/a/b")
+  )
+  pairs = "dev/shm run/shm"
   expect_finished(before, pairs, plan_for(before, pairs), edit rng)
 }
