@@ -114,8 +114,7 @@ pub fn make(before: Tree, survey: Survey, prints: Fingerprints) -> Plan {
   if not blockers.is_empty() { fail Blocked { blockers } }
 
   var finished = survey.draft(Set(), [])
-  plain = finished.steps.rehearse(before)
-  self_pointing = survey.self_pointing(plain)
+  (self_pointing, unsure) = survey.loose_ends(finished.steps.rehearse(before))
   if not self_pointing.is_empty() { finished = survey.draft(self_pointing, []) }
 
   pruned = survey.to_prune(before, finished.steps)
@@ -131,8 +130,6 @@ pub fn make(before: Tree, survey: Survey, prints: Fingerprints) -> Plan {
   later = repeat_blockers(after, survey.goal.pairs)
     + survey.goal.unpruned(after).map(fault => Blocker.would_break(fault))
   if not later.is_empty() { fail Blocked { blockers: later } }
-
-  unsure = survey.unsure_pairs(plain, self_pointing, pruned)
   if not unsure.is_empty() { fail Blocked { blockers: unsure } }
 
   Plan {
@@ -152,14 +149,16 @@ fn repeat_blockers(after: Tree, pairs: [Fold]) -> List<Blocker> {
   found.blockers.map(blocker => :on_repeat(blocker))
 }
 
+// `plain` is the converted tree with all its loops and broken links still in. It's as large as the
+// tree itself, so all that's needed from it is taken at once.
+fn Survey.loose_ends(self, plain: Tree) -> (Set<Text>, List<Blocker>) {
+  self_pointing = @self_pointing(plain)
+  (self_pointing, @unsure_pairs(plain, self_pointing))
+}
+
 // The run after an interruption may settle dead links in another way, which mustn't change what a
-// skipped pair means. `plain` is the converted tree with all its loops and broken links still in.
-fn Survey.unsure_pairs(
-  self,
-  plain: Tree,
-  self_pointing: Set<Text>,
-  pruned: [Pruned],
-) -> List<Blocker> {
+// skipped pair means.
+fn Survey.unsure_pairs(self, plain: Tree, self_pointing: Set<Text>) -> List<Blocker> {
   if @layout.is_resumed or @layout.folds.size == @goal.pairs.size { return [] }
 
   // It may pick another of several that want one name, or cut a detour out of one that's come to
@@ -178,8 +177,8 @@ fn Survey.unsure_pairs(
   // It may also keep part of a loop, or spare a link that seems to have been a run-time one. A link
   // that merely stays dead only matters to an old folder.
   var may_stay = may_differ.union(self_pointing)
-  if @goal.pairs.any(pair => prune.has_run_time_name(plain, pair)) {
-    may_stay.extend(pruned.map(link => @layout.home_of(link.path)))
+  if @goal.is_pruning and @goal.pairs.any(pair => prune.has_run_time_name(plain, pair)) {
+    may_stay.extend(prune.dead_links(plain, @goal.pairs))
   }
 
   @goal.pairs.filter_map(pair => {
