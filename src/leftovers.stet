@@ -38,8 +38,13 @@ pub fn inspect(root: io.Folder, staged: Tree) -> Leftovers {
   intents = journal.read_all(root, held)
   for path in notes + journal.paths_in(held) { held.remove(path) }
 
-  prints = scan.fingerprints(root, files_to_read(held, staged))
-  lone = only_copies(held, staged, prints)
+  // A duplicate that a run took out has its copy's name, so the rest of the tree is seldom read.
+  var lone =
+    only_copies(held, staged, scan.fingerprints(root, files_to_read(held, staged, :namesakes)))
+  if not lone.is_empty() {
+    lone = only_copies(held, staged, scan.fingerprints(root, files_to_read(held, staged, :all)))
+  }
+
   if not lone.is_empty() {
     in_order = lone.sorted_by(path => escaped(path))
     fail Blocked { blockers: in_order.map(path => :only_copy(full_path(path))) }
@@ -70,11 +75,18 @@ fn only_copies(held: Tree, staged: Tree, prints: Fingerprints) -> List<Text> {
     .filter(path => held.at(path) is some(:file(file)) and not kept.has(prints.likeness(file)))
 }
 
+type Search = namesakes | all
+
 // Most files in a slot are hard links to the tree's. The rest are compared with any that are alike.
-fn files_to_read(held: Tree, staged: Tree) -> List<(Text, File)> {
-  outside = staged.files().filter(((_, file)) => file.is_regular)
+fn files_to_read(held: Tree, staged: Tree, search: Search) -> List<(Text, File)> {
+  var outside = staged.files().filter(((_, file)) => file.is_regular)
   linked = Set.of(outside.map(((_, file)) => file))
   unlinked = held.files().filter(((_, file)) => file.is_regular and not linked.has(file))
+  if search is :namesakes {
+    names = Set.of(unlinked.map(((path, _)) => paths.name(path)))
+    outside.retain(((path, _)) => names.has(paths.name(path)))
+  }
+
   alike(unlinked, outside).map(((path, file)) => (full_path(path), file)) + alike(outside, unlinked)
 }
 

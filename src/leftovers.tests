@@ -115,3 +115,10 @@ test "a file beside a journal counts" {
   _ = journal.write(root, 0, Intent { old_folders: [] })
   expect_only_copy(root, "/run-0/n")
 }
+
+test "no other file is read if each has a copy of its own name" {
+  root = disk.write(".foldroot-work/step-0/a = same, etc/b = else, usr/bin/a = same")
+  staged = scan.whole_tree(root).tree
+  Fs.denied = ["root/etc/b"]
+  expect inspect(root, staged) succeeds
+}
