@@ -183,6 +183,10 @@ folders that the pairs were taken to mean, once detours such as `/bin/../etc` ha
 - **A leftover work folder is cleared only if each file that was found there has a copy in the tree,**
   apart from the program's own notes. Telling which are notes, choosing which files to read, and
   removing nothing but what was found are only tested.
+- **An interrupted conversion isn't forgotten.** A run that finds its work folder makes no new record,
+  and doesn't remove the folder until the tree has passed the check. It gets no plan unless it folds
+  each old folder that's still real in the journals that it read. A run writes its own old folders in a
+  journal, and syncs that file, before its first step. Reading a journal back is only tested.
 - **Only dead links are listed for pruning,** each with the target that it had. Without `--prune`, none
   are. That just those links are removed, and only from the new folders, is only tested.
 - **The record comes first.** With `--record`, nothing moves until a new record has been saved, or the
@@ -229,8 +233,11 @@ has to pass first. The comparison itself is only tested.
 - That the tree's owner needs no special rights, on a real disk. If root runs that test, the program
   runs with all of root's capabilities dropped.
 - That a kill, a power cut or a failing disk loses nothing, and that read-only folders are read-only
-  again after a second run. That's on a simulated disk, apart from one kill, and so are mounts,
+  again after a second run. That's on a simulated disk, apart from a few kills, and so are mounts,
   another program's writes, and two runs at once.
+- That the first command finishes the job after any number of kills and failures, and whatever links
+  its pairs are named through. Random runs are stopped in memory and on a simulated disk, and a few on
+  a real one, if strace works there.
 - What a record says, that a damaged one is refused, and that FILE is outside ROOT.
 - Which differences are listed, and with what reasons. A plain model works those out for random trees,
   once they've been converted and damaged. Devices are tried on a real disk if the test may make them.

@@ -59,6 +59,11 @@ pub fn carry_out(
   // over.
   claim before work.remove(_) { left is none or check returned _ }
 
+  // Before any step, the journal says what this run has set out to do.
+  claim before Ready.apply(_, _) {
+    any journal.write(_, _, noted) returned _ { noted == plan.intent }
+  }
+
   if left is some(found) {
     clear_leftovers(root, before, found) catch e {
       fail Stopped { cause: :disk(e), state: :unchanged }

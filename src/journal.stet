@@ -15,6 +15,8 @@ fn folder_of(run: Int) -> Text { "{work.folder}/{paths.run_prefix}{run}" }
 
 // Returns the folder that it made, which needs a sync.
 pub fn write(root: io.Folder, run: Int, intent: Intent) -> Text {
+  claim if succeeds { io.File.sync returned _ }
+
   root.make_folders(folder_of(run), mode: 0o700, durable: false)
   file = root.create_new("{folder_of(run)}/{file_name}", none)
   file.add(json.encode(intent))

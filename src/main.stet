@@ -130,6 +130,17 @@ fn run(options: Options, pairs: [Fold]) {
       }
   }
 
+  claim before plan.survey(_, _, is_resumed, _, interrupted) {
+    if is_resumed {
+      last leftovers.inspect returned found and found.intents == interrupted
+    }
+  }
+
+  // No new record is made while a conversion is interrupted.
+  claim before evidence.secure(_, existing, _, _) {
+    last scan.whole_tree returned seen and (existing is not none or not seen.was_interrupted)
+  }
+
   path = options.root.path()
   root = if options.dry_run { io.Folder.open_to_read(path) } else { io.Folder.open_to_edit(path) }
   _lock = root.lock(shared: options.dry_run)

@@ -35,6 +35,17 @@ pub fn survey(
   claim result.goal.pairs == pairs and result.goal.is_pruning == is_pruning
   claim identical(result.straightened, result.start.steps.rehearse(before))
 
+  // Unless it's blocked, it folds each of an interrupted run's old folders that's still real.
+  claim if result.found.blockers.is_empty() {
+    every intent in interrupted {
+      every folder in intent.old_folders {
+        if before.is_folder(folder) {
+          any fold in result.goal.folds { fold.legacy == folder }
+        }
+      }
+    }
+  }
+
   var found = Findings {}
   folds = layout.of(before, pairs, edit found, is_resumed, interrupted)
 
@@ -103,6 +114,11 @@ pub fn make(before: Tree, survey: Survey, prints: Fingerprints) -> Plan {
 
   claim if succeeds {
     survey.goal.unpruned(result.steps.rehearse(before)).is_empty()
+  }
+
+  claim if succeeds { survey.found.blockers.is_empty() }
+  claim if succeeds {
+    every fold in survey.goal.folds { result.intent.old_folders.has(fold.legacy) }
   }
 
   claim if succeeds and not survey.goal.is_pruning { result.pruned.is_empty() }
