@@ -1,14 +1,11 @@
 # Notes
 
 ## Open questions about the spec
-- **Should `--prune` remove run-time links?** They lead nowhere in the staged tree, but removing one
-  could unmask a service, and rule 8 outranks the ticket. So they stay, and get no `prune:` line. We
-  take a dead link that the conversion makes a run-time link to have been brought to life.
-- **What if a pair makes a run-time link an ordinary dead one,** as `run var/run` does? Rule 8 keeps
-  it, and by rule 9 a repeat has to keep it too. So if an OLD is /dev, /proc, /run or /sys, or is inside
-  one, and is folded already, a link that stops at a missing name in the folder that it leads to isn't
-  pruned. If a repeat couldn't tell even by that, as when a file arrives at /run/a and a link leads to
-  /run/a/b, `--prune` is blocked.
+- **May a later command send an interrupted run's OLD to another NEW?** It leaves no old folder real,
+  so it isn't blocked. What had reached the first NEW stays there, and once OLD is a link, the first
+  command is blocked, which is an exception to rule 15.
+- **What if a retry with more pairs is interrupted too?** The first command would leave that run's old
+  folders real, so it's blocked until the longer one has finished. That's the other exception.
 
 ## Rules that must always hold
 1. Every path that reached a file before reaches the same contents afterward.
@@ -30,10 +27,10 @@
     its work folder. A dry run names the same ones.
 14. Clearing away a leftover work folder never destroys the only copy of a file.
 15. However many runs are killed or fail, no new record is made of the half-converted tree, and the
-    first command still finishes the job, apart from the exceptions below.
+    first command still finishes the job, apart from the exceptions in these notes.
 
 ## Other rules
-The owner has decided these ten:
+The owner has decided these:
 - A path that's typed with `..` isn't protected, nor one that already takes 40 links. A `..` that is
   stored in a link does count, and it's a blocker if a single link would go over 40.
 - Files are the same if their bytes, mode, owner, group and extended attributes are. Times don't count.
@@ -52,6 +49,28 @@ The owner has decided these ten:
 - A "shortest path" to a difference has the fewest names. In a tie, it's the one that comes first, name
   by name, in the record's order.
 - Paths are sorted by their bytes as they're printed, with their escapes, so that `LC_ALL=C sort` agrees.
+- `--prune` keeps run-time links, with no `prune:` line, since removing one could unmask a service. A
+  dead link that the conversion makes a run-time link has been brought to life.
+- A pair such as `run var/run` makes run-time links ordinary dead ones, and a repeat has to keep them
+  too. So if an OLD is /dev, /proc, /run or /sys, or is inside one, and is folded already, a link that
+  stops at a missing name in the folder that it leads to isn't pruned. If a repeat couldn't tell even
+  by that, as when a file arrives at /run/a and a link leads to /run/a/b, `--prune` is blocked.
+
+The owner has also decided that these stay as they are. REVIEWS.md has examples.
+- `--prune` removes links that only look dead: through a /run that's a link, to a missing name in /tmp
+  or a real /var/run, and the absolute links of a sysroot.
+- A link that would come to life can lose its name to a stale one, which is then pruned.
+- A link into /run or /dev isn't protected if the staged tree has a stand-in file there.
+- A link through /etc/alternatives loses to a direct link to the same file.
+- Hard links can be parted, if one of them has a copy for a rival.
+- A folder that entries move into gets a new time, and so may a moved one after a killed `--prune`.
+- A kill can leave part of a loop that would have been dropped. A file that's deleted after a kill
+  comes back, if it had reached its new folder.
+- A record approves no pairs or options. None can be made if an attribute's name isn't UTF-8.
+- FILE's folder isn't synced if it can't be read. A record that can't be synced stops only a real run.
+- A dry run can pass where the real run fails, as with too many hard links to one file.
+- If the report can't be written, the exit code is 101, and the conversion stands.
+- A run waits for the lock in silence, and folders that are nested very deep are slow.
 
 Pruning:
 - A link is judged in the tree that the conversion would leave without `--prune`. So one that leads to

@@ -116,10 +116,11 @@ skipped pair that depends on one is refused before anything moves, and has to be
 
     blocker: /usr/bin/a/x depends on a dead link at /usr/bin/a, so an interrupted run might not finish
 
-That's if OLD or NEW, once the tree is converted, leads to or through a name that several dead links
-want and nothing else does, or a link that leads nowhere now and has a `..` after a name. It's also if
-OLD goes by way of a link that would be dropped for pointing at itself, or, when an OLD is in /dev,
-/proc, /run or /sys, one that would be pruned.
+Those are the pairs whose path, in the converted tree, would lead to or through one of these:
+- For OLD or NEW, a name that only dead links want, if there are several.
+- For OLD or NEW, a link that leads nowhere now, and has a `..` after a name.
+- For OLD, a link that would be dropped for pointing at itself.
+- For OLD, a link that would be pruned, if any pair's OLD is in /dev, /proc, /run or /sys.
 
 ## Before you convert
 - A /run that's itself a link, say to var/run, can hide run-time links. A link to /run/a then counts
