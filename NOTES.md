@@ -114,6 +114,7 @@ A leftover work folder:
   A run that's undone adds no such folders, and an older release's run names none.
 - A command that has all of an interrupted run's pairs, in any order and among any others, takes them
   to mean the folders that they did then. A pair is read anew if someone has since changed what its OLD is.
+- That run may point a link right at a new folder, where the first would have kept its way there.
 - Any other command reads its pairs from the tree as it stands, and so does one that follows an older
   release's run. A pair that's named through a link may then block. Name the real folders instead, or
   leave it out if it's skipped.

@@ -1193,8 +1193,11 @@ fn stop_early(edit rng: random.Rng, command: Str) {
   if rng.chance(0.3) { power_loss() }
 }
 
-// A tree, the pairs for it, and what they make of it.
-data Job { drawn: Text, folders: Text, finished: Text }
+// A tree, the pairs for it, and what they make of it. A later run may find that a link and its copy
+// lead to two folders that merge, and then points it right at the new one, which gives `respelled`.
+data Job { drawn: Text, folders: Text, finished: Text, respelled: Text? = none }
+
+fn Job.is_done(self, left: Text) -> Bool { left == @finished or left == @respelled }
 
 const jobs: List<Job> = [
   Job { drawn: assorted, folders: "bin usr/bin", finished: assorted_folded },
@@ -1207,6 +1210,7 @@ const jobs: List<Job> = [
     drawn: "lib/a -> ../sbin/a, sbin/a -> ../usr/sbin, usr/lib -> ../lib, usr/sbin/a -> /sbin",
     folders: "sbin usr/lib/a lib usr/lib",
     finished: "lib -> usr/lib, sbin -> usr/sbin, usr/lib/a -> ../sbin/a, usr/sbin/a -> .",
+    respelled: "lib -> usr/lib, sbin -> usr/sbin, usr/lib/a -> ../sbin, usr/sbin/a -> .",
   },
   Job {
     drawn: "bin/a -> gone, bin/b = b, usr/bin/c -> gone",
@@ -1226,7 +1230,7 @@ test "however many runs stop early, no half-converted tree is recorded, and the 
     for _ in 0..12 {
       stop_early(edit rng, command)
       left = without_work_folder(tree_now())
-      if left == job.finished { break }
+      if job.is_done(left) { break }
       if left != job.drawn {
         expect run_command("-n --record new {command}")
           == blocked_by("the interrupted conversion has to be finished before a record is made")
@@ -1235,7 +1239,7 @@ test "however many runs stop early, no half-converted tree is recorded, and the 
       expect run_command("-n {command}").exit_code == 0
     }
 
-    expect run_command(command).exit_code == 0 and tree_now() == job.finished
+    expect run_command(command).exit_code == 0 and job.is_done(tree_now())
   })
 }
 
