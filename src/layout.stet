@@ -164,12 +164,15 @@ fn recalled(staged: Tree, pairs: [Fold], interrupted: [Intent]) -> Map<Fold, Mea
 // Someone may have changed an old folder since, or the journal.
 fn still_fits(staged: Tree, reading: Reading) -> Bool {
   :fold(fold) = reading.meaning else return not staged.is_folder(reading.pair.legacy)
-  if not fold.home.starts_with("/") or paths.is_within(fold.home, paths.work_folder) {
-    return false
-  }
-
+  if not is_usable(fold.legacy) or not is_usable(fold.home) { return false }
   staged.at(fold.legacy) is none | some(:folder(_))
     or staged.resolve(fold.legacy).end == :folder(fold.home)
+}
+
+fn is_usable(path: Str) -> Bool {
+  path.strip_prefix("/") is some(rest)
+    and rest.split('/').all(name => name is not "" | "." | "..")
+    and not paths.is_within(path, paths.work_folder)
 }
 
 // Returns what a pair means by itself, or none if it's a blocker. If its old folder is a link, the

@@ -102,9 +102,10 @@ test "so is a pair whose old folder has been changed since" {
   expect resumed("a/", "a b", "a -> c, b/, c/", "a b").1.blockers == [:link_elsewhere("/a", "/b")]
 }
 
-test "a journal can't send a folder into the work folder, or out of the tree" {
+test "a journal is passed over if it names the work folder, or something that's no real path" {
   pairs = pairs_of("a b")
-  meaning = Meaning.fold(Fold { legacy: "/a", home: each("/.foldroot-work/a", "../a", "") })
+  odd: Text = each("/.foldroot-work/a", "../a", "", "//b", "/b/", "/b/..")
+  meaning = Meaning.fold(each(Fold { legacy: "/a", home: odd }, Fold { legacy: odd, home: "/b" }))
   intent = Intent { old_folders: [], readings: [Reading { pair: pairs[0], meaning }] }
   var found = Findings {}
   expect of(tree_of("a/"), pairs, edit found, true, [intent]).folds == pairs
