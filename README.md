@@ -31,6 +31,13 @@ doesn't find out whether the disk would allow the changes.
 | 1 | There are blockers or differences, which are listed. Nothing was changed. |
 | 2 | The command line is wrong, the tree can't be read, or FILE can't be used. Nothing was changed. |
 | 3 | The conversion failed. It's undone if it can be, and the last line says how the tree was left. |
+| 101 | The report couldn't be written, as to a full disk. The tree may have been converted all the same. |
+
+The tree has to be on one file system that has hard links and can exchange two names, such as ext4,
+with nothing mounted inside it. Run the program as root or as the tree's owner, from outside the old
+folders, while nothing else writes there. An owner who isn't root can convert read-only folders too, but
+has to be able to read every folder, and the files that compete for a name. If an entry would have to be
+made for another user, or a group that they aren't in, the run fails and changes nothing.
 
 A link to something that's missing from /dev, /proc, /run or /sys is a *run-time link*, since it may
 work once the system is running. A service that's masked by a link to /dev/null is one. If it competes
@@ -122,30 +129,56 @@ Those are the pairs whose path, in the converted tree, would lead to or through 
 - For OLD, a link that would be dropped for pointing at itself.
 - For OLD, a link that would be pruned, if any pair's OLD is in /dev, /proc, /run or /sys.
 
-## Before you convert
-- A /run that's itself a link, say to var/run, can hide run-time links. A link to /run/a then counts
-  as an ordinary dead one, so it gives way to any rival, isn't verified, and is removed by `--prune`.
-- A labeled tree, as for SELinux, needs relabeling afterward.
+## Limits
+These limits are known and accepted. Read them before you convert a tree that matters.
+
+**Files and folders**
+- Hard links can be parted, so a path doesn't always keep its inode. If /bin/a and /bin/b are one file,
+  and /usr/bin/a is a copy of it, they end up as two files.
+- A folder that entries move into gets a new modification time, and so may a moved one after a killed
+  `--prune`.
+- A link that's rewritten loses its extended attributes, and a labeled tree, as for SELinux, needs
+  relabeling afterward.
 - The folders above NEW decide who can reach the moved files. They aren't compared with those above OLD.
 - A ROOT of mode 5755 ends as 555, since that mode is how a run marks a read-only ROOT.
-- A file with a huge count of hard links, or an attribute name that isn't UTF-8, can fail a run.
+
+**Links**
+- A link that would come to life can lose to a stale one. If /lib/libz.so and /usr/lib/libz.so are both
+  dead, the second may be kept though only the first would work afterward. `--prune` then removes it.
+- A link through /etc/alternatives loses to a direct link to the same file, so choosing another
+  alternative no longer changes it.
+- A stand-in file in the tree's /run or /dev makes the links to it ordinary ones, and not run-time
+  links. So a link to /run/resolv.conf can give way to a plain copy of that file.
+- A /run that's itself a link, say to var/run, can hide run-time links. A link to /run/a then counts
+  as a dead one, so it gives way to any rival, isn't verified, and is removed by `--prune`.
+- `--prune` also removes other links that only look dead. Those are links to missing names in /tmp or
+  in a real /var/run, and the absolute links of a sysroot that's kept in a new folder.
+
+**Records**
+- A record approves the old paths, and not the pairs or the options. Any command that keeps those paths
+  matches it.
+- FILE's folder isn't synced if it can't be read. The run goes on, and it's then up to the file system
+  whether the record survives a power cut.
+- No record can be made if a file has an extended attribute whose name isn't UTF-8. Such a name can
+  fail a conversion too.
+
+**Runs**
+- After a kill, part of a dead loop of links may stay, though it would have been dropped. A file that
+  you delete before the next run may come back, if it had already reached its new folder.
+- Runs on one tree take turns by a lock on ROOT, and a run waits for that lock in silence.
+- A dry run can pass where the disk refuses the real one, as when a file has too many hard links, or
+  the record can't be synced.
+- Folders that are nested very deep, and paths of over 4,096 bytes, are far slower than others.
 
 ## How it works
 The whole conversion is planned and checked in memory first. The new entries are then prepared in
 ROOT/.foldroot-work, and renamed into place. Nothing is deleted until the tree has been read again and
-checked. A file keeps its inode, and a folder its mode, owner, modification time and extended
-attributes. A link that's rewritten loses its extended attributes.
+checked. Within the limits above, a file that moves keeps its inode, and a folder that moves keeps its
+mode, owner, modification time and extended attributes.
 
-The tree has to be on one file system that has hard links and can exchange two names, such as ext4,
-with nothing mounted inside it. Run it as root or as the tree's owner, from outside the old folders,
-while nothing else writes there. An owner who isn't root can convert read-only folders too, but has to
-be able to read every folder, and the files that compete for a name.
-If an entry would have to be made for another user, or a group that they aren't in, the run fails and
-changes nothing.
-
-A tree of a million entries took 20 seconds and 1 GB of memory. Paths of over 4,096 bytes are far
-slower. With a million small files, a record added 8 seconds and 0.4 GB, and verifying took 10 seconds
-and 0.9 GB. Pruning 100,000 links from such a tree took 13 seconds. NOTES.md has the finer rules.
+A tree of a million entries took 20 seconds and 1 GB of memory. With a million small files, a record
+added 8 seconds and 0.4 GB, and verifying took 10 seconds and 0.9 GB. Pruning 100,000 links from such a
+tree took 13 seconds.
 
 ## What's proved
 The proofs are about the tree as it was read into memory. They take as given where each link leads,

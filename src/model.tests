@@ -73,7 +73,8 @@ pub fn final_name(moves: [Fold], path: Str) -> Text? {
   none
 }
 
-// Returns the real folders that a random tangle's pairs mean, or none if NOTES.md refuses them.
+// Returns the real folders that a random tangle's pairs mean, or none if they break a rule under
+// "Pairs" in NOTES.md.
 pub fn moves_of(staged: Tree, pairs: [Fold]) -> List<Fold>? {
   var moves = List<Fold>(), linked = List<Fold>()
   for pair in pairs {

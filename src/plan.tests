@@ -197,7 +197,7 @@ fn check_steps(before: Tree, pairs: Str, first: Plan, edit rng: random.Rng) {
   paths_to_keep = model.paths_to_keep(before)
   is_pruning = first.goal.is_pruning
 
-  // These are the two exceptions in NOTES.md.
+  // These are the two exceptions under "During a conversion" in NOTES.md.
   folds_run =
     first.goal.folds.any(fold => paths.is_run_time(fold.legacy) or paths.is_run_time(fold.home))
   is_seamless = not folds_run and not has_crossed_folder_links(before, pairs)
@@ -244,7 +244,7 @@ fn expect_pruning_finished(first: Plan, phase: Int, staged: Tree, finished: Tree
     name = first.final_name(link.path)
     if finished.at(name) is none { continue }
 
-    // These are the two exceptions in NOTES.md.
+    // These are the two cases at the end of "Pruning" in NOTES.md.
     is_alive = model.meaning(finished, name) is not none
     if is_alive and phase <= Int(steps.Phase.clear) { continue }
 
@@ -275,7 +275,8 @@ fn expect_kept(before: Tree, paths_to_keep: [(Text, model.Reached)], after: Tree
 }
 
 // A link in a home leads into a legacy folder, and its rival to another of the folders that merge
-// with that one. Two such links can each need the other to be replaced first (see NOTES.md).
+// with that one. Two such links can each need the other to be replaced first (see "During a
+// conversion" in NOTES.md).
 fn has_crossed_folder_links(before: Tree, pairs: Str) -> Bool {
   surveyed = survey(before, pairs_of(pairs))
   surveyed.contests.any(contest => {

@@ -13,7 +13,7 @@ pub data Step { path: Text, action: Action, items: List<Item> = [] }
 
 // The phases, in order. A step keeps every path working once the earlier phases are done, whichever
 // others of its own phase are, so the disk only has to be synced between phases.
-// NOTES.md has the exceptions.
+// NOTES.md has the exceptions, under "During a conversion".
 pub type Phase =
   | straighten  // Cut the detours through legacy folders out of links.
   | clear       // Remove the dead links that lose, and point the live ones right at their winners.
