@@ -1,29 +1,58 @@
 # foldroot
 
-Folds the legacy folders of a staged system tree into their new homes, as in a /usr merge. It moves
-the entries, untangles those that point at each other, replaces each old folder with a link, and then
-checks every old path. Links are resolved as if the staged tree were the root.
+foldroot merges the duplicate folders of a staged Linux system tree, as when /bin is folded into
+/usr/bin. It moves the entries of each old folder into the new one, untangles the links that point at
+each other, and replaces the old folder with a link. Every path that reached a file before reaches the
+same contents afterward, and if two different files want one name, nothing moves at all.
+
+It's meant for people who want evidence before they approve such a merge. They can rehearse it, keep a
+record of every old path, and verify the converted tree against that record.
 
     foldroot [--dry-run] [--prune] [--record FILE] ROOT OLD NEW [OLD NEW...]
     foldroot --verify FILE ROOT
 
-Build it with `stet build -o tmp/foldroot`, and try it:
+ROOT is the folder that holds the staged tree, and links are resolved as if it were the root. Each OLD
+and NEW make a *pair*, and are named from the top of that tree.
 
-    mkdir -p tmp/stage/bin tmp/stage/usr/bin tmp/stage/etc
-    echo ls > tmp/stage/bin/ls && ln -s /bin/ls tmp/stage/usr/bin/ls
-    echo vi > tmp/stage/etc/vi && ln -s ../etc/vi tmp/stage/bin/vi
-    tmp/foldroot tmp/stage bin usr/bin lib usr/lib
+## Converting a tree
+Run these commands from the top of this project. They build the program, and stage a small tree in
+which /usr/bin/ls is a link to /bin/ls, and /bin/vi is a link that climbs out of its folder.
 
-That prints:
+    $ stet build -o tmp/foldroot
+    $ mkdir -p tmp/stage/bin tmp/stage/usr/bin tmp/stage/etc
+    $ echo ls > tmp/stage/bin/ls && ln -s /bin/ls tmp/stage/usr/bin/ls
+    $ echo vi > tmp/stage/etc/vi && ln -s ../etc/vi tmp/stage/bin/vi
 
+**First, make a dry run with a record.** It rehearses the conversion in memory, reports what would
+happen, and writes down every old path. If anything stands in the way, it prints a `blocker:` line for
+each reason instead, and makes no record.
+
+    $ tmp/foldroot --dry-run --record tmp/record tmp/stage bin usr/bin lib usr/lib
     fold: /bin into /usr/bin
     skip: /lib doesn't exist
     untangle: the link /usr/bin/ls gives way to /bin/ls
     rewrite: /bin/vi -> ../etc/vi becomes ../../etc/vi
+    record: 8 old paths written to tmp/record
+    rehearsed: 1 folder folded, 2 entries moved, 8 old paths checked, and nothing was changed
+
+**Then convert the tree,** by the same command without `--dry-run`. The record exists now, so the
+conversion goes ahead only if each path in it would still reach what it did.
+
+    $ tmp/foldroot --record tmp/record tmp/stage bin usr/bin lib usr/lib
+    fold: /bin into /usr/bin
+    skip: /lib doesn't exist
+    untangle: the link /usr/bin/ls gives way to /bin/ls
+    rewrite: /bin/vi -> ../etc/vi becomes ../../etc/vi
+    record: 8 old paths match tmp/record
     done: 1 folder folded, 2 entries moved, 8 old paths checked
 
-`--dry-run` rehearses the conversion in memory, and gives the same report or the same blockers. It
-doesn't find out whether the disk would allow the changes.
+**Last, verify it.** This reads the files anew, and compares them with the record.
+
+    $ tmp/foldroot --verify tmp/record tmp/stage
+    verified: 8 old paths checked
+
+If a conversion is interrupted, run the same command again. Before you convert a real tree, read the
+[limits](#limits), and see [what's proved](#whats-proved) and [what's only tested](#whats-only-tested).
 
 | Exit code | Meaning |
 |-|-|
@@ -39,95 +68,13 @@ folders, while nothing else writes there. An owner who isn't root can convert re
 has to be able to read every folder, and the files that compete for a name. If an entry would have to be
 made for another user, or a group that they aren't in, the run fails and changes nothing.
 
+## Links that lead nowhere
 A link to something that's missing from /dev, /proc, /run or /sys is a *run-time link*, since it may
-work once the system is running. A service that's masked by a link to /dev/null is one. If it competes
-for a name with anything but a dead link or one of the same destination, the conversion is blocked.
+work once the system is running. A service that's masked by a link to /dev/null is one. Any other link
+that leads nowhere, as in a loop, is a *dead* link.
 
-## Pruning
-With `--prune`, a conversion also removes each link that would lead nowhere in the converted tree, loops
-included. That covers the folder that each NEW leads to afterward, at any depth, even if its pair is
-skipped. Links to other folders aren't followed in search of more. It goes with `--dry-run` and `--record`.
-
-A link that the conversion brings to life stays, and so does a folder that's left empty. So does a
-run-time link, so a masked service stays masked. If a pair would leave one broken, by putting something
-in its destination's way, the run is blocked.
-
-Each pruned link gets one line, with its path and target as they were before the run:
-
-    prune: /bin/old -> ../../opt/old leads nowhere
-
-These lines are sorted by path, and come just before the `record:` line, or else the last one. A pruned
-link counts as an old path, and is in a new record, but doesn't count as moved. A link that would be
-dropped anyway keeps its `drop:` line instead. A run that converts the tree but can't remove its work
-folder lists them too, after its `error:` line. A run that's killed, or leaves the tree partly converted,
-lists nothing, and the next lists only what was left, so make a dry run first if you need the whole list.
-
-## Records
-`--record FILE` writes down every old path before anything moves, unless something blocks. It goes
-with a conversion or a dry run. If FILE exists, it's taken for the record that was approved, and the
-conversion is blocked unless the tree, as it would end up, verifies against it. So a dry run can make
-the record, and the real run be held to it. FILE has to be outside ROOT, and is never overwritten. An
-interrupted conversion has to be finished before a new record is made.
-
-`--verify FILE ROOT` reads the files anew, and judges ROOT by a conversion's rules, whether it has
-been converted, copied or upgraded since. New entries, links that were dead, the modes and owners of
-folders, and whether anything was folded don't count. It prints `verified: 7 old paths checked`, or:
-
-    differs: /bin/a reaches different bytes
-    differs: /etc no longer reaches anything
-    unverified: 2 differences
-
-Nothing is listed below a folder that fails. An entry is listed once: by its own path if that fails,
-and otherwise by a shortest path through links to folders that does.
-
-A record is text, sorted bytewise, with tabs between the fields. It has no inodes or times, so a
-faithful copy of a tree gives the same one.
-
-| Line | Fields |
-|-|-|
-| The first | `# foldroot record 1` |
-| A folder | path, `folder` |
-| A link | path, `link`, target |
-| A file | path, `file`, SHA-256, mode, owner, group, attributes |
-| A device, pipe or socket | path, `special`, kind, mode, owner, group, major and minor device numbers |
-| The last | `end`, the SHA-256 of all the lines above |
-
-- In a path or a target, as in a report, `\xNN` stands for each byte of a backslash, a control
-  character, anything else that's unsafe to print, or what isn't UTF-8.
-- A mode is in octal, and an owner or group is a number. A kind is `char_device`, `block_device`,
-  `pipe` or `socket`.
-- The attributes are `-` if the file has no extended attributes. Otherwise they are one SHA-256, taken
-  over the SHA-256 of each name and then of its value, in the order of the names.
-- The last line shows that a record is whole, but it's no signature. Anyone who can write FILE can
-  forge one, so keep it, or that line, somewhere safe.
-
-Making a record means reading every file. Make it and verify it as the same user, since only root can
-see some attributes.
-
-## After a run that stops early
-If a run is killed, loses power or can't be undone, it leaves ROOT/.foldroot-work. Run the same command
-again, which clears that away and finishes the job. The folder stays until then, however many runs fail.
-
-A file in there blocks the run, even a dry one, unless it or a copy is also elsewhere in the tree. It
-may be one that another program wrote during the first run. The program's own notes don't count.
-
-    blocker: /.foldroot-work/step-1/n has no copy in the tree, so move it out first
-
-A command with other pairs is blocked if it would leave one of the interrupted run's old folders real:
-
-    blocker: the interrupted conversion of /bin has to be finished first
-
-The work folder holds a journal of what each pair meant, so a pair keeps its meaning even if a link on
-its way changes. But the next run may settle a dead link in another way than the first would have. So a
-skipped pair that depends on one is refused before anything moves, and has to be left out:
-
-    blocker: /usr/bin/a/x depends on a dead link at /usr/bin/a, so an interrupted run might not finish
-
-Those are the pairs whose path, in the converted tree, would lead to or through one of these:
-- For OLD or NEW, a name that only dead links want, if there are several.
-- For OLD or NEW, a link that leads nowhere now, and has a `..` after a name.
-- For OLD, a link that would be dropped for pointing at itself.
-- For OLD, a link that would be pruned, if any pair's OLD is in /dev, /proc, /run or /sys.
+Entries that want one name are *rivals*. A dead link gives way to its rival. If a run-time link has any
+rival but a dead link or one of the same destination, the conversion is blocked.
 
 ## Limits
 These limits are known and accepted. Read them before you convert a tree that matters.
@@ -170,6 +117,93 @@ These limits are known and accepted. Read them before you convert a tree that ma
   the record can't be synced.
 - Folders that are nested very deep, and paths of over 4,096 bytes, are far slower than others.
 
+## Records
+`--record FILE` goes with a conversion or a dry run, and writes the record before anything moves. If
+FILE exists, it's taken for the record that was approved, and the conversion is blocked unless the tree,
+as it would end up, verifies against it. FILE has to be outside ROOT, and is never overwritten. An
+interrupted conversion has to be finished before a new record is made.
+
+Making a record means reading every file. Make it and verify it as the same user, since only root can
+see some attributes.
+
+`--verify FILE ROOT` reads the files anew, and judges ROOT by a conversion's rules, whether it has
+been converted, copied or upgraded since. New entries, links that were dead, the modes and owners of
+folders, and whether anything was folded don't count. It prints `verified: 7 old paths checked`, or:
+
+    differs: /bin/a reaches different bytes
+    differs: /etc no longer reaches anything
+    unverified: 2 differences
+
+Nothing is listed below a folder that fails. An entry is listed once: by its own path if that fails,
+and otherwise by a shortest path through links to folders that does.
+
+A record is text, sorted bytewise, with tabs between the fields. It has no inodes or times, so a
+faithful copy of a tree gives the same one.
+
+| Line | Fields |
+|-|-|
+| The first | `# foldroot record 1` |
+| A folder | path, `folder` |
+| A link | path, `link`, target |
+| A file | path, `file`, SHA-256, mode, owner, group, attributes |
+| A device, pipe or socket | path, `special`, kind, mode, owner, group, major and minor device numbers |
+| The last | `end`, the SHA-256 of all the lines above |
+
+- In a path or a target, as in a report, `\xNN` stands for each byte of a backslash, a control
+  character, anything else that's unsafe to print, or what isn't UTF-8.
+- A mode is in octal, and an owner or group is a number. A kind is `char_device`, `block_device`,
+  `pipe` or `socket`.
+- The attributes are `-` if the file has no extended attributes. Otherwise they are one SHA-256, taken
+  over the SHA-256 of each name and then of its value, in the order of the names.
+- The last line shows that a record is whole, but it's no signature. Anyone who can write FILE can
+  forge one, so keep it, or that line, somewhere safe.
+
+## Pruning
+With `--prune`, a conversion also removes the dead links that would still be dead in the converted tree.
+That covers the folder that each NEW leads to afterward, at any depth, even if its pair is skipped.
+Links to other folders aren't followed in search of more. It goes with `--dry-run` and `--record`.
+
+A link that the conversion brings to life stays, and so does a folder that's left empty. So does a
+run-time link, so a masked service stays masked. If a pair would leave one dead, by putting something
+in its destination's way, the run is blocked.
+
+Each pruned link gets one line, with its path and target as they were before the run:
+
+    prune: /bin/old -> ../../opt/old leads nowhere
+
+These lines are sorted by path, and come just before the `record:` line, or else the last one. A pruned
+link counts as an old path, and is in a new record, but doesn't count as moved. A link that would be
+dropped anyway keeps its `drop:` line instead. A run that converts the tree but can't remove its work
+folder lists them too, after its `error:` line. A run that's killed, or leaves the tree partly converted,
+lists nothing, and the next lists only what was left, so make a dry run first if you need the whole list.
+
+## After a run that stops early
+If a run is killed, loses power or can't be undone, it leaves its *work folder*, ROOT/.foldroot-work.
+Run the same command again, which clears that away and finishes the job. The folder stays until then,
+however many runs fail. Don't remove it by hand after a kill, since it tells the next run what was
+under way, and which folders were read-only. NOTES.md has the few cases where that run is blocked.
+
+A file in there blocks the run, even a dry one, unless it or a copy is also elsewhere in the tree. It
+may be one that another program wrote during the first run. The program's own notes don't count.
+
+    blocker: /.foldroot-work/step-1/n has no copy in the tree, so move it out first
+
+A command with other pairs is blocked if it would leave one of the interrupted run's old folders real:
+
+    blocker: the interrupted conversion of /bin has to be finished first
+
+The work folder holds a journal of what each pair meant, so a pair keeps its meaning even if a link on
+its way changes. But the next run may settle a dead link in another way than the first would have. So a
+skipped pair that depends on one is refused before anything moves, and has to be left out:
+
+    blocker: /usr/bin/a/x depends on a dead link at /usr/bin/a, so an interrupted run might not finish
+
+Those are the pairs whose path, in the converted tree, would lead to or through one of these:
+- For OLD or NEW, a name that only dead links want, if there are several.
+- For OLD or NEW, a link that leads nowhere now, and has a `..` after a name.
+- For OLD, a link that would be dropped for pointing at itself.
+- For OLD, a link that would be pruned, if any pair's OLD is in /dev, /proc, /run or /sys.
+
 ## How it works
 The whole conversion is planned and checked in memory first. The new entries are then prepared in
 ROOT/.foldroot-work, and renamed into place. Nothing is deleted until the tree has been read again and
@@ -178,12 +212,12 @@ mode, owner, modification time and extended attributes.
 
 A tree of a million entries took 20 seconds and 1 GB of memory. With a million small files, a record
 added 8 seconds and 0.4 GB, and verifying took 10 seconds and 0.9 GB. Pruning 100,000 links from such a
-tree took 13 seconds.
+tree took 13 seconds. NOTES.md has the finer rules.
 
 ## What's proved
-The proofs are about the tree as it was read into memory. They take as given where each link leads,
-which links are run-time links, and each file's digest. A *dead* link leads nowhere, and isn't a
-run-time link.
+`stet prove` shows that the rules in this section hold for every input. The proofs are about the tree as
+it was read into memory. They take as given where each link leads, which links are run-time links, and
+each file's digest.
 
 **The check** compares the tree before and after a conversion. If it passes:
 - **No path has lost its file.** Every path that reached a file, through any number of links to folders,
@@ -233,7 +267,7 @@ folders that the pairs were taken to mean, once detours such as `/bin/../etc` ha
   a pipe or a socket is opened for its digest.
 
 ## What's checked on every run
-That a plan keeps every path, folds every folder and prunes every broken link isn't proved. The check
+That a plan keeps every path, folds every folder and prunes all that it should isn't proved. The check
 above runs on its rehearsal, and again on the disk after the last step, and it's proved that a
 conversion can't exit with 0 without passing both. It knows a file by its inode, size, time, mode and
 owner, and reads only the files that compete for a name. It doesn't look at the modes or owners of
@@ -250,31 +284,31 @@ expected to take out, so as not to destroy another program's change. It's proved
 has to pass first. The comparison itself is only tested.
 
 ## What's only tested
-- Reading the tree, following a link, cutting out detours, finding the folders that the pairs mean,
-  hashing files, and the words of the report.
-- That a tree with no conflict is converted, and that the other blockers are deserved. For random
-  tangles of links, a plain model works out which blockers there should be and what each path should
-  reach. On a real disk, a script does so with the kernel's own `RESOLVE_IN_ROOT`, for trees with no
-  run-time links.
-- That a path leads to its run-time destination if it goes on past a run-time link, or through a link
-  to a real /run, and that a command that has succeeded succeeds again and changes nothing. Those are
-  tried on random trees in memory.
-- That `--prune` removes just the links that it reports, spares those that come to life, and changes
-  nothing else, and that a dry run names the same ones. Random trees are compared with their conversion
-  without it, by a plain model in memory, and by the kernel on a real disk.
-- That folders and links get the right modes, owners and times, and folders their ACLs and other
+`stet test --scripts` runs the tests. Nothing in this list is proved.
+- Tests cover reading the tree, following a link, cutting out detours, finding the folders that the
+  pairs mean, hashing files, and the words of the report.
+- A tree with no conflict is converted, and the other blockers are deserved. For random tangles of
+  links, a plain model works out which blockers there should be and what each path should reach. On a
+  real disk, a script does so with the kernel's own `RESOLVE_IN_ROOT`, for trees with no run-time links.
+- A path leads to its run-time destination if it goes on past a run-time link, or through a link to a
+  real /run. A command that has succeeded succeeds again and changes nothing. Both are tried on random
+  trees in memory.
+- `--prune` removes just the links that it reports, spares those that come to life, and changes nothing
+  else, and a dry run names the same ones. Random trees are compared with their conversion without it,
+  by a plain model in memory, and by the kernel on a real disk.
+- Folders and links get the right modes, owners and times, and folders get their ACLs and other
   attributes. On a real disk, the test with several owners is skipped unless it's run as root.
-- That the tree's owner needs no special rights, on a real disk. If root runs that test, the program
-  runs with all of root's capabilities dropped.
-- That a kill, a power cut or a failing disk loses nothing, and that read-only folders are read-only
-  again after a second run. That's on a simulated disk, apart from a few kills, and so are mounts,
-  another program's writes, and two runs at once.
-- That the first command finishes the job after any number of kills and failures, and whatever links
-  its pairs are named through. Random runs are stopped in memory and on a simulated disk, and a few on
-  a real one, if strace works there.
-- What a record says, that a damaged one is refused, and that FILE is outside ROOT.
-- Which differences are listed, and with what reasons. A plain model works those out for random trees,
-  once they've been converted and damaged. Devices are tried on a real disk if the test may make them.
-- That a record is whole or absent after a kill, a power cut or a failing disk, and is there if
-  anything has moved. That's on a simulated disk.
-- That nothing outside ROOT but FILE is touched, which the runtime also enforces.
+- The tree's owner needs no special rights on a real disk. If root runs that test, the program runs
+  with all of root's capabilities dropped.
+- A kill, a power cut or a failing disk loses nothing, and read-only folders are read-only again after
+  a second run. That's tried on a simulated disk, apart from a few kills, and so are mounts, another
+  program's writes, and two runs at once.
+- The first command finishes the job after any number of kills and failures, and whatever links its
+  pairs are named through. Random runs are stopped in memory and on a simulated disk, and a few on a
+  real one, if strace works there.
+- A record says what's described above, a damaged one is refused, and FILE has to be outside ROOT.
+- Verifying lists the right differences, with the right reasons. A plain model works those out for random
+  trees, once they've been converted and damaged. Devices are tried on a real disk if the test may make them.
+- A record is whole or absent after a kill, a power cut or a failing disk, and is there if anything has
+  moved. That's tried on a simulated disk.
+- Nothing outside ROOT but FILE is touched, which the runtime also enforces.
