@@ -14,6 +14,7 @@ import ./slots
 import ./steps { Action, Step }
 import ./tree { Folder, Tree }
 import ./work
+import ./work_folder
 
 pub type Cause = disk(io.Error) | failed_check(List<Fault>) | changed_meanwhile(path: Text)
 
@@ -108,7 +109,7 @@ fn tidy_up(root: io.Folder) {
 fn clear_leftovers(root: io.Folder, before: Tree, left: Leftovers) {
   claim work.remove never called
 
-  root.sync_all(before.folders.keys().map(path => "{below_root(path)}") + [work.folder])
+  root.sync_all(before.folders.keys().map(path => "{below_root(path)}") + [work_folder.name])
   read_only.open_root(root)
   read_only.close(root)
   left.clear(root)
@@ -118,13 +119,13 @@ fn clear_leftovers(root: io.Folder, before: Tree, left: Leftovers) {
 fn prepare(root: io.Folder, plan: Plan, before: Tree, run: Int = 0) -> List<List<Ready>> {
   read_only.open_root(root)
   work.create(root)
-  var phases = List<List<Ready>>(), unsynced: List<Text> = [work.folder], count = 0
+  var phases = List<List<Ready>>(), unsynced: List<Text> = [work_folder.name], count: u64 = 0
   unsynced.push(journal.write(root, run, plan.intent))
   var to_open = Set<Closed>()
   for steps in plan.steps.by_phase {
     var phase = List<Ready>()
     for step in steps {
-      slot = work.slot(count)
+      slot = work_folder.on_disk(work_folder.slot(count))
       count += 1
       unsynced.append(work.prepare(root, step, slot))
       to_open.extend(closed_folders(step, slot, before))
@@ -236,7 +237,7 @@ fn exchange(root: io.Folder, slot: Str, path: Str) {
 
 fn sync(root: io.Folder, phase: [Ready]) {
   var folders = Set<Text>()
-  folders.add(work.folder)
+  folders.add(work_folder.name)
   for step in phase { folders.add(below_root(paths.parent(step.path))) }
   root.sync_all(folders.keys())
 }

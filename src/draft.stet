@@ -6,8 +6,9 @@ import ./links
 import ./paths
 import ./steps { Action, Item, Phase, Step, Steps }
 import ./tree { Access, Entry, Folder, Tree }
+import ./work_folder
 
-const nowhere: Text = "{paths.work_folder}/pruned"
+const nowhere: Text = work_folder.full_path(work_folder.nowhere)
 
 pub type Draft {
   pub readonly steps: Steps = Steps {},

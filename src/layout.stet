@@ -3,6 +3,7 @@ import json { Json }
 import ./findings { Findings }
 import ./paths
 import ./tree { Tree }
+import ./work_folder
 
 // The folder `legacy` is to become a link to `home`.
 pub data Fold { legacy: Text, home: Text }
@@ -172,7 +173,7 @@ fn still_fits(staged: Tree, reading: Reading) -> Bool {
 fn is_usable(path: Str) -> Bool {
   path.strip_prefix("/") is some(rest)
     and rest.split('/').all(name => name is not "" | "." | "..")
-    and not paths.is_within(path, paths.work_folder)
+    and not paths.is_within(path, work_folder.path)
 }
 
 // Returns what a pair means by itself, or none if it's a blocker. If its old folder is a link, the
@@ -203,7 +204,7 @@ fn meaning_of(staged: Tree, pair: Fold, edit found: Findings) -> Meaning? {
 
 // The scan leaves the work folder out of the tree, so any path into it stops there.
 fn is_reserved(staged: Tree, path: Str) -> Bool {
-  staged.resolve(path).end is :missing(stop, _) and stop == paths.work_folder
+  staged.resolve(path).end is :missing(stop, _) and stop == work_folder.path
 }
 
 // Whether one of the names in `path` is a link that leads nowhere. A conversion could bring that to

@@ -6,18 +6,18 @@ import ./escapes { escaped }
 import ./fingerprints { Fingerprints }
 import ./journal
 import ./layout { Intent }
-import ./paths { below_root }
+import ./older_release
+import ./paths
 import ./plan { Blocked }
-import ./read_only
 import ./scan
 import ./tree { File, Tree }
-import ./work
+import ./work_folder { full_path, on_disk }
 
-// Only `inspect` builds one, so each file that's `held` has a copy in the tree. The `notes` are the
-// program's own files, apart from its journals, which stay. Paths begin at the work folder.
+// Only `inspect` builds one, so each file that's `held` has a copy in the tree. The `lists` are
+// those of opened folders, which need none. Paths begin at the work folder.
 pub type Leftovers {
   held: Tree,
-  notes: List<Text>,
+  lists: List<Text>,
   pub readonly intents: List<Intent>,
   pub readonly next_run: Int,
 }
@@ -34,9 +34,10 @@ pub fn inspect(root: io.Folder, staged: Tree) -> Leftovers {
   if not scanned.blockers.is_empty() { fail Blocked { blockers: scanned.blockers } }
 
   var held = scanned.tree
-  notes = read_only.notes_in(root, held, staged)
-  intents = journal.read_all(root, held)
-  for path in notes + journal.paths_in(held) { held.remove(path) }
+  var own = work_folder.own_files(held)
+  if older_release.draft_in_slot(root, held, staged) is some(slot) { own.lists.push(slot) }
+  intents = journal.read_all(root, own.journals)
+  for path in own.lists + own.journals { held.remove(path) }
 
   // A duplicate that a run took out has its copy's name, so the rest of the tree is seldom read.
   var lone =
@@ -50,10 +51,8 @@ pub fn inspect(root: io.Folder, staged: Tree) -> Leftovers {
     fail Blocked { blockers: in_order.map(path => :only_copy(full_path(path))) }
   }
 
-  Leftovers { held, notes, intents, next_run: journal.next_run(held) }
+  Leftovers { held, lists: own.lists, intents, next_run: work_folder.next_run(held) }
 }
-
-fn full_path(path: Str) -> Text { "{paths.work_folder}{path}" }
 
 // The file itself is somewhere in the tree, or a copy of it is.
 spec fn has_copy(staged: Tree, file: File, prints: Fingerprints) -> Bool {
@@ -102,7 +101,7 @@ pub fn Leftovers.clear(self, root: io.Folder) {
 
   // Only root can empty a read-only folder as it is.
   var found = List<Text>()
-  @held.each_below(paths.root, (path, _) => if not journal.is_run_folder(@held, path) {
+  @held.each_below(paths.root, (path, _) => if not work_folder.is_run_folder(@held, path) {
     found.push(path)
   })
 
@@ -118,11 +117,9 @@ pub fn Leftovers.clear(self, root: io.Folder) {
     root.remove(on_disk(path), durable: false)
   }
 
-  for path in @notes { root.remove(on_disk(path), durable: false) }
-  root.sync(work.folder)
+  for path in @lists { root.remove(on_disk(path), durable: false) }
+  root.sync(work_folder.name)
 }
-
-fn on_disk(path: Str) -> Text { below_root(full_path(path)) }
 
 fn file_at(root: io.Folder, at: Str) -> File? {
   details = try file_details.metadata_in(root, at)

@@ -72,9 +72,9 @@ test "a list of opened folders doesn't count, wherever it's torn, even in an old
   root = with_read_only_folder()
   list = "/usr/bin/é\0/bin/é".bytes
   torn = concat([list[..each(0..=list.size)], each("", "\0\0")])
-  root.save(".foldroot-work/{each(read_only.draft_name, "step-2")}", torn)
+  root.save(".foldroot-work/{each("opened-folders.draft", "step-2")}", torn)
   inspected(root).clear(root)
-  expect root.list_names(work.folder) == []
+  expect root.list_names(work_folder.name) == []
 }
 
 test "a file in a slot counts, unless an older run could have written it there as its list" {

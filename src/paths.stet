@@ -3,21 +3,6 @@
 
 pub const root: Str = ""
 
-// Where a conversion keeps what it's about to put in place, and what it has taken out.
-pub const work_folder: Str = "/.foldroot-work"
-
-// Each slot in the work folder is called this and the number of a step.
-pub const slot_prefix: Str = "step-"
-
-pub fn slot_number(name: Str) -> u64? { (try name.strip_prefix(slot_prefix)).to_u64() }
-
-// Each run's journal is in a folder that's called this and the number of the run.
-pub const run_prefix: Str = "run-"
-
-pub fn run_number(name: Str) -> Int? {
-  Int(try u32.of(try (try name.strip_prefix(run_prefix)).to_u64()))
-}
-
 // Returns the path as a user or a link would write it.
 pub fn absolute(path: Str) -> Text {
   if path == root { "/" } else { path }

@@ -6,20 +6,17 @@
 import file_details
 import io
 import ./paths { below_root }
-import ./tree { Access, Folder, Tree, set_group_id }
+import ./tree { Access, Folder, set_group_id }
 import ./work
+import ./work_folder
 
 const owner_may_write = 0o200
 
 // The list has a zero byte between its paths, since no name can hold one.
-pub const list_name: Str = "opened-folders"
-const list_path: Text = "{work.folder}/{list_name}"
+const list_path: Text = work_folder.on_disk(work_folder.opened_list)
 
 // It's written under this name, where a later run will pass over it if it's torn.
-pub const draft_name: Str = "opened-folders.draft"
-const draft_path: Text = "{work.folder}/{draft_name}"
-
-pub const note_names: List<Text> = [list_name, draft_name]
+const draft_path: Text = work_folder.on_disk(work_folder.opened_draft)
 
 // A folder that belongs at `path` in the tree, and for now is `at` there or in a slot.
 pub data Closed { path: Text, at: Text, access: Access }
@@ -45,7 +42,7 @@ pub fn open(root: io.Folder, folders: [Closed]) {
     if (folder.access.mode & set_group_id) != 0 {
       user = file_details.metadata_of(draft).user
       trial = Access { mode: set_group_id | 0o700, user, group: folder.access.group }
-      work.set_access(root, work.folder, trial)
+      work.set_access(root, work_folder.name, trial)
     }
 
     file_details.set_metadata(root, folder.at, mode: folder.access.mode | owner_may_write)
@@ -57,44 +54,6 @@ pub fn listed(root: io.Folder) -> Set<Text> {
   list = root.read_text(list_path) catch io.Error { reason: :missing, .. } { return Set() }
   Set.of(list.split('\0').map(path => "{path}"))
 }
-
-// Returns the paths in `held`, the work folder, of the list and its draft.
-pub fn notes_in(root: io.Folder, held: Tree, staged: Tree) -> List<Text> {
-  if draft_in_slot(root, held, staged) is some(slot) { return [slot] }
-  note_names.map(name => "/{name}").filter(path => held.at(path) is some(:file(_)))
-}
-
-// Earlier releases wrote the draft in the slot after the last step's. Only its contents tell it
-// from a user's file: for each read-only folder, up to two paths of names in folders that exist.
-fn draft_in_slot(root: io.Folder, held: Tree, staged: Tree) -> Text? {
-  names = held.names_at_top()
-  if names.any(name => paths.slot_number(name) is none) { return none }
-
-  last = try names.filter_map(name => paths.slot_number(name)).max()
-  slot = "/{paths.slot_prefix}{last}"
-  some(:file(file)) = held.at(slot) else return none
-
-  closed_count = staged.folders.count((path, _) => {
-    staged.at(path) is some(:folder(folder)) and is_closed(folder.access)
-  })
-
-  if not file.is_regular or file.size >= closed_count * 2 * usual_path_limit { return none }
-
-  // A file that a step brings has another name, and needn't be readable.
-  at = "{work.folder}{slot}"
-  if file_details.metadata_in(root, at)?.links != 1 { return none }
-
-  // A torn draft may end in the middle of a name, or in zeros.
-  is_list = root.read(at).utf8_lossy().split('\0').all(path => {
-    path.is_empty()
-      or (path.starts_with("/") and not path.has('\n') and staged.is_folder(paths.parent(path)))
-  })
-
-  if is_list { slot } else { none }
-}
-
-// Linux's PATH_MAX.
-const usual_path_limit = 4096
 
 // Closes the folders that this run or an earlier one has opened.
 pub fn close(root: io.Folder) {

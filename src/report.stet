@@ -7,14 +7,15 @@ import ./paths
 import ./plan { Plan }
 import ./prune { Pruned }
 import ./tree { Tree }
+import ./work_folder
 
 fn shown(path: Str) -> Text { escaped(paths.absolute(path)) }
 
 fn blocker_text(blocker: Blocker) -> Text {
   match blocker {
     :mount(path) => "{shown(path)} is a mount point"
-    :work_folder_taken => "{paths.work_folder} has to be looked through and removed first"
-    :work_folder_reserved => "{paths.work_folder} is reserved for the conversion"
+    :work_folder_taken => "{work_folder.path} has to be looked through and removed first"
+    :work_folder_reserved => "{work_folder.path} is reserved for the conversion"
     :only_copy(path) => "{shown(path)} has no copy in the tree, so move it out first"
     :interrupted => "the interrupted conversion has to be finished before a record is made"
     :unfinished(legacy) => "the interrupted conversion of {shown(legacy)} has to be finished first"

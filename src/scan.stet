@@ -10,6 +10,7 @@ import ./fingerprints { Digest, Fingerprints, Hash }
 import ./paths
 import ./read_only
 import ./tree { Access, File, Folder, Tree }
+import ./work_folder
 
 // The tree is whole only if there are no blockers. It has the real modes of the `opened` folders,
 // which a conversion has made writable for now.
@@ -31,7 +32,7 @@ pub fn whole_tree(root: io.Folder) -> Scan {
 // Reads what the work folder holds, as a tree of its own.
 pub fn held_for_work(root: io.Folder) -> Scan {
   var scan = Scan { tree: Tree.new() }
-  scan.add_all(root.subfolder(paths.below_root(paths.work_folder)), paths.work_folder)
+  scan.add_all(root.subfolder(work_folder.name), work_folder.path)
   scan
 }
 
@@ -54,7 +55,7 @@ fn Scan.add_all(edit self, top: io.Folder, top_path: Str) {
 fn Scan.add_entries(edit self, folder: io.Folder, folder_path: Str, edit subfolders: List<Text>) {
   for name in folder.list_names() {
     path = paths.join(folder_path, name)
-    if path == paths.work_folder { continue }
+    if path == work_folder.path { continue }
 
     details = file_details.metadata_in(folder, name) else fail folder.error(name, :changed)
     if details.kind is :folder { subfolders.push(path) }
@@ -70,9 +71,8 @@ fn Scan.add_entries(edit self, folder: io.Folder, folder_path: Str, edit subfold
 }
 
 fn Scan.read_work_folder(edit self, root: io.Folder) {
-  name = paths.below_root(paths.work_folder)
-  details = file_details.metadata_in(root, name) else return
-  if is_left_by_a_run(root, name, details) {
+  details = file_details.metadata_in(root, work_folder.name) else return
+  if is_left_by_a_run(root, details) {
     @was_interrupted = true
     @opened = read_only.listed(root)
   } else {
@@ -81,14 +81,11 @@ fn Scan.read_work_folder(edit self, root: io.Folder) {
 }
 
 // The next conversion removes the work folder, so it mustn't be something of the user's.
-fn is_left_by_a_run(root: io.Folder, name: Str, details: Metadata) -> Bool {
+fn is_left_by_a_run(root: io.Folder, details: Metadata) -> Bool {
   if details.kind is not :folder { return false }
-  folder = root.subfolder(name)
-  mount_of(folder) == mount_of(root) and folder.list_names().all(inside => {
-    paths.slot_number(inside) is not none
-      or paths.run_number(inside) is not none
-      or read_only.note_names.has(inside)
-  })
+  folder = root.subfolder(work_folder.name)
+  mount_of(folder) == mount_of(root)
+    and folder.list_names().all(name => work_folder.may_be_cleared(name))
 }
 
 // An old kernel doesn't number its mounts, which leaves only the device to go by.

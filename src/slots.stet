@@ -1,19 +1,19 @@
 // Checks that the work folder holds nothing but a conversion's own entries. The lock only keeps out
 // other conversions, so a step, or the undoing of one, may take out what another program has just
 // changed. That would be destroyed with the work folder.
-import ./journal
 import ./paths
 import ./read_only
 import ./steps { Steps }
 import ./tree { Entry, Tree }
+import ./work_folder
 
 // Returns a path that another program has changed, if `held`, the work folder, shows one. Each slot
 // has to hold just what its step takes out, or just what it brings.
 pub fn changed_path(steps: Steps, before: Tree, take held: Tree, opened: Set<Text>) -> Text? {
-  var staged = before, count = 0
+  var staged = before, count: u64 = 0
   for phase in steps.by_phase {
     for step in phase {
-      slot = "/{paths.slot_prefix}{count}"
+      slot = work_folder.slot(count)
       count += 1
       changed = difference(staged, step.path, held, slot, opened)
       step.rehearse(edit staged)
@@ -25,11 +25,7 @@ pub fn changed_path(steps: Steps, before: Tree, take held: Tree, opened: Set<Tex
     }
   }
 
-  held.remove(paths.join(paths.root, read_only.list_name))
-  for path in journal.paths_in(held) { held.remove(path) }
-  held.entry_paths()
-    .first_where(path => not journal.is_run_folder(held, path))
-    .map(stray => "{paths.work_folder}{stray}")
+  work_folder.first_stray(held)
 }
 
 // Returns a path, from `path` down, where `staged` differs from what is `at` a place in `held`.

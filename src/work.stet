@@ -1,5 +1,5 @@
-// The work folder. Each step has a slot there, which holds what the step will put in place, and
-// afterward what it took out. So nothing is destroyed until the folder is removed.
+// Makes, fills and removes the work folder. What a step takes out stays in its slot there, so
+// nothing is destroyed until the folder is removed.
 import file_details
 import io
 import system
@@ -8,18 +8,15 @@ import ./paths { below_root }
 import ./scan
 import ./steps { Item, Step }
 import ./tree { Access, set_group_id }
-
-pub const folder: Str = below_root(paths.work_folder)
-
-pub fn slot(number: Int) -> Text { "{folder}/{paths.slot_prefix}{number}" }
+import ./work_folder
 
 const default_acl: Str = "system.posix_acl_default"
 
 pub fn create(root: io.Folder) {
-  root.make_folders(folder, mode: 0o700)
+  root.make_folders(work_folder.name, mode: 0o700)
 
   // It may have been there already, and a default ACL from the root limits that mode.
-  made = as_file(root, folder)
+  made = as_file(root, work_folder.name)
   file_details.set_metadata(made, mode: 0o700)
 
   // That ACL would pass to each folder that's built here. Setting an empty one removes it.
@@ -34,32 +31,37 @@ fn as_file(root: io.Folder, path: Str) -> io.File {
   io.File.of(root.subfolder(path).into_handle(), root.name_of(path))
 }
 
-// A work folder with anything but slots in it blocks later runs, so they can't remove it.
+// Leaves a notice that blocks later runs, so that they can't remove the work folder.
 pub fn keep(root: io.Folder) {
-  root.save("{folder}/README", "Save what you need from this folder, and then remove it.\n")
+  root.save(
+    work_folder.on_disk(work_folder.keep_notice),
+    "Save what you need from this folder, and then remove it.\n",
+  )
 }
 
 pub fn remove(root: io.Folder) {
   // An earlier run may have removed it, and been stopped before that was synced.
-  if not root.exists(folder) { return root.sync() }
+  if not root.exists(work_folder.name) { return root.sync() }
 
   make_writable(root)
-  root.remove_tree(folder)
+  root.remove_tree(work_folder.name)
 }
 
 pub fn remove_slots(root: io.Folder) {
   make_writable(root)
-  for name in root.list_names(folder) {
-    if paths.slot_number(name) is not none { root.remove_tree("{folder}/{name}", durable: false) }
+  for name in root.list_names(work_folder.name) {
+    if work_folder.slot_number(name) is not none {
+      root.remove_tree("{work_folder.name}/{name}", durable: false)
+    }
   }
 
-  root.sync(folder)
+  root.sync(work_folder.name)
 }
 
 // Only root can empty a read-only folder as it is.
 fn make_writable(root: io.Folder) {
-  _ = root.walk(folder, enter: below => {
-    file_details.set_metadata(root, "{folder}/{below}", mode: 0o700)
+  _ = root.walk(work_folder.name, enter: below => {
+    file_details.set_metadata(root, "{work_folder.name}/{below}", mode: 0o700)
     true
   })
 }
