@@ -175,36 +175,54 @@ fn back_out(
   cause: Cause,
   left: Leftovers? = none,
 ) -> State {
-  // If a check failed, another program is probably at work, and undoing may take its files out.
-  var is_kept = cause is not :disk(_) and not phases.is_empty(), is_undone = true
   {
-    if is_kept { work.keep(root) }
-    undo(root, phases) catch e {
-      Log.line("foldroot: couldn't undo the conversion: {e}")
-      is_undone = false
-    }
-
-    // Another program can also make a step fail, by taking its name.
-    if not is_kept and not phases.is_empty() and changed_meanwhile(root, plan, before) is not none {
-      work.keep(root)
-      is_kept = true
-    }
-
-    if not is_undone and not is_kept { return :partly_done }
-    read_only.close(root)
-    if not is_kept {
-      remove_own_work(root, left) catch e {
-        Log.line("foldroot: couldn't remove the work folder: {e}")
-      }
-    }
-
-    read_only.close_root(root)
+    state = undo_or_set_aside(root, plan, before, phases, cause)
+    tidy_after_undo(root, state, left)
+    state
   } catch e {
-    Log.line("foldroot: couldn't undo the conversion: {e}")
-    return :partly_done
+    log_failed_undo(e)
+    :partly_done
+  }
+}
+
+// Undoes what it can, and keeps the work folder if another program's files may be in it.
+fn undo_or_set_aside(
+  root: io.Folder,
+  plan: Plan,
+  before: Tree,
+  phases: [List<Ready>],
+  cause: Cause,
+) -> State {
+  if phases.is_empty() { return :unchanged }
+
+  // If a check failed, another program is probably at work, and undoing may take its files out.
+  if cause is not :disk(_) {
+    work.keep(root)
+    return if try_undo(root, phases) { :set_aside } else { :partly_set_aside }
   }
 
-  if not is_undone { :partly_set_aside } else if is_kept { :set_aside } else { :unchanged }
+  // Another program can also make a step fail, by taking its name.
+  is_undone = try_undo(root, phases)
+  if changed_meanwhile(root, plan, before) is not none {
+    work.keep(root)
+    return if is_undone { :set_aside } else { :partly_set_aside }
+  }
+
+  if is_undone { :unchanged } else { :partly_done }
+}
+
+fn tidy_after_undo(root: io.Folder, state: State, left: Leftovers?) {
+  // The run that finishes the job will tidy up, as it does after a kill.
+  if state is :partly_done { return }
+
+  read_only.close(root)
+  if state is :unchanged {
+    remove_own_work(root, left) catch e {
+      Log.line("foldroot: couldn't remove the work folder: {e}")
+    }
+  }
+
+  read_only.close_root(root)
 }
 
 fn remove_own_work(root: io.Folder, left: Leftovers?) {
@@ -212,6 +230,18 @@ fn remove_own_work(root: io.Folder, left: Leftovers?) {
   journal.withdraw(root, earlier.next_run)
   work.remove_slots(root)
 }
+
+// Returns whether every step was undone.
+fn try_undo(root: io.Folder, phases: [List<Ready>]) -> Bool {
+  undo(root, phases) catch e {
+    log_failed_undo(e)
+    return false
+  }
+
+  true
+}
+
+fn log_failed_undo(e: io.Error) { Log.line("foldroot: couldn't undo the conversion: {e}") }
 
 // Wherever this stops, the tree is in a state that the conversion passed through on its way.
 fn undo(root: io.Folder, phases: [List<Ready>]) {
