@@ -18,30 +18,39 @@ pub data Intent { old_folders: List<Text>, readings: List<Reading> = [] }
 
 pub Intent is Json { is_saved = true }
 
+// A conversion that earlier runs left unfinished. There's an intent for each of them that wrote a
+// whole journal, oldest first. An older release wrote none.
+pub data Interruption { intents: List<Intent> }
+
 // The folds that are left to do. Their paths have no links on the way, and no legacy folder is
-// within another one, or within a home, or holds one. If `is_resumed`, an interrupted run may have
-// begun them.
+// within another one, or within a home, or holds one. After an `interruption`, they may have been
+// begun already.
 pub type Layout {
   pub readonly folds: List<Fold>,
-  pub readonly is_resumed: Bool,
+  pub readonly interruption: Interruption?,
   readings: List<Reading>,
 }
+
+pub fn Layout.is_resumed(self) -> Bool { @interruption is not none }
 
 pub fn Layout.intent(self) -> Intent {
   Intent { old_folders: @folds.map(fold => fold.legacy), readings: @readings }
 }
 
-// Returns the old folders of the `interrupted` runs that would be real after these folds.
-pub fn Layout.unfinished(self, staged: Tree, interrupted: [Intent]) -> List<Text> {
-  claim every intent in interrupted {
-    every folder in intent.old_folders {
-      if staged.is_folder(folder) {
-        result.has(folder) or any fold in @folds { fold.legacy == folder }
+// Returns the old folders of the interrupted runs that would be real after these folds.
+pub fn Layout.unfinished(self, staged: Tree) -> List<Text> {
+  claim if @interruption is some(earlier) {
+    every intent in earlier.intents {
+      every folder in intent.old_folders {
+        if staged.is_folder(folder) {
+          result.has(folder) or any fold in @folds { fold.legacy == folder }
+        }
       }
     }
   }
 
-  interrupted.flat_map(intent => intent.old_folders).filter(folder => {
+  earlier = @interruption else return []
+  earlier.intents.flat_map(intent => intent.old_folders).filter(folder => {
     if staged.is_folder(folder) {
       not @folds.any(fold => fold.legacy == folder)
     } else {
@@ -71,9 +80,9 @@ pub fn Layout.moves(self, path: Str) -> Bool { fold_holding(@folds, path) is not
 
 // Whether `path` may be missing only because an interrupted run hadn't finished a merge.
 pub fn Layout.is_half_merged(self, path: Str) -> Bool {
-  claim if result { @is_resumed }
+  claim if result { @is_resumed() }
 
-  @is_resumed and @folds.any(fold => {
+  @is_resumed() and @folds.any(fold => {
     paths.is_within(path, fold.legacy)
       or paths.is_within(path, fold.home)
       or paths.is_within(fold.home, path)
@@ -94,10 +103,11 @@ pub fn of(
   staged: Tree,
   pairs: [Fold],
   edit found: Findings,
-  is_resumed: Bool = false,
-  interrupted: [Intent] = [],
+  interruption: Interruption? = none,
 ) -> Layout {
-  known = recalled(staged, pairs, interrupted)
+  claim identical(result.interruption, interruption)
+
+  known = recalled(staged, pairs, interruption)
   var readings = List<Reading>()
   for pair in pairs {
     meaning = known.get(pair) else meaning_of(staged, pair, edit found) else continue
@@ -121,7 +131,7 @@ pub fn of(
   }
 
   // A skipped pair fitted when the first run began, and a fold that's done is out of the way.
-  if is_resumed { settled.retain(fold => staged.is_folder(fold.legacy)) }
+  if interruption is not none { settled.retain(fold => staged.is_folder(fold.legacy)) }
 
   var folds = List<Fold>()
   for fold in settled {
@@ -142,15 +152,16 @@ pub fn of(
     }
   }
 
-  Layout { folds, is_resumed, readings }
+  Layout { folds, interruption, readings }
 }
 
 // Midway through a conversion, a link on a pair's way may lead elsewhere or nowhere. So a command
 // that has all the pairs of an interrupted run takes them to mean what they did when that began.
-fn recalled(staged: Tree, pairs: [Fold], interrupted: [Intent]) -> Map<Fold, Meaning> {
+fn recalled(staged: Tree, pairs: [Fold], interruption: Interruption?) -> Map<Fold, Meaning> {
+  earlier = interruption else return Map()
   named = Set.of(pairs)
   var known = Map<Fold, Meaning>()
-  for intent in interrupted {
+  for intent in earlier.intents {
     if not intent.readings.all(reading => named.has(reading.pair)) { continue }
     for reading in intent.readings {
       if not known.has(reading.pair) and still_fits(staged, reading) {

@@ -62,14 +62,14 @@ test "pairs that make no sense are blockers" {
 
 test "an interrupted run's old folder is unfinished if it stays real, moves, or is made again" {
   staged = tree_of("bin -> usr/bin, lib/, opt/sbin/, usr/bin/")
-  interrupted = [Intent { old_folders: ["/bin", "/lib", "/opt/sbin"] }]
+  interruption = Interruption { intents: [Intent { old_folders: ["/bin", "/lib", "/opt/sbin"] }] }
   (pairs, unfinished) = each(
     ("lib usr/lib, opt/sbin sbin", ""),
     ("lib usr/lib, opt usr/opt", "/opt/sbin"),
     ("usr/bin bin, opt/sbin sbin", "/bin /lib"),
   )
   var found = Findings {}
-  expect of(staged, pairs_of(pairs), edit found).unfinished(staged, interrupted).join(" ")
+  expect of(staged, pairs_of(pairs), edit found, interruption).unfinished(staged).join(" ")
     == unfinished
 }
 
@@ -77,7 +77,7 @@ test "an interrupted run's old folder is unfinished if it stays real, moves, or 
 fn resumed(drawn: Str, first: Str, midway: Str, pairs: Str) -> (List<Fold>, Findings) {
   var unused = Findings {}, found = Findings {}
   intent = of(tree_of(drawn), pairs_of(first), edit unused).intent()
-  layout = of(tree_of(midway), pairs_of(pairs), edit found, true, [intent])
+  layout = of(tree_of(midway), pairs_of(pairs), edit found, Interruption { intents: [intent] })
   (layout.folds, found)
 }
 
@@ -108,5 +108,5 @@ test "a journal is passed over if it names the work folder, or something that's 
   meaning = Meaning.fold(each(Fold { legacy: "/a", home: odd }, Fold { legacy: odd, home: "/b" }))
   intent = Intent { old_folders: [], readings: [Reading { pair: pairs[0], meaning }] }
   var found = Findings {}
-  expect of(tree_of("a/"), pairs, edit found, true, [intent]).folds == pairs
+  expect of(tree_of("a/"), pairs, edit found, Interruption { intents: [intent] }).folds == pairs
 }

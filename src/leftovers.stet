@@ -5,7 +5,7 @@ import io
 import ./escapes { escaped }
 import ./fingerprints { Fingerprints }
 import ./journal
-import ./layout { Intent }
+import ./layout { Interruption }
 import ./older_release
 import ./paths
 import ./plan { Blocked }
@@ -18,7 +18,7 @@ import ./work_folder { full_path, on_disk }
 pub type Leftovers {
   held: Tree,
   lists: List<Text>,
-  pub readonly intents: List<Intent>,
+  pub readonly interruption: Interruption,
   pub readonly next_run: Int,
 }
 
@@ -36,7 +36,7 @@ pub fn inspect(root: io.Folder, staged: Tree) -> Leftovers {
   var held = scanned.tree
   var own = work_folder.own_files(held)
   if older_release.draft_in_slot(root, held, staged) is some(slot) { own.lists.push(slot) }
-  intents = journal.read_all(root, own.journals)
+  interruption = Interruption { intents: journal.read_all(root, own.journals) }
   for path in own.lists + own.journals { held.remove(path) }
 
   // A duplicate that a run took out has its copy's name, so the rest of the tree is seldom read.
@@ -51,7 +51,7 @@ pub fn inspect(root: io.Folder, staged: Tree) -> Leftovers {
     fail Blocked { blockers: in_order.map(path => :only_copy(full_path(path))) }
   }
 
-  Leftovers { held, lists: own.lists, intents, next_run: work_folder.next_run(held) }
+  Leftovers { held, lists: own.lists, interruption, next_run: work_folder.next_run(held) }
 }
 
 // The file itself is somewhere in the tree, or a copy of it is.

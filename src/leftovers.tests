@@ -1,5 +1,6 @@
 import system { FakeDisk }
 import unix { FileControl, FileInfo }
+import ./layout { Intent }
 import ./on_disk as disk
 
 with Fs, Disk, FileInfo, FileControl = FakeDisk.new()
@@ -107,7 +108,7 @@ test "a journal doesn't count and stays, and one that's torn says nothing" {
   root.save(".foldroot-work/run-10/journal", concat([whole[..each(0..whole.size)], each("", "\0")]))
 
   inspected(root).clear(root)
-  expect inspected(root).intents == [intent] and inspected(root).next_run == 11
+  expect inspected(root).interruption.intents == [intent] and inspected(root).next_run == 11
 }
 
 test "a file beside a journal counts" {

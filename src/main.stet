@@ -99,10 +99,10 @@ fn run(options: Options, pairs: [Fold]) {
 
   // It's the tree that was read that's surveyed and rehearsed on, and that the outcome is compared
   // with, by the digests that were read.
-  claim before plan.survey(staged, _, is_resumed, is_pruning, _) {
+  claim before plan.survey(staged, _, is_pruning, interruption) {
     last scan.whole_tree returned seen
       and identical(seen.tree, staged)
-      and is_resumed == seen.was_interrupted
+      and (interruption is not none) == seen.has_leftovers
       and is_pruning == options.prune
   }
 
@@ -123,22 +123,22 @@ fn run(options: Options, pairs: [Fold]) {
   // What an interrupted run left has been compared with that tree, before it's cleared away.
   claim before convert.carry_out(_, _, staged, _, left) {
     last scan.whole_tree returned seen
-      and if seen.was_interrupted {
+      and if seen.has_leftovers {
         last leftovers.inspect(_, compared) returned found
           and identical(compared, staged)
           and identical(left, some(found))
       }
   }
 
-  claim before plan.survey(_, _, is_resumed, _, interrupted) {
-    if is_resumed {
-      last leftovers.inspect returned found and found.intents == interrupted
+  claim before plan.survey(_, _, _, interruption) {
+    if interruption is some(earlier) {
+      last leftovers.inspect returned found and found.interruption == earlier
     }
   }
 
   // No new record is made while a conversion is interrupted.
   claim before evidence.secure(_, existing, _, _) {
-    last scan.whole_tree returned seen and (existing is not none or not seen.was_interrupted)
+    last scan.whole_tree returned seen and (existing is not none or not seen.has_leftovers)
   }
 
   path = options.root.path()
@@ -147,21 +147,15 @@ fn run(options: Options, pairs: [Fold]) {
   existing = if options.record is some(file) { evidence.find(file.path(), path) } else { none }
   scanned = scan.whole_tree(root)
   var blockers = scanned.blockers
-  if scanned.was_interrupted and options.record is not none and existing is none {
+  if scanned.has_leftovers and options.record is not none and existing is none {
     blockers.push(:interrupted)
   }
 
   if not blockers.is_empty() { fail Blocked { blockers } }
 
   before = scanned.tree
-  left = if scanned.was_interrupted { leftovers.inspect(root, before) } else { none }
-  survey = plan.survey(
-    before,
-    pairs,
-    is_resumed: scanned.was_interrupted,
-    is_pruning: options.prune,
-    interrupted: left?.intents else [],
-  )
+  left = if scanned.has_leftovers { leftovers.inspect(root, before) } else { none }
+  survey = plan.survey(before, pairs, is_pruning: options.prune, interruption: left?.interruption)
   prints = scan.fingerprints(root, survey.files_to_read())
   approved = plan.make(before, survey, prints)
   var record_lines = List<Text>()

@@ -6,7 +6,7 @@ import ./escapes { escaped }
 import ./findings { Blocker, Findings, Note }
 import ./fingerprints { Fingerprints }
 import ./goal { Goal }
-import ./layout { Fold, Intent, Layout }
+import ./layout { Fold, Intent, Interruption, Layout }
 import ./links
 import ./paths
 import ./prune { Pruned }
@@ -28,16 +28,15 @@ pub type Survey {
 pub fn survey(
   before: Tree,
   pairs: [Fold],
-  is_resumed: Bool = false,
   is_pruning: Bool = false,
-  interrupted: [Intent] = [],
+  interruption: Interruption? = none,
 ) -> Survey {
   claim result.goal.pairs == pairs and result.goal.is_pruning == is_pruning
   claim identical(result.straightened, result.start.steps.rehearse(before))
 
   // Unless it's blocked, it folds each of an interrupted run's old folders that's still real.
-  claim if result.found.blockers.is_empty() {
-    every intent in interrupted {
+  claim if result.found.blockers.is_empty() and interruption is some(earlier) {
+    every intent in earlier.intents {
       every folder in intent.old_folders {
         if before.is_folder(folder) {
           any fold in result.goal.folds { fold.legacy == folder }
@@ -47,20 +46,20 @@ pub fn survey(
   }
 
   var found = Findings {}
-  folds = layout.of(before, pairs, edit found, is_resumed, interrupted)
+  laid_out = layout.of(before, pairs, edit found, interruption)
 
   // If a pair is refused, there's no telling which folders the command would leave real.
   if found.blockers.is_empty() {
-    unfinished = folds.unfinished(before, interrupted).sorted_by(folder => escaped(folder))
+    unfinished = laid_out.unfinished(before).sorted_by(folder => escaped(folder))
     found.blockers = unfinished.map(folder => :unfinished(folder))
   }
 
-  start = draft.straightening(before, folds)
+  start = draft.straightening(before, laid_out)
   straightened = start.steps.rehearse(before)
   Survey {
-    goal: Goal { pairs, folds: folds.folds, is_pruning },
-    contests: contests.all(straightened, folds),
-    layout: folds,
+    goal: Goal { pairs, folds: laid_out.folds, is_pruning },
+    contests: contests.all(straightened, laid_out),
+    layout: laid_out,
     start,
     straightened,
     found,
@@ -175,7 +174,7 @@ fn Survey.loose_ends(self, plain: Tree) -> (Set<Text>, List<Blocker>) {
 // The run after an interruption may settle dead links in another way, which mustn't change what a
 // skipped pair means.
 fn Survey.unsure_pairs(self, plain: Tree, self_pointing: Set<Text>) -> List<Blocker> {
-  if @layout.is_resumed or @layout.folds.size == @goal.pairs.size { return [] }
+  if @layout.is_resumed() or @layout.folds.size == @goal.pairs.size { return [] }
 
   // It may pick another of several that want one name, or cut a detour out of one that's come to
   // life.
@@ -246,10 +245,10 @@ fn Survey.to_prune(self, before: Tree, plain: Steps) -> List<Pruned> {
   // Midway, a broken link may come to stop where a skipped pair such as `run/a b` leads. That's no
   // reason to spare it if /run is moving, since a repeat wouldn't.
   sparing =
-    @goal.pairs.filter(pair => not @layout.is_resumed or prune.has_run_time_name(after, pair))
+    @goal.pairs.filter(pair => not @layout.is_resumed() or prune.has_run_time_name(after, pair))
   prune.dead_links(after, @goal.pairs).filter_map(dead => {
     // Halfway through a fold such as /run into /var/run, a run-time link can seem broken.
-    if @layout.is_resumed and not prune.is_broken(after, @goal.pairs, dead) { return none }
+    if @layout.is_resumed() and not prune.is_broken(after, @goal.pairs, dead) { return none }
 
     path = origins.get(dead) else dead
     some(:link(target)) = before.at(path) else return none

@@ -8,16 +8,16 @@ import ./tangles
 fn plan_for(
   before: Tree,
   pairs: Str,
-  is_resumed: Bool = false,
   is_pruning: Bool = false,
-  interrupted: [Intent] = [],
+  interruption: Interruption? = none,
 ) -> Plan {
-  make(
-    before,
-    survey(before, pairs_of(pairs), is_resumed, is_pruning, interrupted),
-    Fingerprints {},
-  )
+  make(before, survey(before, pairs_of(pairs), is_pruning, interruption), Fingerprints {})
 }
+
+// What the next run knows if this plan's run is interrupted.
+fn Plan.interrupted(self) -> Interruption { Interruption { intents: [@intent] } }
+
+const without_journal = Interruption { intents: [] }
 
 fn Plan.final_name(self, path: Str) -> Text {
   model.final_name(@goal.folds, path) else panic("a plan's folds make sense")
@@ -209,12 +209,12 @@ fn check_steps(before: Tree, pairs: Str, first: Plan, edit rng: random.Rng) {
       step.rehearse(edit staged)
       scene = "{pairs} in {sketch.of(before)}, stopped at {sketch.of(staged)}"
       if is_seamless { expect_kept(before, paths_to_keep, staged, scene) }
-      second = plan_for(staged, pairs, is_resumed: true, is_pruning: is_pruning) catch _ {
+      second = plan_for(staged, pairs, is_pruning, without_journal) catch _ {
         panic("a second run is blocked: {scene}")
       }
 
       // With these pairs, the first run's journal makes no difference.
-      expect plan_for(staged, pairs, true, is_pruning, [first.intent]).steps == second.steps
+      expect plan_for(staged, pairs, is_pruning, first.interrupted()).steps == second.steps
 
       finished = second.steps.rehearse(staged)
       expect first.goal.folds.all(fold => finished.at(fold.legacy) is some(:link(_)))
@@ -338,12 +338,13 @@ test "a second run isn't misled by links that only look dead, or run-time, midwa
 
 test "a real run-time conflict blocks, even after an interrupted run" {
   before = tree_of("bin/, lib/a -> /run/a, usr/lib/a = 1")
-  (pairs, is_resumed) = each(("bin run, lib usr/lib", false), ("lib usr/lib", true))
-  expect plan_for(before, pairs, is_resumed) fails Blocked {
+  (pairs, interruption) =
+    each(("lib usr/lib", some(without_journal)), ("bin run, lib usr/lib", none))
+  expect plan_for(before, pairs, interruption: interruption) fails Blocked {
     blockers: [:conflict("/usr/lib/a", "/lib/a", :run_time)],
   }
 
-  expect plan_for(before, "bin run, lib usr/lib", is_resumed: true) fails Blocked {
+  expect plan_for(before, "bin run, lib usr/lib", interruption: without_journal) fails Blocked {
     blockers: [:would_break(Fault { path: "/lib/a", harm: :misdirected })],
   }
 }
@@ -391,15 +392,15 @@ fn expect_repeatable(before: Tree, pairs: Str, first: Plan) {
   expect plan_for(first.steps.rehearse(before), pairs, is_pruning: is_pruning).steps == Steps {}
 
   // An older release left no journal, and without one a pair's own path may fail midway.
-  var journals: List<List<Intent>> = [[first.intent]]
-  if not has_crossed_folder_links(before, pairs) { journals.push([]) }
+  var interruptions: List<Interruption> = [first.interrupted()]
+  if not has_crossed_folder_links(before, pairs) { interruptions.push(without_journal) }
 
   var staged = copy before
   for step in first.steps.by_phase.flat_map(phase => copy phase) {
     step.rehearse(edit staged)
     scene = "{pairs} in {sketch.of(before)}, stopped at {sketch.of(staged)}"
-    for interrupted in journals {
-      second = plan_for(staged, pairs, true, is_pruning, interrupted) catch _ {
+    for interruption in interruptions {
+      second = plan_for(staged, pairs, is_pruning, interruption) catch _ {
         panic("a second run is blocked: {scene}")
       }
 
@@ -650,11 +651,11 @@ fn expect_finished(before: Tree, pairs: Str, first: Plan, edit rng: random.Rng) 
   var staged = copy before
   for step in in_random_order(first, edit rng) {
     step.rehearse(edit staged)
-    var again = copy staged, interrupted: List<Intent> = [first.intent]
+    var again = copy staged, interruption = first.interrupted()
     for _ in 0..2 {
       scene = "{pairs} in {sketch.of(before)}, stopped at {sketch.of(again)}"
       next = plan_for(
-        again, pairs, true, first.goal.is_pruning, interrupted,
+        again, pairs, first.goal.is_pruning, interruption,
       ) catch Blocked { blockers } {
         panic("a later run is blocked: {scene}: {report.blocked(blockers)}")
       }
@@ -666,7 +667,7 @@ fn expect_finished(before: Tree, pairs: Str, first: Plan, edit rng: random.Rng) 
       expect first.goal.unmet(before, next.steps.rehearse(again)) == []
       next_steps = in_random_order(next, edit rng)
       for taken in next_steps[..rng.between(0, next_steps.size)] { taken.rehearse(edit again) }
-      interrupted.push(next.intent)
+      interruption.intents.push(next.intent)
     }
   }
 }

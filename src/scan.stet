@@ -13,12 +13,13 @@ import ./tree { Access, File, Folder, Tree }
 import ./work_folder
 
 // The tree is whole only if there are no blockers. It has the real modes of the `opened` folders,
-// which a conversion has made writable for now.
+// which a conversion has made writable for now. If it `has_leftovers`, it passed over a run's work
+// folder, which `leftovers.inspect` reads.
 pub data Scan {
   tree: Tree,
   blockers: List<Blocker> = [],
   opened: Set<Text> = Set(),
-  was_interrupted: Bool = false,
+  has_leftovers: Bool = false,
 }
 
 // The whole tree is read, since a link anywhere in it may lead through a legacy folder.
@@ -73,7 +74,7 @@ fn Scan.add_entries(edit self, folder: io.Folder, folder_path: Str, edit subfold
 fn Scan.read_work_folder(edit self, root: io.Folder) {
   details = file_details.metadata_in(root, work_folder.name) else return
   if is_left_by_a_run(root, details) {
-    @was_interrupted = true
+    @has_leftovers = true
     @opened = read_only.listed(root)
   } else {
     @blockers.push(:work_folder_taken)
