@@ -100,7 +100,7 @@ fn route_of(staged: Tree, folder: Str, name: Str) -> Route? {
 fn vacant(path: Str) -> Route { Route { end: :missing(path, path), is_link: false } }
 
 // The folders that one path gets to in the two trees.
-data Pair { before: Text, after: Text }
+data Counterparts { before: Text, after: Text }
 
 // The route that is taken by the last of `names`, starting in `folder`.
 spec fn last_route(staged: Tree, folder: Str, names: [Text]) -> Route? {
@@ -143,18 +143,18 @@ fn compare(before: Tree, after: Tree, prints: Fingerprints) -> List<Fault> {
   prove every names: [Text] {
     is_kept(last_route(before, "", names), last_route(after, "", names), after, prints)
   } by {
-    sound_pairs_keep(before, after, pairs, Pair { before: "", after: "" }, names, prints)
+    sound_pairs_keep(before, after, pairs, Counterparts { before: "", after: "" }, names, prints)
   }
 
   found
 }
 
 // Returns each pair of folders that some path gets to, with the shortest such path.
-fn reachable_pairs(before: Tree, after: Tree) -> Map<Pair, Text> {
-  claim result.has(Pair { before: "", after: "" })
+fn reachable_pairs(before: Tree, after: Tree) -> Map<Counterparts, Text> {
+  claim result.has(Counterparts { before: "", after: "" })
 
-  top = Pair { before: paths.root, after: paths.root }
-  var pairs = Map<Pair, Text>(), waiting = Deque<(Pair, Text)>()
+  top = Counterparts { before: paths.root, after: paths.root }
+  var pairs = Map<Counterparts, Text>(), waiting = Deque<(Counterparts, Text)>()
   pairs[top] = paths.root
   waiting.push_back((top, paths.root))
   while waiting.pop_front() is some((pair, via)) {
@@ -162,7 +162,7 @@ fn reachable_pairs(before: Tree, after: Tree) -> Map<Pair, Text> {
       if entry is :file(_) { continue }
       some(Route { end: :folder(was), .. }) = route_of(before, pair.before, name) else continue
       some(Route { end: :folder(now), .. }) = route_of(after, pair.after, name) else continue
-      next = Pair { before: was, after: now }
+      next = Counterparts { before: was, after: now }
       if not pairs.has(next) {
         pairs[next] = paths.join(via, name)
         waiting.push_back((next, paths.join(via, name)))
@@ -176,8 +176,8 @@ fn reachable_pairs(before: Tree, after: Tree) -> Map<Pair, Text> {
 fn faults_in(
   before: Tree,
   after: Tree,
-  pairs: Map<Pair, Text>,
-  pair: Pair,
+  pairs: Map<Counterparts, Text>,
+  pair: Counterparts,
   via: Str,
   prints: Fingerprints,
 ) -> List<Fault> {
@@ -207,7 +207,7 @@ fn harm_to(
   was: Route,
   route: Route,
   due: End?,
-  pairs: Map<Pair, Text>,
+  pairs: Map<Counterparts, Text>,
   prints: Fingerprints,
 ) -> Harm? {
   if due is some(end) and not arrives(route.end, end) { return :misdirected }
@@ -220,7 +220,7 @@ fn harm_to(
   }
 
   if was.end is :folder(old_folder) and route.end is :folder(folder) {
-    if pairs.has(Pair { before: old_folder, after: folder }) { return none }
+    if pairs.has(Counterparts { before: old_folder, after: folder }) { return none }
   }
 
   :changed
@@ -230,8 +230,8 @@ fn harm_to(
 spec fn is_sound(
   before: Tree,
   after: Tree,
-  pairs: Map<Pair, Text>,
-  pair: Pair,
+  pairs: Map<Counterparts, Text>,
+  pair: Counterparts,
   prints: Fingerprints,
 ) -> Bool {
   by_name = before.folders.get(pair.before) else return true
@@ -241,8 +241,8 @@ spec fn is_sound(
 spec fn is_unharmed(
   before: Tree,
   after: Tree,
-  pairs: Map<Pair, Text>,
-  pair: Pair,
+  pairs: Map<Counterparts, Text>,
+  pair: Counterparts,
   name: Str,
   prints: Fingerprints,
 ) -> Bool {
@@ -255,8 +255,8 @@ spec fn is_unharmed(
 proof fn sound_pairs_keep(
   before: Tree,
   after: Tree,
-  pairs: Map<Pair, Text>,
-  pair: Pair,
+  pairs: Map<Counterparts, Text>,
+  pair: Counterparts,
   names: [Text],
   prints: Fingerprints,
 ) {
@@ -271,6 +271,13 @@ proof fn sound_pairs_keep(
   if names.size > 1
       and route_of(before, pair.before, names[0]) is some(Route { end: :folder(was), .. })
       and route_of(after, pair.after, names[0]) is some(Route { end: :folder(now), .. }) {
-    sound_pairs_keep(before, after, pairs, Pair { before: was, after: now }, names[1..], prints)
+    sound_pairs_keep(
+      before,
+      after,
+      pairs,
+      Counterparts { before: was, after: now },
+      names[1..],
+      prints,
+    )
   }
 }

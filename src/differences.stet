@@ -34,7 +34,7 @@ pub fn differences(recorded: Tree, staged: Tree, prints: Fingerprints) -> List<F
   prove every names: [Text] {
     is_kept(last_route(recorded, "", names), last_route(staged, "", names), staged, prints)
   } by {
-    sound_pairs_keep(recorded, staged, pairs, Pair { before: "", after: "" }, names, prints)
+    sound_pairs_keep(recorded, staged, pairs, Counterparts { before: "", after: "" }, names, prints)
   }
 
   found
@@ -58,7 +58,7 @@ pub fn files_to_read(recorded: Tree, staged: Tree) -> Set<File> {
 fn own_faults(
   recorded: Tree,
   staged: Tree,
-  pairs: Map<Pair, Text>,
+  pairs: Map<Counterparts, Text>,
   prints: Fingerprints,
 ) -> Map<Text, Fault> {
   var found = Map<Text, Fault>()
@@ -76,7 +76,7 @@ fn own_faults(
 fn to_list(
   recorded: Tree,
   staged: Tree,
-  pair: Pair,
+  pair: Counterparts,
   in_pair: [Fault],
   own: Map<Text, Fault>,
   prints: Fingerprints,

@@ -1,13 +1,13 @@
 // What a conversion has to achieve. The audit only says that no path came to harm, which is also
 // true of a tree that was never touched.
 import ./audit { Fault }
-import ./layout { Fold }
+import ./layout { Fold, Pair }
 import ./paths
 import ./prune
 import ./tree { Entry, Tree }
 
 // The pairs as the user gave them, and the real folders that they were taken to mean.
-pub data Goal { pairs: List<Fold>, folds: List<Fold>, is_pruning: Bool = false }
+pub data Goal { pairs: List<Pair>, folds: List<Fold>, is_pruning: Bool = false }
 
 // Returns a fault for each old folder that isn't a link to its new one in `after`.
 pub fn Goal.unmet(self, before: Tree, after: Tree) -> List<Fault> {
@@ -33,12 +33,12 @@ pub fn Goal.unmet(self, before: Tree, after: Tree) -> List<Fault> {
     }
   }
 
-  var missed = @folds.filter(fold => not is_folded(after, fold))
+  var missed = @folds.filter(fold => not is_folded(after, fold)).map(fold => fold.legacy)
   if missed.is_empty() {
-    missed = @pairs.filter(pair => not is_honored(before, after, pair))
+    missed = @pairs.filter(pair => not is_honored(before, after, pair)).map(pair => pair.legacy)
   }
 
-  missed.map(fold => Fault { path: fold.legacy, harm: :not_folded })
+  missed.map(path => Fault { path, harm: :not_folded })
 }
 
 // Returns a fault for each broken link that's left in the new folders, if none should be.
@@ -59,7 +59,7 @@ fn is_folded(after: Tree, fold: Fold) -> Bool {
   after.at(fold.legacy) is some(:link(_)) and after.resolve(fold.legacy).end == :folder(fold.home)
 }
 
-fn is_honored(before: Tree, after: Tree, pair: Fold) -> Bool {
+fn is_honored(before: Tree, after: Tree, pair: Pair) -> Bool {
   claim if result and before.resolve(pair.legacy).end is :folder(_) {
     if after.resolve(pair.home).end.exists() {
       after.resolve(pair.legacy).end == after.resolve(pair.home).end

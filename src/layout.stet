@@ -5,13 +5,16 @@ import ./paths
 import ./tree { Tree }
 import ./work_folder
 
-// The folder `legacy` is to become a link to `home`.
+// An OLD and a NEW as the user named them, which may be by way of links.
+pub data Pair { legacy: Text, home: Text }
+
+// The real folder `legacy` is to become a link to the real folder `home`.
 pub data Fold { legacy: Text, home: Text }
 
 // What a pair was taken to mean. A missing old folder has a fold too, if there's a place for both.
 pub type Meaning = fold(Fold) | absent | folded
 
-pub data Reading { pair: Fold, meaning: Meaning }
+pub data Reading { pair: Pair, meaning: Meaning }
 
 // What a run set out to do. Its `old_folders` were real ones when it began.
 pub data Intent { old_folders: List<Text>, readings: List<Reading> = [] }
@@ -101,7 +104,7 @@ fn fold_holding(folds: [Fold], path: Str) -> read Fold? {
 // A pair that can't be folded is left out, with a blocker.
 pub fn of(
   staged: Tree,
-  pairs: [Fold],
+  pairs: [Pair],
   edit found: Findings,
   interruption: Interruption? = none,
 ) -> Layout {
@@ -157,10 +160,10 @@ pub fn of(
 
 // Midway through a conversion, a link on a pair's way may lead elsewhere or nowhere. So a command
 // that has all the pairs of an interrupted run takes them to mean what they did when that began.
-fn recalled(staged: Tree, pairs: [Fold], interruption: Interruption?) -> Map<Fold, Meaning> {
+fn recalled(staged: Tree, pairs: [Pair], interruption: Interruption?) -> Map<Pair, Meaning> {
   earlier = interruption else return Map()
   named = Set.of(pairs)
-  var known = Map<Fold, Meaning>()
+  var known = Map<Pair, Meaning>()
   for intent in earlier.intents {
     if not intent.readings.all(reading => named.has(reading.pair)) { continue }
     for reading in intent.readings {
@@ -189,7 +192,7 @@ fn is_usable(path: Str) -> Bool {
 
 // Returns what a pair means by itself, or none if it's a blocker. If its old folder is a link, the
 // caller has to see where that leads.
-fn meaning_of(staged: Tree, pair: Fold, edit found: Findings) -> Meaning? {
+fn meaning_of(staged: Tree, pair: Pair, edit found: Findings) -> Meaning? {
   if is_reserved(staged, pair.legacy) or is_reserved(staged, pair.home) {
     found.blockers.push_unique(:work_folder_reserved)
     return none
@@ -271,7 +274,7 @@ fn overlapped(folds: [Fold], fold: Fold) -> Text? {
   none
 }
 
-fn is_folded(staged: Tree, folds: [Fold], pair: Fold) -> Bool {
+fn is_folded(staged: Tree, folds: [Fold], pair: Pair) -> Bool {
   :folder(legacy) = staged.resolve(pair.legacy).end else return false
   if staged.resolve(pair.home).end == :folder(legacy) { return true }
   home = destination(staged, legacy, pair.home) else return false

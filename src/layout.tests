@@ -1,4 +1,4 @@
-import ./sketch { pairs_of, tree_of }
+import ./sketch { folds_of, pairs_of, tree_of }
 
 fn lay_out(drawn: Str, pairs: Str) -> (List<Fold>, Findings) {
   var found = Findings {}
@@ -7,7 +7,7 @@ fn lay_out(drawn: Str, pairs: Str) -> (List<Fold>, Findings) {
 }
 
 fn expect_folds(drawn: Str, pairs: Str, folds: Str) {
-  expect lay_out(drawn, pairs) == (pairs_of(folds), Findings {})
+  expect lay_out(drawn, pairs) == (folds_of(folds), Findings {})
 }
 
 fn blockers(drawn: Str, pairs: Str) -> List<findings.Blocker> { lay_out(drawn, pairs).1.blockers }
@@ -33,7 +33,7 @@ test "there's nothing to do for a folder that's absent or already folded" {
   expect lay_out("bin -> usr/bin, usr/bin/", "bin usr/bin, lib usr/lib")
     == ([], Findings { notes: [:absent("/lib"), :already_folded("/bin")] })
   expect lay_out("lib/, lib64 -> lib", "lib usr/lib, lib64 usr/lib")
-    == (pairs_of("lib usr/lib"), Findings { notes: [:already_folded("/lib64")] })
+    == (folds_of("lib usr/lib"), Findings { notes: [:already_folded("/lib64")] })
 }
 
 test "a legacy folder is absent if a file is in its way, or a working link leads to no such folder" {
@@ -43,7 +43,7 @@ test "a legacy folder is absent if a file is in its way, or a working link leads
 
 test "an absent legacy folder isn't made just to be another pair's home" {
   pairs = "sbin usr/sbin, usr/sbin usr/bin"
-  expect lay_out("sbin/", pairs).0 == pairs_of("sbin usr/bin")
+  expect lay_out("sbin/", pairs).0 == folds_of("sbin usr/bin")
   expect blockers("sbin -> usr/bin, usr/bin/", pairs) == []
 }
 
@@ -86,18 +86,18 @@ test "an interrupted run's pairs keep their meanings, in any order and among oth
   midway = "a/, b -> c, c/, d/, done -> gone, gone -> done, new -> d"
   first = "a new, b new, done new, none new"
   notes: List<findings.Note> = [:absent("/none"), :already_folded("/b"), :already_folded("/done")]
-  expect resumed(drawn, first, midway, first) == (pairs_of("a c"), Findings { notes })
+  expect resumed(drawn, first, midway, first) == (folds_of("a c"), Findings { notes })
   expect resumed(drawn, first, midway, "d e, none new, b new, done new, a new")
-    == (pairs_of("d e, a c"), Findings { notes })
+    == (folds_of("d e, a c"), Findings { notes })
 }
 
 test "a command that lacks one of those pairs is read anew" {
-  expect resumed("a/", "a b, b c", "a/, c/", "a b").0 == pairs_of("a b")
+  expect resumed("a/", "a b, b c", "a/, c/", "a b").0 == folds_of("a b")
 }
 
 test "so is a pair whose old folder has been changed since" {
   drawn = each("b/", "a/, b/", "a -> b, b/")
-  expect resumed(drawn, "a b", "a/, b/", "a b") == (pairs_of("a b"), Findings {})
+  expect resumed(drawn, "a b", "a/, b/", "a b") == (folds_of("a b"), Findings {})
   expect resumed("a/", "a b", "a = 1", "a b").1.blockers == [:not_a_folder("/a")]
   expect resumed("a/", "a b", "a -> c, b/, c/", "a b").1.blockers == [:link_elsewhere("/a", "/b")]
 }
@@ -108,5 +108,6 @@ test "a journal is passed over if it names the work folder, or something that's 
   meaning = Meaning.fold(each(Fold { legacy: "/a", home: odd }, Fold { legacy: odd, home: "/b" }))
   intent = Intent { old_folders: [], readings: [Reading { pair: pairs[0], meaning }] }
   var found = Findings {}
-  expect of(tree_of("a/"), pairs, edit found, Interruption { intents: [intent] }).folds == pairs
+  expect of(tree_of("a/"), pairs, edit found, Interruption { intents: [intent] }).folds
+    == folds_of("a b")
 }

@@ -4,7 +4,7 @@ import cli
 import io
 import ./convert { Stopped }
 import ./evidence { Refused, Rehearsal }
-import ./layout { Fold }
+import ./layout { Pair }
 import ./leftovers
 import ./paths
 import ./plan { Blocked }
@@ -41,12 +41,12 @@ table Exit | code: u8 {
   failed   | 3
 }
 
-fn pairs_of(folders: [Text]) -> List<Fold> {
+fn pairs_of(folders: [Text]) -> List<Pair> {
   if folders.is_empty() or folders.size % 2 == 1 {
     fail cli.invalid("foldroot", "expected pairs of folders, as in bin usr/bin")
   }
 
-  folders.chunks(2).map(pair => Fold { legacy: folder_path(pair[0]), home: folder_path(pair[1]) })
+  folders.chunks(2).map(pair => Pair { legacy: folder_path(pair[0]), home: folder_path(pair[1]) })
 }
 
 // A folder is named from the top of the staged tree, with or without a slash in front.
@@ -69,7 +69,7 @@ fn print(lines: [Text]) {
 // A conversion that stopped, what it was to prune, and what the report says about its record.
 data Failed { stopped: Stopped, pruned: List<Pruned>, record_lines: List<Text> }
 
-fn run(options: Options, pairs: [Fold]) {
+fn run(options: Options, pairs: [Pair]) {
   // Opening and locking the root changes nothing, so only `carry_out` and `secure` can.
   claim never uses files except [
     files.read,

@@ -1,6 +1,6 @@
 // A plain model of what a tree's paths reach, and of what should block its conversion. It only
 // looks entries up, and shares nothing with the program's resolver, layout or contests.
-import ./layout { Fold }
+import ./layout { Fold, Pair }
 import ./tree { Tree }
 
 pub type Reached = folder(path: Text) | file(inode: Int) | missing(destination: Text)
@@ -75,13 +75,13 @@ pub fn final_name(moves: [Fold], path: Str) -> Text? {
 
 // Returns the real folders that a random tangle's pairs mean, or none if they break a rule under
 // "Pairs" in NOTES.md.
-pub fn moves_of(staged: Tree, pairs: [Fold]) -> List<Fold>? {
-  var moves = List<Fold>(), linked = List<Fold>()
+pub fn moves_of(staged: Tree, pairs: [Pair]) -> List<Fold>? {
+  var moves = List<Fold>(), linked = List<Pair>()
   for pair in pairs {
     if staged.at(pair.legacy) is some(:link(_)) {
       linked.push(pair)
     } else {
-      moves.push(Fold { ..pair, home: real_home(staged, pair) })
+      moves.push(Fold { legacy: pair.legacy, home: real_home(staged, pair) })
     }
   }
 
@@ -98,14 +98,14 @@ pub fn moves_of(staged: Tree, pairs: [Fold]) -> List<Fold>? {
   moves
 }
 
-fn real_home(staged: Tree, pair: Fold) -> Text {
+fn real_home(staged: Tree, pair: Pair) -> Text {
   if reached(staged, pair.home) is some(:folder(real)) and real != pair.legacy { return real }
   (parent, some(name)) = pair.home.cut_last('/') else panic("a path begins with a slash")
   if reached(staged, parent) is some(:folder(real)) { "{real}/{name}" } else { pair.home }
 }
 
 // A new folder may be missing, if a later pair has sent its entries on.
-pub fn is_folded_or_missing(staged: Tree, pair: Fold) -> Bool {
+pub fn is_folded_or_missing(staged: Tree, pair: Pair) -> Bool {
   (parent, some(name)) = pair.legacy.cut_last('/') else panic("a path begins with a slash")
   some(:folder(real)) = reached(staged, parent) else return true
   entry = staged.entry(real, name) else return true
@@ -116,7 +116,7 @@ pub fn is_folded_or_missing(staged: Tree, pair: Fold) -> Bool {
 }
 
 // A tree in memory never has the work folder, so a path stops there.
-pub fn names_work_folder(staged: Tree, pair: Fold) -> Bool {
+pub fn names_work_folder(staged: Tree, pair: Pair) -> Bool {
   [pair.legacy, pair.home].any(path => {
     reached(staged, path) is some(:missing(stop)) and is_inside(stop, "/.foldroot-work")
   })
@@ -160,7 +160,7 @@ pub fn clashes(staged: Tree, moves: [Fold]) -> List<(Text, Text)> {
 
 // Whether --prune removes the link at `path`, which is called `name` in the tree that's converted
 // without it.
-pub fn is_pruned(before: Tree, path: Str, converted: Tree, name: Str, pairs: [Fold]) -> Bool {
+pub fn is_pruned(before: Tree, path: Str, converted: Tree, name: Str, pairs: [Pair]) -> Bool {
   pairs.any(pair => reached(converted, pair.home) is some(:folder(home)) and is_inside(name, home))
     and meaning(converted, name) is none
     and meaning(before, path) is none

@@ -6,7 +6,7 @@ import ./escapes { escaped }
 import ./findings { Blocker, Findings, Note }
 import ./fingerprints { Fingerprints }
 import ./goal { Goal }
-import ./layout { Fold, Intent, Interruption, Layout }
+import ./layout { Intent, Interruption, Layout, Pair }
 import ./links
 import ./paths
 import ./prune { Pruned }
@@ -27,7 +27,7 @@ pub type Survey {
 
 pub fn survey(
   before: Tree,
-  pairs: [Fold],
+  pairs: [Pair],
   is_pruning: Bool = false,
   interruption: Interruption? = none,
 ) -> Survey {
@@ -158,7 +158,7 @@ pub fn make(before: Tree, survey: Survey, prints: Fingerprints) -> Plan {
 }
 
 // A conversion can change what a skipped pair means, by moving a link or bringing one to life.
-fn repeat_blockers(after: Tree, pairs: [Fold]) -> List<Blocker> {
+fn repeat_blockers(after: Tree, pairs: [Pair]) -> List<Blocker> {
   var found = Findings {}
   _ = layout.of(after, pairs, edit found)
   found.blockers.map(blocker => :on_repeat(blocker))

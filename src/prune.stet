@@ -1,5 +1,5 @@
 // Finds the broken links that --prune clears out of the new folders.
-import ./layout { Fold }
+import ./layout { Pair }
 import ./paths
 import ./tree { Tree }
 
@@ -15,14 +15,14 @@ pub spec fn Pruned.was_dead(self, before: Tree) -> Bool {
 }
 
 // There's a link at `path`, in a new folder, that works neither now nor at run time.
-pub spec fn is_dead_in_home(staged: Tree, pairs: [Fold], path: Str) -> Bool {
+pub spec fn is_dead_in_home(staged: Tree, pairs: [Pair], path: Str) -> Bool {
   staged.at(path) is some(:link(_))
     and not staged.resolve(path).end.exists()
     and not staged.resolve(path).end.is_run_time()
     and is_in_home(staged, pairs, path)
 }
 
-pub fn dead_links(staged: Tree, pairs: [Fold]) -> List<Text> {
+pub fn dead_links(staged: Tree, pairs: [Pair]) -> List<Text> {
   claim every path: Text { result.has(path) == is_dead_in_home(staged, pairs, path) }
 
   staged.entry_paths().filter(path => {
@@ -33,7 +33,7 @@ pub fn dead_links(staged: Tree, pairs: [Fold]) -> List<Text> {
 }
 
 // Whether `path` is at any depth in a folder that a pair's new one leads to.
-fn is_in_home(staged: Tree, pairs: [Fold], path: Str) -> Bool {
+fn is_in_home(staged: Tree, pairs: [Pair], path: Str) -> Bool {
   claim result == any pair in pairs {
     staged.resolve(pair.home).end is :folder(home) and paths.is_within(path, home)
   }
@@ -43,20 +43,20 @@ fn is_in_home(staged: Tree, pairs: [Fold], path: Str) -> Bool {
 
 // Whether a link is dead, and can't be a run-time link that an earlier run of these pairs kept.
 // Folding /run into /var/run makes dead links of those, and a repeat mustn't change anything.
-pub fn is_broken(staged: Tree, pairs: [Fold], link: Str) -> Bool {
+pub fn is_broken(staged: Tree, pairs: [Pair], link: Str) -> Bool {
   end = staged.resolve(link).end
   end.is_dead()
     and not (end is :missing(stop, _) and pairs.any(pair => was_run_time(staged, pair, stop)))
 }
 
 // Whether the pair's old folder is one that the running system fills, and leads to where `path` is.
-fn was_run_time(staged: Tree, pair: Fold, path: Str) -> Bool {
+fn was_run_time(staged: Tree, pair: Pair, path: Str) -> Bool {
   has_run_time_name(staged, pair)
     and folder_at(staged, pair.legacy) is some(folder)
     and paths.is_within(path, folder)
 }
 
-pub fn has_run_time_name(staged: Tree, pair: Fold) -> Bool {
+pub fn has_run_time_name(staged: Tree, pair: Pair) -> Bool {
   folder_at(staged, paths.parent(pair.legacy)) is some(parent)
     and paths.is_run_time(paths.join(parent, paths.name(pair.legacy)))
 }

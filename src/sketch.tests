@@ -4,7 +4,7 @@
 //
 // That's a file and its contents, a link and its target, and a folder. Parents are implied.
 import system
-import ./layout { Fold }
+import ./layout { Fold, Pair }
 import ./paths
 import ./tree { Access, File, Folder, Tree }
 
@@ -82,9 +82,14 @@ pub fn chain(prefix: Str, count: Int, target: Str) -> Text {
 }
 
 // Reads pairs such as "bin usr/bin, lib usr/lib".
-pub fn pairs_of(text: Str) -> List<Fold> {
+pub fn pairs_of(text: Str) -> List<Pair> {
   text.split(',').map(pair => {
     (legacy, home) = pair.trim().cut(' ')
-    Fold { legacy: "/{legacy}", home: "/{home else panic("a bad pair: {pair}")}" }
+    Pair { legacy: "/{legacy}", home: "/{home else panic("a bad pair: {pair}")}" }
   })
+}
+
+// Reads folds, which are written as pairs are.
+pub fn folds_of(text: Str) -> List<Fold> {
+  pairs_of(text).map(pair => Fold { legacy: pair.legacy, home: pair.home })
 }
