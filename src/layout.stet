@@ -111,6 +111,25 @@ pub fn of(
   claim identical(result.interruption, interruption)
 
   known = recalled(staged, pairs, interruption)
+  var readings = read_pairs(staged, pairs, known, edit found)
+  direct = readings.filter_map(reading => if reading.meaning is :fold(fold) { fold } else { none })
+  var settled = follow_chains(edit readings, direct, edit found)
+
+  // A skipped pair fitted when the first run began, and a fold that's done is out of the way.
+  if interruption is not none { settled.retain(fold => staged.is_folder(fold.legacy)) }
+
+  folds = without_overlaps(settled, edit found).filter(fold => staged.is_folder(fold.legacy))
+  judge_folded_links(staged, readings, direct, known, edit found)
+  Layout { folds, interruption, readings }
+}
+
+// Reads each pair by itself, unless its meaning is `known` from an interrupted run.
+fn read_pairs(
+  staged: Tree,
+  pairs: [Pair],
+  known: Map<Pair, Meaning>,
+  edit found: Findings,
+) -> List<Reading> {
   var readings = List<Reading>()
   for pair in pairs {
     meaning = known.get(pair) else meaning_of(staged, pair, edit found) else continue
@@ -120,7 +139,12 @@ pub fn of(
     }
   }
 
-  direct = readings.filter_map(reading => if reading.meaning is :fold(fold) { fold } else { none })
+  readings
+}
+
+// Gives each reading its final home, and returns the folds that have one. The `direct` folds are
+// what the pairs mean by themselves.
+fn follow_chains(edit readings: [Reading], direct: [Fold], edit found: Findings) -> List<Fold> {
   var settled = List<Fold>()
   for edit reading in readings {
     if edit reading.meaning is :fold(fold) {
@@ -133,17 +157,29 @@ pub fn of(
     }
   }
 
-  // A skipped pair fitted when the first run began, and a fold that's done is out of the way.
-  if interruption is not none { settled.retain(fold => staged.is_folder(fold.legacy)) }
+  settled
+}
 
-  var folds = List<Fold>()
-  for fold in settled {
-    match overlapped(settled, fold) {
+fn without_overlaps(folds: [Fold], edit found: Findings) -> List<Fold> {
+  var apart = List<Fold>()
+  for fold in folds {
+    match overlapped(folds, fold) {
       some(folder) => found.block(:overlap(fold.legacy, folder))
-      none => if staged.is_folder(fold.legacy) { folds.push(fold) }
+      none => apart.push(fold)
     }
   }
 
+  apart
+}
+
+// An old folder that's already a link has to lead to its new one.
+fn judge_folded_links(
+  staged: Tree,
+  readings: [Reading],
+  direct: [Fold],
+  known: Map<Pair, Meaning>,
+  edit found: Findings,
+) {
   for Reading { pair, meaning } in readings {
     is_link =
       meaning is :folded or (meaning is :fold(fold) and staged.at(fold.legacy) is some(:link(_)))
@@ -154,8 +190,6 @@ pub fn of(
       found.block(:link_elsewhere(pair.legacy, pair.home))
     }
   }
-
-  Layout { folds, interruption, readings }
 }
 
 // Midway through a conversion, a link on a pair's way may lead elsewhere or nowhere. So a command
