@@ -121,7 +121,7 @@ test "the check on the disk refuses a tree that still has a link that was to be 
   ]))
 }
 
-test "a file that another program has put in place of a broken link isn't pruned" {
+test "a file that another program has put in place of a dead link isn't pruned" {
   root = on_disk.write("usr/bin/a -> gone")
   before = scan.whole_tree(root).tree
   root.remove("usr/bin/a")

@@ -124,7 +124,7 @@ fn Draft.dismiss(edit self, loser: Rival, winner: Rival) {
     :file(_) => @notes.push(:duplicate(loser.path, winner.path))
     :link(_) if not loser.end.is_dead() => @notes.push(:untangled(loser.path, winner.path))
     :link(target) => {
-      @notes.push(:dangling(loser.path, target, winner.path))
+      @notes.push(:dead_loser(loser.path, target, winner.path))
       if paths.is_run_time(loser.path) {
         @retarget(loser.path, loser.path)
       } else {

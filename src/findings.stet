@@ -34,7 +34,7 @@ pub type Note =
   | already_folded(legacy: Text)
   | untangled(link: Text, kept: Text)
   | duplicate(file: Text, kept: Text)
-  | dangling(link: Text, target: Text, kept: Text)
+  | dead_loser(link: Text, target: Text, kept: Text)
   | self_pointing(link: Text, target: Text)
   | retargeted(link: Text, from: Text, to: Text)
 

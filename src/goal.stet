@@ -41,17 +41,17 @@ pub fn Goal.unmet(self, before: Tree, after: Tree) -> List<Fault> {
   missed.map(path => Fault { path, harm: :not_folded })
 }
 
-// Returns a fault for each broken link that's left in the new folders, if none should be.
+// Returns a fault for each prunable link that's left in the new folders, if none should be.
 pub fn Goal.unpruned(self, after: Tree) -> List<Fault> {
   claim if @is_pruning and result.is_empty() {
     every path: Text {
-      not (prune.is_dead_in_home(after, @pairs, path) and prune.is_broken(after, @pairs, path))
+      not (prune.is_dead_in_home(after, @pairs, path) and prune.is_prunable(after, @pairs, path))
     }
   }
 
   if not @is_pruning { return [] }
   prune.dead_links(after, @pairs)
-    .filter(link => prune.is_broken(after, @pairs, link))
+    .filter(link => prune.is_prunable(after, @pairs, link))
     .map(link => Fault { path: link, harm: :not_pruned })
 }
 

@@ -883,7 +883,7 @@ test "a second run that would change a run-time destination's meaning isn't call
 
 fn printed(lines: [Str]) -> CommandResult { CommandResult { stdout: "{lines.join("\n")}\n" } }
 
-test "broken links are pruned from the new folders, and the tree still verifies" with scenarios {
+test "dead links are pruned from the new folders, and the tree still verifies" with scenarios {
   drawn = """
     bin/a = x, bin/old -> ../../opt/old, bin/tools/t = x, etc/gone -> ../../opt/gone,
     usr/bin/live -> ../../../usr/bin/tools, usr/bin/sub/stale -> ../../../../opt/stale
@@ -963,7 +963,7 @@ test "a run that's blocked prunes nothing" with scenarios {
   )
 }
 
-test "a run-time link that would end up broken blocks pruning" with scenarios {
+test "a run-time link that would end up dead blocks pruning" with scenarios {
   expect_blocked(
     "run/b -> a/b, var/run/a = 1",
     "--prune var/run run",

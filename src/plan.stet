@@ -141,7 +141,7 @@ pub fn make(before: Tree, survey: Survey, prints: Fingerprints) -> Plan {
     fail Blocked { blockers: faults.map(fault => :would_break(fault)) }
   }
 
-  // A run-time link has to stay even if it has become a broken one, but a repeat would prune it.
+  // A run-time link has to stay even if it has become a prunable one, but a repeat would prune it.
   later = repeat_blockers(after, survey.goal.pairs)
     + survey.goal.unpruned(after).map(fault => Blocker.would_break(fault))
   if not later.is_empty() { fail Blocked { blockers: later } }
@@ -164,7 +164,7 @@ fn repeat_blockers(after: Tree, pairs: [Pair]) -> List<Blocker> {
   found.blockers.map(blocker => :on_repeat(blocker))
 }
 
-// `plain` is the converted tree with all its loops and broken links still in. It's as large as the
+// `plain` is the converted tree with all its dead links still in. It's as large as the
 // tree itself, so all that's needed from it is taken at once.
 fn Survey.loose_ends(self, plain: Tree) -> (Set<Text>, List<Blocker>) {
   self_pointing = @self_pointing(plain)
@@ -232,7 +232,7 @@ fn Survey.self_pointing(self, after: Tree) -> Set<Text> {
   looping
 }
 
-// Returns the links that are broken now, and that the `plain` steps leave dead in a new folder.
+// Returns the links that are prunable now, and that the `plain` steps leave dead in a new folder.
 fn Survey.to_prune(self, before: Tree, plain: Steps) -> List<Pruned> {
   claim if not @goal.is_pruning { result.is_empty() }
   claim every link in result { link.was_dead(before) }
@@ -242,17 +242,17 @@ fn Survey.to_prune(self, before: Tree, plain: Steps) -> List<Pruned> {
   after = plain.rehearse(before)
   origins = Map.of(@contests, contest => (contest.path, contest.winner().path))
 
-  // Midway, a broken link may come to stop where a skipped pair such as `run/a b` leads. That's no
+  // Midway, a dead link may come to stop where a skipped pair such as `run/a b` leads. That's no
   // reason to spare it if /run is moving, since a repeat wouldn't.
   sparing =
     @goal.pairs.filter(pair => not @layout.is_resumed() or prune.has_run_time_name(after, pair))
   prune.dead_links(after, @goal.pairs).filter_map(dead => {
-    // Halfway through a fold such as /run into /var/run, a run-time link can seem broken.
-    if @layout.is_resumed() and not prune.is_broken(after, @goal.pairs, dead) { return none }
+    // Halfway through a fold such as /run into /var/run, a run-time link can seem prunable.
+    if @layout.is_resumed() and not prune.is_prunable(after, @goal.pairs, dead) { return none }
 
     path = origins.get(dead) else dead
     some(:link(target)) = before.at(path) else return none
-    if prune.is_broken(before, sparing, path) { Pruned { path, target } } else { none }
+    if prune.is_prunable(before, sparing, path) { Pruned { path, target } } else { none }
   })
 }
 

@@ -459,7 +459,7 @@ fn expect_pruned_as_modeled(before: Tree, pairs: Str, approved: Plan) {
   plain = plan_for(before, pairs)
   unpruned = plain.steps.rehearse(before)
   dropped = plain.notes.filter_map(note => match note {
-    :untangled(link, _) | :dangling(link, _, _) | :self_pointing(link, _) => link
+    :untangled(link, _) | :dead_loser(link, _, _) | :self_pointing(link, _) => link
     else => none
   })
 
@@ -521,7 +521,7 @@ test "a second run isn't blocked by a dead link that stops where a file is about
     == "new/a = 1, run -> new"
 }
 
-test "pruning is blocked if a repeat would take a run-time link for a broken one" {
+test "pruning is blocked if a repeat would take a run-time link for a dead one" {
   before = tree_of("bin/a = 1, run/b -> a/b")
   expect plan_for(before, "bin run") succeeds
   expect plan_for(before, "bin run", is_pruning: true) fails Blocked {

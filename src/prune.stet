@@ -1,4 +1,4 @@
-// Finds the broken links that --prune clears out of the new folders.
+// Finds the dead links that --prune clears out of the new folders.
 import ./layout { Pair }
 import ./paths
 import ./tree { Tree }
@@ -43,7 +43,7 @@ fn is_in_home(staged: Tree, pairs: [Pair], path: Str) -> Bool {
 
 // Whether a link is dead, and can't be a run-time link that an earlier run of these pairs kept.
 // Folding /run into /var/run makes dead links of those, and a repeat mustn't change anything.
-pub fn is_broken(staged: Tree, pairs: [Pair], link: Str) -> Bool {
+pub fn is_prunable(staged: Tree, pairs: [Pair], link: Str) -> Bool {
   end = staged.resolve(link).end
   end.is_dead()
     and not (end is :missing(stop, _) and pairs.any(pair => was_run_time(staged, pair, stop)))

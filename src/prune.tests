@@ -29,10 +29,10 @@ test "a new folder that leads to no folder has no dead links" {
   expect dead_in("old/a -> gone, {each("", "new = 1", "new -> gone")}", "old new") == ""
 }
 
-test "a link into a folded run-time folder is broken, unless a pair names that folder as old" {
+test "a link into a folded run-time folder is prunable, unless a pair names that folder as old" {
   staged = tree_of("a -> /run/a, b -> /var/b, run -> var/run, top -> /, var/run/")
-  expect is_broken(staged, pairs_of(each("bin usr/bin", "old run", "old var/run")), "/a")
+  expect is_prunable(staged, pairs_of(each("bin usr/bin", "old run", "old var/run")), "/a")
 
   pairs = pairs_of(each("run var/run", "top/run var/run"))
-  expect not is_broken(staged, pairs, "/a") and is_broken(staged, pairs, "/b")
+  expect not is_prunable(staged, pairs, "/a") and is_prunable(staged, pairs, "/b")
 }

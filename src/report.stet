@@ -47,7 +47,7 @@ fn note_line(note: Note) -> Text {
     :already_folded(legacy) => "skip: {shown(legacy)} is folded already"
     :untangled(link, kept) => "untangle: the link {shown(link)} gives way to {shown(kept)}"
     :duplicate(file, kept) => "duplicate: {shown(file)} is the same as {shown(kept)}"
-    :dangling(link, target, kept) => {
+    :dead_loser(link, target, kept) => {
       "drop: {shown(link)} -> {escaped(target)} leads nowhere, and gives way to {shown(kept)}"
     }
     :self_pointing(link, target) => {
