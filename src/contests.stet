@@ -2,7 +2,7 @@
 import ./findings { Blocker }
 import ./fingerprints { Fingerprints }
 import ./layout { Layout }
-import ./paths
+import ./placeholders
 import ./tree { End, Entry, File, Tree }
 
 // An entry as it is before the conversion, and where it leads.
@@ -121,13 +121,9 @@ pub fn Contest.winner(self) -> read Rival {
   @rivals[best]
 }
 
+// An interrupted run leaves a placeholder for a link that has lost, so that has to lose again.
 fn Rival.rank(self) -> (Bool, Bool, Bool, Int) {
-  (@entry is :link(_), @end.is_dead(), @is_placeholder(), @hops)
-}
-
-// An interrupted run leaves such a link in place of one that has lost, so it has to lose again.
-fn Rival.is_placeholder(self) -> Bool {
-  @entry is :link(target) and target == @path and paths.is_run_time(@path)
+  (@entry is :link(_), @end.is_dead(), placeholders.is_for_dropped(@path, @entry), @hops)
 }
 
 // Halfway through a fold such as /var/run into /run, a link and its own copy can seem to differ at

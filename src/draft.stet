@@ -4,11 +4,9 @@ import ./findings { Note }
 import ./layout { Layout }
 import ./links
 import ./paths
+import ./placeholders { Placeholder }
 import ./steps { Action, Item, Phase, Step, Steps }
 import ./tree { Access, Entry, Folder, Tree }
-import ./work_folder
-
-const nowhere: Text = work_folder.full_path(work_folder.nowhere)
 
 pub type Draft {
   pub readonly steps: Steps = Steps {},
@@ -44,7 +42,7 @@ pub fn Draft.finish(
 ) {
   for contest in contests {
     if self_pointing.swap_remove(contest.path) {
-      @part_dead_rivals(contest)
+      @hold_places_of_dead_rivals(contest)
       for rival in contest.rivals { @remove_self_pointing(staged, rival.path) }
       continue
     }
@@ -103,7 +101,8 @@ fn Draft.settle(edit self, staged: Tree, layout: Layout, contest: Contest) {
   standing = contest.rivals[0]
   if standing.path != contest.path { return @put(:add, :add, item) }
   if standing.end.is_dead() {
-    return @put(:add, if paths.is_run_time(item.path) { :replace } else { :add }, item)
+    // It has been dismissed, which left a placeholder or a gap.
+    return @put(:add, if placeholders.is_needed_at(item.path) { :replace } else { :add }, item)
   }
 
   // The link in the way may go through names that are replaced before it is, and so come to loop.
@@ -116,8 +115,7 @@ fn Draft.settle(edit self, staged: Tree, layout: Layout, contest: Contest) {
 }
 
 // A loser in a legacy folder goes with that folder. But a dead link is removed at once, or a new
-// entry could bring it to life, and a second run would take it for a conflict. In a folder such as
-// /run it becomes a placeholder, since a gap would make run-time links of those that go through it.
+// entry could bring it to life, and a second run would take it for a conflict.
 fn Draft.dismiss(edit self, loser: Rival, winner: Rival) {
   match loser.entry {
     :folder(_) => {}
@@ -125,8 +123,8 @@ fn Draft.dismiss(edit self, loser: Rival, winner: Rival) {
     :link(_) if not loser.end.is_dead() => @notes.push(:untangled(loser.path, winner.path))
     :link(target) => {
       @notes.push(:dead_loser(loser.path, target, winner.path))
-      if paths.is_run_time(loser.path) {
-        @retarget(loser.path, loser.path)
+      if placeholders.is_needed_at(loser.path) {
+        @hold_place(:dropped, loser.path)
       } else {
         @remove(:clear, loser.path)
       }
@@ -154,12 +152,12 @@ fn are_different_folders(a: Rival, b: Rival) -> Bool {
   a.end is :folder(first) and b.end is :folder(second) and first != second
 }
 
-// In folders such as /run, removing one dead link would make a run-time link of a rival that goes
-// through it. So each becomes a placeholder first.
-fn Draft.part_dead_rivals(edit self, contest: Contest) {
-  dead = contest.rivals.filter(rival => rival.end.is_dead() and paths.is_run_time(rival.path))
+// These rivals will all be removed, in any order, and one may go through another.
+fn Draft.hold_places_of_dead_rivals(edit self, contest: Contest) {
+  dead =
+    contest.rivals.filter(rival => rival.end.is_dead() and placeholders.is_needed_at(rival.path))
   if dead.size < 2 { return }
-  for rival in dead { @retarget(rival.path, rival.path) }
+  for rival in dead { @hold_place(:dropped, rival.path) }
 }
 
 fn Draft.remove_self_pointing(edit self, staged: Tree, path: Str) {
@@ -178,20 +176,24 @@ fn Draft.vacate(edit self, contest: Contest) {
   for rival in contest.rivals {
     if rival.path == winner.path { continue }
     @dismiss(rival, winner)
-    if paths.is_run_time(rival.path) { @remove(:unloop, rival.path) }
+    if placeholders.is_needed_at(rival.path) { @remove(:unloop, rival.path) }
   }
 }
 
-// A link is removed from where it is, before a new entry can make it seem alive to a second run. If
-// it's in a folder such as /run, or bound for one, a gap would make run-time links of those that go
-// through it. So until they are gone, it leads where no pair can put anything.
+// A link is removed from where it is, before a new entry can make it seem alive to a second run.
+// One that's only bound for a folder such as /run needs a placeholder too.
 fn Draft.prune(edit self, layout: Layout, path: Str) {
-  if paths.is_run_time(path) or paths.is_run_time(layout.home_of(path)) {
-    @put(:prune, :replace, Item { path, entry: :link(nowhere), origin: path })
+  if placeholders.is_needed_at(path) or placeholders.is_needed_at(layout.home_of(path)) {
+    @hold_place(:pruned, path)
     @remove(:unloop, path)
   } else {
     @remove(:prune, path)
   }
+}
+
+fn Draft.hold_place(edit self, placeholder: Placeholder, path: Str) {
+  entry = Entry.link(placeholder.target(path))
+  @put(placeholder.phase, :replace, Item { path, entry, origin: path })
 }
 
 fn Draft.retarget(edit self, path: Str, target: Str) {

@@ -15,13 +15,24 @@ pub data Step { path: Text, action: Action, items: List<Item> = [] }
 // others of its own phase are, so the disk only has to be synced between phases.
 // NOTES.md has the exceptions, under "During a conversion".
 pub type Phase =
-  | straighten  // Cut the detours through legacy folders out of links.
-  | clear       // Remove the dead links that lose, and point the live ones right at their winners.
-  | prune       // Remove the links that are pruned, which have no rivals left to take their names.
-  | unloop      // Remove the self-pointing links that decide whether others are run-time links.
-  | add         // Fill the free names in each home. The legacy folders stay as they are.
-  | replace     // Put the winners in place of the links that lost to them.
-  | fold        // Exchange each legacy folder for a link.
+  // Cut the detours through legacy folders out of links.
+  | straighten
+  // Remove the dead links that lose or would point at themselves, or leave placeholders for them.
+  // Point the live links that will be dropped right at their winners or run-time destinations.
+  | clear
+  // Remove the links that are pruned, or leave placeholders for them. They have no rivals left to
+  // take their names.
+  | prune
+  // Remove the links that decide whether others are run-time links, now that those others are gone:
+  // the rest of the self-pointing ones, and the placeholders whose names nothing will take.
+  | unloop
+  // Fill the names in each home that are free or have placeholders. The legacy folders stay as they
+  // are.
+  | add
+  // Put the winners in place of the live links that lost to them.
+  | replace
+  // Exchange each legacy folder for a link.
+  | fold
 
 pub data Steps { by_phase: List<List<Step>> = List.filled(Phase.all.size, List<Step>()) }
 
