@@ -132,7 +132,13 @@ pub fn make(before: Tree, survey: Survey, prints: Fingerprints) -> Plan {
   (self_pointing, unsure) = survey.loose_ends(finished.steps.rehearse(before))
   if not self_pointing.is_empty() { finished = survey.draft(self_pointing, []) }
 
-  pruned = survey.to_prune(before, finished.steps)
+  pruned = if survey.goal.is_pruning {
+    unpruned = finished.steps.rehearse(before)
+    prune.choose(before, unpruned, survey.goal.pairs, survey.layout, survey.contests)
+  } else {
+    []
+  }
+
   if not pruned.is_empty() { finished = survey.draft(self_pointing, pruned) }
 
   after = finished.steps.rehearse(before)
@@ -192,8 +198,8 @@ fn Survey.unsure_pairs(self, plain: Tree, self_pointing: Set<Text>) -> List<Bloc
   // It may also keep part of a loop, or spare a link that seems to have been a run-time one. A link
   // that merely stays dead only matters to an old folder.
   var may_stay = may_differ.union(self_pointing)
-  if @goal.is_pruning and @goal.pairs.any(pair => prune.has_run_time_name(plain, pair)) {
-    may_stay.extend(prune.dead_links(plain, @goal.pairs))
+  if @goal.is_pruning {
+    may_stay.extend(prune.may_be_spared_later(plain, @goal.pairs))
   }
 
   @goal.pairs.filter_map(pair => {
@@ -230,30 +236,6 @@ fn Survey.self_pointing(self, after: Tree) -> Set<Text> {
   })
 
   looping
-}
-
-// Returns the links that are prunable now, and that the `plain` steps leave dead in a new folder.
-fn Survey.to_prune(self, before: Tree, plain: Steps) -> List<Pruned> {
-  claim if not @goal.is_pruning { result.is_empty() }
-  claim every link in result { link.was_dead(before) }
-
-  if not @goal.is_pruning { return [] }
-
-  after = plain.rehearse(before)
-  origins = Map.of(@contests, contest => (contest.path, contest.winner().path))
-
-  // Midway, a dead link may come to stop where a skipped pair such as `run/a b` leads. That's no
-  // reason to spare it if /run is moving, since a repeat wouldn't.
-  sparing =
-    @goal.pairs.filter(pair => not @layout.is_resumed() or prune.has_run_time_name(after, pair))
-  prune.dead_links(after, @goal.pairs).filter_map(dead => {
-    // Halfway through a fold such as /run into /var/run, a run-time link can seem prunable.
-    if @layout.is_resumed() and not prune.is_prunable(after, @goal.pairs, dead) { return none }
-
-    path = origins.get(dead) else dead
-    some(:link(target)) = before.at(path) else return none
-    if prune.is_prunable(before, sparing, path) { Pruned { path, target } } else { none }
-  })
 }
 
 fn Survey.conflicts(self, prints: Fingerprints) -> List<Blocker> {

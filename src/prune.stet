@@ -1,5 +1,6 @@
 // Finds the dead links that --prune clears out of the new folders.
-import ./layout { Pair }
+import ./contests { Contest }
+import ./layout { Layout, Pair }
 import ./paths
 import ./tree { Tree }
 
@@ -12,6 +13,41 @@ pub spec fn Pruned.was_dead(self, before: Tree) -> Bool {
     and target == @target
     and not before.resolve(@path).end.exists()
     and not before.resolve(@path).end.is_run_time()
+}
+
+// Returns the links that are prunable now, and still dead in a new folder of `unpruned`, the tree
+// that the conversion would leave without --prune.
+pub fn choose(
+  before: Tree,
+  unpruned: Tree,
+  pairs: [Pair],
+  layout: Layout,
+  contests: [Contest],
+) -> List<Pruned> {
+  claim every link in result { link.was_dead(before) }
+
+  origins = Map.of(contests, contest => (contest.path, contest.winner().path))
+
+  // Midway, a dead link may come to stop where a skipped pair such as `run/a b` leads. That's no
+  // reason to spare it if /run is moving, since a repeat wouldn't.
+  sparing = pairs.filter(pair => not layout.is_resumed() or has_run_time_name(unpruned, pair))
+  dead_links(unpruned, pairs).filter_map(dead => {
+    // Halfway through a fold such as /run into /var/run, a run-time link can seem prunable.
+    if layout.is_resumed() and not is_prunable(unpruned, pairs, dead) { return none }
+
+    path = origins.get(dead) else dead
+    some(:link(target)) = before.at(path) else return none
+    if is_prunable(before, sparing, path) { Pruned { path, target } } else { none }
+  })
+}
+
+// Returns the dead links that the run after an interruption might take for run-time links.
+pub fn may_be_spared_later(unpruned: Tree, pairs: [Pair]) -> List<Text> {
+  if pairs.any(pair => has_run_time_name(unpruned, pair)) {
+    dead_links(unpruned, pairs)
+  } else {
+    []
+  }
 }
 
 // There's a link at `path`, in a new folder, that works neither now nor at run time.
@@ -56,7 +92,7 @@ fn was_run_time(staged: Tree, pair: Pair, path: Str) -> Bool {
     and paths.is_within(path, folder)
 }
 
-pub fn has_run_time_name(staged: Tree, pair: Pair) -> Bool {
+fn has_run_time_name(staged: Tree, pair: Pair) -> Bool {
   folder_at(staged, paths.parent(pair.legacy)) is some(parent)
     and paths.is_run_time(paths.join(parent, paths.name(pair.legacy)))
 }
