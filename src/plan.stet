@@ -1,4 +1,6 @@
 // Plans a conversion in memory, and rehearses it there before anything may touch the disk.
+part dead_links
+
 import ./audit
 import ./contests { Contest }
 import ./draft { Draft }
@@ -128,20 +130,29 @@ pub fn make(before: Tree, survey: Survey, prints: Fingerprints) -> Plan {
   blockers = survey.found.blockers + survey.blocked_homes() + survey.conflicts(prints)
   if not blockers.is_empty() { fail Blocked { blockers } }
 
-  var finished = survey.draft(Set(), [])
-  (self_pointing, unsure) = survey.loose_ends(finished.steps.rehearse(before))
-  if not self_pointing.is_empty() { finished = survey.draft(self_pointing, []) }
+  // Only a converted tree shows which links would point at themselves, and dropping those changes
+  // which others are dead. So the first draft keeps them all, the second drops them, and the third
+  // prunes too. Each trial is as large as the tree, so it's freed before the next is made.
+  var trial = survey.try_out(before, Set(), [])
+  self_pointing = survey.self_pointing(trial.after)
+  unsure = survey.unsure_pairs(trial.after, self_pointing)
+  if not self_pointing.is_empty() {
+    drop(trial)
+    trial = survey.try_out(before, self_pointing, [])
+  }
 
   pruned = if survey.goal.is_pruning {
-    unpruned = finished.steps.rehearse(before)
-    prune.choose(before, unpruned, survey.goal.pairs, survey.layout, survey.contests)
+    prune.choose(before, trial.after, survey.goal.pairs, survey.layout, survey.contests)
   } else {
     []
   }
 
-  if not pruned.is_empty() { finished = survey.draft(self_pointing, pruned) }
+  if not pruned.is_empty() {
+    drop(trial)
+    trial = survey.try_out(before, self_pointing, pruned)
+  }
 
-  after = finished.steps.rehearse(before)
+  Trial { draft: finished, after } = take trial
   faults = audit.faults(before, after, prints) + survey.goal.unmet(before, after)
   if not faults.is_empty() {
     fail Blocked { blockers: faults.map(fault => :would_break(fault)) }
@@ -170,72 +181,17 @@ fn repeat_blockers(after: Tree, pairs: [Pair]) -> List<Blocker> {
   found.blockers.map(blocker => :on_repeat(blocker))
 }
 
-// `plain` is the converted tree with all its dead links still in. It's as large as the
-// tree itself, so all that's needed from it is taken at once.
-fn Survey.loose_ends(self, plain: Tree) -> (Set<Text>, List<Blocker>) {
-  self_pointing = @self_pointing(plain)
-  (self_pointing, @unsure_pairs(plain, self_pointing))
-}
+// A whole draft, and the tree that it would leave.
+data Trial { draft: Draft, after: Tree }
 
-// The run after an interruption may settle dead links in another way, which mustn't change what a
-// skipped pair means.
-fn Survey.unsure_pairs(self, plain: Tree, self_pointing: Set<Text>) -> List<Blocker> {
-  if @layout.is_resumed() or @layout.folds.size == @goal.pairs.size { return [] }
+fn Survey.try_out(self, before: Tree, self_pointing: Set<Text>, pruned: [Pruned]) -> Trial {
+  claim identical(result.after, result.draft.steps.rehearse(before))
 
-  // It may pick another of several that want one name, or cut a detour out of one that's come to
-  // life.
-  var may_differ = Set<Text>()
-  for contest in @contests {
-    if contest.rivals.size > 1 and contest.winner().end.is_dead() { may_differ.add(contest.path) }
-  }
-
-  @straightened.each_below(paths.root, (path, entry) => {
-    if not links.backs_up(entry) or @straightened.resolve(path).end.exists() { return }
-    name = @layout.home_of(path)
-    if plain.at(name) is some(kept) and links.backs_up(kept) { may_differ.add(name) }
-  })
-
-  // It may also keep part of a loop, or spare a link that seems to have been a run-time one. A link
-  // that merely stays dead only matters to an old folder.
-  var may_stay = may_differ.union(self_pointing)
-  if @goal.is_pruning {
-    may_stay.extend(prune.may_be_spared_later(plain, @goal.pairs))
-  }
-
-  @goal.pairs.filter_map(pair => {
-    if plain.first_on_way(pair.legacy, may_stay) is some(name) { return :unsure(pair.legacy, name) }
-    :unsure(pair.home, try plain.first_on_way(pair.home, may_differ))
-  })
-}
-
-fn Survey.draft(self, self_pointing: Set<Text>, pruned: [Pruned]) -> Draft {
   var finished = @start
   pruned_paths = Set.of(pruned.map(link => link.path))
   finished.finish(@straightened, @layout, @contests, copy self_pointing, pruned_paths)
-  finished
-}
-
-// A link that leads nowhere, such as /usr/bin/x -> /bin/x with no /bin/x, can come to point at
-// itself. A loop that was there already, and that the conversion doesn't touch, is left alone.
-fn Survey.self_pointing(self, after: Tree) -> Set<Text> {
-  var looping = Set<Text>()
-  after.each_below(paths.root, (path, entry) => {
-    if entry is :link(_) and after.points_at_itself(path) { looping.add(path) }
-  })
-
-  arriving = Map.of_pairs(@contests.filter_map(contest => {
-    if looping.has(contest.path) { (contest.path, contest.winner().end) } else { none }
-  }))
-
-  looping.retain(path => arriving.has(path) or not @straightened.points_at_itself(path))
-
-  // A run-time link is spared if its destination leads to another link of the loop, which can go.
-  looping.retain(path => {
-    was = arriving.get(path) else @straightened.resolve(path).end
-    audit.due_end(was, after) is not some(:loop_at(link)) or link == path
-  })
-
-  looping
+  after = finished.steps.rehearse(before)
+  Trial { draft: finished, after }
 }
 
 fn Survey.conflicts(self, prints: Fingerprints) -> List<Blocker> {
