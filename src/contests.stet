@@ -208,14 +208,21 @@ pub fn Contest.blocker(self, layout: Layout, prints: Fingerprints) -> Blocker? {
 
   for a in @rivals {
     for b in @rivals {
-      if difference(a, b, layout, prints) is some(kind) { return :conflict(a.path, b.path, kind) }
+      if conflict_between(a, b, layout, prints) is some(reason) {
+        return :conflict(a.path, b.path, reason)
+      }
     }
   }
 
   none
 }
 
-fn difference(a: Rival, b: Rival, layout: Layout, prints: Fingerprints) -> findings.Difference? {
+fn conflict_between(
+  a: Rival,
+  b: Rival,
+  layout: Layout,
+  prints: Fingerprints,
+) -> findings.ConflictReason? {
   if a.entry is :folder(first) and b.entry is :folder(second) and first != second {
     return if first.access == second.access { :acls } else { :access }
   }

@@ -14,7 +14,7 @@ fn verify(before: Tree, after: Tree, all: Fingerprints) -> List<Fault> {
   wanted = files_to_read(made.tree, after)
   var read_anew = copy all
   read_anew.digests.retain((file, _) => wanted.has(file))
-  made.differences(after, read_anew)
+  made.judge(after, read_anew)
 }
 
 // Each file's bytes are its number.

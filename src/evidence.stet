@@ -64,7 +64,7 @@ pub fn secure(file: Path, approved: Record?, root: io.Folder, rehearsal: Rehears
   claim before io.save_new(_, saved, _) {
     last record.parse(parsed) returned some(read_back)
       and parsed == saved
-      and last Record.differences(compared, judged, _) returned found
+      and last Record.judge(compared, judged, _) returned found
       and identical(compared, read_back)
       and identical(judged, rehearsal.after)
       and found.is_empty()
@@ -77,7 +77,7 @@ pub fn secure(file: Path, approved: Record?, root: io.Folder, rehearsal: Rehears
   prints = scan.fingerprints(root, rehearsal.before.files())
   text = record.text_of(rehearsal.before, prints)
   made = record.parse(text) else panic("a new record is whole")
-  block_on(made.differences(rehearsal.after, prints))
+  block_on(made.judge(rehearsal.after, prints))
 
   // Dry runs don't take turns, and nor do runs on different trees.
   io.save_new(file, text) catch io.Error { reason: :exists, .. } {
@@ -89,7 +89,7 @@ pub fn secure(file: Path, approved: Record?, root: io.Folder, rehearsal: Rehears
 
 fn confirm(file: Path, approved: Record, root: io.Folder, rehearsal: Rehearsal) -> Receipt {
   claim if succeeds {
-    last differences(compared, _, _, judged) returned found
+    last read_and_judge(compared, _, _, judged) returned found
       and identical(compared, approved)
       and identical(judged, rehearsal.after)
       and found.is_empty()
@@ -99,7 +99,7 @@ fn confirm(file: Path, approved: Record, root: io.Folder, rehearsal: Rehearsal) 
     io.sync returned _ and io.sync_parent returned _
   }
 
-  block_on(differences(approved, root, rehearsal.before, rehearsal.after))
+  block_on(read_and_judge(approved, root, rehearsal.before, rehearsal.after))
 
   // It may have just been copied here, or made by a run that was killed before its own sync.
   if not rehearsal.is_dry_run {
@@ -117,11 +117,11 @@ pub data Verdict { path_count: Int, differences: List<Fault> }
 pub fn verify(file: Path, root_path: Path) -> Verdict {
   claim never uses files except [files.read, io.Folder.lock]
   claim if succeeds {
-    last differences returned found and found == result.differences
+    last read_and_judge returned found and found == result.differences
   }
 
   // It's the record that was read that's compared, with the whole of the tree that was read.
-  claim before differences(compared, _, on_disk, judged) {
+  claim before read_and_judge(compared, _, on_disk, judged) {
     (last read returned parsed and identical(parsed, compared))
       and last scan.whole_tree returned seen
       and seen.blockers.is_empty()
@@ -138,7 +138,7 @@ pub fn verify(file: Path, root_path: Path) -> Verdict {
 
   Verdict {
     path_count: approved.tree.size(),
-    differences: differences(approved, root, scanned.tree, scanned.tree),
+    differences: read_and_judge(approved, root, scanned.tree, scanned.tree),
   }
 }
 
@@ -149,9 +149,9 @@ fn block_on(faults: [Fault]) {
 }
 
 // Each file of `judged` is read where it is in `on_disk`, since it may not have moved yet.
-fn differences(approved: Record, root: io.Folder, on_disk: Tree, judged: Tree) -> List<Fault> {
+fn read_and_judge(approved: Record, root: io.Folder, on_disk: Tree, judged: Tree) -> List<Fault> {
   claim if succeeds {
-    last Record.differences(compared, staged, _) returned found
+    last Record.judge(compared, staged, _) returned found
       and identical(compared, approved)
       and identical(staged, judged)
       and found == result
@@ -159,5 +159,5 @@ fn differences(approved: Record, root: io.Folder, on_disk: Tree, judged: Tree) -
 
   wanted = audit.files_to_read(approved.tree, judged)
   prints = scan.fingerprints(root, on_disk.files().filter(((_, file)) => wanted.has(file)))
-  approved.differences(judged, prints)
+  approved.judge(judged, prints)
 }

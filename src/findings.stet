@@ -13,19 +13,19 @@ pub type Blocker =
   | link_elsewhere(legacy: Text, home: Text)
   | into_itself(legacy: Text)
   | overlap(legacy: Text, with_folder: Text)
-  | conflict(first: Text, second: Text, Difference)
+  | conflict(first: Text, second: Text, ConflictReason)
   | would_break(Fault)
   | unsure(folder: Text, by_way_of: Text)
   | on_repeat(Blocker)
 
 // Why two entries can't share a name.
-pub table Difference | message: Str {
-  files              | "they are different files"
-  folders            | "they are different folders"
-  kinds              | "one is a file and the other is a folder"
-  access             | "their modes, owners or groups differ"
-  acls               | "their ACLs differ"
-  run_time           | "they may differ at run time"
+pub table ConflictReason | message: Str {
+  files                  | "they are different files"
+  folders                | "they are different folders"
+  kinds                  | "one is a file and the other is a folder"
+  access                 | "their modes, owners or groups differ"
+  acls                   | "their ACLs differ"
+  run_time               | "they may differ at run time"
 }
 
 // Something that a conversion does or leaves out, beyond moving an entry as it is.

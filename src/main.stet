@@ -62,12 +62,12 @@ fn folder_path(operand: Str) -> Text {
   "/{names.join("/")}"
 }
 
-fn print(lines: [Text]) {
+fn print_lines(lines: [Text]) {
   for line in lines { Console.print(line) }
 }
 
 // A conversion that stopped, what it was to prune, and what the report says about its record.
-data Failed { stopped: Stopped, pruned: List<Pruned>, record_lines: List<Text> }
+data Failed { stopped: Stopped, pruned: List<Pruned>, record_line: Text? }
 
 fn run(options: Options, pairs: [Pair]) {
   // Opening and locking the root changes nothing, so only `carry_out` and `secure` can.
@@ -156,25 +156,25 @@ fn run(options: Options, pairs: [Pair]) {
   before = scanned.tree
   left = if scanned.has_leftovers { leftovers.inspect(root, before) } else { none }
   survey = plan.survey(before, pairs, is_pruning: options.prune, interruption: left?.interruption)
-  prints = scan.fingerprints(root, survey.files_to_read())
-  approved = plan.make(before, survey, prints)
-  var record_lines = List<Text>()
+  fingerprints = scan.fingerprints(root, survey.files_to_read())
+  approved = plan.make(before, survey, fingerprints)
+  var record_line: Text? = none
   if options.record is some(file) {
     after = approved.steps.rehearse(before)
     rehearsal = Rehearsal { before, after, is_dry_run: options.dry_run }
     receipt = evidence.secure(file.path(), existing, root, rehearsal)
-    record_lines.push(report.recorded(receipt, file.text()))
+    record_line = report.recorded(receipt, file.text())
   }
 
   if options.dry_run {
-    return print(report.rehearsed(approved, before, record_lines))
+    return print_lines(report.rehearsed(approved, before, record_line))
   }
 
-  convert.carry_out(root, approved, before, prints, left) catch stopped {
-    fail Failed { stopped, pruned: approved.pruned, record_lines }
+  convert.carry_out(root, approved, before, fingerprints, left) catch stopped {
+    fail Failed { stopped, pruned: approved.pruned, record_line }
   }
 
-  print(report.done(approved, before, record_lines))
+  print_lines(report.done(approved, before, record_line))
 }
 
 fn verify(file: Path, root: Path) -> Exit {
@@ -184,7 +184,7 @@ fn verify(file: Path, root: Path) -> Exit {
   }
 
   verdict = evidence.verify(file, root)
-  print(report.verdict_lines(verdict))
+  print_lines(report.verdict_lines(verdict))
   if verdict.differences.is_empty() { :success } else { :differs }
 }
 
@@ -201,11 +201,11 @@ fn main() -> u8 {
   } catch failure {
     return match failure {
       Blocked(blocked) => {
-        print(report.blocked(blocked.blockers))
+        print_lines(report.blocked(blocked.blockers))
         Exit.blocked.code
       }
       Failed(failed) => {
-        print(report.stopped(failed.stopped, failed.pruned, failed.record_lines))
+        print_lines(report.stopped(failed.stopped, failed.pruned, failed.record_line))
         Exit.failed.code
       }
       Refused(refused) =>

@@ -12,7 +12,7 @@ import ./tree { Access, Entry, File, Folder, Tree }
 pub data Record { tree: Tree, prints: Fingerprints }
 
 // Returns the paths that fail in `staged`. `read_anew` has digests for `audit.files_to_read`.
-pub fn Record.differences(self, staged: Tree, take read_anew: Fingerprints) -> List<Fault> {
+pub fn Record.judge(self, staged: Tree, take read_anew: Fingerprints) -> List<Fault> {
   claim last audit.differences(recorded, judged, _) returned found
     and identical(recorded, @tree)
     and identical(judged, staged)

@@ -24,8 +24,8 @@ fn blocker_text(blocker: Blocker) -> Text {
     :into_itself(legacy) => "{shown(legacy)} would be folded into itself"
     :overlap(legacy, folder) if legacy == folder => "{shown(legacy)} is named in clashing pairs"
     :overlap(legacy, folder) => "{shown(legacy)} is inside {shown(folder)}, which a pair also names"
-    :conflict(first, second, difference) => {
-      "{shown(first)} and {shown(second)} want one name, but {difference.message}"
+    :conflict(first, second, reason) => {
+      "{shown(first)} and {shown(second)} want one name, but {reason.message}"
     }
     :would_break(fault) => "afterward, {shown(fault.path)} {fault.harm.message}"
     :unsure(folder, name) => {
@@ -86,15 +86,20 @@ pub fn recorded(receipt: Receipt, file: Str) -> Text {
   "record: {outcome} {escaped(file)}"
 }
 
-pub fn rehearsed(plan: Plan, before: Tree, record_lines: [Text]) -> List<Text> {
-  plan_lines(plan) + record_lines + ["rehearsed: {totals(plan, before)}, and nothing was changed"]
+fn ending(record_line: Text?, last_line: Str) -> List<Text> {
+  if record_line is some(line) { [line, last_line] } else { [last_line] }
 }
 
-pub fn done(plan: Plan, before: Tree, record_lines: [Text]) -> List<Text> {
-  plan_lines(plan) + record_lines + ["done: {totals(plan, before)}"]
+pub fn rehearsed(plan: Plan, before: Tree, record_line: Text?) -> List<Text> {
+  plan_lines(plan)
+    + ending(record_line, "rehearsed: {totals(plan, before)}, and nothing was changed")
 }
 
-pub fn stopped(stop: Stopped, pruned: [Pruned], record_lines: [Text]) -> List<Text> {
+pub fn done(plan: Plan, before: Tree, record_line: Text?) -> List<Text> {
+  plan_lines(plan) + ending(record_line, "done: {totals(plan, before)}")
+}
+
+pub fn stopped(stop: Stopped, pruned: [Pruned], record_line: Text?) -> List<Text> {
   causes: List<Text> = match stop.cause {
     :disk(e) => ["error: {escaped(e.unquoted())}"]
     :changed_meanwhile(path) => ["error: another program has changed {shown(path)}"]
@@ -103,7 +108,7 @@ pub fn stopped(stop: Stopped, pruned: [Pruned], record_lines: [Text]) -> List<Te
 
   // The conversion stands, so no later run will find these links.
   gone = if stop.state is :untidy { prune_lines(pruned) } else { [] }
-  causes + gone + record_lines + ["failed: {stop.state.message}"]
+  causes + gone + ending(record_line, "failed: {stop.state.message}")
 }
 
 pub fn verdict_lines(verdict: Verdict) -> List<Text> {

@@ -15,9 +15,9 @@ pub fn changed_path(steps: Steps, before: Tree, take held: Tree, opened: Set<Tex
     for step in phase {
       slot = work_folder.slot(count)
       count += 1
-      changed = difference(staged, step.path, held, slot, opened)
+      changed = first_mismatch(staged, step.path, held, slot, opened)
       step.rehearse(edit staged)
-      if changed is not none and difference(staged, step.path, held, slot, opened) is not none {
+      if changed is not none and first_mismatch(staged, step.path, held, slot, opened) is not none {
         return changed
       }
 
@@ -29,11 +29,11 @@ pub fn changed_path(steps: Steps, before: Tree, take held: Tree, opened: Set<Tex
 }
 
 // Returns a path, from `path` down, where `staged` differs from what is `at` a place in `held`.
-fn difference(staged: Tree, path: Str, held: Tree, at: Str, opened: Set<Text>) -> Text? {
+fn first_mismatch(staged: Tree, path: Str, held: Tree, at: Str, opened: Set<Text>) -> Text? {
   if not is_expected(held.at(at), staged.at(path), opened.has(path)) { return path }
   expected = try staged.folders.get(path)
   for name, _ in expected {
-    below = difference(staged, paths.join(path, name), held, paths.join(at, name), opened)
+    below = first_mismatch(staged, paths.join(path, name), held, paths.join(at, name), opened)
     if below is not none { return below }
   }
 
