@@ -4,9 +4,9 @@ import io
 import random
 import sim
 import server/scenarios {
-  CommandResult, check_concurrent, main_host, power_loss, read_file, remove_file, run_command,
-  write_file,
+  check_concurrent, main_host, power_loss, read_file, remove_file, run_command, write_file,
 }
+import ./commands/results { blocked_by, differs, printed, refused, verified }
 import ./on_disk
 import ./record
 import ./scan
@@ -50,17 +50,13 @@ const converted = """
 
 test "a conversion does what it reports, and a second one has nothing to do" with scenarios {
   with_tree(tangled, () => {
-    expect run_command("root {pairs}")
-      == CommandResult { stdout: "{tangled_report}\ndone: {tangled_totals}\n" }
+    expect run_command("root {pairs}") == printed(["{tangled_report}", "done: {tangled_totals}"])
     expect tree_now() == converted
 
-    expect run_command("root bin usr/bin") == CommandResult {
-      stdout: """
-        skip: /bin is folded already
-        done: 0 folders folded, 0 entries moved, 12 old paths checked
-
-        """,
-    }
+    expect run_command("root bin usr/bin") == printed([
+      "skip: /bin is folded already",
+      "done: 0 folders folded, 0 entries moved, 12 old paths checked",
+    ])
 
     expect tree_now() == converted
   })
@@ -76,9 +72,8 @@ test "two runs at once act as if one ran after the other" with scenarios {
 test "a dry run reports what it would do, and changes nothing" with scenarios {
   with_tree(tangled, () => {
     before = tree_now()
-    expect run_command("--dry-run root {pairs}") == CommandResult {
-      stdout: "{tangled_report}\nrehearsed: {tangled_totals}, and nothing was changed\n",
-    }
+    expect run_command("--dry-run root {pairs}")
+      == printed(["{tangled_report}", "rehearsed: {tangled_totals}, and nothing was changed"])
 
     expect tree_now() == before
   })
@@ -87,15 +82,10 @@ test "a dry run reports what it would do, and changes nothing" with scenarios {
 test "different files block the conversion before anything moves" with scenarios {
   drawn = "bin/a = free, bin/ls = one, lib/x = 1, sbin/b = free, usr/bin/ls = two, usr/lib/x/"
   with_tree(drawn, () => {
-    expect run_command("root sbin usr/sbin bin usr/bin lib usr/lib") == CommandResult {
-      exit_code: 1,
-      stdout: """
-        blocker: /usr/bin/ls and /bin/ls want one name, but they are different files
-        blocker: /usr/lib/x and /lib/x want one name, but one is a file and the other is a folder
-        blocked: 2 blockers, and nothing was changed
-
-        """,
-    }
+    expect run_command("root sbin usr/sbin bin usr/bin lib usr/lib") == blocked_by([
+      "/usr/bin/ls and /bin/ls want one name, but they are different files",
+      "/usr/lib/x and /lib/x want one name, but one is a file and the other is a folder",
+    ])
 
     expect tree_now() == drawn
   })
@@ -106,10 +96,7 @@ fn expect_blocked(drawn: Str, folders: Str, blocker: Str) {
   with_tree(drawn, () => {
     before = tree_now()
     for start in ["--dry-run root", "root"] {
-      expect run_command("{start} {folders}") == CommandResult {
-        exit_code: 1,
-        stdout: "blocker: {blocker}\nblocked: 1 blocker, and nothing was changed\n",
-      }
+      expect run_command("{start} {folders}") == blocked_by(["{blocker}"])
 
       expect tree_now() == before
     }
@@ -189,9 +176,10 @@ test "a pair can't name the work folder, and that's said once" with scenarios {
 test "a name that's only like the work folder's is ordinary" with scenarios {
   home = each("usr/.foldroot-work", ".foldroot-works")
   with_tree("bin/a = a", () => {
-    expect run_command("root bin {home}") == CommandResult {
-      stdout: "fold: /bin into /{home}\ndone: 1 folder folded, 2 entries moved, 2 old paths checked\n",
-    }
+    expect run_command("root bin {home}") == printed([
+      "fold: /bin into /{home}",
+      "done: 1 folder folded, 2 entries moved, 2 old paths checked",
+    ])
   })
 }
 
@@ -212,23 +200,17 @@ test "a command is blocked from the start if it couldn't be repeated" with scena
 test "any other missing old folder is skipped, however often the command is run" with scenarios {
   with_tree("bin/a = a", () => {
     command = "root opt/tools usr/bin bin usr/bin"
-    expect run_command(command) == CommandResult {
-      stdout: """
-        fold: /bin into /usr/bin
-        skip: /opt/tools doesn't exist
-        done: 1 folder folded, 2 entries moved, 2 old paths checked
+    expect run_command(command) == printed([
+      "fold: /bin into /usr/bin",
+      "skip: /opt/tools doesn't exist",
+      "done: 1 folder folded, 2 entries moved, 2 old paths checked",
+    ])
 
-        """,
-    }
-
-    expect run_command(command) == CommandResult {
-      stdout: """
-        skip: /opt/tools doesn't exist
-        skip: /bin is folded already
-        done: 0 folders folded, 0 entries moved, 4 old paths checked
-
-        """,
-    }
+    expect run_command(command) == printed([
+      "skip: /opt/tools doesn't exist",
+      "skip: /bin is folded already",
+      "done: 0 folders folded, 0 entries moved, 4 old paths checked",
+    ])
   })
 }
 
@@ -239,8 +221,7 @@ test "a wrong command line or a missing root exits with 2" with scenarios {
       expect result.exit_code == 2 and result.stderr.contains("expected")
     }
 
-    expect run_command("gone bin usr/bin")
-      == CommandResult { exit_code: 2, stderr: "foldroot: \"gone\": no such file or folder\n" }
+    expect run_command("gone bin usr/bin") == refused(`"gone": no such file or folder`)
   })
 }
 
@@ -374,14 +355,9 @@ test "a different owner or group blocks a merge, until both sides have it" with 
   drawn = "bin/d/, bin/f = same, usr/bin/d/, usr/bin/f = same"
   with_tree(drawn, () => {
     give(path, user, group)
-    expect run_command("root bin usr/bin") == CommandResult {
-      exit_code: 1,
-      stdout: """
-        blocker: /usr/{path} and /{path} want one name, but their modes, owners or groups differ
-        blocked: 1 blocker, and nothing was changed
-
-        """,
-    }
+    expect run_command("root bin usr/bin") == blocked_by([
+      "/usr/{path} and /{path} want one name, but their modes, owners or groups differ",
+    ])
 
     expect tree_now() == drawn
 
@@ -523,14 +499,11 @@ fn with_three_trees(scene: fn()) {
 
 test "a dry run makes a record, and only a conversion that matches it goes ahead" with scenarios {
   with_three_trees(() => {
-    expect run_command("--dry-run --record rec r bin usr/bin") == CommandResult {
-      stdout: """
-        fold: /bin into /usr/bin
-        record: 7 old paths written to rec
-        rehearsed: 1 folder folded, 1 entry moved, 7 old paths checked, and nothing was changed
-
-        """,
-    }
+    expect run_command("--dry-run --record rec r bin usr/bin") == printed([
+      "fold: /bin into /usr/bin",
+      "record: 7 old paths written to rec",
+      "rehearsed: 1 folder folded, 1 entry moved, 7 old paths checked, and nothing was changed",
+    ])
 
     made = read_file("rec") else panic("it was written")
     entries = made.lines().filter(line => line.starts_with("/"))
@@ -541,40 +514,23 @@ test "a dry run makes a record, and only a conversion that matches it goes ahead
     )
 
     expect run_command("--record rec s bin usr/bin")
-      == blocked_by("afterward, /bin/a reaches different bytes")
+      == blocked_by(["afterward, /bin/a reaches different bytes"])
     expect read_file("r/usr/bin/a") is none and read_file("s/usr/bin/a") is none
 
-    expect run_command("--record rec r bin usr/bin") == CommandResult {
-      stdout: """
-        fold: /bin into /usr/bin
-        record: 7 old paths match rec
-        done: 1 folder folded, 1 entry moved, 7 old paths checked
+    expect run_command("--record rec r bin usr/bin") == printed([
+      "fold: /bin into /usr/bin",
+      "record: 7 old paths match rec",
+      "done: 1 folder folded, 1 entry moved, 7 old paths checked",
+    ])
 
-        """,
-    }
-
-    expect run_command("--record rec r bin usr/bin") == CommandResult {
-      stdout: """
-        skip: /bin is folded already
-        record: 7 old paths match rec
-        done: 0 folders folded, 0 entries moved, 7 old paths checked
-
-        """,
-    }
+    expect run_command("--record rec r bin usr/bin") == printed([
+      "skip: /bin is folded already",
+      "record: 7 old paths match rec",
+      "done: 0 folders folded, 0 entries moved, 7 old paths checked",
+    ])
 
     expect read_file("rec") == made
   })
-}
-
-fn blocked_by(blocker: Str) -> CommandResult {
-  CommandResult {
-    exit_code: 1,
-    stdout: "blocker: {blocker}\nblocked: 1 blocker, and nothing was changed\n",
-  }
-}
-
-fn refused(message: Str) -> CommandResult {
-  CommandResult { exit_code: 2, stderr: "foldroot: {message}\n" }
 }
 
 test "a match counts the record's paths, and FILE is shown as it was typed" with scenarios {
@@ -596,7 +552,7 @@ test "a blocked conversion makes no record, and isn't compared with one" with sc
     write_file("root/bin/a", "2")
     write_file("root/usr/bin/a", "3")
     expect run_command("--record {each("old", "new")} root bin usr/bin")
-      == blocked_by("/usr/bin/a and /bin/a want one name, but they are different files")
+      == blocked_by(["/usr/bin/a and /bin/a want one name, but they are different files"])
     expect read_file("new") is none
   })
 }
@@ -709,7 +665,7 @@ test "a killed conversion is finished against its record, and can't be given a n
 
     for options in ["--record new", "-n --record new"] {
       expect run_command("{options} root bin usr/bin")
-        == blocked_by("the interrupted conversion has to be finished before a record is made")
+        == blocked_by(["the interrupted conversion has to be finished before a record is made"])
     }
 
     left = tree_now()
@@ -734,14 +690,6 @@ test "of two runs at once that want one FILE, one makes it and the other has to 
 }
 
 const verifying = "--verify rec root"
-
-fn verified(count: Int) -> CommandResult {
-  CommandResult { stdout: "verified: {count} old paths checked\n" }
-}
-
-fn differs(difference: Str) -> CommandResult {
-  CommandResult { exit_code: 1, stdout: "differs: {difference}\nunverified: 1 difference\n" }
-}
 
 // The scene begins with a record of the tree in rec.
 fn with_recorded_tree(drawn: Str, scene: fn()) {
@@ -769,16 +717,11 @@ test "a tree verifies before and after its conversion, and another tree doesn't"
       expect run_command("--verify rec r") == verified(7)
     }
 
-    expect run_command("--verify rec t") == CommandResult {
-      exit_code: 1,
-      stdout: """
-        differs: /bin/a reaches something different
-        differs: /etc no longer reaches anything
-        differs: /usr/bin/b reaches different bytes
-        unverified: 3 differences
-
-        """,
-    }
+    expect run_command("--verify rec t") == differs([
+      "/bin/a reaches something different",
+      "/etc no longer reaches anything",
+      "/usr/bin/b reaches different bytes",
+    ])
   })
 }
 
@@ -803,7 +746,7 @@ test "a path through a link to a folder is verified, and so is a masked service"
   )
   with_recorded_tree(drawn, () => {
     replace_entries(damage)
-    expect run_command(verifying) == differs(difference)
+    expect run_command(verifying) == differs([difference])
   })
 }
 
@@ -816,7 +759,7 @@ test "other bytes are noticed, even with the same inode, size and time" with sce
       file_details.set_metadata(file, modified: modified)
     })
 
-    expect run_command(verifying) == differs("/lib/a reaches different bytes")
+    expect run_command(verifying) == differs(["/lib/a reaches different bytes"])
   })
 }
 
@@ -829,7 +772,7 @@ test "a file's owner counts, but not a folder's, nor a new file that can't be re
     expect run_command("-n --record rec root lib usr/lib").exit_code == 0
 
     give("lib/a", 0, 7)
-    expect run_command(verifying) == differs("/lib/a has a different mode, owner or group")
+    expect run_command(verifying) == differs(["/lib/a has a different mode, owner or group"])
 
     main_host().run_function(() => file_details.chmod("root/lib/a", 0))
     result = run_command(verifying)
@@ -840,7 +783,7 @@ test "a file's owner counts, but not a folder's, nor a new file that can't be re
 test "what blocks reading a tree blocks verifying it" with scenarios {
   with_recorded_tree("bin/a = 1, proc/", () => {
     main_host().edit_disk(disk => disk.mount("root/proc"))
-    expect run_command(verifying) == blocked_by("/proc is a mount point")
+    expect run_command(verifying) == blocked_by(["/proc is a mount point"])
   })
 }
 
@@ -875,13 +818,11 @@ test "a second run that would change a run-time destination's meaning isn't call
   with_recorded_tree("bin/d -> /bin, l -> /run/a/d/../f", () => {
     replace_entries(".foldroot-work/, run/a/, run/a/d -> /bin")  // As the first step leaves it.
     expect run_command("--record rec root bin run/a")
-      == blocked_by("afterward, /l no longer leads where it would at run time")
+      == blocked_by(["afterward, /l no longer leads where it would at run time"])
     expect run_command("root bin run/a").exit_code == 0
-    expect run_command(verifying) == differs("/l no longer leads where it would at run time")
+    expect run_command(verifying) == differs(["/l no longer leads where it would at run time"])
   })
 }
-
-fn printed(lines: [Str]) -> CommandResult { CommandResult { stdout: "{lines.join("\n")}\n" } }
 
 test "dead links are pruned from the new folders, and the tree still verifies" with scenarios {
   drawn = """
@@ -1043,14 +984,6 @@ test "of two runs at once, only the one that prunes a link lists it" with scenar
   })
 }
 
-fn blocked_by_all(blockers: [Text]) -> CommandResult {
-  lines = blockers.map(blocker => "blocker: {blocker}\n").join("")
-  CommandResult {
-    exit_code: 1,
-    stdout: "{lines}blocked: {blockers.size.with_noun("blocker")}, and nothing was changed\n",
-  }
-}
-
 fn only_copy(path: Str) -> Text {
   "/.foldroot-work/{path} has no copy in the tree, so move it out first"
 }
@@ -1071,7 +1004,7 @@ test "each such file has a line, and one with a copy in the tree has none" with 
     """
   with_tree(drawn, () => {
     expect run_command("--dry-run root bin usr/bin")
-      == blocked_by_all([only_copy("step-0/sub/b"), only_copy("step-1/b")])
+      == blocked_by([only_copy("step-0/sub/b"), only_copy("step-1/b")])
   })
 }
 
@@ -1147,7 +1080,7 @@ test "wherever a run is killed, just the files in its work folder that have no c
 
     left = tree_now()
     for command in ["-n {folding}", folding] {
-      expect run_command(command) == blocked_by_all(lone.sorted().map(place => only_copy(place)))
+      expect run_command(command) == blocked_by(lone.sorted().map(place => only_copy(place)))
       expect tree_now() == left
     }
 
@@ -1174,7 +1107,7 @@ test "whenever a file turns up in a leftover work folder, clearing that away doe
 
     if operation == assorted_operation_count { expect is_written is none }  // So none was left out.
     if is_written == true {
-      expect run_command(folding) == blocked_by(only_copy("step-7/late"))
+      expect run_command(folding) == blocked_by([only_copy("step-7/late")])
     }
   })
 }
@@ -1233,7 +1166,7 @@ test "however many runs stop early, no half-converted tree is recorded, and the 
       if job.is_done(left) { break }
       if left != job.drawn {
         expect run_command("-n --record new {command}")
-          == blocked_by("the interrupted conversion has to be finished before a record is made")
+          == blocked_by(["the interrupted conversion has to be finished before a record is made"])
       }
 
       expect run_command("-n {command}").exit_code == 0
@@ -1265,7 +1198,7 @@ test "wherever a run is killed, other pairs are blocked by just the old folders 
     )
     missed = real.filter(folder => not others.words().has(folder))
     if others == "bin opt/bin" and not real.has("bin") {
-      expect run_command("root {others}") == blocked_by("/bin is a link, but not to /opt/bin")
+      expect run_command("root {others}") == blocked_by(["/bin is a link, but not to /opt/bin"])
       return
     }
 
@@ -1275,8 +1208,7 @@ test "wherever a run is killed, other pairs are blocked by just the old folders 
     }
 
     for start in ["-n root", "root"] {
-      expect run_command("{start} {others}")
-        == blocked_by_all(missed.map(folder => unfinished(folder)))
+      expect run_command("{start} {others}") == blocked_by(missed.map(folder => unfinished(folder)))
       expect tree_now() == left
     }
 
