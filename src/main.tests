@@ -2,10 +2,10 @@
 import file_details
 import io
 import random
-import sim
 import server/scenarios {
   check_concurrent, main_host, power_loss, read_file, remove_file, run_command, write_file,
 }
+import ./commands/faults { each_call, each_operation, kill_at, run_failing_at, run_paused_at }
 import ./commands/results { blocked_by, differs, printed, refused, verified }
 import ./on_disk
 import ./record
@@ -395,16 +395,12 @@ test "whatever a conversion makes gets the owner of what it stands for" with sce
 test "a file that another program writes during a conversion isn't lost" with scenarios {
   set_time_limit(120s)
   name = each("new", "a")
-  operation = each(1..=operation_count)
+  operation = each_operation()
   with_tree("bin/a = 1, usr/bin/", () => {
-    (result, written) = sim.pause_at_file_operation(
-      operation,
-      1m,
-      () => run_command("root bin usr/bin"),
-      _ => main_host().run_function(() => io.save("root/bin/{name}", "late")),
-    )
+    (result, written) = run_paused_at(operation, "root bin usr/bin", _ => {
+      main_host().run_function(() => io.save("root/bin/{name}", "late"))
+    })
 
-    if operation == operation_count { expect written is none }  // So none was left out.
     if written is none { return }
     if result.exit_code == 0 {
       expect contents_at("/bin/{name}") == "late"
@@ -415,8 +411,6 @@ test "a file that another program writes during a conversion isn't lost" with sc
     }
   })
 }
-
-const operation_count = 200
 
 // What another program may do. Each entry of `puts` takes the place of whatever has its name.
 data Meddling { puts: Text = "", removes: Text? = none }
@@ -448,16 +442,12 @@ fn real_path(root: io.Folder, path: Str) -> Text {
 test "whenever another program changes the tree, that stands or is set aside" with scenarios {
   set_time_limit(120s)
   meddling = each(meddlings)
-  operation = each(1..=meddled_operation_count)
+  operation = each_operation()
   with_tree("bin/a = 1, bin/b -> a, late = 2, {each("usr/bin/", "usr/bin/b -> gone")}", () => {
-    (result, made) = sim.pause_at_file_operation(
-      operation,
-      1m,
-      () => run_command("root bin usr/bin"),
-      _ => main_host().run_function(() => meddling.make()),
-    )
+    (result, made) = run_paused_at(operation, "root bin usr/bin", _ => {
+      main_host().run_function(() => meddling.make())
+    })
 
-    if operation == meddled_operation_count { expect made is none }  // So none was left out.
     if made is none { return }
 
     is_set_aside = result.stdout.ends_with(" is kept in /.foldroot-work\n")
@@ -472,8 +462,6 @@ test "whenever another program changes the tree, that stands or is set aside" wi
     if meddling.removes is some(path) and not is_warned { expect contents_at(path) is none }
   })
 }
-
-const meddled_operation_count = 250
 
 // The tree r, beside s, which has another /bin/a, and t, which has little in common with it.
 fn with_three_trees(scene: fn()) {
@@ -657,10 +645,9 @@ test "a record that has only just been copied is made safe too" with scenarios {
 test "a killed conversion is finished against its record, and can't be given a new one"
     with scenarios {
   set_time_limit(120s)
-  operation = each(1..=recording_operation_count)
+  operation = each_operation()
   with_tree("bin/a = 1, usr/bin/", () => {
-    (_, killed) = sim.pause_at_file_operation(operation, 1m, () => run_command(recording), sim.kill)
-    if operation == recording_operation_count { expect killed is none }  // So none was left out.
+    kill_at(operation, recording)
     if not tree_now().contains(".foldroot-work") { return }
 
     for options in ["--record new", "-n --record new"] {
@@ -676,8 +663,6 @@ test "a killed conversion is finished against its record, and can't be given a n
     expect read_file("new") is none and tree_now() == "bin -> usr/bin, usr/bin/a = 1"
   })
 }
-
-const recording_operation_count = 250
 
 test "of two runs at once that want one FILE, one makes it and the other has to match it"
     with scenarios {
@@ -943,14 +928,9 @@ test "whatever fails, pruning is undone or a second run finishes it, in read-onl
 
 test "whichever call fails, a report lists just the links that are gone" with scenarios {
   set_time_limit(120s)
-  call = each(0..=call_count)
+  call = each_call()
   with_tree("bin/a -> ../gone, usr/bin/b -> gone", () => {
-    main_host().edit_disk(disk => { disk.failing_calls = [call] })
-    result = run_command("--prune root bin usr/bin")
-    main_host().edit_disk(disk => {
-      if call == call_count { expect not disk.failing_calls.is_empty() }  // That was all.
-      disk.failing_calls = []
-    })
+    result = run_failing_at(call, "--prune root bin usr/bin")
 
     // A run that can't be undone is as good as killed, and can't tell what it has left.
     if result.stdout.contains("partly converted") {
@@ -964,8 +944,6 @@ test "whichever call fails, a report lists just the links that are gone" with sc
       == gone.map(link => "prune: /{link} leads nowhere").join("\n")
   })
 }
-
-const call_count = 300
 
 test "a conversion that's undone puts the pruned links back, and doesn't list them" with scenarios {
   drawn = "bin/a -> ../gone, usr/bin/b -> gone"
@@ -1039,11 +1017,6 @@ test "verifying passes over a file in a leftover work folder" with scenarios {
 
 const folding = "root bin usr/bin"
 
-// Runs a command, and kills it before this file operation. Returns false if it ended first.
-fn kill_at(operation: Int, command: Str) -> Bool {
-  sim.pause_at_file_operation(operation, 1m, () => run_command(command), sim.kill).1 is not none
-}
-
 // Returns each place in the work folder where a file could turn up, below that folder: in one of
 // its slots' folders, in place of anything else that a slot holds, or as a slot of its own.
 fn leftover_places() -> List<Text> {
@@ -1059,15 +1032,13 @@ fn leftover_places() -> List<Text> {
 // Between them, the slots bring and take out files, links, folders and a duplicate.
 const assorted = "bin/a = 1, bin/d/e = 2, bin/same = 3, usr/bin/a -> /bin/a, usr/bin/same = 3"
 const assorted_folded = "bin -> usr/bin, usr/bin/a = 1, usr/bin/d/e = 2, usr/bin/same = 3"
-const assorted_operation_count = 300
 
 test "wherever a run is killed, just the files in its work folder that have no copy block the next"
     with scenarios {
   set_time_limit(120s)
-  operation = each(1..=assorted_operation_count)
+  operation = each_operation()
   with_tree(assorted, () => {
-    was_killed = kill_at(operation, folding)
-    if operation == assorted_operation_count { expect not was_killed }  // So none was left out.
+    kill_at(operation, folding)
     if not tree_now().contains(".foldroot-work") { return }
     expect run_command("-n {folding}").exit_code == 0
 
@@ -1092,20 +1063,16 @@ test "wherever a run is killed, just the files in its work folder that have no c
 test "whenever a file turns up in a leftover work folder, clearing that away doesn't destroy it"
     with scenarios {
   set_time_limit(120s)
-  operation = each(1..=assorted_operation_count)
+  operation = each_operation()
   with_tree(".foldroot-work/step-7/a = 1, bin/a = 1", () => {
-    (_, is_written) = sim.pause_at_file_operation(
-      operation,
-      1m,
-      () => run_command(folding),
-      _ => main_host().run_function(() => {
+    (_, is_written) = run_paused_at(operation, folding, _ => {
+      main_host().run_function(() => {
         is_there = io.exists("root/.foldroot-work/step-7")
         if is_there { io.save("root/.foldroot-work/step-7/late", "late") }
         is_there
-      }),
-    )
+      })
+    })
 
-    if operation == assorted_operation_count { expect is_written is none }  // So none was left out.
     if is_written == true {
       expect run_command(folding) == blocked_by([only_copy("step-7/late")])
     }
@@ -1115,12 +1082,9 @@ test "whenever a file turns up in a leftover work folder, clearing that away doe
 // Runs a command that's killed, loses power or has a call fail, unless it ends first.
 fn stop_early(edit rng: random.Rng, command: Str) {
   if rng.chance(0.6) {
-    _ = kill_at(rng.between(1, 250), command)
+    kill_at(rng.between(1, 250), command)
   } else {
-    call = rng.below(150)
-    main_host().edit_disk(disk => { disk.failing_calls = [call] })
-    _ = run_command(command)
-    main_host().edit_disk(disk => { disk.failing_calls = [] })
+    _ = run_failing_at(rng.below(150), command)
   }
 
   if rng.chance(0.3) { power_loss() }
@@ -1183,13 +1147,12 @@ fn unfinished(folder: Str) -> Text {
 test "wherever a run is killed, other pairs are blocked by just the old folders that they'd leave real"
     with scenarios {
   set_time_limit(120s)
-  operation = each(1..=assorted_operation_count)
+  operation = each_operation()
   others =
     each("etc usr/etc", "gone usr/gone", "bin opt/bin", "lib usr/lib bin usr/bin etc usr/etc")
   (drawn, command) = ("bin/a = a, etc/, lib/b = b", "root lib usr/lib bin usr/bin")
   with_tree(drawn, () => {
-    was_killed = kill_at(operation, command)
-    if operation == assorted_operation_count { expect not was_killed }  // So none was left out.
+    kill_at(operation, command)
     left = tree_now()
     if without_work_folder(left) == drawn { return }
 
@@ -1219,15 +1182,10 @@ test "wherever a run is killed, other pairs are blocked by just the old folders 
 test "whenever a retry with more pairs fails and is undone, the first command still finishes"
     with scenarios {
   set_time_limit(120s)
-  call = each(0..=call_count)
+  call = each_call()
   with_tree("bin/a = a, lib/b = b", () => {
     replace_entries(".foldroot-work/")
-    main_host().edit_disk(disk => { disk.failing_calls = [call] })
-    result = run_command("{folding} lib usr/lib")
-    main_host().edit_disk(disk => {
-      if call == call_count { expect not disk.failing_calls.is_empty() }  // That was all.
-      disk.failing_calls = []
-    })
+    result = run_failing_at(call, "{folding} lib usr/lib")
 
     if result.stdout.ends_with("the tree is as it was\n") and result.stderr == "" {
       expect run_command("-n {recording}").exit_code == 1
