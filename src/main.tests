@@ -1,4 +1,6 @@
-// These tests run the real main on a simulated machine, where the staged tree is in ./root.
+// These tests run the real main on a simulated machine, where the staged tree is in ./root. The
+// main job is here, and commands/ has a file for each other subject, and the helpers that they
+// share.
 import file_details
 import io
 import random
@@ -6,20 +8,22 @@ import server/scenarios {
   check_concurrent, main_host, power_loss, read_file, remove_file, run_command, write_file,
 }
 import ./commands/faults { each_call, each_operation, kill_at, run_failing_at, run_paused_at }
+import ./commands/machine {
+  contents_at, expect_blocked, give, make_link, make_read_only, read_only_now, record_now,
+  recording, replace_entries, tree_now, verifying, with_recorded_tree, with_three_trees,
+  without_work_folder,
+}
 import ./commands/results { blocked_by, differs, printed, refused, verified }
 import ./on_disk
 import ./record
-import ./scan
 import ./sketch
 
-fn with_tree(drawn: Str, scene: fn()) {
+pub fn with_tree(drawn: Str, scene: fn()) {
   scenarios.run(main, autostart: false, () => {
     main_host().run_function(() => { _ = on_disk.write(drawn) })
     scene()
   })
 }
-
-fn tree_now() -> Text { main_host().run_function(() => on_disk.read()) }
 
 // One of each thing that the report mentions.
 const tangled = """
@@ -88,18 +92,6 @@ test "different files block the conversion before anything moves" with scenarios
     ])
 
     expect tree_now() == drawn
-  })
-}
-
-// A dry run and a real one both give just this blocker, and change nothing.
-fn expect_blocked(drawn: Str, folders: Str, blocker: Str) {
-  with_tree(drawn, () => {
-    before = tree_now()
-    for start in ["--dry-run root", "root"] {
-      expect run_command("{start} {folders}") == blocked_by(["{blocker}"])
-
-      expect tree_now() == before
-    }
   })
 }
 
@@ -225,15 +217,6 @@ test "a wrong command line or a missing root exits with 2" with scenarios {
   })
 }
 
-// Returns the contents that a path reaches in the staged tree.
-fn contents_at(path: Str) -> Text? {
-  main_host().run_function(() => {
-    root = io.Folder.open_to_read("root")
-    :file(real, _) = scan.whole_tree(root).tree.resolve(path).end else return none
-    root.read_text(paths.below_root(real))
-  })
-}
-
 test "whatever fails, every path still works, and a second run finishes" with scenarios {
   set_time_limit(120s)
   drawn = "bin/d/x = x, bin/ed -> ../etc/ed, bin/ls = ls, etc/ed -> /bin/../f, f = f, "
@@ -273,10 +256,6 @@ test "whatever fails, a second run finishes a fold of one run-time folder into a
   })
 }
 
-fn without_work_folder(drawn: Str) -> Text {
-  drawn.split_text(", ").filter(item => not item.starts_with(".foldroot-work")).join(", ")
-}
-
 test "a disk that can't exchange two names is left as it was" with scenarios {
   with_tree("bin/a = 1, bin/b -> gone, usr/bin/b = 2", () => {
     main_host().edit_disk(disk => { disk.supports_swaps = false })
@@ -294,16 +273,6 @@ test "a read-only folder is moved, and nothing is left of the old one" with scen
     expect tree_now() == "bin -> usr/bin, usr/bin/d/e/a = 1"
   })
 }
-
-fn make_read_only(folders: [Text]) {
-  main_host().run_function(() => {
-    root = io.Folder.open_to_edit("root")
-    for folder in folders { file_details.set_metadata(root, folder, mode: 0o555) }
-    root.sync_all(folders)
-  })
-}
-
-fn read_only_now() -> List<Text> { main_host().run_function(() => on_disk.read_only_folders()) }
 
 // Between them, the steps add to, remove from, bring in and take out a read-only folder.
 const guarded = "bin/d/a -> gone, bin/ro/x = x, etc/e -> /bin/../f, f = f, usr/bin/d/a = a"
@@ -333,12 +302,6 @@ test "a conversion that's undone closes the folders that it opened" with scenari
     expect run_command("root bin usr/bin").stdout.ends_with("failed: the tree is as it was\n")
     expect tree_now() == "bin/ro/x = x, usr/bin/"
     expect read_only_now() == ["", "bin", "bin/ro", "usr/bin"]
-  })
-}
-
-fn give(path: Str, user: Int, group: Int) {
-  main_host().run_function(() => {
-    file_details.set_metadata(io.Folder.open_to_edit("root"), path, user: user, group: group)
   })
 }
 
@@ -463,28 +426,6 @@ test "whenever another program changes the tree, that stands or is set aside" wi
   })
 }
 
-// The tree r, beside s, which has another /bin/a, and t, which has little in common with it.
-fn with_three_trees(scene: fn()) {
-  with_tree("bin/a = 1", () => {
-    for (path, contents) in [
-      ("r/bin/a", "a"),
-      ("r/usr/bin/b", "b"),
-      ("r/etc/c", "c"),
-      ("s/bin/a", "A"),
-      ("s/usr/bin/b", "b"),
-      ("s/etc/c", "c"),
-      ("t/bin/a/x", "a"),
-      ("t/usr/bin/b", "B"),
-      ("t/new", "n"),
-      ("notes", "hello"),
-    ] {
-      write_file(path, "{contents}\n")
-    }
-
-    scene()
-  })
-}
-
 test "a dry run makes a record, and only a conversion that matches it goes ahead" with scenarios {
   with_three_trees(() => {
     expect run_command("--dry-run --record rec r bin usr/bin") == printed([
@@ -545,10 +486,6 @@ test "a blocked conversion makes no record, and isn't compared with one" with sc
   })
 }
 
-fn make_link(at: Str, target: Str) {
-  main_host().run_function(() => on_disk.put(io.Folder.open_to_edit("."), at, :link(target)))
-}
-
 test "a record can't be inside the tree, even by way of a link" with scenarios {
   file = each("root", "root/etc/rec", "root/gone/rec", "root/out/rec", "etc/rec", "old", "new")
   with_tree("bin/a = 1, etc/old = 2, out -> /tmp", () => {
@@ -598,14 +535,6 @@ test "a conversion that fails still says where its record is" with scenarios {
       "record: 2 old paths written to rec\nfailed: the tree is as it was\n"
     )
   })
-}
-
-const recording = "--record rec root bin usr/bin"
-
-// Returns the text of a record of the tree as it is now.
-fn record_now() -> Text {
-  expect run_command("-n --record now root bin usr/bin").exit_code == 0
-  read_file("now") else panic("it was written")
 }
 
 test "whatever fails, a record is whole or absent, and is there if anything has moved"
@@ -671,27 +600,6 @@ test "of two runs at once that want one FILE, one makes it and the other has to 
   with_tree("bin/a = 1", () => {
     write_file("other/bin/a", "2")
     check_concurrent("-n {recording}", second)
-  })
-}
-
-const verifying = "--verify rec root"
-
-// The scene begins with a record of the tree in rec.
-fn with_recorded_tree(drawn: Str, scene: fn()) {
-  with_tree(drawn, () => {
-    write_file("rec", record_now())
-    scene()
-  })
-}
-
-// Puts each entry of the sketch in place of whatever has its name.
-fn replace_entries(drawn: Str) {
-  main_host().run_function(() => {
-    root = io.Folder.open_to_edit("root")
-    for (path, shape) in sketch.parse(drawn) {
-      root.remove_tree(paths.below_root(path))
-      on_disk.put(root, paths.below_root(path), shape)
-    }
   })
 }
 
