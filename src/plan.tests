@@ -23,18 +23,42 @@ fn Plan.final_name(self, path: Str) -> Text {
   model.final_name(@goal.folds, path) else panic("a plan's folds make sense")
 }
 
-// Returns the sketch of the converted tree. Every path has to work after each step on the way.
-fn converted(drawn: Str, pairs: Str = "bin usr/bin") -> Text {
-  before = tree_of(drawn)
-  var staged = copy before
-  for phase in plan_for(before, pairs).steps.by_phase {
-    for step in phase {
+// The tree that a run leaves if it stops after a step of this `phase`.
+data Stop { staged: Tree, phase: Int, scene: Text }
+
+// Returns a stop for each step.
+fn stops_of(before: Tree, pairs: Str, taken: Steps) -> List<Stop> {
+  var staged = copy before, stops = List<Stop>()
+  for phase, in_phase in taken.by_phase {
+    for step in in_phase {
       step.rehearse(edit staged)
-      expect audit.faults(before, staged, Fingerprints {}) == []
+      stops.push(Stop { staged, phase, scene: scene_of(before, pairs, staged) })
     }
   }
 
-  sketch.of(staged)
+  stops
+}
+
+fn scene_of(before: Tree, pairs: Str, staged: Tree) -> Text {
+  "{pairs} in {sketch.of(before)}, stopped at {sketch.of(staged)}"
+}
+
+// Shuffles each phase, since a power cut may keep any of its steps and lose the rest.
+fn in_random_order(approved: Plan, edit rng: random.Rng) -> Steps {
+  var shuffled = approved.steps
+  for edit phase in shuffled.by_phase { rng.shuffle(edit phase) }
+  shuffled
+}
+
+// Returns the sketch of the converted tree. Every path has to work after each step on the way.
+fn converted(drawn: Str, pairs: Str = "bin usr/bin") -> Text {
+  before = tree_of(drawn)
+  approved = plan_for(before, pairs)
+  for stop in stops_of(before, pairs, approved.steps) {
+    expect audit.faults(before, stop.staged, Fingerprints {}) == []
+  }
+
+  sketch.of(approved.steps.rehearse(before))
 }
 
 test "entries move, folders merge, and the legacy folder becomes a link" {
@@ -192,7 +216,7 @@ fn check_tangle(before: Tree, pairs: Str, edit rng: random.Rng) {
   check_steps(before, pairs, first, edit rng)
 }
 
-// Stops after each step, with each phase in a random order, as a power cut may leave it.
+// Wherever a run stops, every path is kept, and a second run finishes without breaking one.
 fn check_steps(before: Tree, pairs: Str, first: Plan, edit rng: random.Rng) {
   paths_to_keep = model.paths_to_keep(before)
   is_pruning = first.goal.is_pruning
@@ -201,40 +225,35 @@ fn check_steps(before: Tree, pairs: Str, first: Plan, edit rng: random.Rng) {
   folds_run =
     first.goal.folds.any(fold => paths.is_run_time(fold.legacy) or paths.is_run_time(fold.home))
   is_seamless = not folds_run and not has_crossed_folder_links(before, pairs)
-  var staged = copy before
-  for number, phase in first.steps.by_phase {
-    var shuffled = copy phase
-    rng.shuffle(edit shuffled)
-    for step in shuffled {
-      step.rehearse(edit staged)
-      scene = "{pairs} in {sketch.of(before)}, stopped at {sketch.of(staged)}"
-      if is_seamless { expect_kept(before, paths_to_keep, staged, scene) }
-      second = plan_for(staged, pairs, is_pruning, without_journal) catch _ {
-        panic("a second run is blocked: {scene}")
-      }
-
-      // With these pairs, the first run's journal makes no difference.
-      expect plan_for(staged, pairs, is_pruning, first.interrupted()).steps == second.steps
-
-      finished = second.steps.rehearse(staged)
-      expect first.goal.folds.all(fold => finished.at(fold.legacy) is some(:link(_)))
-
-      // A destination with a `..` has been filled, and its link keeps the meaning that it has now.
-      straighten = Int(steps.Phase.straighten)
-      if folds_run and number > straighten and not second.steps.by_phase[straighten].is_empty() {
-        expect_kept(staged, model.paths_to_keep(staged), finished, "a second run of {scene}")
-        continue
-      }
-
-      expect_kept(before, paths_to_keep, finished, "a second run of {scene}")
-      expect audit.faults(before, finished, Fingerprints {}) == []
-      expect audit.differences(before, finished, Fingerprints {}) == []
-      expect_pruning_finished(first, number, staged, finished, scene)
+  shuffled = in_random_order(first, edit rng)
+  for Stop { staged, phase, scene } in stops_of(before, pairs, shuffled) {
+    if is_seamless { expect_kept(before, paths_to_keep, staged, scene) }
+    second = plan_for(staged, pairs, is_pruning, without_journal) catch _ {
+      panic("a second run is blocked: {scene}")
     }
+
+    // With these pairs, the first run's journal makes no difference.
+    expect plan_for(staged, pairs, is_pruning, first.interrupted()).steps == second.steps
+
+    finished = second.steps.rehearse(staged)
+    expect first.goal.folds.all(fold => finished.at(fold.legacy) is some(:link(_)))
+
+    // A destination with a `..` has been filled, and its link keeps the meaning that it has now.
+    straighten = Int(steps.Phase.straighten)
+    if folds_run and phase > straighten and not second.steps.by_phase[straighten].is_empty() {
+      expect_kept(staged, model.paths_to_keep(staged), finished, "a second run of {scene}")
+      continue
+    }
+
+    expect_kept(before, paths_to_keep, finished, "a second run of {scene}")
+    expect audit.faults(before, finished, Fingerprints {}) == []
+    expect audit.differences(before, finished, Fingerprints {}) == []
+    expect_pruning_finished(first, phase, staged, finished, scene)
   }
 
-  staged.each_below(paths.root, (path, _) => {
-    expect not staged.points_at_itself(path) or before.points_at_itself(path)
+  after = shuffled.rehearse(before)
+  after.each_below(paths.root, (path, _) => {
+    expect not after.points_at_itself(path) or before.points_at_itself(path)
   })
 }
 
@@ -395,10 +414,7 @@ fn expect_repeatable(before: Tree, pairs: Str, first: Plan) {
   var interruptions: List<Interruption> = [first.interrupted()]
   if not has_crossed_folder_links(before, pairs) { interruptions.push(without_journal) }
 
-  var staged = copy before
-  for step in first.steps.by_phase.flat_map(phase => copy phase) {
-    step.rehearse(edit staged)
-    scene = "{pairs} in {sketch.of(before)}, stopped at {sketch.of(staged)}"
+  for Stop { staged, scene, .. } in stops_of(before, pairs, first.steps) {
     for interruption in interruptions {
       second = plan_for(staged, pairs, is_pruning, interruption) catch _ {
         panic("a second run is blocked: {scene}")
@@ -648,12 +664,10 @@ test "whatever the pairs, the model's links are pruned, and a repeat prunes no m
 // Stops a run after each step, with each phase in a random order, and stops the next run somewhere
 // too. Whichever run finishes has to fold just what the first set out to, and keep every path.
 fn expect_finished(before: Tree, pairs: Str, first: Plan, edit rng: random.Rng) {
-  var staged = copy before
-  for step in in_random_order(first, edit rng) {
-    step.rehearse(edit staged)
-    var again = copy staged, interruption = first.interrupted()
+  for stop in stops_of(before, pairs, in_random_order(first, edit rng)) {
+    var again = copy stop.staged, interruption = first.interrupted()
     for _ in 0..2 {
-      scene = "{pairs} in {sketch.of(before)}, stopped at {sketch.of(again)}"
+      scene = scene_of(before, pairs, again)
       next = plan_for(
         again, pairs, first.goal.is_pruning, interruption,
       ) catch Blocked { blockers } {
@@ -665,19 +679,11 @@ fn expect_finished(before: Tree, pairs: Str, first: Plan, edit rng: random.Rng) 
       }
 
       expect first.goal.unmet(before, next.steps.rehearse(again)) == []
-      next_steps = in_random_order(next, edit rng)
+      next_steps = in_random_order(next, edit rng).by_phase.flat_map(phase => copy phase)
       for taken in next_steps[..rng.between(0, next_steps.size)] { taken.rehearse(edit again) }
       interruption.intents.push(next.intent)
     }
   }
-}
-
-fn in_random_order(approved: Plan, edit rng: random.Rng) -> List<steps.Step> {
-  approved.steps.by_phase.flat_map(phase => {
-    var shuffled = copy phase
-    rng.shuffle(edit shuffled)
-    shuffled
-  })
 }
 
 // Trees and pairs that were hard to finish. Random ones seldom come near them.
