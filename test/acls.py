@@ -1,20 +1,16 @@
 #!/usr/bin/env python3
 """Merges folders that have ACLs, on a real disk, since the simulated one has none."""
-import errno, itertools, os, struct, subprocess, sys
+import errno, itertools, os, subprocess, sys
 
 sys.dont_write_bytecode = True
-from disk import NO_RIGHTS, convert, draw, skip
-
-ACL = "system.posix_acl_access"
-OWNER, USER, OWN_GROUP, GROUP, MASK, OTHERS = 1, 2, 4, 8, 16, 32
-NO_ID = 0xFFFFFFFF
+from disk import ACL, GROUP, MASK, NO_ID, OTHERS, OWN_GROUP, OWNER, USER, draw, packed_acl, skip
+from program import NO_RIGHTS, run
 
 
 def restrict(folder, mode, rules):
     """Gives a folder a mode and, if there are any rules, an ACL that ends up with that mode."""
     if rules:
-        entries = sorted([(OWNER, 7, NO_ID), *rules, (MASK, 7, NO_ID), (OTHERS, 0, NO_ID)])
-        acl = struct.pack("<I", 2) + b"".join(struct.pack("<HHI", *entry) for entry in entries)
+        acl = packed_acl([(OWNER, 7, NO_ID), *rules, (MASK, 7, NO_ID), (OTHERS, 0, NO_ID)])
         try:
             os.setxattr(folder, ACL, acl)
         except OSError as error:
@@ -29,7 +25,7 @@ def check_guest_folder():
     draw("guest", "bin/d/secret = secret, usr/bin/d/")
     restrict("guest/bin/d", 0o750, [(USER, 5, 7), (OWN_GROUP, 0, NO_ID)])
     restrict("guest/usr/bin/d", 0o750, [])
-    assert convert("guest", 1) == (
+    assert run("guest bin usr/bin", 1).report == (
         "blocker: /usr/bin/d and /bin/d want one name, but their ACLs differ\n"
         "blocked: 1 blocker, and nothing was changed\n"
     )
@@ -62,7 +58,7 @@ def check_rights_are_kept():
         restrict(f"{root}/usr/{path}", mode, new_rules)
         restrict(f"{root}/bin/moved", mode, old_rules)
         before = {folder: rights(folder) for folder, _, _ in os.walk(root)}
-        convert(root, 0 if old_rules == new_rules else 1, NO_RIGHTS)
+        run(f"{root} bin usr/bin", 0 if old_rules == new_rules else 1, NO_RIGHTS)
         assert {folder: rights(folder) for folder in before} == before, root
 
 
@@ -72,7 +68,7 @@ def check_opened_folder():
     restrict("opened/bin", 0o750, RULES[1])
     restrict("opened/usr/bin", 0o550, RULES[1])
     before = rights("opened/usr/bin")
-    convert("opened", 0, NO_RIGHTS)
+    run("opened bin usr/bin", 0, NO_RIGHTS)
     assert rights("opened/bin") == before
 
 

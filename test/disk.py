@@ -1,8 +1,9 @@
-"""Helpers for the scripts that look at modes and owners on a real disk."""
-import os, stat, subprocess, sys
+"""Helpers for the scripts that make trees on a real disk, and look at their modes and owners."""
+import os, stat, struct, sys
 
-# With no capabilities, root is held to modes and owners just as any other user is.
-NO_RIGHTS = ["setpriv", "--bounding-set=-all", "--inh-caps=-all"] if os.geteuid() == 0 else []
+ACL = "system.posix_acl_access"
+OWNER, USER, OWN_GROUP, GROUP, MASK, OTHERS = 1, 2, 4, 8, 16, 32
+NO_ID = 0xFFFFFFFF
 
 
 def skip(reason):
@@ -30,9 +31,6 @@ def access(root):
     return {path: (stat.filemode(s.st_mode), s.st_uid, s.st_gid) for path, s in found.items()}
 
 
-def convert(root, exit_code, prefix=(), options=()):
-    """Folds bin into usr/bin, and returns the report."""
-    command = [*prefix, os.environ["PROGRAM"], *options, root, "bin", "usr/bin"]
-    run = subprocess.run(command, capture_output=True, text=True)
-    assert run.returncode == exit_code, f"{root}: exit {run.returncode}\n{run.stdout}{run.stderr}"
-    return run.stdout
+def packed_acl(entries):
+    """Returns an ACL as Linux stores it. Each entry is a tag, its permissions, and an id or NO_ID."""
+    return struct.pack("<I", 2) + b"".join(struct.pack("<HHI", *entry) for entry in sorted(entries))

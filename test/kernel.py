@@ -8,6 +8,7 @@ import collections, ctypes, errno, os, random, re, shutil, stat, struct, subproc
 
 sys.dont_write_bytecode = True
 from disk import access, skip
+from program import run
 
 SYS_OPENAT2, RESOLVE_IN_ROOT = 437, 0x10
 NAMES = ["a", "b", "c"]
@@ -128,13 +129,13 @@ def check_random_tree(seed, has_varied_modes):
     clashes = find_clashes(root, pairs)
     real_files = [f"{top}/{name}" for top in TOPS for name in NAMES if is_real_file(f"{top}/{name}")]
 
-    run = subprocess.run([os.environ["PROGRAM"], "root", *pairs], capture_output=True, text=True)
-    scene = f"seed {seed}, {pairs}:\n{before}\n{run.stdout}{run.stderr}"
+    outcome = run(" ".join(["root", *pairs]), None)
+    scene = f"seed {seed}, {pairs}:\n{before}\n{outcome.report}{outcome.errors}"
     if clashes:
-        assert run.returncode == 1 and listing() == before, scene
-        check_blockers(run.stdout, clashes, pairs, scene)
+        assert outcome.exit_code == 1 and listing() == before, scene
+        check_blockers(outcome.report, clashes, pairs, scene)
     else:
-        assert run.returncode == 0, scene
+        assert outcome.exit_code == 0, scene
         assert all(os.path.islink(f"root/{legacy}") for legacy in pairs[::2]), scene
         assert all(is_real_file(path) for path in real_files), scene
     for path, contents in reached.items():
@@ -142,7 +143,7 @@ def check_random_tree(seed, has_varied_modes):
 
     os.close(root)
     shutil.rmtree("root")
-    return run.returncode == 0
+    return outcome.exit_code == 0
 
 
 def is_real_file(path):
@@ -165,15 +166,14 @@ def check_pruning(seed):
     shutil.copytree("root", "plain", symlinks=True)
     pairs, targets, before = rng.choice(PAIRS).split(), links_in("root"), listing()
 
-    plain, dry, run = [
-        subprocess.run([os.environ["PROGRAM"], *start.split(), *pairs], capture_output=True, text=True)
-        for start in ["plain", "--dry-run --prune root", "--prune root"]
+    plain, dry, real = [
+        run(" ".join([start, *pairs]), None) for start in ["plain", "--dry-run --prune root", "--prune root"]
     ]
-    scene = f"seed {seed}, {pairs}:\n{before}\n{run.stdout}{run.stderr}"
-    assert plain.returncode == dry.returncode == run.returncode, scene
-    assert dry.stdout.splitlines()[:-1] == run.stdout.splitlines()[:-1], scene
-    listed = re.findall(r"^prune: /(\S+) -> (\S+) leads nowhere$", run.stdout, re.MULTILINE)
-    if run.returncode == 0:
+    scene = f"seed {seed}, {pairs}:\n{before}\n{real.report}{real.errors}"
+    assert plain.exit_code == dry.exit_code == real.exit_code, scene
+    assert dry.lines[:-1] == real.lines[:-1], scene
+    listed = re.findall(r"^prune: /(\S+) -> (\S+) leads nowhere$", real.report, re.MULTILINE)
+    if real.exit_code == 0:
         top = os.open("plain", os.O_RDONLY)
         homes = tuple(f"{final_name(home, pairs)}/" for home in pairs[1::2])
         dead = [path for path in links_in("plain") if path.startswith(homes) and not reach(top, path)]
@@ -184,7 +184,7 @@ def check_pruning(seed):
         assert sorted(final_name(path, pairs) for path, _ in listed) == sorted(dead), scene
         assert listed == sorted((path, targets[path]) for path, _ in listed), scene
     else:
-        assert run.returncode == 1 and listing() == before and not listed, scene
+        assert real.exit_code == 1 and listing() == before and not listed, scene
 
     shutil.rmtree("root")
     shutil.rmtree("plain")
@@ -199,7 +199,7 @@ def check_attributes():
         if error.errno == errno.ENOTSUP:
             return
         raise
-    subprocess.run([os.environ["PROGRAM"], "root", "lib", "usr/lib"], check=True, capture_output=True)
+    run("root lib usr/lib", 0)
     assert os.getxattr("root/usr/lib/new", "user.label") == b"kept"
 
 

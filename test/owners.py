@@ -3,7 +3,8 @@
 import os, sys
 
 sys.dont_write_bytecode = True
-from disk import NO_RIGHTS, access, convert, draw, skip
+from disk import access, draw, skip
+from program import NO_RIGHTS, run
 
 
 def check_owners_are_kept():
@@ -18,7 +19,7 @@ def check_owners_are_kept():
         os.chmod(f"kept/{path}", mode)
     before = access("kept")
 
-    assert convert("kept", 0).count("rewrite: ") == 4
+    assert run("kept bin usr/bin", 0).report.count("rewrite: ") == 4
     assert access("kept") == {
         **{f"usr/{path}" if path.startswith("bin") else path: was for path, was in before.items()},
         "bin": ("lrwxrwxrwx", *before["bin"][1:]),
@@ -30,11 +31,12 @@ def check_owners_block(root, path, user, group):
     draw(root, "bin/d/, bin/f = same, usr/bin/d/, usr/bin/f = same")
     os.chown(f"{root}/{path}", user, group)
     before = access(root)
-    assert f"/usr/{path} and /{path} want one name, but their modes, owners" in convert(root, 1)
+    report = run(f"{root} bin usr/bin", 1).report
+    assert f"/usr/{path} and /{path} want one name, but their modes, owners" in report
     assert access(root) == before
 
     os.chown(f"{root}/usr/{path}", user, group)
-    convert(root, 0)
+    run(f"{root} bin usr/bin", 0)
 
 
 def check_owner_that_cant_be_kept(root, path, user, group, mode=None):
@@ -44,7 +46,8 @@ def check_owner_that_cant_be_kept(root, path, user, group, mode=None):
     if mode:
         os.chmod(f"{root}/{path}", mode)
     before = access(root)
-    assert convert(root, 3, NO_RIGHTS).endswith("access is denied\nfailed: the tree is as it was\n")
+    report = run(f"{root} bin usr/bin", 3, NO_RIGHTS).report
+    assert report.endswith("access is denied\nfailed: the tree is as it was\n")
     assert access(root) == before, access(root)
 
 

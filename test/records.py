@@ -1,21 +1,13 @@
 #!/usr/bin/env python3
 """Records and verifies trees on a real disk, with what a simulated one lacks: copies made by cp,
 sockets, devices, and a user who can't read everything."""
-import errno, hashlib, os, socket, stat, subprocess, sys
+import errno, hashlib, os, shlex, socket, stat, subprocess, sys
 
 sys.dont_write_bytecode = True
-from disk import NO_RIGHTS, draw
+from disk import draw
+from program import NO_RIGHTS, run
 
-PAIRS = ["bin", "usr/bin", "lib", "usr/lib"]
-
-
-def run(exit_code, *arguments, prefix=()):
-    """Returns the lines of the report, or of standard error for an exit code of 2."""
-    command = [*prefix, os.environ["PROGRAM"], *arguments]
-    done = subprocess.run(command, capture_output=True, text=True, timeout=60)
-    assert done.returncode == exit_code, f"{arguments}: {done}"
-    assert (done.stdout if exit_code == 2 else done.stderr) == "", f"{arguments}: {done}"
-    return (done.stderr if exit_code == 2 else done.stdout).splitlines()
+PAIRS = "bin usr/bin lib usr/lib"
 
 
 def read(path):
@@ -33,7 +25,7 @@ def listing(root):
 
 def expect_difference(record, root, difference):
     before = listing(root)
-    report = run(1, "--verify", record, root)
+    report = run(f"--verify {record} {root}", 1).lines
     assert report == [f"differs: {difference}", "unverified: 1 difference"], report
     assert listing(root) == before
 
@@ -48,8 +40,8 @@ def check_copies():
     # A copy has other inodes and times, and gives the same record.
     copy("a", "twin")
     os.utime("twin/bin/ls", (0, 0))
-    run(0, "-n", "--record", "twin.rec", "twin", *PAIRS)
-    assert run(0, "--record", "a.rec", "a", *PAIRS)[-2] == "record: 12 old paths written to a.rec"
+    run(f"-n --record twin.rec twin {PAIRS}", 0)
+    assert run(f"--record a.rec a {PAIRS}", 0).lines[-2] == "record: 12 old paths written to a.rec"
     assert read("a.rec") == read("twin.rec")
 
     *lines, last = read("a.rec").splitlines(keepends=True)
@@ -60,7 +52,7 @@ def check_copies():
 
     copy("a", "copy")
     for root in ["a", "copy", "twin"]:
-        assert run(0, "--verify", "a.rec", root) == ["verified: 12 old paths checked"]
+        assert run(f"--verify a.rec {root}", 0).lines == ["verified: 12 old paths checked"]
 
     os.remove("copy/usr/lib/x.service")
     draw("copy", "usr/lib/x.service = unit")
@@ -72,7 +64,7 @@ def check_copies():
 def check_special_files():
     draw("b", "bin/")
     os.mkfifo("b/bin/p")
-    run(0, "--record", "b.rec", "b", *PAIRS)
+    run(f"--record b.rec b {PAIRS}", 0)
     os.chmod("b/bin/p", 0o600)
     expect_difference("b.rec", "b", "/bin/p has a different mode, owner or group")
     os.remove("b/bin/p")
@@ -82,7 +74,7 @@ def check_special_files():
     expect_difference("b.rec", "b", "/bin/p reaches something different")
 
     os.mkfifo("pipe")
-    assert run(2, "--verify", "pipe", "b") == ["foldroot: pipe isn't a whole record"]
+    assert run("--verify pipe b", 2).errors.splitlines() == ["foldroot: pipe isn't a whole record"]
 
 
 def check_devices():
@@ -92,8 +84,8 @@ def check_devices():
             os.mknod(f"{root}/bin/d", stat.S_IFCHR | 0o644, os.makedev(1, minor))
         except PermissionError:
             return
-    run(0, "--record", "null.rec", "null", *PAIRS)
-    run(0, "--verify", "null.rec", "also-null")
+    run(f"--record null.rec null {PAIRS}", 0)
+    run("--verify null.rec also-null", 0)
     expect_difference("null.rec", "zero", "/bin/d reaches something different")
 
 
@@ -105,8 +97,8 @@ def check_attributes():
         if error.errno == errno.ENOTSUP:
             return
         raise
-    run(0, "--record", "c.rec", "c", *PAIRS)
-    run(0, "--verify", "c.rec", "c")
+    run(f"--record c.rec c {PAIRS}", 0)
+    run("--verify c.rec c", 0)
     os.setxattr("c/bin/a", "user.label", b"two")
     expect_difference("c.rec", "c", "/bin/a has different extended attributes")
 
@@ -114,21 +106,21 @@ def check_attributes():
 def check_places():
     draw(".", "d/bin/a = a, d/out -> .., into -> d/bin, soon -> d/rec, shelf/, kept -> shelf/rec")
     for file in ["d/rec", "d/out/rec", "into/rec", "into/a", "soon", os.path.abspath("d/rec")]:
-        assert "is inside the tree" in run(2, "--record", file, "d", *PAIRS)[0]
+        assert "is inside the tree" in run(f"--record {shlex.quote(file)} d {PAIRS}", 2).errors.splitlines()[0]
 
     # An approved record may be read-only, in a read-only folder, and behind a link.
-    run(0, "-n", "--record", "shelf/rec", "d", *PAIRS)
+    run(f"-n --record shelf/rec d {PAIRS}", 0)
     assert os.listdir("shelf") == ["rec"]
     os.chmod("shelf/rec", 0o444)
     os.chmod("shelf", 0o555)
-    assert "denied" in run(2, "--record", "shelf/new", "d", *PAIRS, prefix=NO_RIGHTS)[0]
+    assert "denied" in run(f"--record shelf/new d {PAIRS}", 2, NO_RIGHTS).errors.splitlines()[0]
     assert not os.path.islink("d/bin")
-    report = run(0, "--record", "kept", "d", *PAIRS, prefix=NO_RIGHTS)
+    report = run(f"--record kept d {PAIRS}", 0, NO_RIGHTS).lines
     assert report[-2] == "record: 3 old paths match kept"
-    run(0, "--verify", "kept", "d", prefix=NO_RIGHTS)
+    run("--verify kept d", 0, NO_RIGHTS)
 
     os.chmod("d/bin/a", 0)
-    assert "denied" in run(2, "--verify", "kept", "d", prefix=NO_RIGHTS)[0]
+    assert "denied" in run("--verify kept d", 2, NO_RIGHTS).errors.splitlines()[0]
 
 
 os.umask(0o022)

@@ -1,15 +1,16 @@
 #!/usr/bin/env python3
 """Converts trees on a real disk as their owner, without root's rights."""
-import errno, itertools, os, struct, subprocess, sys
+import errno, itertools, os, subprocess, sys
 
 sys.dont_write_bytecode = True
-from disk import NO_RIGHTS, access, convert, draw
+from disk import ACL, MASK, NO_ID, OTHERS, OWN_GROUP, OWNER, USER, access, draw, packed_acl
+from program import NO_RIGHTS, run
 
 
 def check_modes_are_enforced():
     os.mkdir("closed", 0o555)
-    run = subprocess.run([*NO_RIGHTS, "sh", "-c", "! mkdir closed/x"], capture_output=True)
-    assert run.returncode == 0, f"root's rights couldn't be dropped: {run.stderr}"
+    probe = subprocess.run([*NO_RIGHTS, "sh", "-c", "! mkdir closed/x"], capture_output=True)
+    assert probe.returncode == 0, f"root's rights couldn't be dropped: {probe.stderr}"
 
 
 def expected_after(before):
@@ -27,16 +28,14 @@ def check_read_only(name, sketch, choices):
         for folder in " ".join(chosen).split():
             os.chmod(f"{root}/{folder}", 0o555)
         before = access(root)
-        convert(root, 0, NO_RIGHTS)
+        run(f"{root} bin usr/bin", 0, NO_RIGHTS)
         assert access(root) == expected_after(before), (chosen, access(root))
 
 
 def check_attributes():
     """A read-only folder keeps its ACL and its other attributes, and inherits none from the root."""
-    anyone = 0xFFFFFFFF
-    rules = [(1, anyone), (2, 1234), (4, anyone), (16, anyone), (32, anyone)]
-    acl = struct.pack("<I", 2) + b"".join(struct.pack("<HHI", tag, 5, who) for tag, who in rules)
-    attributes = {"user.label": b"kept", "system.posix_acl_access": acl}
+    acl = packed_acl([(USER, 5, 1234), *[(tag, 5, NO_ID) for tag in [OWNER, OWN_GROUP, MASK, OTHERS]]])
+    attributes = {"user.label": b"kept", ACL: acl}
     draw("acl", "bin/ro/x = x")
     try:
         for name, value in attributes.items():
@@ -47,7 +46,7 @@ def check_attributes():
             return
         raise
     names = {path: sorted(os.listxattr(f"acl/{path}")) for path in ["bin", "bin/ro"]}
-    convert("acl", 0, NO_RIGHTS)
+    run("acl bin usr/bin", 0, NO_RIGHTS)
     assert {path: sorted(os.listxattr(f"acl/usr/{path}")) for path in names} == names
     moved = "acl/usr/bin/ro"
     assert {name: os.getxattr(moved, name) for name in attributes} == attributes
@@ -58,7 +57,7 @@ def check_pruning():
     for folder in ["bin/ro", "usr/bin/d"]:
         os.chmod(f"pruned/{folder}", 0o555)
     folders = {path: was for path, was in access("pruned").items() if was[0].startswith("d")}
-    convert("pruned", 0, NO_RIGHTS, ["--prune"])
+    run("--prune pruned bin usr/bin", 0, NO_RIGHTS)
     assert access("pruned") == expected_after(folders), access("pruned")
 
 
@@ -66,7 +65,7 @@ def check_unreadable():
     draw("unreadable", "bin/x = x, secret/")
     before = access("unreadable")
     os.chmod("unreadable/secret", 0)
-    convert("unreadable", 2, NO_RIGHTS)
+    run("unreadable bin usr/bin", 2, NO_RIGHTS)
     os.chmod("unreadable/secret", 0o755)
     assert access("unreadable") == before
 
