@@ -1,7 +1,7 @@
 // What later runs make of an interrupted conversion, and of its work folder.
 import io
 import random
-import server/scenarios { main_host, power_loss, remove_file, run_command }
+import server/scenarios { main_host, power_loss, remove_file, run_command, write_file }
 import ../main { with_tree }
 import ./faults { each_call, each_operation, kill_at, run_failing_at, run_paused_at }
 import ./machine { expect_blocked, recording, replace_entries, tree_now, without_work_folder }
@@ -229,5 +229,20 @@ test "whenever a retry with more pairs fails and is undone, the first command st
       expect run_command("-n {recording}").exit_code == 1
       expect run_command(folding).exit_code == 0
     }
+  })
+}
+
+test "a journal that an earlier release wrote blocks other pairs, and its own finish the job"
+    with scenarios {
+  bin = `{"legacy":"/bin","home":"/usr/bin"}`
+  journal = `{"old_folders":["/bin"],"readings":[{"pair":BIN,"meaning":{"fold":BIN}}]}`
+  with_tree("bin/a = a, lib/b = b, usr/bin/a = a", () => {
+    write_file("root/.foldroot-work/run-0/journal", journal.replace("BIN", bin))
+    expect run_command("root lib usr/lib") == blocked_by([unfinished("bin")])
+    expect run_command(folding) == printed([
+      "fold: /bin into /usr/bin",
+      "duplicate: /bin/a is the same as /usr/bin/a",
+      "done: 1 folder folded, 0 entries moved, 7 old paths checked",
+    ])
   })
 }

@@ -2,7 +2,6 @@
 import file_details
 import io
 import server/scenarios { check_concurrent, main_host, run_command, write_file }
-import ../main { with_tree }
 import ./machine {
   give, make_link, record_now, recording, replace_entries, verifying, with_recorded_tree,
   with_three_trees,
