@@ -20,7 +20,8 @@ There are no open questions about the spec. README.md explains the terms that ar
 8. A command that has succeeded succeeds again, and changes nothing more.
 9. A tree verifies only if every path that reached a file in the recorded tree reaches the same
    contents. A successful conversion always verifies against its own record.
-10. A record is whole or absent, is never overwritten, and is safe on the disk before anything moves.
+10. A record is whole or absent, is never overwritten, and is safe on the disk before anything moves,
+    so long as its folder can be read.
 11. A run that converts and checks the tree names every link that it pruned, even if it can't remove
     its work folder. A dry run names the same ones.
 

@@ -24,8 +24,8 @@ which /usr/bin/ls is a link to /bin/ls, and /bin/vi is a link that climbs out of
     $ echo vi > tmp/stage/etc/vi && ln -s ../etc/vi tmp/stage/bin/vi
 
 **First, make a dry run with a record.** It rehearses the conversion in memory, reports what would
-happen, and writes down every old path. If anything stands in the way, it prints a `blocker:` line for
-each reason instead, and makes no record.
+happen, and writes down every old path. If it finds reasons not to convert, it prints a `blocker:` line
+for each instead, and makes no record.
 
     $ tmp/foldroot --dry-run --record tmp/record tmp/stage bin usr/bin lib usr/lib
     fold: /bin into /usr/bin
@@ -213,6 +213,20 @@ mode, owner, modification time and extended attributes.
 A tree of a million entries took 20 seconds and 1 GB of memory. With a million small files, a record
 added 8 seconds and 0.4 GB, and verifying took 10 seconds and 0.9 GB. Pruning 100,000 links from such a
 tree took 13 seconds. NOTES.md has the finer rules.
+
+To read the code, begin at `run` in src/main.stet, which goes through these stages.
+
+| Stage | Its main modules in src/ |
+|-|-|
+| Reading the tree, and what an interrupted run left | `scan`, `tree`, `work_folder`, `leftovers` |
+| Finding the real folders that the pairs mean | `layout` |
+| Planning the steps | `plan`, `contests`, `draft`, `placeholders`, `prune` |
+| Checking the outcome | `audit`, `goal` |
+| Making or matching a record | `evidence`, `record` |
+| Changing the disk | `convert`, `work`, `journal`, `read_only`, `slots` |
+
+A module's tests are beside it. Those in src/main.tests and src/commands/ run whole commands on a
+simulated machine, and the scripts in test/ run the built program on a real disk.
 
 ## What's proved
 `stet prove` shows that the rules in this section hold for every input. The proofs are about the tree as
